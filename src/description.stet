@@ -1,0 +1,67 @@
+// What a caller says about a source table, and about the summary that it wants.
+
+// What a column holds. A `text_no_case` column is compared as by SQLite's NOCASE, and a `text`
+// column byte by byte, whichever collation the source table gives it.
+pub table Kind | declared_type: Str | collation: Str {
+  integer      | "INTEGER"          | ""
+  real         | "REAL"             | ""
+  text         | "TEXT"             | " COLLATE BINARY"
+  text_no_case | "TEXT"             | " COLLATE NOCASE"
+  blob         | "BLOB"             | ""
+}
+
+pub data Column { name: Text, kind: Kind, is_nullable: Bool = true }
+
+// Columns that the summary has no use for may be left out.
+pub data Source { name: Text, columns: List<Column> }
+
+// As in SQL, all but `count_rows` name a column and pass over its NULLs.
+pub type Aggregate = count_rows | count(Text)
+
+// One column of the summary table.
+pub data Total { name: Text, aggregate: Aggregate }
+
+pub data Summary {
+  name: Text,
+  source: Source,
+  // With none, all the rows are one group.
+  group_by: List<Text> = [],
+  totals: List<Total>,
+}
+
+// Why a description was refused. Each case holds the name that's at fault.
+pub type Problem = unusable_name(Text) | duplicate_name(Text) | unknown_column(Text)
+
+Problem is Shown {
+  fn text(self) -> Text {
+    match self {
+      :unusable_name(name) => "\"{name}\" is empty, holds a NUL or is reserved by SQLite"
+      :duplicate_name(name) => "the name \"{name}\" is used twice, and SQLite ignores case in names"
+      :unknown_column(name) => "the source has no column \"{name}\""
+    }
+  }
+}
+
+pub fn Source.column(self, name: Str) -> Column fails Problem {
+  @columns.first_where(column => column.name == name) else fail :unknown_column(name)
+}
+
+pub fn Summary.check_names(self) fails Problem {
+  check_distinct([@source.name, @name])
+  check_distinct(@source.columns.map(column => column.name))
+  check_distinct(@group_by + @totals.map(total => total.name))
+
+  // Inside a trigger, a table named NEW or OLD would hide the row that changed.
+  folded = @name.lower_ascii()
+  if folded is "new" | "old" or folded.starts_with("sqlite_") { fail :unusable_name(@name) }
+}
+
+fn check_distinct(names: [Text]) fails Problem {
+  var seen = Set<Text>()
+  for name in names {
+    // SQLite takes a NUL for the end of the statement.
+    if name.is_empty() or name.has('\0') { fail :unusable_name(name) }
+    if seen.has(name.lower_ascii()) { fail :duplicate_name(name) }
+    seen.add(name.lower_ascii())
+  }
+}

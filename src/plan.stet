@@ -1,0 +1,65 @@
+// Decides which columns the summary table has, and how each is kept current.
+
+import ./description { Aggregate, Column, Kind, Problem, Source, Summary }
+
+pub type Upkeep = row_count | value_count(Column)
+
+// A column of the summary table, other than a grouping column.
+pub data Cell { name: Text, upkeep: Upkeep, is_hidden: Bool }
+
+pub data Plan {
+  name: Text,
+  source: Text,
+  keys: List<Column>,
+  cells: List<Cell>,
+  // No name that the caller gave to a column of the summary begins with this.
+  hidden_prefix: Text,
+}
+
+pub fn Plan.new(summary: Summary) -> Plan fails Problem {
+  summary.check_names()
+  source = summary.source
+  keys = summary.group_by.map(name => source.column(name))
+  asked = summary.totals.map(total => Cell {
+    name: total.name,
+    upkeep: choose_upkeep(source, total.aggregate),
+    is_hidden: false,
+  })
+
+  hidden_prefix = unused_prefix(summary.group_by + asked.map(cell => cell.name))
+  Plan {
+    name: summary.name,
+    source: source.name,
+    keys,
+    cells: with_hidden_counts(asked, hidden_prefix),
+    hidden_prefix,
+  }
+}
+
+fn choose_upkeep(source: Source, aggregate: Aggregate) -> Upkeep fails Problem {
+  match aggregate {
+    :count_rows => :row_count
+    :count(name) => :value_count(source.column(name))
+  }
+}
+
+// Only a count of rows can tell that a group has been emptied.
+fn with_hidden_counts(asked: [Cell], prefix: Str) -> List<Cell> {
+  var cells = copy asked
+  if not cells.any(cell => cell.upkeep == :row_count) {
+    cells.push(Cell { name: "{prefix}rows", upkeep: :row_count, is_hidden: true })
+  }
+
+  cells
+}
+
+// Returns more underscores than any of the names begins with.
+fn unused_prefix(names: [Text]) -> Text {
+  "_".repeat((names.map(name => name.bytes.skip(0, "_")).max() else 0) + 1)
+}
+
+pub fn Upkeep.kind(self) -> Kind {
+  match self {
+    :row_count | :value_count(_) => :integer
+  }
+}

@@ -1,0 +1,47 @@
+import ./description { Total }
+
+const orders = Source {
+  name: "orders",
+  columns: [Column { name: "customer", kind: :text }, Column { name: "cents", kind: :integer }],
+}
+
+fn summary_of(totals: [(Str, Aggregate)]) -> Summary {
+  Summary {
+    name: "totals",
+    source: orders,
+    group_by: ["customer"],
+    totals: totals.map(((name, aggregate)) => Total { name, aggregate }),
+  }
+}
+
+fn hidden_names(totals: [(Str, Aggregate)]) -> List<Text> {
+  Plan.new(summary_of(totals)).cells.filter(cell => cell.is_hidden).map(cell => cell.name)
+}
+
+test "rows are counted in a hidden column unless the caller counts them" {
+  expect hidden_names([("n", :count_rows)]) == []
+  expect hidden_names([("n", :count("cents"))]) == ["_rows"]
+  expect hidden_names([]) == ["_rows"]
+}
+
+test "a hidden name keeps clear of the caller's" {
+  expect hidden_names([("_ROWS", :count("cents")), ("__", :count("cents"))]) == ["___rows"]
+}
+
+test "a column that wasn't described is refused" {
+  expect Plan.new(summary_of([("n", :count("cost"))])) fails :unknown_column("cost")
+  expect Plan.new(Summary { ..summary_of([]), group_by: ["day"] }) fails :unknown_column("day")
+}
+
+test "names that SQLite would confuse are refused" {
+  expect Plan.new(summary_of([("Customer", :count_rows)])) fails :duplicate_name("Customer")
+  expect Plan.new(Summary { ..summary_of([]), name: "ORDERS" }) fails :duplicate_name("ORDERS")
+
+  source = Source { ..orders, columns: orders.columns + [Column { name: "Cents", kind: :real }] }
+  expect Plan.new(Summary { ..summary_of([]), source }) fails :duplicate_name("Cents")
+}
+
+test "a name that SQLite can't use is refused" {
+  name = each("", "a\0b", "New", "old", "SQLite_totals")
+  expect Plan.new(Summary { ..summary_of([]), name }) fails :unusable_name(name)
+}

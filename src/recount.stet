@@ -1,0 +1,34 @@
+// Statements that work out every total from scratch.
+
+import ./plan { Plan, Upkeep }
+import ./quote
+import ./terms { Row, column_names, from_source, listed }
+
+pub fn fill(plan: Plan) -> List<Text> {
+  summary = quote.name(plan.name)
+  [
+    "DELETE FROM {summary}",
+    "INSERT INTO {summary} ({column_names(plan).join(", ")})\n{select_totals(plan)}",
+  ]
+}
+
+fn select_totals(plan: Plan) -> Text {
+  keys = plan.keys.map(key => Row.source.value(key))
+  totals = plan.cells.map(cell => aggregate(cell.upkeep))
+
+  // With no GROUP BY at all, an empty source would still give a row.
+  groups = if plan.keys.is_empty() {
+    "NULL"
+  } else {
+    plan.keys.map(key => Row.source.collated(key)).join(", ")
+  }
+
+  "SELECT\n{listed(keys + totals)}\n{from_source(plan)}\nGROUP BY {groups}"
+}
+
+fn aggregate(upkeep: Upkeep) -> Text {
+  match upkeep {
+    :row_count => "count(*)"
+    :value_count(column) => "count({Row.source.value(column)})"
+  }
+}

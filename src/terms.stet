@@ -1,0 +1,34 @@
+// The pieces of SQL that several statements share.
+
+import ./description { Column }
+import ./plan { Plan }
+import ./quote
+
+// A row that a statement can read: one of the source table's, or the one that a trigger fired for.
+pub table Row | alias: Str {
+  source      | "source"
+  before      | "OLD"
+  after       | "NEW"
+}
+
+// The row is always named, since SQLite reads a bare "name" as a string if no column has it.
+pub fn Row.value(self, column: Column) -> Text { "{@alias}.{quote.name(column.name)}" }
+
+// The value, for comparing, sorting or grouping.
+pub fn Row.collated(self, column: Column) -> Text { "{@value(column)}{column.kind.collation}" }
+
+pub fn from_source(plan: Plan) -> Text { "FROM {quote.name(plan.source)} AS {Row.source.alias}" }
+
+// The name of an index, a trigger or another helper that belongs to the summary.
+pub fn helper_name(plan: Plan, role: Str) -> Text { quote.name("{plan.name}__{role}") }
+
+pub fn key_names(plan: Plan) -> List<Text> { plan.keys.map(key => quote.name(key.name)) }
+
+pub fn column_names(plan: Plan) -> List<Text> {
+  key_names(plan) + plan.cells.map(cell => quote.name(cell.name))
+}
+
+// Puts each item on a line of its own.
+pub fn listed(items: [Text], margin: Str = "  ") -> Text {
+  items.map(item => "{margin}{item}").join(",\n")
+}

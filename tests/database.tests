@@ -1,0 +1,69 @@
+// Helpers for the tests that run the package's SQL on a real SQLite, by way of sqlite.py.
+
+import summarytriggers { Aggregate, Column, Source, Statements, Summary, Total, generate }
+
+// A row is its values as SQL would write them, with spaces between.
+pub type Answer = rows(List<Text>) | refused(Text)
+
+pub port Sqlite {
+  execute(statement: Str) -> Answer
+}
+
+pub data Refused { message: Text }
+
+pub fn query(statement: Str) -> List<Text> {
+  match Sqlite.execute(statement) {
+    :rows(rows) => rows
+    :refused(message) => fail Refused { message }
+  }
+}
+
+pub fn run(statement: Str) { _ = query(statement) }
+
+pub fn run_all(statements: [Text]) {
+  for statement in statements { run(statement) }
+}
+
+pub const orders = Source {
+  name: "orders",
+  columns: [
+    Column { name: "id", kind: :integer, is_nullable: false },
+    Column { name: "customer", kind: :text },
+    Column { name: "email", kind: :text_no_case },
+    Column { name: "status", kind: :text },
+    Column { name: "cents", kind: :integer },
+    Column { name: "items", kind: :integer, is_nullable: false },
+    Column { name: "weight", kind: :real },
+    Column { name: "tag", kind: :blob },
+  ],
+}
+
+pub fn create_orders() {
+  run("""
+    CREATE TABLE orders (
+      id INTEGER PRIMARY KEY, customer TEXT, email TEXT COLLATE NOCASE, status TEXT,
+      cents INTEGER, items INTEGER NOT NULL DEFAULT 1, weight REAL, tag BLOB
+    )
+    """)
+}
+
+// A summary of the orders, named "totals", whose columns are t0, t1 and so on.
+pub fn summary_of(group_by: [Str], aggregates: [Aggregate]) -> Summary {
+  Summary {
+    name: "totals",
+    source: orders,
+    group_by: group_by.map(name => "{name}"),
+    totals: List.filled_by(aggregates.size, at => Total {
+      name: "t{at}",
+      aggregate: aggregates[at],
+    }),
+  }
+}
+
+pub fn install(summary: Summary) -> Statements {
+  statements = generate(summary)
+  run_all(statements.install())
+  statements
+}
+
+pub fn totals() -> List<Text> { query("SELECT * FROM totals").sorted() }

@@ -1,0 +1,31 @@
+#!/usr/bin/env python3
+"""Answers the tests' Sqlite port from a real database in memory, which is new for each test."""
+
+import json
+import sqlite3
+import sys
+
+
+def shown(value):
+    if value is None:
+        return "NULL"
+    if isinstance(value, bytes):
+        return f"x'{value.hex()}'"
+    return f"'{value}'" if isinstance(value, str) else repr(value)
+
+
+def execute(database, statement):
+    try:
+        return {"rows": [[" ".join(map(shown, row)) for row in database.execute(statement)]]}
+    except sqlite3.Error as error:
+        return {"refused": [str(error)]}
+
+
+for line in sys.stdin:
+    request = json.loads(line)
+    if "reset" in request:
+        database = sqlite3.connect(":memory:", isolation_level=None)
+        answer = None
+    else:
+        answer = execute(database, *request["args"])
+    print(json.dumps({"ok": answer}), flush=True)
