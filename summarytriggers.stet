@@ -7,6 +7,7 @@ import ./src/description
 import ./src/plan { Plan }
 import ./src/recount
 import ./src/schema
+import ./src/triggers
 
 pub type Aggregate = description.Aggregate
 pub type Column = description.Column
@@ -22,6 +23,7 @@ pub data Statements {
   create_indexes: List<Text>,
   // Replaces whatever the summary holds, so it also mends one that has gone wrong.
   fill: List<Text>,
+  create_triggers: List<Text>,
 }
 
 pub fn generate(summary: Summary) -> Statements fails Problem {
@@ -30,9 +32,12 @@ pub fn generate(summary: Summary) -> Statements fails Problem {
     create_table: schema.create_table(planned),
     create_indexes: schema.create_indexes(planned),
     fill: recount.fill(planned),
+    create_triggers: triggers.create_triggers(planned),
   }
 }
 
 // All that sets the summary up, in order. Run it in one transaction, or a write that comes between
 // the fill and the triggers will be missed.
-pub fn Statements.install(self) -> List<Text> { [@create_table] + @create_indexes + @fill }
+pub fn Statements.install(self) -> List<Text> {
+  [@create_table] + @create_indexes + @fill + @create_triggers
+}

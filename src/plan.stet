@@ -63,3 +63,23 @@ pub fn Upkeep.kind(self) -> Kind {
     :row_count | :value_count(_) => :integer
   }
 }
+
+pub fn Upkeep.column(self) -> Column? {
+  match self {
+    :row_count => none
+    :value_count(column) => column
+  }
+}
+
+// The source's columns whose values the summary is worked out from.
+pub fn Plan.read_columns(self) -> List<Column> {
+  var columns = List<Column>()
+  for column in @keys + @cells.filter_map(cell => cell.upkeep.column()) {
+    columns.push_unique(column)
+  }
+
+  columns
+}
+
+// The names that an UPDATE has to set in order to change the summary.
+pub fn Plan.watched_columns(self) -> List<Text> { @read_columns().map(column => column.name) }

@@ -1,0 +1,105 @@
+// The triggers. An insert adds a row to its group, a delete removes one, and an update removes the
+// old row and adds the new.
+//
+// They don't rely on firing in order. If another trigger or a cascade changes a row that was just
+// written, its removal can arrive before its addition. So a removal may open a group and take its
+// counts below zero, and a group is closed only when everything in it has canceled out.
+
+import ./plan { Cell, Plan }
+import ./quote
+import ./terms { Row, column_names, helper_name, listed }
+
+table Direction | row: Row | sign: Str {
+  adding        | :after   | "+"
+  removing      | :before  | "-"
+}
+
+pub fn create_triggers(plan: Plan) -> List<Text> {
+  var triggers: List<Text> = [
+    trigger(plan, "insert", "INSERT", [:adding]),
+    trigger(plan, "delete", "DELETE", [:removing]),
+  ]
+
+  // If the summary is only a count of all the rows, no update can change it.
+  watched = plan.watched_columns()
+  if not watched.is_empty() {
+    event = "UPDATE OF {watched.map(name => quote.name(name)).join(", ")}"
+    triggers.push(trigger(plan, "update", event, [:removing, :adding], has_changed(plan)))
+  }
+
+  triggers
+}
+
+// Groups are closed last, so that a group's only row can be updated without the group vanishing.
+fn trigger(plan: Plan, role: Str, event: Str, directions: [Direction], when: Str? = none) -> Text {
+  var steps = List<Text>()
+  for direction in directions {
+    steps.push(open_group(plan, direction.row))
+    steps.push(adjust_group(plan, direction))
+  }
+
+  for direction in directions { steps.push(close_group(plan, direction.row)) }
+
+  var sql = "CREATE TRIGGER {helper_name(plan, role)}\nAFTER {event} ON {quote.name(plan.source)}\n"
+  if when is some(condition) { sql.add("WHEN {condition}\n") }
+  sql + "BEGIN\n{steps.map(step => "  {step};\n").join("\n")}END"
+}
+
+// UPDATE OF also fires when a column is set to the value that it had.
+fn has_changed(plan: Plan) -> Text {
+  columns = plan.read_columns()
+  before = columns.map(column => Row.before.collated(column)).join(", ")
+  after = columns.map(column => Row.after.value(column)).join(", ")
+  "({before})\n  IS NOT ({after})"
+}
+
+// This isn't an upsert, since a unique index never sees a conflict between NULLs.
+fn open_group(plan: Plan, row: Row) -> Text {
+  summary = quote.name(plan.name)
+  values = plan.keys.map(key => row.value(key)) + plan.cells.map(cell => empty_value(cell))
+  """
+    INSERT INTO {summary} ({column_names(plan).join(", ")})
+      SELECT {values.join(", ")}
+      WHERE NOT EXISTS (SELECT 1 FROM {summary}{where_all(is_group_of(plan, row), " ")})
+    """
+}
+
+fn empty_value(cell: Cell) -> Text {
+  match cell.upkeep {
+    :row_count | :value_count(_) => "0"
+  }
+}
+
+fn adjust_group(plan: Plan, direction: Direction) -> Text {
+  changes = plan.cells.map(cell => "{quote.name(cell.name)} = {adjusted(cell, direction)}")
+  conditions = is_group_of(plan, direction.row)
+  "UPDATE {quote.name(plan.name)} SET\n{listed(changes, "    ")}{where_all(conditions)}"
+}
+
+fn adjusted(cell: Cell, direction: Direction) -> Text {
+  stored = quote.name(cell.name)
+  match cell.upkeep {
+    :row_count => "{stored} {direction.sign} 1"
+    :value_count(column) => "{stored} {direction.sign} ({direction.row.value(column)} IS NOT NULL)"
+  }
+}
+
+fn close_group(plan: Plan, row: Row) -> Text {
+  conditions = is_group_of(plan, row) + plan.cells.map(cell => has_canceled_out(cell))
+  "DELETE FROM {quote.name(plan.name)}{where_all(conditions)}"
+}
+
+fn has_canceled_out(cell: Cell) -> Text {
+  match cell.upkeep {
+    :row_count | :value_count(_) => "{quote.name(cell.name)} = 0"
+  }
+}
+
+// The conditions that pick the row's group from the summary. Unlike =, IS matches NULL with NULL.
+fn is_group_of(plan: Plan, row: Row) -> List<Text> {
+  plan.keys.map(key => "{quote.name(key.name)} IS {row.value(key)}")
+}
+
+fn where_all(conditions: [Text], lead: Str = "\n  ") -> Text {
+  if conditions.is_empty() { "" } else { "{lead}WHERE {conditions.join(" AND ")}" }
+}

@@ -1,0 +1,131 @@
+// Makes up a summary and a history of writes, and after each write compares the summary with a
+// plain query that adds the source up from scratch. That query uses none of the package's code.
+
+import random
+import summarytriggers { Aggregate, Summary }
+
+import ./database { Sqlite, create_orders, install, orders, query, run, summary_of }
+
+with Sqlite = process("sqlite.py")
+
+// There are few values, so that rows often share a group or tie.
+table Field | values: Str {
+  customer  | "NULL 'ann' 'ANN' 'bo'"
+  email     | "NULL 'a' 'A' 'B' 'c'"
+  status    | "NULL 'paid' 'Paid' 'open'"
+  cents     | "NULL -3 0 3 7"
+  items     | "-1 0 1 2"
+  weight    | "NULL -0.5 0.25 2.0"
+  tag       | "NULL x'' x'00' x'ff'"
+}
+
+fn pick<T: Owned + Copy>(edit rng: random.Rng, choices: [T]) -> T {
+  choices[rng.below(choices.size)]
+}
+
+fn any_value(edit rng: random.Rng, field: Field) -> Text {
+  pick(edit rng, field.values.words().map(word => "{word}"))
+}
+
+fn any_aggregate(edit rng: random.Rng) -> Aggregate {
+  name = pick(edit rng, orders.columns).name
+  pick<Aggregate>(edit rng, [:count_rows, :count(name)])
+}
+
+fn any_summary(edit rng: random.Rng) -> Summary {
+  var fields = copy Field.all
+  rng.shuffle(edit fields)
+  group_by = fields[..rng.below(3)].map(field => field.name)
+  aggregates = List.filled_by(rng.below(6), _ => any_aggregate(edit rng))
+  summary_of(group_by, aggregates)
+}
+
+fn any_assignment(edit rng: random.Rng) -> Text {
+  field = pick(edit rng, Field.all)
+  "{field.name} = {any_value(edit rng, field)}"
+}
+
+fn any_match(edit rng: random.Rng) -> Text {
+  if rng.below(3) > 0 { return "id = {rng.below(12)}" }
+  field = pick(edit rng, Field.all)
+  "{field.name} IS {any_value(edit rng, field)}"
+}
+
+fn any_row(edit rng: random.Rng) -> Text {
+  "({rng.below(12)}, {Field.all.map(field => any_value(edit rng, field)).join(", ")})"
+}
+
+fn any_write(edit rng: random.Rng) -> Text {
+  match rng.below(8) {
+    0..=1 => "INSERT OR IGNORE INTO orders VALUES {any_row(edit rng)}, {any_row(edit rng)}"
+    2 => "INSERT INTO orders VALUES {any_row(edit rng)} ON CONFLICT DO UPDATE SET {any_assignment(edit rng)}"
+    3 => "DELETE FROM orders WHERE {any_match(edit rng)}"
+    4 => "UPDATE OR IGNORE orders SET id = {rng.below(12)} WHERE {any_match(edit rng)}"
+    else => {
+      changes = List.filled_by(1 + rng.below(3), _ => any_assignment(edit rng))
+      "UPDATE orders SET {changes.join(", ")} WHERE {any_match(edit rng)}"
+    }
+  }
+}
+
+// SQLite fires the newest trigger first, so these change a row before the summary has heard of it.
+fn add_meddling_triggers(edit rng: random.Rng) {
+  for name, event in ["INSERT", "INSERT", "UPDATE"] {
+    action = if rng.below(4) == 0 {
+      "DELETE FROM orders"
+    } else {
+      "UPDATE orders SET {any_assignment(edit rng)}"
+    }
+
+    run("""
+      CREATE TRIGGER meddle_{name} AFTER {event} ON orders WHEN NEW.id % 3 <> {name}
+      BEGIN {action} WHERE id = NEW.id; END
+      """)
+  }
+}
+
+// Any spelling may stand for emails that differ only in case.
+fn shown(term: Str, column: Str) -> Text {
+  if column == "email" { "lower({term})" } else { term }
+}
+
+fn from_scratch(summary: Summary) -> List<Text> {
+  var terms = summary.group_by.map(name => shown(name, name))
+  for total in summary.totals {
+    terms.push(match total.aggregate {
+      :count_rows => "count(*)"
+      :count(name) => "count({name})"
+    })
+  }
+
+  groups = (summary.group_by + ["'all'"]).join(", ")
+  query("SELECT {(terms + ["'end'"]).join(", ")} FROM orders GROUP BY {groups}").sorted()
+}
+
+fn as_stored(summary: Summary) -> List<Text> {
+  var terms = summary.group_by.map(name => shown(name, name))
+  for total in summary.totals { terms.push(total.name) }
+  query("SELECT {(terms + ["'end'"]).join(", ")} FROM totals").sorted()
+}
+
+fn try_history(seed: u64, has_meddlers: Bool) {
+  var rng = random.new(seed)
+  create_orders()
+  for _ in 0..rng.below(10) { run(any_write(edit rng)) }
+
+  summary = any_summary(edit rng)
+  _ = install(summary)
+  if has_meddlers { add_meddling_triggers(edit rng) }
+  expect as_stored(summary) == from_scratch(summary)
+
+  for _ in 0..60 {
+    run(any_write(edit rng))
+    expect as_stored(summary) == from_scratch(summary)
+  }
+}
+
+test "the summary is right after every write" (seed: u64) { try_history(seed, has_meddlers: false) }
+
+test "it's still right when other triggers change the rows first" (seed: u64) {
+  try_history(seed, has_meddlers: true)
+}
