@@ -16,7 +16,7 @@ pub data Column { name: Text, kind: Kind, is_nullable: Bool = true }
 pub data Source { name: Text, columns: List<Column> }
 
 // As in SQL, all but `count_rows` name a column and pass over its NULLs.
-pub type Aggregate = count_rows | count(Text)
+pub type Aggregate = count_rows | count(Text) | sum(Text)
 
 // One column of the summary table.
 pub data Total { name: Text, aggregate: Aggregate }
@@ -30,7 +30,11 @@ pub data Summary {
 }
 
 // Why a description was refused. Each case holds the name that's at fault.
-pub type Problem = unusable_name(Text) | duplicate_name(Text) | unknown_column(Text)
+pub type Problem =
+  | unusable_name(Text)
+  | duplicate_name(Text)
+  | unknown_column(Text)
+  | cannot_sum(Text)
 
 Problem is Shown {
   fn text(self) -> Text {
@@ -38,6 +42,7 @@ Problem is Shown {
       :unusable_name(name) => "\"{name}\" is empty, holds a NUL or is reserved by SQLite"
       :duplicate_name(name) => "the name \"{name}\" is used twice, and SQLite ignores case in names"
       :unknown_column(name) => "the source has no column \"{name}\""
+      :cannot_sum(name) => "the column \"{name}\" doesn't hold numbers, so it can't be summed"
     }
   }
 }

@@ -2,7 +2,7 @@
 
 import ./description { Aggregate, Column, Kind, Problem, Source, Summary }
 
-pub type Upkeep = row_count | value_count(Column)
+pub type Upkeep = row_count | value_count(Column) | integer_sum(Column)
 
 // A column of the summary table, other than a grouping column.
 pub data Cell { name: Text, upkeep: Upkeep, is_hidden: Bool }
@@ -40,14 +40,30 @@ fn choose_upkeep(source: Source, aggregate: Aggregate) -> Upkeep fails Problem {
   match aggregate {
     :count_rows => :row_count
     :count(name) => :value_count(source.column(name))
+    :sum(name) => {
+      column = source.column(name)
+      match column.kind {
+        :integer => :integer_sum(column)
+        :real | :text | :text_no_case | :blob => fail :cannot_sum(name)
+      }
+    }
   }
 }
 
-// Only a count of rows can tell that a group has been emptied.
+// Only a count of rows can tell that a group has been emptied, and only a count of values can tell
+// a sum of 0 from a sum of nothing, which is NULL.
 fn with_hidden_counts(asked: [Cell], prefix: Str) -> List<Cell> {
   var cells = copy asked
   if not cells.any(cell => cell.upkeep == :row_count) {
     cells.push(Cell { name: "{prefix}rows", upkeep: :row_count, is_hidden: true })
+  }
+
+  for cell in asked {
+    :integer_sum(column) = cell.upkeep else continue
+    upkeep = Upkeep.value_count(column)
+    if column.is_nullable and not cells.any(other => other.upkeep == upkeep) {
+      cells.push(Cell { name: "{prefix}count_{column.name}", upkeep, is_hidden: true })
+    }
   }
 
   cells
@@ -60,15 +76,21 @@ fn unused_prefix(names: [Text]) -> Text {
 
 pub fn Upkeep.kind(self) -> Kind {
   match self {
-    :row_count | :value_count(_) => :integer
+    :row_count | :value_count(_) | :integer_sum(_) => :integer
   }
 }
 
 pub fn Upkeep.column(self) -> Column? {
   match self {
     :row_count => none
-    :value_count(column) => column
+    :value_count(column) | :integer_sum(column) => column
   }
+}
+
+// The cell that counts the values of a nullable column that's summed.
+pub fn Plan.count_of(self, column: Column) -> Cell {
+  @cells.first_where(cell => cell.upkeep == :value_count(column))
+    else panic("every sum of a nullable column has a count")
 }
 
 // The source's columns whose values the summary is worked out from.

@@ -2,7 +2,11 @@ import ./description { Total }
 
 const orders = Source {
   name: "orders",
-  columns: [Column { name: "customer", kind: :text }, Column { name: "cents", kind: :integer }],
+  columns: [
+    Column { name: "customer", kind: :text },
+    Column { name: "cents", kind: :integer },
+    Column { name: "items", kind: :integer, is_nullable: false },
+  ],
 }
 
 fn summary_of(totals: [(Str, Aggregate)]) -> Summary {
@@ -22,6 +26,16 @@ test "rows are counted in a hidden column unless the caller counts them" {
   expect hidden_names([("n", :count_rows)]) == []
   expect hidden_names([("n", :count("cents"))]) == ["_rows"]
   expect hidden_names([]) == ["_rows"]
+}
+
+test "a sum gets a hidden count only if its column is nullable and isn't counted already" {
+  expect hidden_names([("a", :sum("cents")), ("b", :sum("cents"))]) == ["_rows", "_count_cents"]
+  expect hidden_names([("a", :sum("cents")), ("n", :count("cents"))]) == ["_rows"]
+  expect hidden_names([("a", :sum("items"))]) == ["_rows"]
+}
+
+test "text can't be summed" {
+  expect Plan.new(summary_of([("a", :sum("customer"))])) fails :cannot_sum("customer")
 }
 
 test "a hidden name keeps clear of the caller's" {

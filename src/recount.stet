@@ -30,5 +30,9 @@ fn aggregate(upkeep: Upkeep) -> Text {
   match upkeep {
     :row_count => "count(*)"
     :value_count(column) => "count({Row.source.value(column)})"
+    :integer_sum(column) => {
+      sum = "sum({Row.source.value(column)})"
+      "CASE WHEN min({Row.source.is_summable(column)}) THEN {sum} ELSE 'not all integers' END"
+    }
   }
 }

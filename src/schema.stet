@@ -1,14 +1,22 @@
 // The summary table and its indexes.
 
 import ./description { Kind }
-import ./plan { Plan }
+import ./plan { Cell, Plan }
 import ./quote
-import ./terms { helper_name, key_names, listed }
+import ./terms { helper_name, key_names, listed, unsummable_message }
 
 pub fn create_table(plan: Plan) -> Text {
   keys = plan.keys.map(key => definition(key.name, key.kind))
   cells = plan.cells.map(cell => definition(cell.name, cell.upkeep.kind()))
-  "CREATE TABLE {quote.name(plan.name)} (\n{listed(keys + cells)}\n)"
+  constraints = plan.cells.filter_map(cell => constraint(plan, cell))
+  "CREATE TABLE {quote.name(plan.name)} (\n{listed(keys + cells + constraints)}\n)"
+}
+
+// This is what stops the fill when the source already holds something that can't be summed.
+fn constraint(plan: Plan, cell: Cell) -> Text? {
+  :integer_sum(column) = cell.upkeep else return none
+  name = quote.name(unsummable_message(plan, column))
+  "CONSTRAINT {name}\n    CHECK (typeof({quote.name(cell.name)}) IN ('integer', 'null'))"
 }
 
 fn definition(name: Str, kind: Kind) -> Text {

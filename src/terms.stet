@@ -17,6 +17,15 @@ pub fn Row.value(self, column: Column) -> Text { "{@alias}.{quote.name(column.na
 // The value, for comparing, sorting or grouping.
 pub fn Row.collated(self, column: Column) -> Text { "{@value(column)}{column.kind.collation}" }
 
+// Outside a STRICT table, SQLite lets an INTEGER column hold anything.
+pub fn Row.is_summable(self, column: Column) -> Text {
+  "typeof({@value(column)}) {if column.is_nullable { "IN ('integer', 'null')" } else { "= 'integer'" }}"
+}
+
+pub fn unsummable_message(plan: Plan, column: Column) -> Text {
+  "{plan.name} can't sum a value of {column.name} that isn't an integer"
+}
+
 pub fn from_source(plan: Plan) -> Text { "FROM {quote.name(plan.source)} AS {Row.source.alias}" }
 
 // The name of an index, a trigger or another helper that belongs to the summary.

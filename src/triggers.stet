@@ -5,9 +5,10 @@
 // written, its removal can arrive before its addition. So a removal may open a group and take its
 // counts below zero, and a group is closed only when everything in it has canceled out.
 
+import ./description { Column }
 import ./plan { Cell, Plan }
 import ./quote
-import ./terms { Row, column_names, helper_name, listed }
+import ./terms { Row, column_names, helper_name, listed, unsummable_message }
 
 table Direction | row: Row | sign: Str {
   adding        | :after   | "+"
@@ -35,6 +36,7 @@ fn trigger(plan: Plan, role: Str, event: Str, directions: [Direction], when: Str
   var steps = List<Text>()
   for direction in directions {
     steps.push(open_group(plan, direction.row))
+    if refuse_inexact_sums(plan, direction) is some(step) { steps.push(step) }
     steps.push(adjust_group(plan, direction))
   }
 
@@ -67,21 +69,61 @@ fn open_group(plan: Plan, row: Row) -> Text {
 fn empty_value(cell: Cell) -> Text {
   match cell.upkeep {
     :row_count | :value_count(_) => "0"
+    :integer_sum(_) => "NULL"
   }
 }
 
+// SQLite's + turns to floating point when it overflows, and takes text for 0. The table's CHECK
+// can't be left to catch that, since under INSERT OR IGNORE it would skip the adjustment and keep
+// the row.
+fn refuse_inexact_sums(plan: Plan, direction: Direction) -> Text? {
+  var cases = ""
+  for cell in plan.cells {
+    :integer_sum(column) = cell.upkeep else continue
+    cases.add(refusal("NOT {direction.row.is_summable(column)}", unsummable_message(plan, column)))
+    cases.add(
+      refusal(
+        "typeof({new_sum(cell, column, direction)}) = 'real'",
+        "integer overflow in {plan.name}.{cell.name}",
+      )
+    )
+  }
+
+  if cases.is_empty() { return none }
+  "SELECT CASE\n{cases}  END FROM {quote.name(plan.name)}{where_all(is_group_of(plan, direction.row))}"
+}
+
+fn refusal(condition: Str, message: Str) -> Text {
+  "    WHEN {condition}\n      THEN RAISE(ABORT, {quote.text(message)})\n"
+}
+
 fn adjust_group(plan: Plan, direction: Direction) -> Text {
-  changes = plan.cells.map(cell => "{quote.name(cell.name)} = {adjusted(cell, direction)}")
+  changes = plan.cells.map(cell => "{quote.name(cell.name)} = {adjusted(plan, cell, direction)}")
   conditions = is_group_of(plan, direction.row)
   "UPDATE {quote.name(plan.name)} SET\n{listed(changes, "    ")}{where_all(conditions)}"
 }
 
-fn adjusted(cell: Cell, direction: Direction) -> Text {
-  stored = quote.name(cell.name)
+fn adjusted(plan: Plan, cell: Cell, direction: Direction) -> Text {
   match cell.upkeep {
-    :row_count => "{stored} {direction.sign} 1"
-    :value_count(column) => "{stored} {direction.sign} ({direction.row.value(column)} IS NOT NULL)"
+    :row_count => "{quote.name(cell.name)} {direction.sign} 1"
+    :value_count(column) => new_count(cell, column, direction)
+    :integer_sum(column) => {
+      sum = new_sum(cell, column, direction)
+      if not column.is_nullable { return sum }
+
+      // A sum of no values is NULL, but only once it has canceled out to 0.
+      count = new_count(plan.count_of(column), column, direction)
+      "nullif({sum},\n      CASE WHEN {count} = 0 THEN 0 END)"
+    }
   }
+}
+
+fn new_count(cell: Cell, column: Column, direction: Direction) -> Text {
+  "{quote.name(cell.name)} {direction.sign} ({direction.row.value(column)} IS NOT NULL)"
+}
+
+fn new_sum(cell: Cell, column: Column, direction: Direction) -> Text {
+  "ifnull({quote.name(cell.name)}, 0) {direction.sign} ifnull({direction.row.value(column)}, 0)"
 }
 
 fn close_group(plan: Plan, row: Row) -> Text {
@@ -92,6 +134,7 @@ fn close_group(plan: Plan, row: Row) -> Text {
 fn has_canceled_out(cell: Cell) -> Text {
   match cell.upkeep {
     :row_count | :value_count(_) => "{quote.name(cell.name)} = 0"
+    :integer_sum(_) => "ifnull({quote.name(cell.name)}, 0) = 0"
   }
 }
 

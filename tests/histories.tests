@@ -29,7 +29,8 @@ fn any_value(edit rng: random.Rng, field: Field) -> Text {
 
 fn any_aggregate(edit rng: random.Rng) -> Aggregate {
   name = pick(edit rng, orders.columns).name
-  pick<Aggregate>(edit rng, [:count_rows, :count(name)])
+  number = pick(edit rng, ["cents", "items"])
+  pick<Aggregate>(edit rng, [:count_rows, :count(name), :sum(number)])
 }
 
 fn any_summary(edit rng: random.Rng) -> Summary {
@@ -95,6 +96,7 @@ fn from_scratch(summary: Summary) -> List<Text> {
     terms.push(match total.aggregate {
       :count_rows => "count(*)"
       :count(name) => "count({name})"
+      :sum(name) => "sum({name})"
     })
   }
 

@@ -1,0 +1,56 @@
+import ./database { Refused, Sqlite, create_orders, install, query, run, summary_of, totals }
+
+with Sqlite = process("sqlite.py")
+
+test "a sum that cancels out is 0, and a sum of no values is NULL" {
+  create_orders()
+  _ = install(summary_of(["customer"], [:sum("cents")]))
+  run("INSERT INTO orders (customer, cents) VALUES ('ann', 5), ('ann', -5), ('ann', NULL)")
+  expect totals() == ["'ann' 0 3 2"]
+
+  run("DELETE FROM orders WHERE cents IS NOT NULL")
+  expect totals() == ["'ann' NULL 1 0"]
+}
+
+test "a write that would overflow a sum is undone, whatever it says to do on a conflict" {
+  policy = each("", "OR IGNORE", "OR FAIL")
+  (limit, step) = each((Int.max_value(), 1), (Int.min_value(), -1))
+  create_orders()
+  _ = install(summary_of([], [:count_rows, :sum("items")]))
+  run("INSERT INTO orders (items) VALUES ({limit - step}), ({step})")
+  expect Sqlite.execute("INSERT {policy} INTO orders (items) VALUES (0), ({step})")
+    == :refused("integer overflow in totals.t1")
+
+  expect totals() == ["2 {limit}"]
+  expect query("SELECT count(*) FROM orders") == ["2"]
+}
+
+const not_an_integer = "totals can't sum a value of cents that isn't an integer"
+
+test "a value that isn't an integer can't be written to a column that's summed" {
+  value = each("1.5", "'12 apples'", "x'31'")
+  create_orders()
+  _ = install(summary_of([], [:sum("cents")]))
+  run("INSERT INTO orders (cents) VALUES ('7')")
+  expect run("INSERT OR IGNORE INTO orders (cents) VALUES ({value})") fails Refused {
+    message: not_an_integer,
+  }
+
+  expect run("UPDATE orders SET cents = {value}") fails Refused { message: not_an_integer }
+  expect totals() == ["7 1 1"]
+}
+
+test "the fill refuses such a value too" {
+  create_orders()
+  run("INSERT INTO orders (cents) VALUES {each("(0.5), (0.5)", "(1), ('none')")}")
+  expect install(summary_of([], [:sum("cents")])) fails Refused {
+    message: "CHECK constraint failed: {not_an_integer}",
+  }
+}
+
+test "a NULL is refused in a summed column that was described as having none" {
+  run("CREATE TABLE orders (id INTEGER PRIMARY KEY, items INTEGER)")
+  _ = install(summary_of([], [:sum("items")]))
+  expect Sqlite.execute("INSERT INTO orders (items) VALUES (NULL)")
+    == :refused("totals can't sum a value of items that isn't an integer")
+}
