@@ -16,7 +16,7 @@ pub data Column { name: Text, kind: Kind, is_nullable: Bool = true }
 pub data Source { name: Text, columns: List<Column> }
 
 // As in SQL, all but `count_rows` name a column and pass over its NULLs.
-pub type Aggregate = count_rows | count(Text) | sum(Text)
+pub type Aggregate = count_rows | count(Text) | sum(Text) | min(Text) | max(Text)
 
 // One column of the summary table.
 pub data Total { name: Text, aggregate: Aggregate }

@@ -1,8 +1,15 @@
 // Decides which columns the summary table has, and how each is kept current.
 
 import ./description { Aggregate, Column, Kind, Problem, Source, Summary }
+import ./extreme { Extreme }
 
-pub type Upkeep = row_count | value_count(Column) | integer_sum(Column)
+pub type Upkeep =
+  // These are adjusted by a difference.
+  | row_count
+  | value_count(Column)
+  | integer_sum(Column)
+  // This takes a fresh look at the group when a value that reaches it comes or goes.
+  | extreme(Extreme, Column)
 
 // A column of the summary table, other than a grouping column.
 pub data Cell { name: Text, upkeep: Upkeep, is_hidden: Bool }
@@ -47,6 +54,8 @@ fn choose_upkeep(source: Source, aggregate: Aggregate) -> Upkeep fails Problem {
         :real | :text | :text_no_case | :blob => fail :cannot_sum(name)
       }
     }
+    :min(name) => :extreme(:smallest, source.column(name))
+    :max(name) => :extreme(:largest, source.column(name))
   }
 }
 
@@ -77,13 +86,21 @@ fn unused_prefix(names: [Text]) -> Text {
 pub fn Upkeep.kind(self) -> Kind {
   match self {
     :row_count | :value_count(_) | :integer_sum(_) => :integer
+    :extreme(_, column) => column.kind
   }
 }
 
 pub fn Upkeep.column(self) -> Column? {
   match self {
     :row_count => none
-    :value_count(column) | :integer_sum(column) => column
+    :value_count(column) | :integer_sum(column) | :extreme(_, column) => column
+  }
+}
+
+pub fn Upkeep.takes_fresh_looks(self) -> Bool {
+  match self {
+    :row_count | :value_count(_) | :integer_sum(_) => false
+    :extreme(_, _) => true
   }
 }
 

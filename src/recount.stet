@@ -23,7 +23,7 @@ fn select_totals(plan: Plan) -> Text {
     plan.keys.map(key => Row.source.collated(key)).join(", ")
   }
 
-  "SELECT\n{listed(keys + totals)}\n{from_source(plan)}\nGROUP BY {groups}"
+  "SELECT\n{listed(keys + totals)}\n{from_source(plan, :source)}\nGROUP BY {groups}"
 }
 
 fn aggregate(upkeep: Upkeep) -> Text {
@@ -34,5 +34,6 @@ fn aggregate(upkeep: Upkeep) -> Text {
       sum = "sum({Row.source.value(column)})"
       "CASE WHEN min({Row.source.is_summable(column)}) THEN {sum} ELSE 'not all integers' END"
     }
+    :extreme(extreme, column) => "{extreme.function}({Row.source.collated(column)})"
   }
 }

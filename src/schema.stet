@@ -1,6 +1,6 @@
 // The summary table and its indexes.
 
-import ./description { Kind }
+import ./description { Column, Kind }
 import ./plan { Cell, Plan }
 import ./quote
 import ./terms { helper_name, key_names, listed, unsummable_message }
@@ -24,7 +24,32 @@ fn definition(name: Str, kind: Kind) -> Text {
 }
 
 pub fn create_indexes(plan: Plan) -> List<Text> {
-  if plan.keys.is_empty() { return [] }
+  by_value = looked_at_columns(plan).map(column => value_index(plan, column))
+  if plan.keys.is_empty() { by_value } else { [group_index(plan)] + by_value }
+}
+
+fn group_index(plan: Plan) -> Text {
   columns = key_names(plan).join(", ")
-  ["CREATE UNIQUE INDEX {helper_name(plan, "groups")} ON {quote.name(plan.name)} ({columns})"]
+  "CREATE UNIQUE INDEX {helper_name(plan, "groups")} ON {quote.name(plan.name)} ({columns})"
+}
+
+fn looked_at_columns(plan: Plan) -> List<Column> {
+  var columns = List<Column>()
+  for cell in plan.cells {
+    if cell.upkeep.takes_fresh_looks() and cell.upkeep.column() is some(column) {
+      columns.push_unique(column)
+    }
+  }
+
+  columns
+}
+
+// Without this, each fresh look would read the whole source table.
+fn value_index(plan: Plan, column: Column) -> Text {
+  sorted_by = (plan.keys + [column]).map(each => "{quote.name(each.name)}{each.kind.collation}")
+  """
+    CREATE INDEX {helper_name(plan, "by_{column.name}")}
+    ON {quote.name(plan.source)} ({sorted_by.join(", ")})
+    WHERE {quote.name(column.name)} IS NOT NULL
+    """
 }

@@ -4,9 +4,11 @@ import ./description { Column }
 import ./plan { Plan }
 import ./quote
 
-// A row that a statement can read: one of the source table's, or the one that a trigger fired for.
+// A row that a statement can read: one of the source table's, another in the same group, or the one
+// that a trigger fired for.
 pub table Row | alias: Str {
   source      | "source"
+  member      | "member"
   before      | "OLD"
   after       | "NEW"
 }
@@ -26,7 +28,19 @@ pub fn unsummable_message(plan: Plan, column: Column) -> Text {
   "{plan.name} can't sum a value of {column.name} that isn't an integer"
 }
 
-pub fn from_source(plan: Plan) -> Text { "FROM {quote.name(plan.source)} AS {Row.source.alias}" }
+pub fn from_source(plan: Plan, row: Row) -> Text { "FROM {quote.name(plan.source)} AS {row.alias}" }
+
+// Selects a column's values in the group that `row` belongs to, in order. The conditions match
+// those of the column's index in schema.stet, so that SQLite can use it.
+pub fn group_values(plan: Plan, column: Column, row: Row, order: Str) -> Text {
+  value = Row.member.value(column)
+  conditions =
+    plan.keys.map(key => "{Row.member.collated(key)} IS {row.value(key)}") + ["{value} IS NOT NULL"]
+  """
+    SELECT {value} AS value {from_source(plan, :member)}{where_all(conditions, "\n      ")}
+          ORDER BY {Row.member.collated(column)} {order}
+    """
+}
 
 // The name of an index, a trigger or another helper that belongs to the summary.
 pub fn helper_name(plan: Plan, role: Str) -> Text { quote.name("{plan.name}__{role}") }
@@ -40,4 +54,8 @@ pub fn column_names(plan: Plan) -> List<Text> {
 // Puts each item on a line of its own.
 pub fn listed(items: [Text], margin: Str = "  ") -> Text {
   items.map(item => "{margin}{item}").join(",\n")
+}
+
+pub fn where_all(conditions: [Text], lead: Str = "\n  ") -> Text {
+  if conditions.is_empty() { "" } else { "{lead}WHERE {conditions.join(" AND ")}" }
 }

@@ -6,9 +6,12 @@
 // counts below zero, and a group is closed only when everything in it has canceled out.
 
 import ./description { Column }
+import ./extreme { Extreme }
 import ./plan { Cell, Plan }
 import ./quote
-import ./terms { Row, column_names, helper_name, listed, unsummable_message }
+import ./terms {
+  Row, column_names, group_values, helper_name, listed, unsummable_message, where_all,
+}
 
 table Direction | row: Row | sign: Str {
   adding        | :after   | "+"
@@ -69,7 +72,7 @@ fn open_group(plan: Plan, row: Row) -> Text {
 fn empty_value(cell: Cell) -> Text {
   match cell.upkeep {
     :row_count | :value_count(_) => "0"
-    :integer_sum(_) => "NULL"
+    :integer_sum(_) | :extreme(_, _) => "NULL"
   }
 }
 
@@ -115,7 +118,30 @@ fn adjusted(plan: Plan, cell: Cell, direction: Direction) -> Text {
       count = new_count(plan.count_of(column), column, direction)
       "nullif({sum},\n      CASE WHEN {count} = 0 THEN 0 END)"
     }
+    :extreme(extreme, column) => new_extreme(plan, cell, extreme, column, direction)
   }
+}
+
+fn new_extreme(
+  plan: Plan,
+  cell: Cell,
+  extreme: Extreme,
+  column: Column,
+  direction: Direction,
+) -> Text {
+  comparison = match direction {
+    :adding => extreme.stale_on_adding()
+    :removing => extreme.stale_on_removing()
+  }
+
+  is_stale = "{direction.row.collated(column)} {comparison.operator} {quote.name(cell.name)}"
+  fresh_look(cell, is_stale, "{group_values(plan, column, direction.row, extreme.order)} LIMIT 1")
+}
+
+// A group that was just opened holds NULL, and so always gets a look.
+fn fresh_look(cell: Cell, is_stale: Str, query: Str) -> Text {
+  stored = quote.name(cell.name)
+  "CASE WHEN {stored} IS NULL OR {is_stale} THEN (\n      {query}\n    ) ELSE {stored} END"
 }
 
 fn new_count(cell: Cell, column: Column, direction: Direction) -> Text {
@@ -127,22 +153,19 @@ fn new_sum(cell: Cell, column: Column, direction: Direction) -> Text {
 }
 
 fn close_group(plan: Plan, row: Row) -> Text {
-  conditions = is_group_of(plan, row) + plan.cells.map(cell => has_canceled_out(cell))
+  conditions = is_group_of(plan, row) + plan.cells.filter_map(cell => has_canceled_out(cell))
   "DELETE FROM {quote.name(plan.name)}{where_all(conditions)}"
 }
 
-fn has_canceled_out(cell: Cell) -> Text {
+fn has_canceled_out(cell: Cell) -> Text? {
   match cell.upkeep {
     :row_count | :value_count(_) => "{quote.name(cell.name)} = 0"
     :integer_sum(_) => "ifnull({quote.name(cell.name)}, 0) = 0"
+    :extreme(_, _) => none
   }
 }
 
 // The conditions that pick the row's group from the summary. Unlike =, IS matches NULL with NULL.
 fn is_group_of(plan: Plan, row: Row) -> List<Text> {
   plan.keys.map(key => "{quote.name(key.name)} IS {row.value(key)}")
-}
-
-fn where_all(conditions: [Text], lead: Str = "\n  ") -> Text {
-  if conditions.is_empty() { "" } else { "{lead}WHERE {conditions.join(" AND ")}" }
 }

@@ -30,7 +30,7 @@ fn any_value(edit rng: random.Rng, field: Field) -> Text {
 fn any_aggregate(edit rng: random.Rng) -> Aggregate {
   name = pick(edit rng, orders.columns).name
   number = pick(edit rng, ["cents", "items"])
-  pick<Aggregate>(edit rng, [:count_rows, :count(name), :sum(number)])
+  pick<Aggregate>(edit rng, [:count_rows, :count(name), :sum(number), :min(name), :max(name)])
 }
 
 fn any_summary(edit rng: random.Rng) -> Summary {
@@ -97,6 +97,8 @@ fn from_scratch(summary: Summary) -> List<Text> {
       :count_rows => "count(*)"
       :count(name) => "count({name})"
       :sum(name) => "sum({name})"
+      :min(name) => shown("min({name})", name)
+      :max(name) => shown("max({name})", name)
     })
   }
 
@@ -106,7 +108,13 @@ fn from_scratch(summary: Summary) -> List<Text> {
 
 fn as_stored(summary: Summary) -> List<Text> {
   var terms = summary.group_by.map(name => shown(name, name))
-  for total in summary.totals { terms.push(total.name) }
+  for total in summary.totals {
+    terms.push(match total.aggregate {
+      :min(name) | :max(name) => shown(total.name, name)
+      else => total.name
+    })
+  }
+
   query("SELECT {(terms + ["'end'"]).join(", ")} FROM totals").sorted()
 }
 
