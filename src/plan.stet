@@ -10,6 +10,8 @@ pub type Upkeep =
   | integer_sum(Column)
   // This takes a fresh look at the group when a value that reaches it comes or goes.
   | extreme(Extreme, Column)
+  // This takes one for every value. A difference would leave its rounding error behind for good.
+  | real_sum(Column)
 
 // A column of the summary table, other than a grouping column.
 pub data Cell { name: Text, upkeep: Upkeep, is_hidden: Bool }
@@ -51,7 +53,8 @@ fn choose_upkeep(source: Source, aggregate: Aggregate) -> Upkeep fails Problem {
       column = source.column(name)
       match column.kind {
         :integer => :integer_sum(column)
-        :real | :text | :text_no_case | :blob => fail :cannot_sum(name)
+        :real => :real_sum(column)
+        :text | :text_no_case | :blob => fail :cannot_sum(name)
       }
     }
     :min(name) => :extreme(:smallest, source.column(name))
@@ -87,20 +90,21 @@ pub fn Upkeep.kind(self) -> Kind {
   match self {
     :row_count | :value_count(_) | :integer_sum(_) => :integer
     :extreme(_, column) => column.kind
+    :real_sum(_) => :real
   }
 }
 
 pub fn Upkeep.column(self) -> Column? {
   match self {
     :row_count => none
-    :value_count(column) | :integer_sum(column) | :extreme(_, column) => column
+    :value_count(column) | :integer_sum(column) | :extreme(_, column) | :real_sum(column) => column
   }
 }
 
 pub fn Upkeep.takes_fresh_looks(self) -> Bool {
   match self {
     :row_count | :value_count(_) | :integer_sum(_) => false
-    :extreme(_, _) => true
+    :extreme(_, _) | :real_sum(_) => true
   }
 }
 

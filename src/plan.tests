@@ -6,6 +6,7 @@ const orders = Source {
     Column { name: "customer", kind: :text },
     Column { name: "cents", kind: :integer },
     Column { name: "items", kind: :integer, is_nullable: false },
+    Column { name: "weight", kind: :real },
   ],
 }
 
@@ -32,6 +33,12 @@ test "a sum gets a hidden count only if its column is nullable and isn't counted
   expect hidden_names([("a", :sum("cents")), ("b", :sum("cents"))]) == ["_rows", "_count_cents"]
   expect hidden_names([("a", :sum("cents")), ("n", :count("cents"))]) == ["_rows"]
   expect hidden_names([("a", :sum("items"))]) == ["_rows"]
+}
+
+test "a sum of real numbers takes fresh looks, and so needs no count" {
+  cells = Plan.new(summary_of([("a", :sum("weight")), ("b", :sum("items"))])).cells
+  expect cells.map(cell => cell.upkeep.takes_fresh_looks()) == [true, false, false]
+  expect hidden_names([("a", :sum("weight"))]) == ["_rows"]
 }
 
 test "text can't be summed" {

@@ -2,7 +2,7 @@
 
 import ./plan { Plan, Upkeep }
 import ./quote
-import ./terms { Row, column_names, from_source, listed }
+import ./terms { Row, column_names, from_source, listed, ordered_sum }
 
 pub fn fill(plan: Plan) -> List<Text> {
   summary = quote.name(plan.name)
@@ -14,7 +14,7 @@ pub fn fill(plan: Plan) -> List<Text> {
 
 fn select_totals(plan: Plan) -> Text {
   keys = plan.keys.map(key => Row.source.value(key))
-  totals = plan.cells.map(cell => aggregate(cell.upkeep))
+  totals = plan.cells.map(cell => aggregate(plan, cell.upkeep))
 
   // With no GROUP BY at all, an empty source would still give a row.
   groups = if plan.keys.is_empty() {
@@ -26,7 +26,7 @@ fn select_totals(plan: Plan) -> Text {
   "SELECT\n{listed(keys + totals)}\n{from_source(plan, :source)}\nGROUP BY {groups}"
 }
 
-fn aggregate(upkeep: Upkeep) -> Text {
+fn aggregate(plan: Plan, upkeep: Upkeep) -> Text {
   match upkeep {
     :row_count => "count(*)"
     :value_count(column) => "count({Row.source.value(column)})"
@@ -35,5 +35,6 @@ fn aggregate(upkeep: Upkeep) -> Text {
       "CASE WHEN min({Row.source.is_summable(column)}) THEN {sum} ELSE 'not all integers' END"
     }
     :extreme(extreme, column) => "{extreme.function}({Row.source.collated(column)})"
+    :real_sum(column) => "({ordered_sum(plan, column, :source)})"
   }
 }

@@ -42,6 +42,11 @@ pub fn group_values(plan: Plan, column: Column, row: Row, order: Str) -> Text {
     """
 }
 
+// Adds the values from the smallest up, so that the same values always round to the same sum.
+pub fn ordered_sum(plan: Plan, column: Column, row: Row) -> Text {
+  "SELECT sum(value) FROM ({group_values(plan, column, row, "ASC")})"
+}
+
 // The name of an index, a trigger or another helper that belongs to the summary.
 pub fn helper_name(plan: Plan, role: Str) -> Text { quote.name("{plan.name}__{role}") }
 

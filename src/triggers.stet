@@ -10,7 +10,7 @@ import ./extreme { Extreme }
 import ./plan { Cell, Plan }
 import ./quote
 import ./terms {
-  Row, column_names, group_values, helper_name, listed, unsummable_message, where_all,
+  Row, column_names, group_values, helper_name, listed, ordered_sum, unsummable_message, where_all,
 }
 
 table Direction | row: Row | sign: Str {
@@ -72,7 +72,7 @@ fn open_group(plan: Plan, row: Row) -> Text {
 fn empty_value(cell: Cell) -> Text {
   match cell.upkeep {
     :row_count | :value_count(_) => "0"
-    :integer_sum(_) | :extreme(_, _) => "NULL"
+    :integer_sum(_) | :extreme(_, _) | :real_sum(_) => "NULL"
   }
 }
 
@@ -119,6 +119,10 @@ fn adjusted(plan: Plan, cell: Cell, direction: Direction) -> Text {
       "nullif({sum},\n      CASE WHEN {count} = 0 THEN 0 END)"
     }
     :extreme(extreme, column) => new_extreme(plan, cell, extreme, column, direction)
+    :real_sum(column) => {
+      has_value = "{direction.row.value(column)} IS NOT NULL"
+      fresh_look(cell, has_value, ordered_sum(plan, column, direction.row))
+    }
   }
 }
 
@@ -161,7 +165,7 @@ fn has_canceled_out(cell: Cell) -> Text? {
   match cell.upkeep {
     :row_count | :value_count(_) => "{quote.name(cell.name)} = 0"
     :integer_sum(_) => "ifnull({quote.name(cell.name)}, 0) = 0"
-    :extreme(_, _) => none
+    :extreme(_, _) | :real_sum(_) => none
   }
 }
 

@@ -8,7 +8,7 @@ import ./database { Sqlite, create_orders, install, orders, query, run, summary_
 
 with Sqlite = process("sqlite.py")
 
-// There are few values, so that rows often share a group or tie.
+// There are few values, so that rows often share a group or tie. The weights add up exactly.
 table Field | values: Str {
   customer  | "NULL 'ann' 'ANN' 'bo'"
   email     | "NULL 'a' 'A' 'B' 'c'"
@@ -29,7 +29,7 @@ fn any_value(edit rng: random.Rng, field: Field) -> Text {
 
 fn any_aggregate(edit rng: random.Rng) -> Aggregate {
   name = pick(edit rng, orders.columns).name
-  number = pick(edit rng, ["cents", "items"])
+  number = pick(edit rng, ["cents", "items", "weight"])
   pick<Aggregate>(edit rng, [:count_rows, :count(name), :sum(number), :min(name), :max(name)])
 }
 

@@ -54,3 +54,22 @@ test "a NULL is refused in a summed column that was described as having none" {
   expect Sqlite.execute("INSERT INTO orders (items) VALUES (NULL)")
     == :refused("totals can't sum a value of items that isn't an integer")
 }
+
+test "a huge real number leaves no rounding error behind" {
+  create_orders()
+  _ = install(summary_of([], [:sum("weight")]))
+  run("INSERT INTO orders (weight) VALUES (0.1), ({each("1e20", "9e999")})")
+  run("DELETE FROM orders WHERE weight > 1")
+  expect totals() == ["0.1 1"]
+}
+
+test "a sum of real numbers doesn't depend on the order of the writes, or on who added it up" {
+  insert = "INSERT INTO orders (weight) VALUES {each("(0.1), (0.2), (0.3)", "(0.3), (0.2), (0.1)")}"
+  is_filled = each(false, true)
+  create_orders()
+  if is_filled { run(insert) }
+  _ = install(summary_of([], [:sum("weight")]))
+  if not is_filled { run(insert) }
+  expect query("SELECT t0 FROM totals")
+    == query("SELECT sum(column1) FROM (VALUES (0.1), (0.2), (0.3))")
+}
