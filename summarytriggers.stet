@@ -3,6 +3,7 @@
 
 pub module
 
+import ./src/comparison
 import ./src/description
 import ./src/plan { Plan }
 import ./src/recount
@@ -11,11 +12,14 @@ import ./src/triggers
 
 pub type Aggregate = description.Aggregate
 pub type Column = description.Column
+pub type Comparison = comparison.Comparison
+pub type Condition = description.Condition
 pub type Kind = description.Kind
 pub type Problem = description.Problem
 pub type Source = description.Source
 pub type Summary = description.Summary
 pub type Total = description.Total
+pub type Value = description.Value
 
 // Each Text is one statement, with no semicolon at its end.
 pub data Statements {

@@ -1,5 +1,7 @@
 // What a caller says about a source table, and about the summary that it wants.
 
+import ./comparison { Comparison }
+
 // What a column holds. A `text_no_case` column is compared as by SQLite's NOCASE, and a `text`
 // column byte by byte, whichever collation the source table gives it.
 pub table Kind | declared_type: Str | collation: Str {
@@ -21,20 +23,37 @@ pub type Aggregate = count_rows | count(Text) | sum(Text) | min(Text) | max(Text
 // One column of the summary table.
 pub data Total { name: Text, aggregate: Aggregate }
 
+pub type Value = integer(Int) | real(F64) | text(Text) | blob(List<u8>)
+
+// Each Text names a column. As in SQL, a comparison with NULL is unknown, and so is its negation. A
+// row is summarized only if the whole condition is true.
+pub type Condition =
+  | compare(Text, Comparison, Value)
+  | compare_columns(Text, Comparison, Text)
+  | is_one_of(Text, List<Value>)
+  | is_null(Text)
+  | negated(Condition)
+  | all_of(List<Condition>)
+  | any_of(List<Condition>)
+
 pub data Summary {
   name: Text,
   source: Source,
+  filter: Condition? = none,
   // With none, all the rows are one group.
   group_by: List<Text> = [],
   totals: List<Total>,
 }
 
-// Why a description was refused. Each case holds the name that's at fault.
+// Why a description was refused. Each Text is the name that's at fault.
 pub type Problem =
   | unusable_name(Text)
   | duplicate_name(Text)
   | unknown_column(Text)
   | cannot_sum(Text)
+  | cannot_compare(Text)
+  | unusable_value(Text)
+  | filter_too_deep
 
 Problem is Shown {
   fn text(self) -> Text {
@@ -43,6 +62,9 @@ Problem is Shown {
       :duplicate_name(name) => "the name \"{name}\" is used twice, and SQLite ignores case in names"
       :unknown_column(name) => "the source has no column \"{name}\""
       :cannot_sum(name) => "the column \"{name}\" doesn't hold numbers, so it can't be summed"
+      :cannot_compare(name) => "the filter compares \"{name}\" with something of another kind"
+      :unusable_value(name) => "the filter compares \"{name}\" with a NaN, or text that holds a NUL"
+      :filter_too_deep => "the filter is nested more than 1000 deep, which SQLite doesn't allow"
     }
   }
 }

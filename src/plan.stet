@@ -2,6 +2,7 @@
 
 import ./description { Aggregate, Column, Kind, Problem, Source, Summary }
 import ./extreme { Extreme }
+import ./filter { Piece }
 
 pub type Upkeep =
   // These are adjusted by a difference.
@@ -19,6 +20,8 @@ pub data Cell { name: Text, upkeep: Upkeep, is_hidden: Bool }
 pub data Plan {
   name: Text,
   source: Text,
+  // This is empty if every row is summarized.
+  filter: List<Piece>,
   keys: List<Column>,
   cells: List<Cell>,
   // No name that the caller gave to a column of the summary begins with this.
@@ -39,6 +42,7 @@ pub fn Plan.new(summary: Summary) -> Plan fails Problem {
   Plan {
     name: summary.name,
     source: source.name,
+    filter: if summary.filter is some(condition) { filter.compile(source, condition) } else { [] },
     keys,
     cells: with_hidden_counts(asked, hidden_prefix),
     hidden_prefix,
@@ -117,7 +121,8 @@ pub fn Plan.count_of(self, column: Column) -> Cell {
 // The source's columns whose values the summary is worked out from.
 pub fn Plan.read_columns(self) -> List<Column> {
   var columns = List<Column>()
-  for column in @keys + @cells.filter_map(cell => cell.upkeep.column()) {
+  totaled = @cells.filter_map(cell => cell.upkeep.column())
+  for column in @keys + totaled + @filter.filter_map(piece => piece.read_column()) {
     columns.push_unique(column)
   }
 

@@ -12,6 +12,19 @@ pub fn text(value: Str) -> Text {
   enclose(value, '\'')
 }
 
+pub fn real(number: F64) -> Text {
+  require not number.is_nan()
+
+  // SQLite has no word for infinity, but rounds this to it.
+  if not number.is_finite() {
+    return if number > 0.0 { "9e999" } else { "-9e999" }
+  }
+
+  // Without a point, SQLite would read the digits as an exact integer, which may be another number.
+  digits = "{number}"
+  if digits.has('.') or digits.has('e') { digits } else { "{digits}.0" }
+}
+
 fn enclose(content: Str, mark: u8) -> Text {
   claim result.bytes == enclosed(content.bytes, mark)
 

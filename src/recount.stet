@@ -2,7 +2,7 @@
 
 import ./plan { Plan, Upkeep }
 import ./quote
-import ./terms { Row, column_names, from_source, listed, ordered_sum }
+import ./terms { Row, column_names, from_source, listed, ordered_sum, passes_filter, where_all }
 
 pub fn fill(plan: Plan) -> List<Text> {
   summary = quote.name(plan.name)
@@ -23,7 +23,8 @@ fn select_totals(plan: Plan) -> Text {
     plan.keys.map(key => Row.source.collated(key)).join(", ")
   }
 
-  "SELECT\n{listed(keys + totals)}\n{from_source(plan, :source)}\nGROUP BY {groups}"
+  rows = from_source(plan, :source) + where_all(passes_filter(plan, :source), "\n")
+  "SELECT\n{listed(keys + totals)}\n{rows}\nGROUP BY {groups}"
 }
 
 fn aggregate(plan: Plan, upkeep: Upkeep) -> Text {

@@ -3,7 +3,9 @@
 import ./description { Column, Kind }
 import ./plan { Cell, Plan }
 import ./quote
-import ./terms { helper_name, key_names, listed, unsummable_message }
+import ./terms {
+  helper_name, key_names, listed, passes_filter, unqualified, unsummable_message, where_all,
+}
 
 pub fn create_table(plan: Plan) -> Text {
   keys = plan.keys.map(key => definition(key.name, key.kind))
@@ -46,10 +48,10 @@ fn looked_at_columns(plan: Plan) -> List<Column> {
 
 // Without this, each fresh look would read the whole source table.
 fn value_index(plan: Plan, column: Column) -> Text {
-  sorted_by = (plan.keys + [column]).map(each => "{quote.name(each.name)}{each.kind.collation}")
+  sorted_by = (plan.keys + [column]).map(unqualified)
+  conditions = ["{quote.name(column.name)} IS NOT NULL"] + passes_filter(plan, none)
   """
     CREATE INDEX {helper_name(plan, "by_{column.name}")}
-    ON {quote.name(plan.source)} ({sorted_by.join(", ")})
-    WHERE {quote.name(column.name)} IS NOT NULL
+    ON {quote.name(plan.source)} ({sorted_by.join(", ")}){where_all(conditions, "\n")}
     """
 }

@@ -28,14 +28,34 @@ pub fn unsummable_message(plan: Plan, column: Column) -> Text {
   "{plan.name} can't sum a value of {column.name} that isn't an integer"
 }
 
+// The filter as a list of conditions, which is empty if there's no filter. With no row, it's in the
+// form that an index needs.
+pub fn passes_filter(plan: Plan, row: Row?) -> List<Text> {
+  if plan.filter.is_empty() { return [] }
+  var sql = ""
+  for piece in plan.filter {
+    sql.add(match piece {
+      :sql(text) => text
+      // The + stops SQLite from converting what a table's column is compared with. It never does
+      // that for NEW and OLD, so the triggers and the fill could disagree about a row.
+      :column(column) => "+{row.map(named => named.collated(column)) else unqualified(column)}"
+    })
+  }
+
+  [sql]
+}
+
+pub fn unqualified(column: Column) -> Text { "{quote.name(column.name)}{column.kind.collation}" }
+
 pub fn from_source(plan: Plan, row: Row) -> Text { "FROM {quote.name(plan.source)} AS {row.alias}" }
 
 // Selects a column's values in the group that `row` belongs to, in order. The conditions match
 // those of the column's index in schema.stet, so that SQLite can use it.
 pub fn group_values(plan: Plan, column: Column, row: Row, order: Str) -> Text {
   value = Row.member.value(column)
-  conditions =
-    plan.keys.map(key => "{Row.member.collated(key)} IS {row.value(key)}") + ["{value} IS NOT NULL"]
+  conditions = plan.keys.map(key => "{Row.member.collated(key)} IS {row.value(key)}")
+    + ["{value} IS NOT NULL"]
+    + passes_filter(plan, :member)
   """
     SELECT {value} AS value {from_source(plan, :member)}{where_all(conditions, "\n      ")}
           ORDER BY {Row.member.collated(column)} {order}

@@ -10,7 +10,8 @@ import ./extreme { Extreme }
 import ./plan { Cell, Plan }
 import ./quote
 import ./terms {
-  Row, column_names, group_values, helper_name, listed, ordered_sum, unsummable_message, where_all,
+  Row, column_names, group_values, helper_name, listed, ordered_sum, passes_filter,
+  unsummable_message, where_all,
 }
 
 table Direction | row: Row | sign: Str {
@@ -50,10 +51,11 @@ fn trigger(plan: Plan, role: Str, event: Str, directions: [Direction], when: Str
   sql + "BEGIN\n{steps.map(step => "  {step};\n").join("\n")}END"
 }
 
-// UPDATE OF also fires when a column is set to the value that it had.
+// UPDATE OF also fires when a column is set to the value that it had. A change of case counts even
+// in a text_no_case column, since the filter may compare that with a column that minds case.
 fn has_changed(plan: Plan) -> Text {
   columns = plan.read_columns()
-  before = columns.map(column => Row.before.collated(column)).join(", ")
+  before = columns.map(column => "{Row.before.value(column)} COLLATE BINARY").join(", ")
   after = columns.map(column => Row.after.value(column)).join(", ")
   "({before})\n  IS NOT ({after})"
 }
@@ -62,10 +64,10 @@ fn has_changed(plan: Plan) -> Text {
 fn open_group(plan: Plan, row: Row) -> Text {
   summary = quote.name(plan.name)
   values = plan.keys.map(key => row.value(key)) + plan.cells.map(cell => empty_value(cell))
+  is_missing = "NOT EXISTS (SELECT 1 FROM {summary}{where_all(is_group_of(plan, row), " ")})"
   """
     INSERT INTO {summary} ({column_names(plan).join(", ")})
-      SELECT {values.join(", ")}
-      WHERE NOT EXISTS (SELECT 1 FROM {summary}{where_all(is_group_of(plan, row), " ")})
+      SELECT {values.join(", ")}{where_all(passes_filter(plan, row) + [is_missing])}
     """
 }
 
@@ -93,7 +95,7 @@ fn refuse_inexact_sums(plan: Plan, direction: Direction) -> Text? {
   }
 
   if cases.is_empty() { return none }
-  "SELECT CASE\n{cases}  END FROM {quote.name(plan.name)}{where_all(is_group_of(plan, direction.row))}"
+  "SELECT CASE\n{cases}  END FROM {quote.name(plan.name)}{where_all(counts_toward(plan, direction.row))}"
 }
 
 fn refusal(condition: Str, message: Str) -> Text {
@@ -102,7 +104,7 @@ fn refusal(condition: Str, message: Str) -> Text {
 
 fn adjust_group(plan: Plan, direction: Direction) -> Text {
   changes = plan.cells.map(cell => "{quote.name(cell.name)} = {adjusted(plan, cell, direction)}")
-  conditions = is_group_of(plan, direction.row)
+  conditions = counts_toward(plan, direction.row)
   "UPDATE {quote.name(plan.name)} SET\n{listed(changes, "    ")}{where_all(conditions)}"
 }
 
@@ -157,7 +159,7 @@ fn new_sum(cell: Cell, column: Column, direction: Direction) -> Text {
 }
 
 fn close_group(plan: Plan, row: Row) -> Text {
-  conditions = is_group_of(plan, row) + plan.cells.filter_map(cell => has_canceled_out(cell))
+  conditions = counts_toward(plan, row) + plan.cells.filter_map(cell => has_canceled_out(cell))
   "DELETE FROM {quote.name(plan.name)}{where_all(conditions)}"
 }
 
@@ -169,7 +171,12 @@ fn has_canceled_out(cell: Cell) -> Text? {
   }
 }
 
-// The conditions that pick the row's group from the summary. Unlike =, IS matches NULL with NULL.
+// The conditions that pick the row's group from the summary, if the row is one that's summarized.
+fn counts_toward(plan: Plan, row: Row) -> List<Text> {
+  passes_filter(plan, row) + is_group_of(plan, row)
+}
+
+// Unlike =, IS matches NULL with NULL.
 fn is_group_of(plan: Plan, row: Row) -> List<Text> {
   plan.keys.map(key => "{quote.name(key.name)} IS {row.value(key)}")
 }

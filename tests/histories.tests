@@ -2,7 +2,7 @@
 // plain query that adds the source up from scratch. That query uses none of the package's code.
 
 import random
-import summarytriggers { Aggregate, Summary }
+import summarytriggers { Aggregate, Comparison, Condition, Summary, Value }
 
 import ./database { Sqlite, create_orders, install, orders, query, run, summary_of }
 
@@ -33,12 +33,64 @@ fn any_aggregate(edit rng: random.Rng) -> Aggregate {
   pick<Aggregate>(edit rng, [:count_rows, :count(name), :sum(number), :min(name), :max(name)])
 }
 
-fn any_summary(edit rng: random.Rng) -> Summary {
+// A condition, and the same one written out as SQL.
+data Filter { condition: Condition, sql: Text }
+
+fn any_test(edit rng: random.Rng) -> Filter {
+  (comparison, operator) = pick<(Comparison, Text)>(edit rng, [
+    (:equal, "="),
+    (:not_equal, "!="),
+    (:less, "<"),
+    (:at_most, "<="),
+    (:greater, ">"),
+    (:at_least, ">="),
+  ])
+
+  (name, value, literal) = pick<(Text, Value, Text)>(edit rng, [
+    ("cents", :integer(3), "3"),
+    ("items", :real(0.5), "0.5"),
+    ("weight", :integer(2), "2"),
+    ("status", :text("paid"), "'paid'"),
+    ("email", :text("b"), "'b'"),
+    ("tag", :blob([0]), "x'00'"),
+  ])
+
+  (left, right) = pick<(Text, Text)>(edit rng, [
+    ("cents", "weight"),
+    ("email", "customer"),
+    ("customer", "email"),
+  ])
+  match rng.below(5) {
+    0 => Filter { condition: :is_null(name), sql: "{name} IS NULL" }
+    1 => Filter { condition: :is_one_of(name, [value]), sql: "{name} = {literal}" }
+    2 => Filter {
+      condition: :compare_columns(left, comparison, right),
+      sql: "{left} {operator} {right}",
+    }
+    else => Filter {
+      condition: :compare(name, comparison, value),
+      sql: "{name} {operator} {literal}",
+    }
+  }
+}
+
+fn any_filter(edit rng: random.Rng, depth: Int) -> Filter {
+  if depth == 0 { return any_test(edit rng) }
+  a = any_filter(edit rng, rng.below(depth))
+  b = any_filter(edit rng, depth - 1)
+  match rng.below(3) {
+    0 => Filter { condition: :negated(b.condition), sql: "NOT ({b.sql})" }
+    1 => Filter { condition: :all_of([a.condition, b.condition]), sql: "({a.sql}) AND ({b.sql})" }
+    else => Filter { condition: :any_of([a.condition, b.condition]), sql: "({a.sql}) OR ({b.sql})" }
+  }
+}
+
+fn any_summary(edit rng: random.Rng, filter: Filter?) -> Summary {
   var fields = copy Field.all
   rng.shuffle(edit fields)
   group_by = fields[..rng.below(3)].map(field => field.name)
   aggregates = List.filled_by(rng.below(6), _ => any_aggregate(edit rng))
-  summary_of(group_by, aggregates)
+  Summary { ..summary_of(group_by, aggregates), filter: filter?.condition }
 }
 
 fn any_assignment(edit rng: random.Rng) -> Text {
@@ -90,7 +142,7 @@ fn shown(term: Str, column: Str) -> Text {
   if column == "email" { "lower({term})" } else { term }
 }
 
-fn from_scratch(summary: Summary) -> List<Text> {
+fn from_scratch(summary: Summary, filter: Filter?) -> List<Text> {
   var terms = summary.group_by.map(name => shown(name, name))
   for total in summary.totals {
     terms.push(match total.aggregate {
@@ -103,7 +155,8 @@ fn from_scratch(summary: Summary) -> List<Text> {
   }
 
   groups = (summary.group_by + ["'all'"]).join(", ")
-  query("SELECT {(terms + ["'end'"]).join(", ")} FROM orders GROUP BY {groups}").sorted()
+  rows = "orders WHERE {filter?.sql else "1"}"
+  query("SELECT {(terms + ["'end'"]).join(", ")} FROM {rows} GROUP BY {groups}").sorted()
 }
 
 fn as_stored(summary: Summary) -> List<Text> {
@@ -123,14 +176,15 @@ fn try_history(seed: u64, has_meddlers: Bool) {
   create_orders()
   for _ in 0..rng.below(10) { run(any_write(edit rng)) }
 
-  summary = any_summary(edit rng)
+  filter = if rng.below(3) == 0 { none } else { some(any_filter(edit rng, rng.below(3))) }
+  summary = any_summary(edit rng, filter)
   _ = install(summary)
   if has_meddlers { add_meddling_triggers(edit rng) }
-  expect as_stored(summary) == from_scratch(summary)
+  expect as_stored(summary) == from_scratch(summary, filter)
 
   for _ in 0..60 {
     run(any_write(edit rng))
-    expect as_stored(summary) == from_scratch(summary)
+    expect as_stored(summary) == from_scratch(summary, filter)
   }
 }
 

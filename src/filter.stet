@@ -1,0 +1,79 @@
+// Checks a caller's condition, and turns it into SQL that can be applied to any row.
+
+import codec
+
+import ./description { Column, Condition, Kind, Problem, Source, Value }
+import ./quote
+
+// A filter is SQL with a gap wherever it reads a column.
+pub type Piece = sql(Text) | column(Column)
+
+pub fn Piece.read_column(self) -> Column? {
+  if self is :column(column) { column } else { none }
+}
+
+pub fn compile(source: Source, condition: Condition) -> List<Piece> fails Problem {
+  var pieces = List<Piece>()
+  add_condition(edit pieces, source, condition) catch TooDeep(_) { fail Problem.filter_too_deep }
+  pieces
+}
+
+fn add_condition(edit pieces: List<Piece>, source: Source, condition: Condition) {
+  max_depth 1000  // SQLite allows no deeper an expression.
+
+  match condition {
+    :compare(name, comparison, value) => {
+      column = source.column(name)
+      pieces += [:column(column), :sql(" {comparison.operator} {literal(column, value)}")]
+    }
+    :compare_columns(left_name, comparison, right_name) => {
+      left = source.column(left_name)
+      right = source.column(right_name)
+      if not are_comparable(left.kind, right.kind) { fail Problem.cannot_compare(left_name) }
+      pieces += [:column(left), :sql(" {comparison.operator} "), :column(right)]
+    }
+    :is_one_of(name, values) => {
+      column = source.column(name)
+      literals = values.map(value => literal(column, value))
+      pieces += [:column(column), :sql(" IN ({literals.join(", ")})")]
+    }
+    :is_null(name) => pieces += [:column(source.column(name)), :sql(" IS NULL")]
+    :negated(inner) => {
+      pieces.push(:sql("NOT ("))
+      add_condition(edit pieces, source, inner)
+      pieces.push(:sql(")"))
+    }
+    :all_of(parts) | :any_of(parts) => {
+      (operator, if_empty) = if condition is :all_of(_) { (" AND ", "1") } else { (" OR ", "0") }
+      pieces.push(:sql(if parts.is_empty() { "({if_empty}" } else { "(" }))
+      for at, part in parts {
+        if at > 0 { pieces.push(:sql(operator)) }
+        add_condition(edit pieces, source, part)
+      }
+
+      pieces.push(:sql(")"))
+    }
+  }
+}
+
+// SQLite would put every number before every text, so such a test would ignore the values.
+table are_comparable(left: Kind, right: Kind) -> Bool {
+  :integer or :real      | :integer or :real      => true
+  :text or :text_no_case | :text or :text_no_case => true
+  :blob                  | :blob                  => true
+  _                      | _                      => false
+}
+
+fn literal(column: Column, value: Value) -> Text fails Problem {
+  (kind, sql) = match value {
+    :integer(number) => (Kind.integer, "{number}")
+    :real(number) if number.is_nan() => fail :unusable_value(column.name)
+    :real(number) => (Kind.real, quote.real(number))
+    :text(text) if text.has('\0') => fail :unusable_value(column.name)
+    :text(text) => (Kind.text, quote.text(text))
+    :blob(bytes) => (Kind.blob, "x'{codec.hex(bytes)}'")
+  }
+
+  if not are_comparable(column.kind, kind) { fail :cannot_compare(column.name) }
+  sql
+}

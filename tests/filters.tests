@@ -1,0 +1,94 @@
+import summarytriggers { Condition, Summary, generate }
+
+import ./database { Sqlite, create_orders, install, run, summary_of, totals }
+
+with Sqlite = process("sqlite.py")
+
+fn count_where(filter: Condition) -> Summary { Summary { ..summary_of([], [:count_rows]), filter } }
+
+test "a row enters and leaves the summary as it passes the filter" {
+  create_orders()
+  _ = install(count_where(:compare("status", :not_equal, :text("void"))))
+  run("INSERT INTO orders (id, status) VALUES (1, 'paid'), (2, 'void'), (3, NULL)")
+  expect totals() == ["1"]
+
+  run("UPDATE orders SET status = 'paid'")
+  expect totals() == ["3"]
+
+  run("UPDATE orders SET status = NULL")
+  expect totals() == []
+}
+
+test "the filter's columns are watched, however deep they are" {
+  filter = Condition.all_of([
+    :is_null("tag"),
+    :negated(:any_of([:compare_columns("cents", :less, "items"), :is_one_of("status", [])])),
+  ])
+
+  expect generate(count_where(filter)).create_triggers[2]
+    .contains(`UPDATE OF "tag", "cents", "items", "status" ON`)
+}
+
+test "all of nothing is true, and any of nothing is false" {
+  create_orders()
+  _ = install(count_where(:all_of([
+    :all_of([]),
+    :negated(:any_of([])),
+    :negated(:is_one_of("cents", [])),
+  ])))
+  run("INSERT INTO orders (cents) VALUES (1)")
+  expect totals() == ["1"]
+}
+
+test "a value in a filter is matched exactly, and isn't run" {
+  create_orders()
+  _ = install(count_where(:any_of([
+    :is_one_of("status", [:text("x' OR 1 --"), :text("größe")]),
+    :is_one_of("cents", [:integer(Int.min_value()), :real(4611686018427387904.0)]),
+    :compare("weight", :equal, :real(F64.infinity())),
+  ])))
+
+  run("INSERT INTO orders (status) VALUES ('x'' OR 1 --'), ('größe'), ('x')")
+  run("INSERT INTO orders (cents) VALUES (1 << 63), ((1 << 63) + 1), (1 << 62)")
+  run("INSERT INTO orders (weight) VALUES (9e999), (1e308)")
+  expect totals() == ["5"]
+}
+
+test "a change of case in a text_no_case column can take a row past the filter" {
+  create_orders()
+  _ = install(count_where(:compare_columns("customer", :equal, "email")))
+  run("INSERT INTO orders (customer, email) VALUES ('ann', 'ANN')")
+  expect totals() == []
+
+  run("UPDATE orders SET email = 'ann'")
+  expect totals() == ["1"]
+}
+
+// SQLite takes DATE for a numeric type, and would turn '2027' into a number to compare it.
+test "the fill and the triggers agree about a DATE column that holds text" {
+  run("CREATE TABLE orders (status DATE)")
+  run("INSERT INTO orders VALUES ('2026-12-31'), ('2027-01-01')")
+  _ = install(count_where(:compare("status", :at_least, :text("2027"))))
+  expect totals() == ["1"]
+
+  run("DELETE FROM orders")
+  expect totals() == []
+}
+
+test "a filter that can't mean anything is refused" {
+  expect generate(count_where(:negated(:is_null("cost")))) fails :unknown_column("cost")
+  expect generate(count_where(:compare("cents", :less, :text("5")))) fails :cannot_compare("cents")
+  expect generate(count_where(:compare_columns("tag", :equal, "status"))) fails :cannot_compare(
+    "tag"
+  )
+  expect generate(count_where(:is_one_of("status", [:text("a\0")]))) fails :unusable_value("status")
+  expect generate(count_where(:compare("weight", :less, :real(0.0 / 0.0)))) fails :unusable_value(
+    "weight"
+  )
+}
+
+test "a filter that's too deep for SQLite is refused" {
+  var filter = Condition.is_null("tag")
+  for _ in 0..1000 { filter = :negated(filter) }
+  expect generate(count_where(filter)) fails :filter_too_deep
+}
