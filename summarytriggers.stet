@@ -28,6 +28,9 @@ pub data Statements {
   // Replaces whatever the summary holds, so it also mends one that has gone wrong.
   fill: List<Text>,
   create_triggers: List<Text>,
+  // Returns no rows if the summary is right. Otherwise it returns each 'stored' row that's wrong
+  // and each 'expected' row that's missing, as that word and then the summary's columns.
+  check: Text,
 }
 
 pub fn generate(summary: Summary) -> Statements fails Problem {
@@ -37,6 +40,7 @@ pub fn generate(summary: Summary) -> Statements fails Problem {
     create_indexes: schema.create_indexes(planned),
     fill: recount.fill(planned),
     create_triggers: triggers.create_triggers(planned),
+    check: recount.check(planned),
   }
 }
 

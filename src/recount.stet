@@ -2,17 +2,40 @@
 
 import ./plan { Plan, Upkeep }
 import ./quote
-import ./terms { Row, column_names, from_source, listed, ordered_sum, passes_filter, where_all }
+import ./terms {
+  Row, column_names, from_source, listed, ordered_sum, passes_filter, unqualified, where_all,
+}
 
 pub fn fill(plan: Plan) -> List<Text> {
   summary = quote.name(plan.name)
   [
     "DELETE FROM {summary}",
-    "INSERT INTO {summary} ({column_names(plan).join(", ")})\n{select_totals(plan)}",
+    "INSERT INTO {summary} ({column_names(plan).join(", ")})\n{select_totals(plan, [])}",
   ]
 }
 
-fn select_totals(plan: Plan) -> Text {
+// Sets the recounted rows against the stored ones, and returns those that don't cancel. Unlike
+// EXCEPT, this notices a group that's stored twice.
+pub fn check(plan: Plan) -> Text {
+  columns = column_names(plan).join(", ")
+  balance = quote.name("{plan.hidden_prefix}balance")
+  compared = plan.keys.map(unqualified)
+    + plan.cells.map(cell => "{quote.name(cell.name)}{cell.upkeep.kind().collation}")
+
+  """
+    SELECT CASE WHEN sum({balance}) > 0 THEN 'stored' ELSE 'expected' END AS {quote.name("{plan.hidden_prefix}side")},
+      {columns}
+    FROM (
+    SELECT 1 AS {balance}, {columns} FROM {quote.name(plan.name)}
+    UNION ALL
+    {select_totals(plan, ["-1"])}
+    )
+    GROUP BY {compared.join(", ")}
+    HAVING sum({balance}) <> 0
+    """
+}
+
+fn select_totals(plan: Plan, leading: [Text]) -> Text {
   keys = plan.keys.map(key => Row.source.value(key))
   totals = plan.cells.map(cell => aggregate(plan, cell.upkeep))
 
@@ -24,7 +47,7 @@ fn select_totals(plan: Plan) -> Text {
   }
 
   rows = from_source(plan, :source) + where_all(passes_filter(plan, :source), "\n")
-  "SELECT\n{listed(keys + totals)}\n{rows}\nGROUP BY {groups}"
+  "SELECT\n{listed(leading + keys + totals)}\n{rows}\nGROUP BY {groups}"
 }
 
 fn aggregate(plan: Plan, upkeep: Upkeep) -> Text {

@@ -178,14 +178,21 @@ fn try_history(seed: u64, has_meddlers: Bool) {
 
   filter = if rng.below(3) == 0 { none } else { some(any_filter(edit rng, rng.below(3))) }
   summary = any_summary(edit rng, filter)
-  _ = install(summary)
+  check = install(summary).check
   if has_meddlers { add_meddling_triggers(edit rng) }
   expect as_stored(summary) == from_scratch(summary, filter)
 
   for _ in 0..60 {
     run(any_write(edit rng))
     expect as_stored(summary) == from_scratch(summary, filter)
+    expect query(check) == []
   }
+
+  // The check notices if any one value is then spoiled.
+  if query("SELECT 1 FROM totals").is_empty() { return }
+  column = pick(edit rng, query("SELECT name FROM pragma_table_info('totals')"))
+  run("UPDATE totals SET {column} = 1234 WHERE rowid = (SELECT min(rowid) FROM totals)")
+  expect query(check).size == 2
 }
 
 test "the summary is right after every write" (seed: u64) { try_history(seed, has_meddlers: false) }

@@ -1,0 +1,37 @@
+import ./database { Sqlite, create_orders, install, query, run, summary_of }
+
+with Sqlite = process("sqlite.py")
+
+// Returns what the check says after the statement has been run.
+fn check_after(statement: Str) -> List<Text> {
+  create_orders()
+  check = install(summary_of(["customer"], [:count_rows, :sum("cents")])).check
+  run("INSERT INTO orders (customer, cents) VALUES ('ann', 5), (NULL, NULL)")
+  run(statement)
+  query(check).sorted()
+}
+
+test "a summary that's right passes" { expect check_after("SELECT 1") == [] }
+
+test "a wrong total is shown beside the right one" {
+  expect check_after("UPDATE totals SET t1 = 0 WHERE customer IS NULL")
+    == ["'expected' NULL 1 NULL 0", "'stored' NULL 1 0 0"]
+}
+
+test "a wrong hidden count is found" {
+  expect check_after("UPDATE totals SET _count_cents = 2 WHERE customer = 'ann'")
+    == ["'expected' 'ann' 1 5 1", "'stored' 'ann' 1 5 2"]
+}
+
+test "a missing group is found" {
+  expect check_after("DELETE FROM totals WHERE customer = 'ann'") == ["'expected' 'ann' 1 5 1"]
+}
+
+test "an empty group is found" {
+  expect check_after("INSERT INTO totals VALUES ('bo', 0, NULL, 0)") == ["'stored' 'bo' 0 NULL 0"]
+}
+
+test "a group that's stored twice is found" {
+  expect check_after("INSERT INTO totals SELECT * FROM totals WHERE customer IS NULL")
+    == ["'stored' NULL 1 NULL 0"]
+}
