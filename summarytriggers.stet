@@ -15,6 +15,7 @@ pub type Column = description.Column
 pub type Comparison = comparison.Comparison
 pub type Condition = description.Condition
 pub type Kind = description.Kind
+pub type Origin = description.Origin
 pub type Problem = description.Problem
 pub type Source = description.Source
 pub type Summary = description.Summary

@@ -12,7 +12,15 @@ pub table Kind | declared_type: Str | collation: Str {
   blob         | "BLOB"             | ""
 }
 
-pub data Column { name: Text, kind: Kind, is_nullable: Bool = true }
+// Where a column's value comes from, which decides what an update trigger has to watch.
+pub type Origin =
+  | plain
+  // The INTEGER PRIMARY KEY, which can also be set under the name rowid.
+  | row_id
+  // GENERATED ALWAYS AS an expression that reads these columns.
+  | generated(List<Text>)
+
+pub data Column { name: Text, kind: Kind, is_nullable: Bool = true, origin: Origin = :plain }
 
 // Columns that the summary has no use for may be left out.
 pub data Source { name: Text, columns: List<Column> }

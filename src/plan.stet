@@ -19,7 +19,7 @@ pub data Cell { name: Text, upkeep: Upkeep, is_hidden: Bool }
 
 pub data Plan {
   name: Text,
-  source: Text,
+  source: Source,
   // This is empty if every row is summarized.
   filter: List<Piece>,
   keys: List<Column>,
@@ -41,7 +41,7 @@ pub fn Plan.new(summary: Summary) -> Plan fails Problem {
   hidden_prefix = unused_prefix(summary.group_by + asked.map(cell => cell.name))
   Plan {
     name: summary.name,
-    source: source.name,
+    source,
     filter: if summary.filter is some(condition) { filter.compile(source, condition) } else { [] },
     keys,
     cells: with_hidden_counts(asked, hidden_prefix),
@@ -128,6 +128,3 @@ pub fn Plan.read_columns(self) -> List<Column> {
 
   columns
 }
-
-// The names that an UPDATE has to set in order to change the summary.
-pub fn Plan.watched_columns(self) -> List<Text> { @read_columns().map(column => column.name) }

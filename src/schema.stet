@@ -52,6 +52,6 @@ fn value_index(plan: Plan, column: Column) -> Text {
   conditions = ["{quote.name(column.name)} IS NOT NULL"] + passes_filter(plan, none)
   """
     CREATE INDEX {helper_name(plan, "by_{column.name}")}
-    ON {quote.name(plan.source)} ({sorted_by.join(", ")}){where_all(conditions, "\n")}
+    ON {quote.name(plan.source.name)} ({sorted_by.join(", ")}){where_all(conditions, "\n")}
     """
 }

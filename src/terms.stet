@@ -47,7 +47,9 @@ pub fn passes_filter(plan: Plan, row: Row?) -> List<Text> {
 
 pub fn unqualified(column: Column) -> Text { "{quote.name(column.name)}{column.kind.collation}" }
 
-pub fn from_source(plan: Plan, row: Row) -> Text { "FROM {quote.name(plan.source)} AS {row.alias}" }
+pub fn from_source(plan: Plan, row: Row) -> Text {
+  "FROM {quote.name(plan.source.name)} AS {row.alias}"
+}
 
 // Selects a column's values in the group that `row` belongs to, in order. The conditions match
 // those of the column's index in schema.stet, so that SQLite can use it.

@@ -5,7 +5,7 @@
 // written, its removal can arrive before its addition. So a removal may open a group and take its
 // counts below zero, and a group is closed only when everything in it has canceled out.
 
-import ./description { Column }
+import ./description { Column, Problem }
 import ./extreme { Extreme }
 import ./plan { Cell, Plan }
 import ./quote
@@ -13,20 +13,21 @@ import ./terms {
   Row, column_names, group_values, helper_name, listed, ordered_sum, passes_filter,
   unsummable_message, where_all,
 }
+import ./watch
 
 table Direction | row: Row | sign: Str {
   adding        | :after   | "+"
   removing      | :before  | "-"
 }
 
-pub fn create_triggers(plan: Plan) -> List<Text> {
+pub fn create_triggers(plan: Plan) -> List<Text> fails Problem {
   var triggers: List<Text> = [
     trigger(plan, "insert", "INSERT", [:adding]),
     trigger(plan, "delete", "DELETE", [:removing]),
   ]
 
   // If the summary is only a count of all the rows, no update can change it.
-  watched = plan.watched_columns()
+  watched = watch.names_that_set(plan.source, plan.read_columns())
   if not watched.is_empty() {
     event = "UPDATE OF {watched.map(name => quote.name(name)).join(", ")}"
     triggers.push(trigger(plan, "update", event, [:removing, :adding], has_changed(plan)))
@@ -46,7 +47,8 @@ fn trigger(plan: Plan, role: Str, event: Str, directions: [Direction], when: Str
 
   for direction in directions { steps.push(close_group(plan, direction.row)) }
 
-  var sql = "CREATE TRIGGER {helper_name(plan, role)}\nAFTER {event} ON {quote.name(plan.source)}\n"
+  var sql =
+    "CREATE TRIGGER {helper_name(plan, role)}\nAFTER {event} ON {quote.name(plan.source.name)}\n"
   if when is some(condition) { sql.add("WHEN {condition}\n") }
   sql + "BEGIN\n{steps.map(step => "  {step};\n").join("\n")}END"
 }

@@ -27,7 +27,7 @@ pub fn run_all(statements: [Text]) {
 pub const orders = Source {
   name: "orders",
   columns: [
-    Column { name: "id", kind: :integer, is_nullable: false },
+    Column { name: "id", kind: :integer, is_nullable: false, origin: :row_id },
     Column { name: "customer", kind: :text },
     Column { name: "email", kind: :text_no_case },
     Column { name: "status", kind: :text },

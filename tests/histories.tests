@@ -113,7 +113,7 @@ fn any_write(edit rng: random.Rng) -> Text {
     0..=1 => "INSERT OR IGNORE INTO orders VALUES {any_row(edit rng)}, {any_row(edit rng)}"
     2 => "INSERT INTO orders VALUES {any_row(edit rng)} ON CONFLICT DO UPDATE SET {any_assignment(edit rng)}"
     3 => "DELETE FROM orders WHERE {any_match(edit rng)}"
-    4 => "UPDATE OR IGNORE orders SET id = {rng.below(12)} WHERE {any_match(edit rng)}"
+    4 => "UPDATE OR IGNORE orders SET {pick(edit rng, ["id", "rowid"])} = {rng.below(12)} WHERE {any_match(edit rng)}"
     else => {
       changes = List.filled_by(1 + rng.below(3), _ => any_assignment(edit rng))
       "UPDATE orders SET {changes.join(", ")} WHERE {any_match(edit rng)}"
