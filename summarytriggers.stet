@@ -7,6 +7,7 @@ import ./src/comparison
 import ./src/description
 import ./src/plan { Plan }
 import ./src/recount
+import ./src/replace_guard
 import ./src/schema
 import ./src/triggers
 
@@ -29,6 +30,8 @@ pub data Statements {
   // Replaces whatever the summary holds, so it also mends one that has gone wrong.
   fill: List<Text>,
   create_triggers: List<Text>,
+  // This is empty if the Summary's guards_replace is false.
+  create_replace_guard: List<Text>,
   // Returns no rows if the summary is right. Otherwise it returns each 'stored' row that's wrong
   // and each 'expected' row that's missing, as that word and then the summary's columns.
   check: Text,
@@ -41,6 +44,7 @@ pub fn generate(summary: Summary) -> Statements fails Problem {
     create_indexes: schema.create_indexes(planned),
     fill: recount.fill(planned),
     create_triggers: triggers.create_triggers(planned),
+    create_replace_guard: if summary.guards_replace { replace_guard.create(planned) } else { [] },
     check: recount.check(planned),
   }
 }
@@ -48,5 +52,5 @@ pub fn generate(summary: Summary) -> Statements fails Problem {
 // All that sets the summary up, in order. Run it in one transaction, or a write that comes between
 // the fill and the triggers will be missed.
 pub fn Statements.install(self) -> List<Text> {
-  [@create_table] + @create_indexes + @fill + @create_triggers
+  [@create_table] + @create_indexes + @fill + @create_triggers + @create_replace_guard
 }

@@ -20,9 +20,16 @@ pub type Origin =
   // GENERATED ALWAYS AS an expression that reads these columns.
   | generated(List<Text>)
 
-pub data Column { name: Text, kind: Kind, is_nullable: Bool = true, origin: Origin = :plain }
+pub data Column {
+  name: Text,
+  kind: Kind,
+  is_nullable: Bool = true,
+  // Whether the primary key or any unique index reads it, alone or with other columns.
+  is_unique: Bool = false,
+  origin: Origin = :plain,
+}
 
-// Columns that the summary has no use for may be left out.
+// A column may be left out if it isn't unique and the summary has no use for it.
 pub data Source { name: Text, columns: List<Column> }
 
 // As in SQL, all but `count_rows` name a column and pass over its NULLs.
@@ -51,6 +58,9 @@ pub data Summary {
   // With none, all the rows are one group.
   group_by: List<Text> = [],
   totals: List<Total>,
+  // Whether to refuse inserts, and updates of unique columns, on a connection that hasn't run
+  // PRAGMA recursive_triggers = ON. Turn it off only if nothing uses REPLACE on the source.
+  guards_replace: Bool = true,
 }
 
 // Why a description was refused. Each Text is the name that's at fault.

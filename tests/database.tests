@@ -62,6 +62,7 @@ pub fn summary_of(group_by: [Str], aggregates: [Aggregate]) -> Summary {
 
 pub fn install(summary: Summary) -> Statements {
   statements = generate(summary)
+  if summary.guards_replace { run("PRAGMA recursive_triggers = ON") }
   run_all(statements.install())
   statements
 }

@@ -90,7 +90,11 @@ fn any_summary(edit rng: random.Rng, filter: Filter?) -> Summary {
   rng.shuffle(edit fields)
   group_by = fields[..rng.below(3)].map(field => field.name)
   aggregates = List.filled_by(rng.below(6), _ => any_aggregate(edit rng))
-  Summary { ..summary_of(group_by, aggregates), filter: filter?.condition }
+  Summary {
+    ..summary_of(group_by, aggregates),
+    filter: filter?.condition,
+    guards_replace: rng.below(2) == 0,
+  }
 }
 
 fn any_assignment(edit rng: random.Rng) -> Text {
@@ -108,12 +112,13 @@ fn any_row(edit rng: random.Rng) -> Text {
   "({rng.below(12)}, {Field.all.map(field => any_value(edit rng, field)).join(", ")})"
 }
 
-fn any_write(edit rng: random.Rng) -> Text {
+fn any_write(edit rng: random.Rng, may_replace: Bool) -> Text {
+  policy = if may_replace and rng.below(2) == 0 { "OR REPLACE" } else { "OR IGNORE" }
   match rng.below(8) {
-    0..=1 => "INSERT OR IGNORE INTO orders VALUES {any_row(edit rng)}, {any_row(edit rng)}"
+    0..=1 => "INSERT {policy} INTO orders VALUES {any_row(edit rng)}, {any_row(edit rng)}"
     2 => "INSERT INTO orders VALUES {any_row(edit rng)} ON CONFLICT DO UPDATE SET {any_assignment(edit rng)}"
     3 => "DELETE FROM orders WHERE {any_match(edit rng)}"
-    4 => "UPDATE OR IGNORE orders SET {pick(edit rng, ["id", "rowid"])} = {rng.below(12)} WHERE {any_match(edit rng)}"
+    4 => "UPDATE {policy} orders SET {pick(edit rng, ["id", "rowid"])} = {rng.below(12)} WHERE {any_match(edit rng)}"
     else => {
       changes = List.filled_by(1 + rng.below(3), _ => any_assignment(edit rng))
       "UPDATE orders SET {changes.join(", ")} WHERE {any_match(edit rng)}"
@@ -124,15 +129,16 @@ fn any_write(edit rng: random.Rng) -> Text {
 // SQLite fires the newest trigger first, so these change a row before the summary has heard of it.
 fn add_meddling_triggers(edit rng: random.Rng) {
   for name, event in ["INSERT", "INSERT", "UPDATE"] {
+    change = any_assignment(edit rng)
     action = if rng.below(4) == 0 {
-      "DELETE FROM orders"
+      "DELETE FROM orders WHERE id = NEW.id"
     } else {
-      "UPDATE orders SET {any_assignment(edit rng)}"
+      "UPDATE orders SET {change} WHERE id = NEW.id AND {change.replace("=", "IS NOT")}"
     }
 
     run("""
       CREATE TRIGGER meddle_{name} AFTER {event} ON orders WHEN NEW.id % 3 <> {name}
-      BEGIN {action} WHERE id = NEW.id; END
+      BEGIN {action}; END
       """)
   }
 }
@@ -174,7 +180,7 @@ fn as_stored(summary: Summary) -> List<Text> {
 fn try_history(seed: u64, has_meddlers: Bool) {
   var rng = random.new(seed)
   create_orders()
-  for _ in 0..rng.below(10) { run(any_write(edit rng)) }
+  for _ in 0..rng.below(10) { run(any_write(edit rng, may_replace: true)) }
 
   filter = if rng.below(3) == 0 { none } else { some(any_filter(edit rng, rng.below(3))) }
   summary = any_summary(edit rng, filter)
@@ -183,7 +189,7 @@ fn try_history(seed: u64, has_meddlers: Bool) {
   expect as_stored(summary) == from_scratch(summary, filter)
 
   for _ in 0..60 {
-    run(any_write(edit rng))
+    run(any_write(edit rng, may_replace: summary.guards_replace))
     expect as_stored(summary) == from_scratch(summary, filter)
     expect query(check) == []
   }

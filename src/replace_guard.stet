@@ -1,0 +1,57 @@
+// REPLACE deletes the rows that are in its way, but fires their delete triggers only on a
+// connection that has turned on recursive_triggers. On any other it would leave them in the
+// summary. A trigger can't tell that its statement is a REPLACE, so these refuse every write that
+// could be one.
+
+import ./description { Problem }
+import ./plan { Plan }
+import ./quote
+import ./terms { helper_name }
+import ./watch
+
+pub fn create(plan: Plan) -> List<Text> fails Problem {
+  unique = plan.source.columns.filter(column => column.is_unique or column.origin == :row_id)
+  var watched = watch.names_that_set(plan.source, unique)
+  for name in watch.row_id_names(plan.source) { watched.push_unique(name) }
+
+  var statements: List<Text> = [
+    "CREATE TABLE {helper_name(plan, "guard")} (depth INTEGER)",
+    probe(plan),
+    trigger(plan, "guard_insert", "INSERT"),
+  ]
+
+  if not watched.is_empty() {
+    event = "UPDATE OF {watched.map(name => quote.name(name)).join(", ")}"
+    statements.push(trigger(plan, "guard_update", event))
+  }
+
+  statements
+}
+
+// This finds out the setting by trying to fire itself. If it can, both inserts are ignored and the
+// table stays empty. Reading pragma_recursive_triggers would be plainer, but a trigger may not do
+// that when trusted_schema is off.
+fn probe(plan: Plan) -> Text {
+  guard = helper_name(plan, "guard")
+  message = "{plan.name} needs PRAGMA recursive_triggers = ON, to see the rows that REPLACE deletes"
+  """
+    CREATE TRIGGER {helper_name(plan, "guard_probe")}
+    BEFORE INSERT ON {guard}
+    BEGIN
+      INSERT INTO {guard} SELECT 1 WHERE NEW.depth = 0;
+      SELECT RAISE(ABORT, {quote.text(message)})
+      FROM {guard};
+      SELECT RAISE(IGNORE);
+    END
+    """
+}
+
+fn trigger(plan: Plan, role: Str, event: Str) -> Text {
+  """
+    CREATE TRIGGER {helper_name(plan, role)}
+    AFTER {event} ON {quote.name(plan.source.name)}
+    BEGIN
+      INSERT INTO {helper_name(plan, "guard")} VALUES (0);
+    END
+    """
+}
