@@ -35,6 +35,8 @@ pub data Statements {
   // Returns no rows if the summary is right. Otherwise it returns each 'stored' row that's wrong
   // and each 'expected' row that's missing, as that word and then the summary's columns.
   check: Text,
+  // Drops all that `install` made. Dropping just the table would make writes to the source fail.
+  uninstall: List<Text>,
 }
 
 pub fn generate(summary: Summary) -> Statements fails Problem {
@@ -46,6 +48,7 @@ pub fn generate(summary: Summary) -> Statements fails Problem {
     create_triggers: triggers.create_triggers(planned),
     create_replace_guard: if summary.guards_replace { replace_guard.create(planned) } else { [] },
     check: recount.check(planned),
+    uninstall: triggers.drop_triggers(planned) + replace_guard.drop(planned) + schema.drop(planned),
   }
 }
 
@@ -54,3 +57,8 @@ pub fn generate(summary: Summary) -> Statements fails Problem {
 pub fn Statements.install(self) -> List<Text> {
   [@create_table] + @create_indexes + @fill + @create_triggers + @create_replace_guard
 }
+
+// Joins statements into one text, for a migration file or a driver that runs scripts.
+pub fn script(statements: [Text]) -> Text { statements.map(sql => "{sql};\n").join("\n") }
+
+expect script(["SELECT 1", "SELECT 2"]) == "SELECT 1;\n\nSELECT 2;\n"

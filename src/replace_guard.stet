@@ -28,6 +28,14 @@ pub fn create(plan: Plan) -> List<Text> fails Problem {
   statements
 }
 
+pub fn drop(plan: Plan) -> List<Text> {
+  [
+    "DROP TRIGGER IF EXISTS {helper_name(plan, "guard_insert")}",
+    "DROP TRIGGER IF EXISTS {helper_name(plan, "guard_update")}",
+    "DROP TABLE IF EXISTS {helper_name(plan, "guard")}",
+  ]
+}
+
 // This finds out the setting by trying to fire itself. If it can, both inserts are ignored and the
 // table stays empty. Reading pragma_recursive_triggers would be plainer, but a trigger may not do
 // that when trusted_schema is off.

@@ -30,6 +30,11 @@ pub fn create_indexes(plan: Plan) -> List<Text> {
   if plan.keys.is_empty() { by_value } else { [group_index(plan)] + by_value }
 }
 
+pub fn drop(plan: Plan) -> List<Text> {
+  looked_at_columns(plan).map(column => "DROP INDEX IF EXISTS {value_index_name(plan, column)}")
+    + ["DROP TABLE IF EXISTS {quote.name(plan.name)}"]
+}
+
 fn group_index(plan: Plan) -> Text {
   columns = key_names(plan).join(", ")
   "CREATE UNIQUE INDEX {helper_name(plan, "groups")} ON {quote.name(plan.name)} ({columns})"
@@ -51,7 +56,9 @@ fn value_index(plan: Plan, column: Column) -> Text {
   sorted_by = (plan.keys + [column]).map(unqualified)
   conditions = ["{quote.name(column.name)} IS NOT NULL"] + passes_filter(plan, none)
   """
-    CREATE INDEX {helper_name(plan, "by_{column.name}")}
+    CREATE INDEX {value_index_name(plan, column)}
     ON {quote.name(plan.source.name)} ({sorted_by.join(", ")}){where_all(conditions, "\n")}
     """
 }
+
+fn value_index_name(plan: Plan, column: Column) -> Text { helper_name(plan, "by_{column.name}") }
