@@ -5,6 +5,10 @@ import codec
 import ./description { Column, Condition, Kind, Problem, Source, Value }
 import ./quote
 
+// Each AND or OR in a row takes SQLite's expression one level deeper, so a long list is put in
+// parentheses this many terms at a time.
+const run_size = 100
+
 // A filter is SQL with a gap wherever it reads a column.
 pub type Piece = sql(Text) | column(Column)
 
@@ -45,13 +49,17 @@ fn add_condition(edit pieces: List<Piece>, source: Source, condition: Condition)
     }
     :all_of(parts) | :any_of(parts) => {
       (operator, if_empty) = if condition is :all_of(_) { (" AND ", "1") } else { (" OR ", "0") }
-      pieces.push(:sql(if parts.is_empty() { "({if_empty}" } else { "(" }))
+      (open, close) = if parts.size > run_size { ("((", "))") } else { ("(", ")") }
+      pieces.push(:sql(if parts.is_empty() { "{open}{if_empty}" } else { open }))
       for at, part in parts {
-        if at > 0 { pieces.push(:sql(operator)) }
+        if at > 0 {
+          pieces.push(:sql(if at % run_size == 0 { "){operator}(" } else { operator }))
+        }
+
         add_condition(edit pieces, source, part)
       }
 
-      pieces.push(:sql(")"))
+      pieces.push(:sql(close))
     }
   }
 }

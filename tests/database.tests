@@ -7,6 +7,9 @@ pub type Answer = rows(List<Text>) | refused(Text)
 
 pub port Sqlite {
   execute(statement: Str) -> Answer
+
+  // Runs a statement, and returns how many steps SQLite's virtual machine took.
+  count_steps(statement: Str) -> Int
 }
 
 pub data Refused { message: Text }

@@ -21,11 +21,21 @@ def execute(database, statement):
         return {"refused": [str(error)]}
 
 
+def count_steps(database, statement):
+    steps = []
+    database.set_progress_handler(lambda: steps.append(1), 1)
+    database.execute(statement)
+    database.set_progress_handler(None, 1)
+    return len(steps)
+
+
+OPERATIONS = {"Sqlite.execute": execute, "Sqlite.count_steps": count_steps}
+
 for line in sys.stdin:
     request = json.loads(line)
     if "reset" in request:
         database = sqlite3.connect(":memory:", isolation_level=None)
         answer = None
     else:
-        answer = execute(database, *request["args"])
+        answer = OPERATIONS[request["op"]](database, *request["args"])
     print(json.dumps({"ok": answer}), flush=True)

@@ -1,0 +1,86 @@
+import summarytriggers { Aggregate, Condition, Summary }
+
+import ./database { Sqlite, create_orders, install, query, run, summary_of }
+
+with Sqlite = process("sqlite.py")
+
+const filters: List<Condition?> = [
+  none,
+  :compare("status", :equal, :text("paid")),
+  :all_of([:is_one_of("status", [:text("paid"), :text("sent")]), :negated(:is_null("cents"))]),
+  :any_of([:compare("status", :equal, :text("paid")), :compare_columns("cents", :less, "items")]),
+]
+
+// A third of these orders are paid, and those cost the least. None has a tag.
+fn add_orders(from: Int, to: Int) {
+  run("""
+    WITH RECURSIVE ids (id) AS (SELECT {from} UNION ALL SELECT id + 1 FROM ids WHERE id < {to})
+    INSERT INTO orders (id, email, status, cents)
+    SELECT id, iif(id % 2, 'ann', NULL), iif(id % 3, 'open', 'paid'), iif(id % 3, 1000000, 0) + id
+    FROM ids
+    """)
+}
+
+// The steps that it takes to add the largest paid order, move it to another group and delete it.
+fn steps_for_an_extreme() -> Int {
+  [
+    "INSERT INTO orders (id, email, status, cents) VALUES (0, 'ANN', 'paid', 9000000)",
+    "UPDATE orders SET email = NULL WHERE id = 0",
+    "DELETE FROM orders WHERE id = 0",
+  ]
+    .map(statement => Sqlite.count_steps(statement))
+    .sum()
+}
+
+test "a write costs no more in a large table than in a small one" {
+  aggregates: List<Aggregate> = [
+    :sum("cents"),
+    :min("cents"),
+    :max("cents"),
+    :max("id"),
+    :max("tag"),
+  ]
+  summary = if each(true, false) {
+    summary_of(["email"], aggregates)
+  } else {
+    summary_of([], aggregates)
+  }
+
+  create_orders()
+  check = install(Summary { ..summary, filter: filters[each(0..4)] }).check
+  add_orders(1, 30)
+  when_small = steps_for_an_extreme()
+  add_orders(31, 10_000)
+  expect steps_for_an_extreme() <= when_small
+  expect query(check) == []
+}
+
+test "a sum of real numbers reads only its own group" {
+  create_orders()
+  _ = install(summary_of(["email"], [:sum("weight")]))
+  run("INSERT INTO orders (id, email, weight) VALUES (0, 'bo', 1.0)")
+  add_orders(1, 30)
+  run("UPDATE orders SET weight = 0.5 WHERE id > 0")
+  when_small = Sqlite.count_steps("UPDATE orders SET weight = 2.0 WHERE id = 0")
+  add_orders(31, 1000)
+  run("UPDATE orders SET weight = 0.5 WHERE id > 0")
+  expect Sqlite.count_steps("UPDATE orders SET weight = 3.0 WHERE id = 0") <= when_small
+}
+
+test "a summary can have hundreds of totals, and a filter thousands of terms" {
+  aggregates =
+    List.filled_by(600, n => if n % 2 == 0 { Aggregate.sum("cents") } else { :max("cents") })
+  filter = Condition.any_of(List.filled_by(3000, n => :compare("items", :equal, :integer(n))))
+  summary = if each(true, false) {
+    summary_of(["email"], aggregates)
+  } else {
+    Summary { ..summary_of(["email"], aggregates[..2]), filter }
+  }
+
+  create_orders()
+  check = install(summary).check
+  add_orders(1, 6)
+  run("UPDATE orders SET cents = 1 WHERE id > 3")
+  expect query("SELECT t0, t1 FROM totals ORDER BY email") == ["1000004 1000002", "1000005 1000001"]
+  expect query(check) == []
+}
