@@ -29,6 +29,23 @@ pub data Plan {
 }
 
 pub fn Plan.new(summary: Summary) -> Plan fails Problem {
+  // The totals come first, as they were asked for, and all that follows them is hidden.
+  claim if succeeds {
+    result.cells.size >= summary.totals.size and every at, cell in result.cells {
+      if at < summary.totals.size {
+        cell.name == summary.totals[at].name
+          and not cell.is_hidden
+          and keeps(cell.upkeep, summary.totals[at].aggregate)
+      } else {
+        cell.is_hidden
+      }
+    }
+  }
+
+  claim if succeeds {
+    has_needed_counts(result.cells) and has_no_spare_counts(result.cells)
+  }
+
   summary.check_names()
   source = summary.source
   keys = summary.group_by.map(name => source.column(name))
@@ -50,6 +67,8 @@ pub fn Plan.new(summary: Summary) -> Plan fails Problem {
 }
 
 fn choose_upkeep(source: Source, aggregate: Aggregate) -> Upkeep fails Problem {
+  claim if succeeds { keeps(result, aggregate) }
+
   match aggregate {
     :count_rows => :row_count
     :count(name) => :value_count(source.column(name))
@@ -69,12 +88,20 @@ fn choose_upkeep(source: Source, aggregate: Aggregate) -> Upkeep fails Problem {
 // Only a count of rows can tell that a group has been emptied, and only a count of values can tell
 // a sum of 0 from a sum of nothing, which is NULL.
 fn with_hidden_counts(asked: [Cell], prefix: Str) -> List<Cell> {
+  proved require every cell in asked { not cell.is_hidden }
+  claim extends(result, asked)
+  claim has_needed_counts(result) and has_no_spare_counts(result)
+
   var cells = copy asked
   if not cells.any(cell => cell.upkeep == :row_count) {
     cells.push(Cell { name: "{prefix}rows", upkeep: :row_count, is_hidden: true })
   }
 
-  for cell in asked {
+  for at, cell in asked {
+    invariant extends(cells, asked) and has_no_spare_counts(cells)
+    invariant any other in cells { other.upkeep is :row_count }
+    invariant every done in asked[..at] { has_its_count(done, cells) }
+
     :integer_sum(column) = cell.upkeep else continue
     upkeep = Upkeep.value_count(column)
     if column.is_nullable and not cells.any(other => other.upkeep == upkeep) {
@@ -114,7 +141,7 @@ pub fn Upkeep.takes_fresh_looks(self) -> Bool {
 
 // The cell that counts the values of a nullable column that's summed.
 pub fn Plan.count_of(self, column: Column) -> Cell {
-  @cells.first_where(cell => cell.upkeep == :value_count(column))
+  @cells.first_where(cell => cell.upkeep is :value_count(counted) and counted == column)
     else panic("every sum of a nullable column has a count")
 }
 
@@ -127,4 +154,52 @@ pub fn Plan.read_columns(self) -> List<Column> {
   }
 
   columns
+}
+
+// The claims above are written in these terms.
+
+// Whether the upkeep works out that aggregate, of that column, in a way that's exact for its kind.
+spec fn keeps(upkeep: Upkeep, aggregate: Aggregate) -> Bool {
+  match upkeep {
+    :row_count => aggregate is :count_rows
+    :value_count(column) => aggregate is :count(name) and name == column.name
+    :integer_sum(column) =>
+      aggregate is :sum(name) and name == column.name and column.kind is :integer
+    :real_sum(column) => aggregate is :sum(name) and name == column.name and column.kind is :real
+    :extreme(:smallest, column) => aggregate is :min(name) and name == column.name
+    :extreme(:largest, column) => aggregate is :max(name) and name == column.name
+  }
+}
+
+spec fn extends(cells: [Cell], asked: [Cell]) -> Bool {
+  cells.size >= asked.size and every at, cell in cells {
+    if at < asked.size { cell == asked[at] } else { cell.is_hidden }
+  }
+}
+
+spec fn has_needed_counts(cells: [Cell]) -> Bool {
+  (any cell in cells { cell.upkeep is :row_count })
+    and every cell in cells { has_its_count(cell, cells) }
+}
+
+spec fn has_its_count(cell: Cell, cells: [Cell]) -> Bool {
+  if cell.upkeep is :integer_sum(column) and column.is_nullable {
+    any other in cells { other.upkeep is :value_count(counted) and counted == column }
+  }
+}
+
+// A hidden cell is a count that no other cell keeps, of the rows or of a nullable column that's
+// summed.
+spec fn has_no_spare_counts(cells: [Cell]) -> Bool {
+  every at, cell in cells {
+    if cell.is_hidden {
+      (every other in 0..cells.size { other == at or cells[other].upkeep != cell.upkeep })
+        and match cell.upkeep {
+          :row_count => true
+          :value_count(column) => column.is_nullable
+            and any sum in cells { sum.upkeep is :integer_sum(summed) and summed == column }
+          else => false
+        }
+    }
+  }
 }
