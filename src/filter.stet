@@ -17,6 +17,10 @@ pub fn Piece.read_column(self) -> Column? {
 }
 
 pub fn compile(source: Source, condition: Condition) -> List<Piece> fails Problem {
+  claim if succeeds {
+    every name: Text { reads(result, name) == mentions(condition, name) }
+  }
+
   var pieces = List<Piece>()
   add_condition(edit pieces, source, condition) catch TooDeep(_) { fail Problem.filter_too_deep }
   pieces
@@ -24,6 +28,11 @@ pub fn compile(source: Source, condition: Condition) -> List<Piece> fails Proble
 
 fn add_condition(edit pieces: List<Piece>, source: Source, condition: Condition) {
   max_depth 1000  // SQLite allows no deeper an expression.
+  claim if succeeds {
+    every name: Text {
+      reads(pieces, name) == (reads(old pieces, name) or mentions(condition, name))
+    }
+  }
 
   match condition {
     :compare(name, comparison, value) => {
@@ -52,6 +61,11 @@ fn add_condition(edit pieces: List<Piece>, source: Source, condition: Condition)
       (open, close) = if parts.size > run_size { ("((", "))") } else { ("(", ")") }
       pieces.push(:sql(if parts.is_empty() { "{open}{if_empty}" } else { open }))
       for at, part in parts {
+        invariant every name: Text {
+          reads(pieces, name)
+            == (reads(old pieces, name) or any done in parts[..at] { mentions(done, name) })
+        }
+
         if at > 0 {
           pieces.push(:sql(if at % run_size == 0 { "){operator}(" } else { operator }))
         }
@@ -84,4 +98,19 @@ fn literal(column: Column, value: Value) -> Text fails Problem {
 
   if not are_comparable(column.kind, kind) { fail :cannot_compare(column.name) }
   sql
+}
+
+// The claims above are written in these terms.
+
+pub spec fn reads(pieces: [Piece], name: Str) -> Bool {
+  any piece in pieces { piece is :column(column) and column.name == name }
+}
+
+pub spec fn mentions(condition: Condition, name: Str) -> Bool {
+  match condition {
+    :compare(tested, _, _) | :is_one_of(tested, _) | :is_null(tested) => tested == name
+    :compare_columns(left, _, right) => left == name or right == name
+    :negated(inner) => mentions(inner, name)
+    :all_of(parts) | :any_of(parts) => any part in parts { mentions(part, name) }
+  }
 }

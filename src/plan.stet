@@ -46,6 +46,19 @@ pub fn Plan.new(summary: Summary) -> Plan fails Problem {
     has_needed_counts(result.cells) and has_no_spare_counts(result.cells)
   }
 
+  // It groups by the columns that were named, and its filter reads those that the condition names.
+  claim if succeeds {
+    result.keys.size == summary.group_by.size
+      and every at, key in result.keys { key.name == summary.group_by[at] }
+  }
+
+  claim if succeeds {
+    every name: Text {
+      filter.reads(result.filter, name)
+        == (summary.filter is some(condition) and filter.mentions(condition, name))
+    }
+  }
+
   summary.check_names()
   source = summary.source
   keys = summary.group_by.map(name => source.column(name))
@@ -147,6 +160,8 @@ pub fn Plan.count_of(self, column: Column) -> Cell {
 
 // The source's columns whose values the summary is worked out from.
 pub fn Plan.read_columns(self) -> List<Column> {
+  claim every column: Column { result.has(column) == @reads(column) }
+
   var columns = List<Column>()
   totaled = @cells.filter_map(cell => cell.upkeep.column())
   for column in @keys + totaled + @filter.filter_map(piece => piece.read_column()) {
@@ -169,6 +184,18 @@ spec fn keeps(upkeep: Upkeep, aggregate: Aggregate) -> Bool {
     :extreme(:smallest, column) => aggregate is :min(name) and name == column.name
     :extreme(:largest, column) => aggregate is :max(name) and name == column.name
   }
+}
+
+spec fn Plan.reads(self, column: Column) -> Bool {
+  @keys.has(column)
+    or (any piece in @filter { piece is :column(tested) and tested == column })
+    or any cell in @cells {
+      match cell.upkeep {
+        :row_count => false
+        :value_count(totaled) | :integer_sum(totaled) | :real_sum(totaled) | :extreme(_, totaled) =>
+          totaled == column
+      }
+    }
 }
 
 spec fn extends(cells: [Cell], asked: [Cell]) -> Bool {

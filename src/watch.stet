@@ -7,8 +7,19 @@ const row_id_aliases: List<Text> = ["rowid", "oid", "_rowid_"]
 
 // Returns every name by which an UPDATE can change one of the columns.
 pub fn names_that_set(source: Source, columns: [Column]) -> List<Text> fails Problem {
+  claim if succeeds {
+    every name: Text {
+      result.has(name) == any column in with_inputs(source, columns) { sets(source, name, column) }
+    }
+  }
+
+  reached = with_inputs(source, columns)
   var names = List<Text>()
-  for column in with_inputs(source, columns) {
+  for at, column in reached {
+    invariant every name: Text {
+      names.has(name) == any done in reached[..at] { sets(source, name, done) }
+    }
+
     match column.origin {
       :plain => names.push_unique(column.name)
       :row_id => {
@@ -31,12 +42,28 @@ pub fn row_id_names(source: Source) -> List<Text> {
 
 // Returns the columns, and all that they're generated from, however indirectly.
 fn with_inputs(source: Source, columns: [Column]) -> List<Column> fails Problem {
+  claim if succeeds { adds_only_inputs(result, columns, source) }
+  claim if succeeds {
+    every column in result { has_inputs_of(result, column) }
+  }
+
   var reached = copy columns, unseen = Set.of(source.columns.map(column => column.name)), at = 0
   while at < reached.size {
     decreases unseen.size + reached.size - at
+    invariant adds_only_inputs(reached, columns, source)
+    invariant every done in 0..at { has_inputs_of(reached, reached[done]) }
+    invariant every column in source.columns {
+      unseen.has(column.name) or has_named(reached, column.name)
+    }
 
-    if reached[at].origin is :generated(inputs) {
-      for name in copy inputs {
+    origin = copy reached[at].origin
+    if origin is :generated(inputs) {
+      spec before = reached
+      for index, name in inputs {
+        invariant reached.size >= before.size
+          and every kept in 0..before.size { reached[kept] == before[kept] }
+        invariant every done in 0..index { has_named(reached, inputs[done]) }
+
         input = source.column(name)
         if unseen.swap_remove(name) { reached.push(input) }
       }
@@ -46,4 +73,39 @@ fn with_inputs(source: Source, columns: [Column]) -> List<Column> fails Problem 
   }
 
   reached
+}
+
+// The claims above are written in these terms.
+
+// Whether "SET name = …" writes straight to the column.
+spec fn sets(source: Source, name: Text, column: Column) -> Bool {
+  match column.origin {
+    :plain => name == column.name
+    :row_id => name == column.name or row_id_names(source).has(name)
+    :generated(_) => false
+  }
+}
+
+// Whether `reached` is the columns, followed by source columns that are each an input of an earlier
+// one.
+spec fn adds_only_inputs(reached: [Column], columns: [Column], source: Source) -> Bool {
+  reached.size >= columns.size and every at, column in reached {
+    if at < columns.size {
+      column == columns[at]
+    } else {
+      source.columns.has(column) and any earlier in 0..at {
+        reached[earlier].origin is :generated(inputs) and inputs.has(column.name)
+      }
+    }
+  }
+}
+
+spec fn has_inputs_of(reached: [Column], column: Column) -> Bool {
+  if column.origin is :generated(inputs) {
+    every name in inputs { has_named(reached, name) }
+  }
+}
+
+spec fn has_named(columns: [Column], name: Str) -> Bool {
+  any column in columns { column.name == name }
 }
