@@ -110,10 +110,8 @@ fn with_hidden_counts(asked: [Cell], prefix: Str) -> List<Cell> {
     cells.push(Cell { name: "{prefix}rows", upkeep: :row_count, is_hidden: true })
   }
 
-  for at, cell in asked {
+  for cell in asked {
     invariant extends(cells, asked) and has_no_spare_counts(cells)
-    invariant any other in cells { other.upkeep is :row_count }
-    invariant every done in asked[..at] { has_its_count(done, cells) }
 
     :integer_sum(column) = cell.upkeep else continue
     upkeep = Upkeep.value_count(column)

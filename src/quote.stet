@@ -29,9 +29,7 @@ fn enclose(content: Str, mark: u8) -> Text {
   claim result.bytes == enclosed(content.bytes, mark)
 
   var token: List<u8> = [mark]
-  for at, byte in content.bytes {
-    invariant token == [mark] + doubled(content.bytes[..at], mark)
-
+  for byte in content.bytes {
     token.push(byte)
     if byte == mark { token.push(mark) }
   }

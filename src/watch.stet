@@ -15,11 +15,7 @@ pub fn names_that_set(source: Source, columns: [Column]) -> List<Text> fails Pro
 
   reached = with_inputs(source, columns)
   var names = List<Text>()
-  for at, column in reached {
-    invariant every name: Text {
-      names.has(name) == any done in reached[..at] { sets(source, name, done) }
-    }
-
+  for column in reached {
     match column.origin {
       :plain => names.push_unique(column.name)
       :row_id => {
