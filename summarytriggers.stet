@@ -23,8 +23,18 @@ pub type Summary = description.Summary
 pub type Total = description.Total
 pub type Value = description.Value
 
+// What was decided about a column of the summary table, other than a grouping column.
+pub data Decision {
+  column: Text,
+  // Whether it's a count that was added for the upkeep's sake.
+  is_hidden: Bool,
+  // Whether it's ever worked out again from the source. If not, it's adjusted by differences.
+  takes_fresh_looks: Bool,
+}
+
 // Each Text is one statement, with no semicolon at its end.
 pub data Statements {
+  decisions: List<Decision>,
   create_table: Text,
   create_indexes: List<Text>,
   // Replaces whatever the summary holds, so it also mends one that has gone wrong.
@@ -42,6 +52,11 @@ pub data Statements {
 pub fn generate(summary: Summary) -> Statements fails Problem {
   planned = Plan.new(summary)
   Statements {
+    decisions: planned.cells.map(cell => Decision {
+      column: cell.name,
+      is_hidden: cell.is_hidden,
+      takes_fresh_looks: cell.upkeep.takes_fresh_looks(),
+    }),
     create_table: schema.create_table(planned),
     create_indexes: schema.create_indexes(planned),
     fill: recount.fill(planned),
