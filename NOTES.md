@@ -13,3 +13,17 @@
 5. I get every total that I asked for, and a hidden count only where the upkeep needs one.
 6. The check returns nothing if my summary is right, and something if it's wrong.
 7. No name or value that I pass in can be run as SQL.
+
+## Other rules that a user would notice
+- A description has to spell a column's name the same way each time. Two names that differ only in ASCII case are refused, as SQLite would confuse them.
+- A summary can't be named `new` or `old`, or begin with `sqlite_`. Its triggers, indexes and guard table are named `NAME__…`.
+- A hidden count's name begins with more underscores than any of the caller's names in the summary does.
+- With no grouping columns, the summary has one row, or none when no row passes the filter.
+- If a summary reads no column that can be set, it has no update trigger. An update that leaves the values as they were doesn't write to the summary.
+- The REPLACE guard has an update trigger of its own, on the unique columns and the rowid. It never writes to the summary.
+- A `text_no_case` group keeps the spelling that it was opened with, even after that row has gone.
+- A filter can compare numbers with numbers, text with text and blobs with blobs. Two text columns are compared by the first one's kind. A NaN, or text that holds a NUL, is refused.
+- A filter that's nested too deeply for the SQLite in use fails when it's installed, and one that's over 1000 deep is refused at once.
+- A sum of integers has to fit in 64 bits after each row that's added or removed, and so do the partial sums in the fill and the check, or the statement fails.
+- The check compares sums of real numbers exactly. A newer SQLite may round them differently, and the fill then mends them.
+- If another AFTER trigger on the source uses `RAISE(IGNORE)` or `RAISE(FAIL)`, SQLite keeps the row and skips the triggers that haven't run. The summary then misses that change, which the check finds.
