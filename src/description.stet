@@ -88,6 +88,9 @@ Problem is Shown {
 }
 
 pub fn Source.column(self, name: Str) -> Column fails Problem {
+  claim succeeds == any column in @columns { column.name == name }
+  claim if succeeds { @columns.has(result) and result.name == name }
+
   @columns.first_where(column => column.name == name) else fail :unknown_column(name)
 }
 
