@@ -55,6 +55,35 @@ test "a write costs no more in a large table than in a small one" {
   expect query(check) == []
 }
 
+// Each of these orders has a customer and an email of its own.
+fn add_groups(from: Int, to: Int) {
+  run("""
+    WITH RECURSIVE ids (id) AS (SELECT {from} UNION ALL SELECT id + 1 FROM ids WHERE id < {to})
+    INSERT INTO orders (id, customer, email, status, cents, weight)
+    SELECT id, 'c' || id, 'e' || id, 'paid', id, id FROM ids
+    """)
+}
+
+test "a write costs no more among many groups than among a few" {
+  aggregates: List<Aggregate> = [:sum("cents"), :max("cents"), :sum("weight")]
+
+  // With "status" first, an index on just the first grouping column would be no help.
+  summary = if each(true, false) {
+    summary_of(["email"], aggregates)
+  } else {
+    summary_of(["status", "customer", "email"], aggregates)
+  }
+
+  create_orders()
+  check = install(summary).check
+  add_groups(1, 30)
+  when_few = steps_for_an_extreme()
+  add_groups(31, 2000)
+  expect query("SELECT count(*) FROM totals") == ["2000"]
+  expect steps_for_an_extreme() <= when_few
+  expect query(check) == []
+}
+
 test "a sum of real numbers reads only its own group" {
   create_orders()
   _ = install(summary_of(["email"], [:sum("weight")]))
