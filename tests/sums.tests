@@ -1,3 +1,5 @@
+import summarytriggers { Summary }
+
 import ./database { Refused, Sqlite, create_orders, install, query, run, summary_of, totals }
 
 with Sqlite = process("sqlite.py")
@@ -23,6 +25,36 @@ test "a write that would overflow a sum is undone, whatever it says to do on a c
 
   expect totals() == ["2 {limit}"]
   expect query("SELECT count(*) FROM orders") == ["2"]
+}
+
+test "taking away a value of the other sign can overflow a sum too, and is undone" {
+  statement = each(
+    "DELETE FROM orders WHERE id = 1",
+    "UPDATE OR IGNORE orders SET customer = 'bo' WHERE id = 1",
+    "UPDATE OR FAIL orders SET cents = NULL WHERE id = 1",
+    "REPLACE INTO orders (id) VALUES (1)",
+  )
+
+  (limit, step) = each((Int.max_value(), 1), (Int.min_value(), -1))
+  create_orders()
+  _ = install(summary_of(["customer"], [:sum("cents")]))
+  run("INSERT INTO orders (id, cents) VALUES (1, {-step}), (2, {limit}), (3, {step})")
+  rows = query("SELECT * FROM orders")
+  expect Sqlite.execute(statement) == :refused("integer overflow in totals.t0")
+  expect totals() == ["NULL {limit} 3 3"]
+  expect query("SELECT * FROM orders") == rows
+}
+
+test "a write is refused only if the sum of its own group would overflow" {
+  limit = Int.max_value()
+  create_orders()
+  _ = install(Summary { ..summary_of(["customer"], [:sum("cents")]), filter: :is_null("status") })
+  run("INSERT INTO orders (id, customer, cents) VALUES (1, 'ann', {limit}), (2, 'bo', 1)")
+  run(
+    "INSERT INTO orders (customer, status, cents) VALUES ('ann', 'void', 1), ('ann', 'void', 0.5)"
+  )
+  run("UPDATE orders SET cents = cents - 1 WHERE id = 1")
+  expect totals() == ["'ann' {limit - 1} 1 1", "'bo' 1 1 1"]
 }
 
 const not_an_integer = "totals can't sum a value of cents that isn't an integer"
