@@ -35,3 +35,19 @@ test "a group that's stored twice is found" {
   expect check_after("INSERT INTO totals SELECT * FROM totals WHERE customer IS NULL")
     == ["'stored' NULL 1 NULL 0"]
 }
+
+test "a group or a total in the wrong case is found, unless its column is text_no_case" {
+  create_orders()
+  check = install(summary_of(["status", "email"], [:max("customer"), :max("email")])).check
+  run("INSERT INTO orders (status, email, customer) VALUES ('paid', 'a@x', 'ann')")
+  run("UPDATE totals SET email = 'A@X', t1 = 'A@X'")
+  expect query(check) == []
+
+  (change, stored) = each(
+    ("t0 = 'ANN'", "'paid' 'A@X' 'ANN' 'A@X' 1"),
+    ("status = 'PAID'", "'PAID' 'A@X' 'ann' 'A@X' 1"),
+  )
+
+  run("UPDATE totals SET {change}")
+  expect query(check).sorted() == ["'expected' 'paid' 'a@x' 'ann' 'a@x' 1", "'stored' {stored}"]
+}
