@@ -25,6 +25,9 @@ fn install_on_stock(guards_replace: Bool) {
   run("PRAGMA trusted_schema = OFF")
 }
 
+const needs_pragma =
+  "totals needs PRAGMA recursive_triggers = ON, to see the rows that REPLACE deletes"
+
 // Each of these deletes a row that's in its way.
 const replacements: List<Text> = [
   "REPLACE INTO stock VALUES (1, 'b', 5)",
@@ -45,9 +48,7 @@ test "replaced rows leave the summary" {
 test "a connection that wouldn't report them can't replace rows" {
   install_on_stock(guards_replace: true)
   run("PRAGMA recursive_triggers = OFF")
-  expect Sqlite.execute(replacements[each(0..5)])
-    == :refused("totals needs PRAGMA recursive_triggers = ON, to see the rows that REPLACE deletes")
-
+  expect Sqlite.execute(replacements[each(0..5)]) == :refused(needs_pragma)
   expect query("SELECT * FROM stock") == ["1 'a' 5", "2 'b' 7"]
   expect query("SELECT * FROM totals__guard") == []
   expect totals() == ["2 12"]
@@ -65,4 +66,61 @@ test "without the guard, any connection can insert" {
   install_on_stock(guards_replace: false)
   run("INSERT INTO stock VALUES (3, 'c', 1)")
   expect totals() == ["3 13"]
+}
+
+test "a unique column that's generated is guarded through all that it's made from" {
+  storage = each("VIRTUAL", "STORED")
+  run("""
+    CREATE TABLE stock (
+      shelf TEXT, slot INTEGER, units INTEGER,
+      aisle TEXT AS (upper(shelf)) {storage},
+      place TEXT AS (aisle || slot) {storage} UNIQUE
+    )
+    """)
+
+  run("INSERT INTO stock VALUES ('a', 1, 5), ('a', 2, 7), ('b', 1, 9)")
+  columns = [
+    Column { name: "shelf", kind: :text },
+    Column { name: "slot", kind: :integer },
+    Column { name: "units", kind: :integer },
+    Column { name: "aisle", kind: :text, origin: :generated(["shelf"]) },
+    Column { name: "place", kind: :text, is_unique: true, origin: :generated(["aisle", "slot"]) },
+  ]
+
+  _ = install(Summary {
+    ..summary_of([], [:sum("units")]),
+    source: Source { name: "stock", columns },
+  })
+
+  (change, left) = each(("slot = 2", 14), ("shelf = 'B'", 12), ("rowid = 3", 12))
+  replacement = "UPDATE OR REPLACE stock SET {change} WHERE units = 5"
+  run("PRAGMA recursive_triggers = OFF")
+  expect Sqlite.execute(replacement) == :refused(needs_pragma)
+  expect totals() == ["21 3 3"]
+
+  run("PRAGMA recursive_triggers = ON")
+  run(replacement)
+  expect totals() == ["{left} 2 2"]
+}
+
+test "a table with no rowid is guarded on each column of its key" {
+  run("CREATE TABLE stock (shelf TEXT, slot INTEGER, PRIMARY KEY (shelf, slot)) WITHOUT ROWID")
+  run("INSERT INTO stock VALUES ('a', 1), ('a', 2), ('b', 1)")
+  columns = [
+    Column { name: "shelf", kind: :text, is_unique: true },
+    Column { name: "slot", kind: :integer, is_unique: true },
+  ]
+
+  _ = install(Summary {
+    ..summary_of([], [:count_rows]),
+    source: Source { name: "stock", columns },
+  })
+
+  replacement = "UPDATE OR REPLACE stock SET {each("slot = 1", "shelf = 'a'")}"
+  run("PRAGMA recursive_triggers = OFF")
+  expect Sqlite.execute(replacement) == :refused(needs_pragma)
+
+  run("PRAGMA recursive_triggers = ON")
+  run(replacement)
+  expect totals() == ["2"]
 }
