@@ -50,6 +50,17 @@ pub data Statements {
 }
 
 pub fn generate(summary: Summary) -> Statements fails Problem {
+  // The decisions report the totals in order, and then the hidden counts.
+  claim if succeeds {
+    result.decisions.size >= summary.totals.size and every at, decision in result.decisions {
+      if at < summary.totals.size {
+        decision.column == summary.totals[at].name and not decision.is_hidden
+      } else {
+        decision.is_hidden and not decision.takes_fresh_looks
+      }
+    }
+  }
+
   planned = Plan.new(summary)
   Statements {
     decisions: planned.cells.map(cell => Decision {
