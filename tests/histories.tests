@@ -1,21 +1,22 @@
-// Makes up a summary and a history of writes, and after each write compares the summary with a
-// plain query that adds the source up from scratch. That query uses none of the package's code.
+// Makes up some summaries and a history of writes, and after each write compares each summary with
+// a plain query that adds the source up from scratch. That query uses none of the package's code.
 
 import random
-import summarytriggers { Aggregate, Comparison, Condition, Summary, Value }
+import summarytriggers { Aggregate, Comparison, Condition, Summary, Value, generate }
 
-import ./database { Sqlite, create_orders, install, orders, query, run, summary_of }
+import ./database { Sqlite, create_orders, install, orders, query, run, run_all, summary_of }
 
 with Sqlite = process("sqlite.py")
 
-// There are few values, so that rows often share a group or tie. The weights add up exactly.
+// There are few values, so that rows often share a group or tie. Some weights are rounded as
+// they're added, so that their sum depends on the order.
 table Field | values: Str {
   customer  | "NULL 'ann' 'ANN' 'bo'"
   email     | "NULL 'a' 'A' 'B' 'c'"
   status    | "NULL 'paid' 'Paid' 'open'"
   cents     | "NULL -3 0 3 7"
   items     | "-1 0 1 2"
-  weight    | "NULL -0.5 0.25 2.0"
+  weight    | "NULL -0.5 0.25 2.0 0.1 0.7 1e16 -1e16"
   tag       | "NULL x'' x'00' x'ff'"
 }
 
@@ -85,16 +86,23 @@ fn any_filter(edit rng: random.Rng, depth: Int) -> Filter {
   }
 }
 
-fn any_summary(edit rng: random.Rng, filter: Filter?) -> Summary {
+// A summary that's been installed, with its filter as plain SQL and the package's check.
+data Installed { summary: Summary, filter: Text, check: Text }
+
+fn install_any_summary(edit rng: random.Rng, name: Str, guards_replace: Bool) -> Installed {
+  filter = if rng.below(3) == 0 { none } else { some(any_filter(edit rng, rng.below(3))) }
   var fields = copy Field.all
   rng.shuffle(edit fields)
   group_by = fields[..rng.below(3)].map(field => field.name)
   aggregates = List.filled_by(rng.below(6), _ => any_aggregate(edit rng))
-  Summary {
+  summary = Summary {
     ..summary_of(group_by, aggregates),
+    name,
     filter: filter?.condition,
-    guards_replace: rng.below(2) == 0,
+    guards_replace,
   }
+
+  Installed { summary, filter: filter?.sql else "1", check: install(summary).check }
 }
 
 fn any_assignment(edit rng: random.Rng) -> Text {
@@ -148,12 +156,13 @@ fn shown(term: Str, column: Str) -> Text {
   if column == "email" { "lower({term})" } else { term }
 }
 
-fn from_scratch(summary: Summary, filter: Filter?) -> List<Text> {
+fn from_scratch(summary: Summary, filter: Str) -> List<Text> {
   var terms = summary.group_by.map(name => shown(name, name))
   for total in summary.totals {
     terms.push(match total.aggregate {
       :count_rows => "count(*)"
       :count(name) => "count({name})"
+      :sum("weight") => "sorted_sum(weight)"
       :sum(name) => "sum({name})"
       :min(name) => shown("min({name})", name)
       :max(name) => shown("max({name})", name)
@@ -161,7 +170,7 @@ fn from_scratch(summary: Summary, filter: Filter?) -> List<Text> {
   }
 
   groups = (summary.group_by + ["'all'"]).join(", ")
-  rows = "orders WHERE {filter?.sql else "1"}"
+  rows = "orders WHERE {filter}"
   query("SELECT {(terms + ["'end'"]).join(", ")} FROM {rows} GROUP BY {groups}").sorted()
 }
 
@@ -174,7 +183,25 @@ fn as_stored(summary: Summary) -> List<Text> {
     })
   }
 
-  query("SELECT {(terms + ["'end'"]).join(", ")} FROM totals").sorted()
+  query("SELECT {(terms + ["'end'"]).join(", ")} FROM {summary.name}").sorted()
+}
+
+fn expect_right(all: [Installed]) {
+  for installed in all {
+    expect as_stored(installed.summary) == from_scratch(installed.summary, installed.filter)
+    expect query(installed.check) == []
+  }
+}
+
+// The check notices if any one value is spoiled, and the fill mends it.
+fn spoil_and_mend(edit rng: random.Rng, installed: Installed) {
+  name = installed.summary.name
+  if query("SELECT 1 FROM {name}").is_empty() { return }
+  column = pick(edit rng, query("SELECT name FROM pragma_table_info('{name}')"))
+  run("UPDATE {name} SET {column} = 1234 WHERE rowid = (SELECT min(rowid) FROM {name})")
+  expect query(installed.check).size == 2
+
+  run_all(generate(installed.summary).fill)
 }
 
 fn try_history(seed: u64, has_meddlers: Bool) {
@@ -182,23 +209,24 @@ fn try_history(seed: u64, has_meddlers: Bool) {
   create_orders()
   for _ in 0..rng.below(10) { run(any_write(edit rng, may_replace: true)) }
 
-  filter = if rng.below(3) == 0 { none } else { some(any_filter(edit rng, rng.below(3))) }
-  summary = any_summary(edit rng, filter)
-  check = install(summary).check
-  if has_meddlers { add_meddling_triggers(edit rng) }
-  expect as_stored(summary) == from_scratch(summary, filter)
+  may_replace = rng.below(2) == 0
+  var all = List.filled_by(
+    1 + rng.below(3),
+    n => install_any_summary(edit rng, "totals_{n}", guards_replace: may_replace),
+  )
 
-  for _ in 0..60 {
-    run(any_write(edit rng, may_replace: summary.guards_replace))
-    expect as_stored(summary) == from_scratch(summary, filter)
-    expect query(check) == []
+  if has_meddlers { add_meddling_triggers(edit rng) }
+  expect_right(all)
+
+  for step in 0..60 {
+    // Removing one summary leaves the others at work.
+    if step == 40 and all.size > 1 { run_all(generate(all.remove(0).summary).uninstall) }
+    run(any_write(edit rng, may_replace))
+    expect_right(all)
   }
 
-  // The check notices if any one value is then spoiled.
-  if query("SELECT 1 FROM totals").is_empty() { return }
-  column = pick(edit rng, query("SELECT name FROM pragma_table_info('totals')"))
-  run("UPDATE totals SET {column} = 1234 WHERE rowid = (SELECT min(rowid) FROM totals)")
-  expect query(check).size == 2
+  for installed in all { spoil_and_mend(edit rng, installed) }
+  expect_right(all)
 }
 
 test "the summary is right after every write" (seed: u64) { try_history(seed, has_meddlers: false) }

@@ -14,6 +14,24 @@ def shown(value):
     return f"'{value}'" if isinstance(value, str) else repr(value)
 
 
+class SortedSum:
+    """The aggregate sorted_sum(x): SQLite's own sum of the values, taken from the smallest up."""
+
+    adder = sqlite3.connect(":memory:")
+
+    def __init__(self):
+        self.values = []
+
+    def step(self, value):
+        if value is not None:
+            self.values.append(value)
+
+    def finalize(self):
+        rows = "(NULL)" + ", (?)" * len(self.values)
+        total = self.adder.execute(f"SELECT sum(column1) FROM (VALUES {rows})", sorted(self.values))
+        return total.fetchone()[0]
+
+
 def execute(database, statement):
     try:
         return {"rows": [[" ".join(map(shown, row)) for row in database.execute(statement)]]}
@@ -35,6 +53,7 @@ for line in sys.stdin:
     request = json.loads(line)
     if "reset" in request:
         database = sqlite3.connect(":memory:", isolation_level=None)
+        database.create_aggregate("sorted_sum", 1, SortedSum)
         answer = None
     else:
         answer = OPERATIONS[request["op"]](database, *request["args"])
