@@ -2,9 +2,10 @@
 // a plain query that adds the source up from scratch. That query uses none of the package's code.
 
 import random
-import summarytriggers { Aggregate, Comparison, Condition, Summary, Value, generate }
+import summarytriggers { Aggregate, Comparison, Condition, Source, Summary, Value, generate }
 
-import ./database { Sqlite, create_orders, install, orders, query, run, run_all, summary_of }
+import ./database { Sqlite, install, query, run, run_all, summary_of }
+import ./tables { create_any_orders, pick }
 
 with Sqlite = process("sqlite.py")
 
@@ -20,17 +21,13 @@ table Field | values: Str {
   tag       | "NULL x'' x'00' x'ff'"
 }
 
-fn pick<T: Owned + Copy>(edit rng: random.Rng, choices: [T]) -> T {
-  choices[rng.below(choices.size)]
-}
-
 fn any_value(edit rng: random.Rng, field: Field) -> Text {
   pick(edit rng, field.values.words().map(word => "{word}"))
 }
 
-fn any_aggregate(edit rng: random.Rng) -> Aggregate {
-  name = pick(edit rng, orders.columns).name
-  number = pick(edit rng, ["cents", "items", "weight"])
+fn any_aggregate(edit rng: random.Rng, source: Source) -> Aggregate {
+  name = pick(edit rng, source.columns).name
+  number = pick(edit rng, ["cents", "items", "weight", "amount", "load"])
   pick<Aggregate>(edit rng, [:count_rows, :count(name), :sum(number), :min(name), :max(name)])
 }
 
@@ -54,10 +51,13 @@ fn any_test(edit rng: random.Rng) -> Filter {
     ("status", :text("paid"), "'paid'"),
     ("email", :text("b"), "'b'"),
     ("tag", :blob([0]), "x'00'"),
+    ("amount", :integer(3), "3"),
+    ("label", :text("paida"), "'paida'"),
   ])
 
   (left, right) = pick<(Text, Text)>(edit rng, [
     ("cents", "weight"),
+    ("load", "items"),
     ("email", "customer"),
     ("customer", "email"),
   ])
@@ -89,15 +89,21 @@ fn any_filter(edit rng: random.Rng, depth: Int) -> Filter {
 // A summary that's been installed, with its filter as plain SQL and the package's check.
 data Installed { summary: Summary, filter: Text, check: Text }
 
-fn install_any_summary(edit rng: random.Rng, name: Str, guards_replace: Bool) -> Installed {
+fn install_any_summary(
+  edit rng: random.Rng,
+  source: Source,
+  name: Str,
+  guards_replace: Bool,
+) -> Installed {
   filter = if rng.below(3) == 0 { none } else { some(any_filter(edit rng, rng.below(3))) }
-  var fields = copy Field.all
-  rng.shuffle(edit fields)
-  group_by = fields[..rng.below(3)].map(field => field.name)
-  aggregates = List.filled_by(rng.below(6), _ => any_aggregate(edit rng))
+  var columns = copy source.columns
+  rng.shuffle(edit columns)
+  group_by = columns[..rng.below(3)].map(column => column.name[..])
+  aggregates = List.filled_by(rng.below(6), _ => any_aggregate(edit rng, source))
   summary = Summary {
     ..summary_of(group_by, aggregates),
     name,
+    source,
     filter: filter?.condition,
     guards_replace,
   }
@@ -129,9 +135,22 @@ fn any_write(edit rng: random.Rng, may_replace: Bool) -> Text {
     4 => "UPDATE {policy} orders SET {pick(edit rng, ["id", "rowid"])} = {rng.below(12)} WHERE {any_match(edit rng)}"
     else => {
       changes = List.filled_by(1 + rng.below(3), _ => any_assignment(edit rng))
-      "UPDATE orders SET {changes.join(", ")} WHERE {any_match(edit rng)}"
+      "UPDATE {if rng.below(2) == 0 { policy } else { "" }} orders SET {changes.join(", ")} WHERE {any_match(edit rng)}"
     }
   }
+}
+
+// Makes a write, which only one of the table's own unique indexes may refuse. If the table is
+// guarded, some writes are made with the pragma off, and the guard may refuse those too.
+fn try_any_write(edit rng: random.Rng, source: Source, may_replace: Bool, is_guarded: Bool) {
+  is_recursive = is_guarded and rng.below(6) > 0
+  run("PRAGMA recursive_triggers = {is_recursive}")
+  :refused(message) = Sqlite.execute(any_write(edit rng, may_replace)) else return
+  if is_guarded and not is_recursive and message.contains("needs PRAGMA") { return }
+
+  expect source.columns.any(column => column.is_unique)
+  expect message.starts_with("UNIQUE constraint failed: orders.")
+    or message.starts_with("UNIQUE constraint failed: index 'unique_")
 }
 
 // SQLite fires the newest trigger first, so these change a row before the summary has heard of it.
@@ -162,7 +181,7 @@ fn from_scratch(summary: Summary, filter: Str) -> List<Text> {
     terms.push(match total.aggregate {
       :count_rows => "count(*)"
       :count(name) => "count({name})"
-      :sum("weight") => "sorted_sum(weight)"
+      :sum(name) if name is "weight" | "load" => "sorted_sum({name})"
       :sum(name) => "sum({name})"
       :min(name) => shown("min({name})", name)
       :max(name) => shown("max({name})", name)
@@ -170,7 +189,7 @@ fn from_scratch(summary: Summary, filter: Str) -> List<Text> {
   }
 
   groups = (summary.group_by + ["'all'"]).join(", ")
-  rows = "orders WHERE {filter}"
+  rows = "described WHERE {filter}"
   query("SELECT {(terms + ["'end'"]).join(", ")} FROM {rows} GROUP BY {groups}").sorted()
 }
 
@@ -204,15 +223,17 @@ fn spoil_and_mend(edit rng: random.Rng, installed: Installed) {
   run_all(generate(installed.summary).fill)
 }
 
-fn try_history(seed: u64, has_meddlers: Bool) {
+fn try_history(seed: u64, has_constraints: Bool, has_meddlers: Bool) {
   var rng = random.new(seed)
-  create_orders()
-  for _ in 0..rng.below(10) { run(any_write(edit rng, may_replace: true)) }
+  source = create_any_orders(edit rng, has_constraints)
+  for _ in 0..rng.below(10) {
+    try_any_write(edit rng, source, may_replace: true, is_guarded: false)
+  }
 
   may_replace = rng.below(2) == 0
   var all = List.filled_by(
     1 + rng.below(3),
-    n => install_any_summary(edit rng, "totals_{n}", guards_replace: may_replace),
+    n => install_any_summary(edit rng, source, "totals_{n}", guards_replace: may_replace),
   )
 
   if has_meddlers { add_meddling_triggers(edit rng) }
@@ -221,7 +242,7 @@ fn try_history(seed: u64, has_meddlers: Bool) {
   for step in 0..60 {
     // Removing one summary leaves the others at work.
     if step == 40 and all.size > 1 { run_all(generate(all.remove(0).summary).uninstall) }
-    run(any_write(edit rng, may_replace))
+    try_any_write(edit rng, source, may_replace, is_guarded: may_replace)
     expect_right(all)
   }
 
@@ -229,8 +250,18 @@ fn try_history(seed: u64, has_meddlers: Bool) {
   expect_right(all)
 }
 
-test "the summary is right after every write" (seed: u64) { try_history(seed, has_meddlers: false) }
+test "the summary is right after every write" (seed: u64) {
+  try_history(seed, has_constraints: false, has_meddlers: false)
+}
 
 test "it's still right when other triggers change the rows first" (seed: u64) {
-  try_history(seed, has_meddlers: true)
+  try_history(seed, has_constraints: false, has_meddlers: true)
+}
+
+test "it's right when the table's constraints refuse, skip or replace rows" (seed: u64) {
+  try_history(seed, has_constraints: true, has_meddlers: false)
+}
+
+test "it's right with both constraints and other triggers" (seed: u64) {
+  try_history(seed, has_constraints: true, has_meddlers: true)
 }
