@@ -17,11 +17,12 @@ pub fn create(plan: Plan) -> List<Text> fails Problem {
   var statements: List<Text> = [
     "CREATE TABLE {helper_name(plan, "guard")} (depth INTEGER)",
     probe(plan),
-    trigger(plan, "guard_insert", "INSERT"),
+    trigger(plan, "guard_insert", "AFTER INSERT"),
   ]
 
   if not watched.is_empty() {
-    event = "UPDATE OF {watched.map(name => quote.name(name)).join(", ")}"
+    // AFTER would never fire if the replaced row's deletion cascades to the row being updated.
+    event = "BEFORE UPDATE OF {watched.map(name => quote.name(name)).join(", ")}"
     statements.push(trigger(plan, "guard_update", event))
   }
 
@@ -57,7 +58,7 @@ fn probe(plan: Plan) -> Text {
 fn trigger(plan: Plan, role: Str, event: Str) -> Text {
   """
     CREATE TRIGGER {helper_name(plan, role)}
-    AFTER {event} ON {quote.name(plan.source.name)}
+    {event} ON {quote.name(plan.source.name)}
     BEGIN
       INSERT INTO {helper_name(plan, "guard")} VALUES (0);
     END

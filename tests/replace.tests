@@ -124,3 +124,18 @@ test "a table with no rowid is guarded on each column of its key" {
   run(replacement)
   expect totals() == ["2"]
 }
+
+test "an update is guarded even if the row that it replaces takes the updated row with it" {
+  run("PRAGMA foreign_keys = ON")
+  run("CREATE TABLE orders (id INTEGER PRIMARY KEY, parent REFERENCES orders ON DELETE CASCADE)")
+  run("INSERT INTO orders VALUES (1, NULL), (2, 1)")
+  _ = install(summary_of([], [:count_rows]))
+  replacement = "UPDATE OR REPLACE orders SET id = 1 WHERE id = 2"
+  run("PRAGMA recursive_triggers = OFF")
+  expect Sqlite.execute(replacement) == :refused(needs_pragma)
+  expect totals() == ["2"]
+
+  run("PRAGMA recursive_triggers = ON")
+  run(replacement)
+  expect query("SELECT * FROM orders") == [] and totals() == []
+}
