@@ -68,6 +68,12 @@ Describe each column that the summary reads, and each that's unique. The package
 
 A filter is built from `:compare(column, comparison, value)`, `:compare_columns(a, comparison, b)`, `:is_one_of(column, values)`, `:is_null(column)`, `:negated(filter)`, `:all_of(filters)` and `:any_of(filters)`, with SQL's rules for NULL. The comparisons are `:equal`, `:not_equal`, `:less`, `:at_most`, `:greater` and `:at_least`, and a value is `:integer(1)`, `:real(0.5)`, `:text("a")` or `:blob([0])`.
 
+## What can spoil a summary
+The triggers go by what SQLite tells them, and in these cases it tells them something untrue, or nothing. The write succeeds and the summary is wrong, until you run `fill`. `check` finds it.
+- **A BEFORE UPDATE or BEFORE DELETE trigger changes its own row,** in a column that the summary reads. SQLite calls the result undefined, and reports the row's earlier values twice, so they're subtracted twice. Make the change in an AFTER trigger. A BEFORE trigger may change other rows, or columns that the summary doesn't read.
+- **`UPDATE OR REPLACE` gives a row another row's id, and deleting that row changes the first,** by `ON DELETE SET NULL` or a trigger. The cause is the same. Delete the other row in a statement of its own.
+- **Another AFTER trigger stops without undoing the write,** by `RAISE(IGNORE)`, `RAISE(FAIL)`, or breaking a constraint under `OR FAIL`. SQLite keeps the row, and skips the triggers that haven't run.
+
 ## What's proved
 These are about the decisions that the SQL is written from, for any description that's accepted.
 - You get each total that you asked for, in order, and a sum is adjusted by differences only if it's of integers.

@@ -1,0 +1,104 @@
+// The writes that SQLite misreports to a trigger, which README.md lists under "What can spoil a
+// summary", and the harmless ones that look like them.
+
+import summarytriggers { Statements }
+
+import ./database { Sqlite, install, query, run, run_all, summary_of, totals }
+
+with Sqlite = process("sqlite.py")
+
+// Sums `cents` by `items`, which here names another order. The other trigger is created either
+// before or after the summary's, since that decides which of them SQLite fires first.
+fn install_with(trigger: Str?, is_older: Bool = false) -> Statements {
+  run("PRAGMA foreign_keys = ON")
+  run("""
+    CREATE TABLE orders (
+      id INTEGER PRIMARY KEY, items INTEGER REFERENCES orders ON DELETE SET NULL,
+      cents INTEGER, status TEXT UNIQUE
+    )
+    """)
+
+  run("INSERT INTO orders VALUES (1, NULL, 7, 'a'), (2, 1, 5, 'b')")
+  others = if trigger is some(sql) { ["CREATE TRIGGER other {sql}"] } else { List<Text>() }
+  if is_older { run_all(others) }
+  statements = install(summary_of(["items"], [:sum("cents")]))
+  if not is_older { run_all(others) }
+  statements
+}
+
+fn from_scratch() -> List<Text> {
+  query("SELECT items, sum(cents), count(*), count(cents) FROM orders GROUP BY items").sorted()
+}
+
+// Expects the check to report these rows, and the fill to mend them.
+fn expect_found(statements: Statements, differences: [Text]) {
+  expect query(statements.check).sorted() == differences
+  run_all(statements.fill)
+  expect totals() == from_scratch()
+  expect query(statements.check) == []
+}
+
+const clear_cents = "UPDATE orders SET cents = 0 WHERE id = OLD.id AND cents <> 0"
+
+test "the check finds a row that a BEFORE DELETE trigger changed" {
+  statements = install_with("BEFORE DELETE ON orders BEGIN {clear_cents}; END", each(false, true))
+  run("DELETE FROM orders WHERE id = 2")
+  expect_found(statements, ["'stored' 1 -5 0 0"])
+}
+
+test "the check finds a row that a BEFORE UPDATE trigger changed" {
+  trigger = "BEFORE UPDATE OF items ON orders BEGIN {clear_cents}; END"
+  statements = install_with(trigger, each(false, true))
+  run("UPDATE orders SET items = 2 WHERE id = 2")
+  expect_found(statements, ["'stored' 1 -5 0 0"])
+}
+
+test "the check finds a row that was changed by the deletion of the row whose id it took" {
+  statements = install_with(none)
+  run("UPDATE OR REPLACE orders SET id = 1, cents = 6 WHERE id = 2")
+  expect_found(statements, ["'expected' 1 6 1 1", "'stored' 1 1 0 0", "'stored' NULL 5 1 1"])
+}
+
+test "the check finds a row whose triggers were cut short" {
+  (policy, action) = each(
+    ("", "SELECT RAISE(IGNORE)"),
+    ("", "SELECT RAISE(FAIL, 'no')"),
+    ("OR FAIL", "UPDATE orders SET status = 'a' WHERE id = NEW.id"),
+  )
+
+  statements = install_with("AFTER INSERT ON orders BEGIN {action}; END")
+  _ = Sqlite.execute("INSERT {policy} INTO orders VALUES (3, 2, 9, 'c')")
+  expect_found(statements, ["'expected' 2 9 1 1"])
+}
+
+test "a BEFORE trigger may skip its row, change another, or change a column that isn't read" {
+  action = each(
+    "SELECT RAISE(IGNORE)",
+    "UPDATE orders SET status = 'touched' WHERE id = OLD.id",
+    "UPDATE orders SET cents = 0 WHERE id = 1",
+  )
+
+  (event, write) =
+    each(("DELETE", "DELETE FROM orders"), ("UPDATE OF items", "UPDATE orders SET items = 2"))
+  _ = install_with(
+    "BEFORE {event} ON orders WHEN OLD.id = 2 BEGIN {action}; END",
+    each(false, true),
+  )
+  run("{write} WHERE id = 2")
+  expect totals() == from_scratch()
+}
+
+test "an AFTER trigger can make the change that a BEFORE trigger can't" {
+  _ = install_with("AFTER UPDATE OF items ON orders BEGIN {clear_cents}; END", each(false, true))
+  run("UPDATE orders SET items = 2 WHERE id = 2")
+  expect totals() == ["2 0 1 1", "NULL 7 1 1"]
+}
+
+// SQLite refuses this on any table that has a delete trigger.
+test "an update can't replace a row by a unique index, if that deletion changes another row" {
+  _ = install_with(none)
+  expect Sqlite.execute("UPDATE OR REPLACE orders SET status = 'a' WHERE id = 2")
+    == :refused("constraint failed")
+
+  expect totals() == ["1 5 1 1", "NULL 7 1 1"]
+}
