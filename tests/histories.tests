@@ -5,7 +5,7 @@ import random
 import summarytriggers { Aggregate, Comparison, Condition, Source, Summary, Value, generate }
 
 import ./database { Sqlite, install, query, run, run_all, summary_of }
-import ./tables { create_any_orders, pick }
+import ./tables { action_on_parent, create_any_orders, pick }
 
 with Sqlite = process("sqlite.py")
 
@@ -19,6 +19,7 @@ table Field | values: Str {
   items     | "-1 0 1 2"
   weight    | "NULL -0.5 0.25 2.0 0.1 0.7 1e16 -1e16"
   tag       | "NULL x'' x'00' x'ff'"
+  parent    | "NULL 0 1 2 3 4"
 }
 
 fn any_value(edit rng: random.Rng, field: Field) -> Text {
@@ -128,15 +129,26 @@ fn any_row(edit rng: random.Rng) -> Text {
 
 fn any_write(edit rng: random.Rng, may_replace: Bool) -> Text {
   policy = if may_replace and rng.below(2) == 0 { "OR REPLACE" } else { "OR IGNORE" }
-  match rng.below(8) {
+  match rng.below(9) {
     0..=1 => "INSERT {policy} INTO orders VALUES {any_row(edit rng)}, {any_row(edit rng)}"
     2 => "INSERT INTO orders VALUES {any_row(edit rng)} ON CONFLICT DO UPDATE SET {any_assignment(edit rng)}"
     3 => "DELETE FROM orders WHERE {any_match(edit rng)}"
     4 => "UPDATE {policy} orders SET {pick(edit rng, ["id", "rowid"])} = {rng.below(12)} WHERE {any_match(edit rng)}"
+    5 => any_write_to_customers(edit rng)
     else => {
       changes = List.filled_by(1 + rng.below(3), _ => any_assignment(edit rng))
       "UPDATE {if rng.below(2) == 0 { policy } else { "" }} orders SET {changes.join(", ")} WHERE {any_match(edit rng)}"
     }
+  }
+}
+
+// This reaches the orders only by way of a foreign key.
+fn any_write_to_customers(edit rng: random.Rng) -> Text {
+  (name, other) = (any_value(edit rng, :customer), any_value(edit rng, :customer))
+  match rng.below(4) {
+    0 => "DELETE FROM customers WHERE name = {name}"
+    1 => "UPDATE OR REPLACE customers SET name = {other} WHERE name = {name}"
+    else => "REPLACE INTO customers VALUES ({name}), ({other})"
   }
 }
 
@@ -145,10 +157,18 @@ fn any_write(edit rng: random.Rng, may_replace: Bool) -> Text {
 fn try_any_write(edit rng: random.Rng, source: Source, may_replace: Bool, is_guarded: Bool) {
   is_recursive = is_guarded and rng.below(6) > 0
   run("PRAGMA recursive_triggers = {is_recursive}")
-  :refused(message) = Sqlite.execute(any_write(edit rng, may_replace)) else return
+  write = any_write(edit rng, may_replace)
+  :refused(message) = Sqlite.execute(write) else return
   if is_guarded and not is_recursive and message.contains("needs PRAGMA") { return }
 
   expect source.columns.any(column => column.is_unique)
+
+  // This is all that SQLite says when an update replaces a row, and that starts a cascade.
+  if message == "constraint failed" {
+    expect write.contains("OR REPLACE") and action_on_parent() is not none
+    return
+  }
+
   expect message.starts_with("UNIQUE constraint failed: orders.")
     or message.starts_with("UNIQUE constraint failed: index 'unique_")
 }
@@ -212,6 +232,15 @@ fn expect_right(all: [Installed]) {
   }
 }
 
+// After a write that SQLite misreported, the check has to find each summary that's wrong.
+fn mend_if_misreported(all: [Installed]) {
+  if query("DELETE FROM misreported RETURNING id").is_empty() { return }
+  for installed in all {
+    if query(installed.check).is_empty() { continue }
+    run_all(generate(installed.summary).fill)
+  }
+}
+
 // The check notices if any one value is spoiled, and the fill mends it.
 fn spoil_and_mend(edit rng: random.Rng, installed: Installed) {
   name = installed.summary.name
@@ -236,13 +265,15 @@ fn try_history(seed: u64, has_constraints: Bool, has_meddlers: Bool) {
     n => install_any_summary(edit rng, source, "totals_{n}", guards_replace: may_replace),
   )
 
+  run("DELETE FROM misreported")
   if has_meddlers { add_meddling_triggers(edit rng) }
   expect_right(all)
 
-  for step in 0..60 {
+  for step in 0..70 {
     // Removing one summary leaves the others at work.
     if step == 40 and all.size > 1 { run_all(generate(all.remove(0).summary).uninstall) }
     try_any_write(edit rng, source, may_replace, is_guarded: may_replace)
+    mend_if_misreported(all)
     expect_right(all)
   }
 
