@@ -190,6 +190,17 @@ fn add_meddling_triggers(edit rng: random.Rng) {
   }
 }
 
+// These change any row but the one that's being updated or deleted, as README.md allows.
+fn add_before_triggers(edit rng: random.Rng) {
+  for at, (event, action) in [
+    ("INSERT", "UPDATE orders SET {any_assignment(edit rng)} WHERE id = NEW.id"),
+    ("UPDATE", "UPDATE orders SET {any_assignment(edit rng)} WHERE id = OLD.id + 1"),
+    ("DELETE", "DELETE FROM orders WHERE id = OLD.id + 2"),
+  ] {
+    run("CREATE TRIGGER before_{at} BEFORE {event} ON orders BEGIN {action}; END")
+  }
+}
+
 // Any spelling may stand for emails that differ only in case.
 fn shown(term: Str, column: Str) -> Text {
   if column == "email" { "lower({term})" } else { term }
@@ -252,7 +263,9 @@ fn spoil_and_mend(edit rng: random.Rng, installed: Installed) {
   run_all(generate(installed.summary).fill)
 }
 
-fn try_history(seed: u64, has_constraints: Bool, has_meddlers: Bool) {
+type Meddlers = nobody | after | before_and_after
+
+fn try_history(seed: u64, has_constraints: Bool, meddlers: Meddlers) {
   var rng = random.new(seed)
   source = create_any_orders(edit rng, has_constraints)
   for _ in 0..rng.below(10) {
@@ -266,7 +279,8 @@ fn try_history(seed: u64, has_constraints: Bool, has_meddlers: Bool) {
   )
 
   run("DELETE FROM misreported")
-  if has_meddlers { add_meddling_triggers(edit rng) }
+  if meddlers != :nobody { add_meddling_triggers(edit rng) }
+  if meddlers == :before_and_after { add_before_triggers(edit rng) }
   expect_right(all)
 
   for step in 0..70 {
@@ -282,17 +296,21 @@ fn try_history(seed: u64, has_constraints: Bool, has_meddlers: Bool) {
 }
 
 test "the summary is right after every write" (seed: u64) {
-  try_history(seed, has_constraints: false, has_meddlers: false)
+  try_history(seed, has_constraints: false, meddlers: :nobody)
 }
 
 test "it's still right when other triggers change the rows first" (seed: u64) {
-  try_history(seed, has_constraints: false, has_meddlers: true)
+  try_history(seed, has_constraints: false, meddlers: :after)
+}
+
+test "it's right when BEFORE triggers change other rows too" (seed: u64) {
+  try_history(seed, has_constraints: false, meddlers: :before_and_after)
 }
 
 test "it's right when the table's constraints refuse, skip or replace rows" (seed: u64) {
-  try_history(seed, has_constraints: true, has_meddlers: false)
+  try_history(seed, has_constraints: true, meddlers: :nobody)
 }
 
 test "it's right with both constraints and other triggers" (seed: u64) {
-  try_history(seed, has_constraints: true, has_meddlers: true)
+  try_history(seed, has_constraints: true, meddlers: :after)
 }
