@@ -17,7 +17,7 @@
 
 ## Other rules that a user would notice
 - A description has to spell a column's name the same way each time. Two names that differ only in ASCII case are refused, as SQLite would confuse them.
-- A summary can't be named `new` or `old`, or begin with `sqlite_`. Its triggers, indexes and guard table are named `NAME__…`.
+- A summary can't be named `new`, `old` or `sqlite`, or begin with `sqlite_`. Its triggers, indexes and guard table are named `NAME__…`, so its source can't be named `NAME__guard`.
 - A hidden count's name begins with more underscores than any of the caller's names in the summary does.
 - With no grouping columns, the summary has one row, or none when no row passes the filter.
 - If a summary reads no column that can be set, it has no update trigger. An update that leaves the values as they were doesn't write to the summary.

@@ -96,12 +96,18 @@ pub fn Source.column(self, name: Str) -> Column fails Problem {
 
 pub fn Summary.check_names(self) fails Problem {
   check_distinct([@source.name, @name])
+
+  // Uninstalling drops the guard's table, even if none was made.
+  check_distinct([@source.name, "{@name}__guard"])
   check_distinct(@source.columns.map(column => column.name))
   check_distinct(@group_by + @totals.map(total => total.name))
 
-  // Inside a trigger, a table named NEW or OLD would hide the row that changed.
+  // Inside a trigger, a table named NEW or OLD would hide the row that changed. SQLite keeps
+  // "sqlite_" for itself, and the helpers of a summary named "sqlite" would begin with it.
   folded = @name.lower_ascii()
-  if folded is "new" | "old" or folded.starts_with("sqlite_") { fail :unusable_name(@name) }
+  if folded is "new" | "old" | "sqlite" or folded.starts_with("sqlite_") {
+    fail :unusable_name(@name)
+  }
 }
 
 fn check_distinct(names: [Text]) fails Problem {

@@ -63,6 +63,15 @@ test "names that SQLite would confuse are refused" {
 }
 
 test "a name that SQLite can't use is refused" {
-  name = each("", "a\0b", "New", "old", "SQLite_totals")
+  name = each("", "a\0b", "New", "old", "SQLite_totals", "SQLite")
   expect Plan.new(Summary { ..summary_of([]), name }) fails :unusable_name(name)
+}
+
+test "a source that has the guard table's name is refused, since uninstalling would drop it" {
+  source = Source { ..orders, name: "TOTALS__guard" }
+  expect Plan.new(Summary {
+    ..summary_of([]),
+    source,
+    guards_replace: false,
+  }) fails :duplicate_name("totals__guard")
 }
