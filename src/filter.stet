@@ -21,6 +21,8 @@ pub fn compile(source: Source, condition: Condition) -> List<Piece> fails Proble
     every name: Text { reads(result, name) == mentions(condition, name) }
   }
 
+  claim if succeeds { reads_described_columns(result, source) }
+
   var pieces = List<Piece>()
   add_condition(edit pieces, source, condition) catch TooDeep(_) { fail Problem.filter_too_deep }
   pieces
@@ -32,6 +34,10 @@ fn add_condition(edit pieces: List<Piece>, source: Source, condition: Condition)
     every name: Text {
       reads(pieces, name) == (reads(old pieces, name) or mentions(condition, name))
     }
+  }
+
+  claim if succeeds and reads_described_columns(old pieces, source) {
+    reads_described_columns(pieces, source)
   }
 
   match condition {
@@ -104,6 +110,12 @@ fn literal(column: Column, value: Value) -> Text fails Problem {
 
 pub spec fn reads(pieces: [Piece], name: Str) -> Bool {
   any piece in pieces { piece is :column(column) and column.name == name }
+}
+
+pub spec fn reads_described_columns(pieces: [Piece], source: Source) -> Bool {
+  every piece in pieces {
+    if piece is :column(column) { source.columns.has(column) }
+  }
 }
 
 pub spec fn mentions(condition: Condition, name: Str) -> Bool {

@@ -59,6 +59,14 @@ pub fn Plan.new(summary: Summary) -> Plan fails Problem {
     }
   }
 
+  // Each column that it reads is one that was described, with the same kind, nullability and
+  // origin.
+  claim if succeeds {
+    result.name == summary.name and result.source == summary.source and every column: Column {
+      if result.reads(column) { summary.source.columns.has(column) }
+    }
+  }
+
   summary.check_names()
   source = summary.source
   keys = summary.group_by.map(name => source.column(name))
@@ -81,6 +89,7 @@ pub fn Plan.new(summary: Summary) -> Plan fails Problem {
 
 fn choose_upkeep(source: Source, aggregate: Aggregate) -> Upkeep fails Problem {
   claim if succeeds { keeps(result, aggregate) }
+  claim if succeeds and result.column() is some(column) { source.columns.has(column) }
 
   match aggregate {
     :count_rows => :row_count
