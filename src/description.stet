@@ -95,6 +95,8 @@ pub fn Source.column(self, name: Str) -> Column fails Problem {
 }
 
 pub fn Summary.check_names(self) fails Problem {
+  claim succeeds == @has_usable_names()
+
   check_distinct([@source.name, @name])
 
   // Uninstalling drops the guard's table, even if none was made.
@@ -111,11 +113,40 @@ pub fn Summary.check_names(self) fails Problem {
 }
 
 fn check_distinct(names: [Text]) fails Problem {
+  claim succeeds == are_usable(names)
+
   var seen = Set<Text>()
-  for name in names {
+  for at, name in names {
+    invariant are_usable(names[..at])
+    invariant every folded: Text {
+      seen.has(folded) == any earlier in 0..at { names[earlier].lower_ascii() == folded }
+    }
+
     // SQLite takes a NUL for the end of the statement.
     if name.is_empty() or name.has('\0') { fail :unusable_name(name) }
     if seen.has(name.lower_ascii()) { fail :duplicate_name(name) }
     seen.add(name.lower_ascii())
   }
+}
+
+// The claims above are written in these terms.
+
+// Whether SQLite would take them for the same name.
+pub spec fn are_confused(a: Str, b: Str) -> Bool { a.lower_ascii() == b.lower_ascii() }
+
+pub spec fn are_usable(names: [Text]) -> Bool {
+  every at, name in names {
+    name.size > 0
+      and not name.bytes.has(0)
+      and every earlier in 0..at { not are_confused(names[earlier], name) }
+  }
+}
+
+pub spec fn Summary.has_usable_names(self) -> Bool {
+  are_usable([@source.name, @name])
+    and not are_confused(@source.name, "{@name}__guard")
+    and @name.lower_ascii() is not "new" | "old" | "sqlite"
+    and not @name.lower_ascii().starts_with("sqlite_")
+    and are_usable(@source.columns.map(column => column.name))
+    and are_usable(@group_by + @totals.map(total => total.name))
 }

@@ -1,6 +1,6 @@
 // Decides which columns the summary table has, and how each is kept current.
 
-import ./description { Aggregate, Column, Kind, Problem, Source, Summary }
+import ./description { Aggregate, Column, Kind, Problem, Source, Summary, are_confused, are_usable }
 import ./extreme { Extreme }
 import ./filter { Piece }
 
@@ -67,6 +67,13 @@ pub fn Plan.new(summary: Summary) -> Plan fails Problem {
     }
   }
 
+  // SQLite can't confuse a total's name, hidden or not, with that of another column of the summary.
+  claim if succeeds {
+    are_named_apart(result.cells) and every cell in result.cells {
+      every key in result.keys { not are_confused(key.name, cell.name) }
+    }
+  }
+
   summary.check_names()
   source = summary.source
   keys = summary.group_by.map(name => source.column(name))
@@ -77,12 +84,20 @@ pub fn Plan.new(summary: Summary) -> Plan fails Problem {
   })
 
   hidden_prefix = unused_prefix(summary.group_by + asked.map(cell => cell.name))
+  cells = with_hidden_counts(asked, hidden_prefix)
+  prove every at, cell in asked {
+    cell.name
+      == (summary.group_by + summary.totals.map(total => total.name))[summary.group_by.size + at]
+  }
+
+  prove are_named_apart(asked)
+  proof hidden_names_keep_apart(cells, asked, hidden_prefix, source)
   Plan {
     name: summary.name,
     source,
     filter: if summary.filter is some(condition) { filter.compile(source, condition) } else { [] },
     keys,
-    cells: with_hidden_counts(asked, hidden_prefix),
+    cells,
     hidden_prefix,
   }
 }
@@ -113,6 +128,9 @@ fn with_hidden_counts(asked: [Cell], prefix: Str) -> List<Cell> {
   proved require every cell in asked { not cell.is_hidden }
   claim extends(result, asked)
   claim has_needed_counts(result) and has_no_spare_counts(result)
+  claim every cell in result {
+    if cell.is_hidden { has_hidden_name(cell, prefix) }
+  }
 
   var cells = copy asked
   if not cells.any(cell => cell.upkeep == :row_count) {
@@ -134,6 +152,9 @@ fn with_hidden_counts(asked: [Cell], prefix: Str) -> List<Cell> {
 
 // Returns more underscores than any of the names begins with.
 fn unused_prefix(names: [Text]) -> Text {
+  claim every byte in result.bytes { byte == '_' }
+  claim every name in names { not result.bytes.is_prefix_of(name.bytes) }
+
   "_".repeat((names.map(name => name.bytes.skip(0, "_")).max() else 0) + 1)
 }
 
@@ -236,4 +257,62 @@ spec fn has_no_spare_counts(cells: [Cell]) -> Bool {
         }
     }
   }
+}
+
+spec fn has_hidden_name(cell: Cell, prefix: Str) -> Bool {
+  cell.name.bytes
+    == prefix.bytes
+      + if cell.upkeep is :value_count(column) {
+        "count_".bytes + column.name.bytes
+      } else {
+        "rows".bytes
+      }
+}
+
+spec fn are_named_apart(cells: [Cell]) -> Bool {
+  every at, cell in cells {
+    every earlier in 0..at { not are_confused(cells[earlier].name, cell.name) }
+  }
+}
+
+proof fn hidden_names_keep_apart(cells: [Cell], asked: [Cell], prefix: Str, source: Source) {
+  require extends(cells, asked), has_no_spare_counts(cells), are_named_apart(asked)
+  require every cell in cells {
+    if cell.is_hidden { has_hidden_name(cell, prefix) }
+  }
+
+  require every byte in prefix.bytes { byte == '_' }
+  require every cell in asked { not prefix.bytes.is_prefix_of(cell.name.bytes) }
+  require are_usable(source.columns.map(column => column.name))
+  require every cell in cells {
+    if cell.upkeep is :value_count(column) { source.columns.has(column) }
+  }
+
+  claim are_named_apart(cells)
+
+  prove every at, cell in cells {
+    every earlier in 0..at { not are_confused(cells[earlier].name, cell.name) }
+  } by {
+    if at >= asked.size and earlier < asked.size {
+      differs_from_asked(cell, cells[earlier].name, prefix)
+    }
+
+    if earlier >= asked.size { differs_from_hidden(cell, cells[earlier], prefix, source) }
+  }
+}
+
+proof fn differs_from_asked(hidden: Cell, name: Str, prefix: Str) {
+  require has_hidden_name(hidden, prefix), not prefix.bytes.is_prefix_of(name.bytes)
+  require every byte in prefix.bytes { byte == '_' }
+  claim not are_confused(name, hidden.name)
+}
+
+proof fn differs_from_hidden(a: Cell, b: Cell, prefix: Str, source: Source) {
+  require has_hidden_name(a, prefix), has_hidden_name(b, prefix), a.upkeep != b.upkeep
+  require are_usable(source.columns.map(column => column.name))
+  require a.upkeep is :row_count
+    or (a.upkeep is :value_count(column) and source.columns.has(column))
+  require b.upkeep is :row_count
+    or (b.upkeep is :value_count(column) and source.columns.has(column))
+  claim not are_confused(b.name, a.name)
 }
