@@ -9,6 +9,7 @@ import ./src/plan { Plan }
 import ./src/recount
 import ./src/replace_guard
 import ./src/schema
+import ./src/soundness { describes_all_inputs, is_sound }
 import ./src/triggers
 
 pub type Aggregate = description.Aggregate
@@ -50,6 +51,10 @@ pub data Statements {
 }
 
 pub fn generate(summary: Summary) -> Statements fails Problem {
+  // A description with a mistake is refused, and one with none is accepted.
+  claim if succeeds { is_sound(summary) }
+  claim if is_sound(summary) and describes_all_inputs(summary.source) { succeeds }
+
   // The decisions report the totals in order, and then the hidden counts.
   claim if succeeds {
     result.decisions.size >= summary.totals.size and every at, decision in result.decisions {

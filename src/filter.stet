@@ -4,10 +4,14 @@ import codec
 
 import ./description { Column, Condition, Kind, Problem, Source, Value }
 import ./quote
+import ./soundness { can_test, suits }
 
 // Each AND or OR in a row takes SQLite's expression one level deeper, so a long list is put in
 // parentheses this many terms at a time.
 const run_size = 100
+
+// SQLite allows no deeper an expression.
+const max_levels = 1000
 
 // A filter is SQL with a gap wherever it reads a column.
 pub type Piece = sql(Text) | column(Column)
@@ -17,6 +21,7 @@ pub fn Piece.read_column(self) -> Column? {
 }
 
 pub fn compile(source: Source, condition: Condition) -> List<Piece> fails Problem {
+  claim succeeds == can_test(source, condition, max_levels)
   claim if succeeds {
     every name: Text { reads(result, name) == mentions(condition, name) }
   }
@@ -24,12 +29,13 @@ pub fn compile(source: Source, condition: Condition) -> List<Piece> fails Proble
   claim if succeeds { reads_described_columns(result, source) }
 
   var pieces = List<Piece>()
-  add_condition(edit pieces, source, condition) catch TooDeep(_) { fail Problem.filter_too_deep }
+  add_condition(edit pieces, source, condition, max_levels)
   pieces
 }
 
-fn add_condition(edit pieces: List<Piece>, source: Source, condition: Condition) {
-  max_depth 1000  // SQLite allows no deeper an expression.
+fn add_condition(edit pieces: List<Piece>, source: Source, condition: Condition, levels: Size) {
+  decreases levels
+  claim succeeds == can_test(source, condition, levels)
   claim if succeeds {
     every name: Text {
       reads(pieces, name) == (reads(old pieces, name) or mentions(condition, name))
@@ -40,6 +46,7 @@ fn add_condition(edit pieces: List<Piece>, source: Source, condition: Condition)
     reads_described_columns(pieces, source)
   }
 
+  if levels == 0 { fail Problem.filter_too_deep }
   match condition {
     :compare(name, comparison, value) => {
       column = source.column(name)
@@ -59,7 +66,7 @@ fn add_condition(edit pieces: List<Piece>, source: Source, condition: Condition)
     :is_null(name) => pieces += [:column(source.column(name)), :sql(" IS NULL")]
     :negated(inner) => {
       pieces.push(:sql("NOT ("))
-      add_condition(edit pieces, source, inner)
+      add_condition(edit pieces, source, inner, levels - 1)
       pieces.push(:sql(")"))
     }
     :all_of(parts) | :any_of(parts) => {
@@ -67,6 +74,7 @@ fn add_condition(edit pieces: List<Piece>, source: Source, condition: Condition)
       (open, close) = if parts.size > run_size { ("((", "))") } else { ("(", ")") }
       pieces.push(:sql(if parts.is_empty() { "{open}{if_empty}" } else { open }))
       for at, part in parts {
+        invariant every done in parts[..at] { can_test(source, done, levels - 1) }
         invariant every name: Text {
           reads(pieces, name)
             == (reads(old pieces, name) or any done in parts[..at] { mentions(done, name) })
@@ -76,7 +84,7 @@ fn add_condition(edit pieces: List<Piece>, source: Source, condition: Condition)
           pieces.push(:sql(if at % run_size == 0 { "){operator}(" } else { operator }))
         }
 
-        add_condition(edit pieces, source, part)
+        add_condition(edit pieces, source, part, levels - 1)
       }
 
       pieces.push(:sql(close))
@@ -93,6 +101,8 @@ table are_comparable(left: Kind, right: Kind) -> Bool {
 }
 
 fn literal(column: Column, value: Value) -> Text fails Problem {
+  claim succeeds == suits(value, column.kind)
+
   (kind, sql) = match value {
     :integer(number) => (Kind.integer, "{number}")
     :real(number) if number.is_nan() => fail :unusable_value(column.name)

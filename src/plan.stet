@@ -3,6 +3,7 @@
 import ./description { Aggregate, Column, Kind, Problem, Source, Summary, are_confused, are_usable }
 import ./extreme { Extreme }
 import ./filter { Piece }
+import ./soundness { can_total, is_sound }
 
 pub type Upkeep =
   // These are adjusted by a difference.
@@ -29,6 +30,8 @@ pub data Plan {
 }
 
 pub fn Plan.new(summary: Summary) -> Plan fails Problem {
+  claim succeeds == is_sound(summary)
+
   // The totals come first, as they were asked for, and all that follows them is hidden.
   claim if succeeds {
     result.cells.size >= summary.totals.size and every at, cell in result.cells {
@@ -103,6 +106,7 @@ pub fn Plan.new(summary: Summary) -> Plan fails Problem {
 }
 
 fn choose_upkeep(source: Source, aggregate: Aggregate) -> Upkeep fails Problem {
+  claim succeeds == can_total(source, aggregate)
   claim if succeeds { keeps(result, aggregate) }
   claim if succeeds and result.column() is some(column) { source.columns.has(column) }
 

@@ -2,11 +2,16 @@
 // and not by the values that change.
 
 import ./description { Column, Problem, Source }
+import ./soundness { describes_all_inputs }
 
 const row_id_aliases: List<Text> = ["rowid", "oid", "_rowid_"]
 
 // Returns every name by which an UPDATE can change one of the columns.
 pub fn names_that_set(source: Source, columns: [Column]) -> List<Text> fails Problem {
+  claim if describes_all_inputs(source) and columns.all(column => source.columns.has(column)) {
+    succeeds
+  }
+
   claim if succeeds {
     every name: Text {
       result.has(name) == any column in with_inputs(source, columns) { sets(source, name, column) }
@@ -38,6 +43,10 @@ pub fn row_id_names(source: Source) -> List<Text> {
 
 // Returns the columns, and all that they're generated from, however indirectly.
 fn with_inputs(source: Source, columns: [Column]) -> List<Column> fails Problem {
+  claim if describes_all_inputs(source) and columns.all(column => source.columns.has(column)) {
+    succeeds
+  }
+
   claim if succeeds { adds_only_inputs(result, columns, source) }
   claim if succeeds {
     every column in result { has_inputs_of(result, column) }

@@ -89,6 +89,9 @@ test "a filter that can't mean anything is refused" {
 
 test "a filter that's too deep for SQLite is refused" {
   var filter = Condition.is_null("tag")
-  for _ in 0..1000 { filter = :negated(filter) }
+  for _ in 0..999 { filter = :negated(filter) }
+  expect generate(count_where(filter)) succeeds
+
+  filter = :negated(filter)
   expect generate(count_where(filter)) fails :filter_too_deep
 }
