@@ -10,16 +10,13 @@ import ./terms { helper_name }
 import ./watch
 
 pub fn create(plan: Plan) -> List<Text> fails Problem {
-  unique = plan.source.columns.filter(column => column.is_unique or column.origin == :row_id)
-  var watched = watch.names_that_set(plan.source, unique)
-  for name in watch.row_id_names(plan.source) { watched.push_unique(name) }
-
   var statements: List<Text> = [
     "CREATE TABLE {helper_name(plan, "guard")} (depth INTEGER)",
     probe(plan),
     trigger(plan, "guard_insert", "AFTER INSERT"),
   ]
 
+  watched = watch.names_that_collide(plan.source)
   if not watched.is_empty() {
     // AFTER would never fire if the replaced row's deletion cascades to the row being updated.
     event = "BEFORE UPDATE OF {watched.map(name => quote.name(name)).join(", ")}"

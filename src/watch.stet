@@ -18,6 +18,10 @@ pub fn names_that_set(source: Source, columns: [Column]) -> List<Text> fails Pro
     }
   }
 
+  claim if succeeds {
+    every column in columns { column.origin is :generated(_) or result.has(column.name) }
+  }
+
   reached = with_inputs(source, columns)
   var names = List<Text>()
   for column in reached {
@@ -34,8 +38,41 @@ pub fn names_that_set(source: Source, columns: [Column]) -> List<Text> fails Pro
   names
 }
 
+// Returns every name by which an UPDATE can make one row collide with another.
+pub fn names_that_collide(source: Source) -> List<Text> fails Problem {
+  claim if describes_all_inputs(source) { succeeds }
+  claim if succeeds {
+    every name: Text {
+      result.has(name)
+        == (row_id_names(source).has(name)
+          or names_that_set(
+            source,
+            source.columns.filter(column => column.is_unique or column.origin is :row_id),
+          ).has(name))
+    }
+  }
+
+  // No unique column can be set behind the guard's back.
+  claim if succeeds {
+    every column in source.columns {
+      if column.is_unique and column.origin is not :generated(_) { result.has(column.name) }
+    }
+  }
+
+  unique = source.columns.filter(column => column.is_unique or column.origin == :row_id)
+  var names = names_that_set(source, unique)
+  for name in row_id_names(source) { names.push_unique(name) }
+  names
+}
+
 // SQLite's own names for the rowid, apart from any that a column has taken.
-pub fn row_id_names(source: Source) -> List<Text> {
+fn row_id_names(source: Source) -> List<Text> {
+  claim every name: Text {
+    result.has(name)
+      == (name is "rowid" | "oid" | "_rowid_"
+        and every column in source.columns { column.name.lower_ascii() != name })
+  }
+
   row_id_aliases.filter(
     alias => not source.columns.any(column => column.name.lower_ascii() == alias)
   )
