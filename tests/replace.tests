@@ -62,6 +62,17 @@ test "such a connection can still delete, and update the other columns" {
   expect totals() == ["1 8"]
 }
 
+test "the guard leaves the rest of a transaction alone" {
+  install_on_stock(guards_replace: true)
+  run("PRAGMA recursive_triggers = OFF")
+  run("BEGIN")
+  run("DELETE FROM stock WHERE id = 1")
+  expect Sqlite.execute("INSERT INTO stock VALUES (3, 'c', 1)") == :refused(needs_pragma)
+
+  run("COMMIT")
+  expect totals() == ["1 7"]
+}
+
 test "without the guard, any connection can insert" {
   install_on_stock(guards_replace: false)
   run("INSERT INTO stock VALUES (3, 'c', 1)")

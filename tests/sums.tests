@@ -1,6 +1,8 @@
 import summarytriggers { Summary }
 
-import ./database { Refused, Sqlite, create_orders, install, query, run, summary_of, totals }
+import ./database {
+  Refused, Sqlite, create_orders, install, query, run, run_all, summary_of, totals,
+}
 
 with Sqlite = process("sqlite.py")
 
@@ -78,6 +80,31 @@ test "the fill refuses such a value too" {
   expect install(summary_of([], [:sum("cents")])) fails Refused {
     message: "CHECK constraint failed: {not_an_integer}",
   }
+}
+
+test "each sum is guarded, and not just the first" {
+  summary = summary_of([], [:sum("items"), :count_rows, :sum("cents")])
+  create_orders()
+  run("INSERT INTO orders (cents) VALUES ({Int.max_value()})")
+  uninstall = install(summary).uninstall
+  expect Sqlite.execute("INSERT OR IGNORE INTO orders (cents) VALUES (1)")
+    == :refused("integer overflow in totals.t2")
+
+  expect Sqlite.execute("UPDATE OR IGNORE orders SET cents = 0.5") == :refused(not_an_integer)
+
+  run_all(uninstall)
+  run("UPDATE orders SET cents = 0.5")
+  expect install(summary) fails Refused { message: "CHECK constraint failed: {not_an_integer}" }
+}
+
+test "a refused write leaves the rest of its transaction alone" {
+  create_orders()
+  _ = install(summary_of([], [:sum("cents")]))
+  run_all(["BEGIN", "INSERT INTO orders (cents) VALUES (7)"])
+  expect Sqlite.execute("INSERT INTO orders (cents) VALUES (0.5)") == :refused(not_an_integer)
+
+  run("COMMIT")
+  expect totals() == ["7 1 1"]
 }
 
 test "a NULL is refused in a summed column that was described as having none" {
