@@ -1,4 +1,4 @@
-import summarytriggers { Condition, Summary, generate }
+import summarytriggers { Condition, Summary, Value, generate }
 
 import ./database { Sqlite, create_orders, install, run, summary_of, totals }
 
@@ -38,6 +38,26 @@ test "all of nothing is true, and any of nothing is false" {
   ])))
   run("INSERT INTO orders (cents) VALUES (1)")
   expect totals() == ["1"]
+}
+
+// The SQL puts a long list in parentheses, a hundred terms at a time.
+test "every term of a long list counts" {
+  size = each(3, 100, 101, 250)
+  values = List.filled_by(size, n => Value.integer(n))
+  (filter, passing) = each(
+    (Condition.is_one_of("cents", values), size),
+    (Condition.any_of(values.map(value => :compare("cents", :equal, value))), size),
+    (Condition.all_of(values.map(value => :compare("cents", :not_equal, value))), 300 - size),
+  )
+
+  create_orders()
+  _ = install(count_where(:all_of([filter, :is_null("status")])))
+  run("""
+    WITH RECURSIVE amounts (n) AS (SELECT 0 UNION ALL SELECT n + 1 FROM amounts WHERE n < 299)
+    INSERT INTO orders (cents, status) SELECT n, column1 FROM amounts, (VALUES (NULL), ('void'))
+    """)
+
+  expect totals() == ["{passing}"]
 }
 
 test "a value in a filter is matched exactly, and isn't run" {
