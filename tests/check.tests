@@ -1,3 +1,5 @@
+import summarytriggers { Summary, Total }
+
 import ./database { Sqlite, create_orders, install, query, run, summary_of }
 
 with Sqlite = process("sqlite.py")
@@ -50,4 +52,20 @@ test "a group or a total in the wrong case is found, unless its column is text_n
 
   run("UPDATE totals SET {change}")
   expect query(check).sorted() == ["'expected' 'paid' 'a@x' 'ann' 'a@x' 1", "'stored' {stored}"]
+}
+
+test "a sum of real numbers that's off by the last digit is found" {
+  create_orders()
+  check = install(summary_of([], [:sum("weight")])).check
+  run("INSERT INTO orders (weight) VALUES (0.1), (0.2)")
+  run("UPDATE totals SET t0 = 0.3")
+  expect query(check).sorted() == ["'expected' 0.30000000000000004 2", "'stored' 0.3 2"]
+}
+
+test "the check's own column doesn't hide a total of the same name" {
+  create_orders()
+  totals = [Total { name: "_side", aggregate: :count_rows }]
+  check = install(Summary { ..summary_of([], []), totals }).check
+  run("INSERT INTO totals VALUES (7)")
+  expect query("SELECT __side, _side FROM ({check})") == ["'stored' 7"]
 }
