@@ -75,14 +75,20 @@ test "any name can be a table's or a column's" {
 
   // NEW is refused as a summary's name.
   name = if summary_name == "NEW" { "totals" } else { summary_name }
-  run("CREATE TABLE [{table_name}] ([{key}] TEXT, [{amount}] INTEGER, [{weight}] REAL)")
+  run("""
+    CREATE TABLE [{table_name}] (
+      [{key}] TEXT, [{amount}] INTEGER, [{weight}] REAL, UNIQUE ([{key}], [{amount}])
+    )
+    """)
+
+  schema = query("SELECT * FROM sqlite_schema")
   statements = install(Summary {
     name,
     source: Source {
       name: table_name,
       columns: [
-        Column { name: key, kind: :text },
-        Column { name: amount, kind: :integer },
+        Column { name: key, kind: :text, is_unique: true },
+        Column { name: amount, kind: :integer, is_unique: true },
         Column { name: weight, kind: :real },
       ],
     },
@@ -101,5 +107,5 @@ test "any name can be a table's or a column's" {
   expect query(statements.check) == []
 
   run_all(statements.uninstall)
-  expect query("SELECT count(*) FROM sqlite_schema") == ["1"]
+  expect query("SELECT * FROM sqlite_schema") == schema
 }
