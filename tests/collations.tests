@@ -58,3 +58,9 @@ test "a filter compares each kind of text in its own way" {
 
   expect totals() == ["2"]
 }
+
+test "text that looks like a number stays text" {
+  (key, other) = each(("customer", "email"), ("email", "customer"))
+  summarize(summary_of([key], [:max(other)]), "('7', '7'), ('007', '007'), ('7.0', '7.0')")
+  expect totals() == ["'007' '007' 1", "'7' '7' 1", "'7.0' '7.0' 1"]
+}
