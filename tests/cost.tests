@@ -84,6 +84,30 @@ test "a write costs no more among many groups than among a few" {
   expect query(check) == []
 }
 
+// An index is no help to a query that compares by another collation.
+test "a fresh look is one seek, whichever collation the table gives its text" {
+  collation = each("BINARY", "NOCASE")
+  (key, looked_at) = each(("customer", "email"), ("email", "customer"))
+  run("""
+    CREATE TABLE orders (
+      id INTEGER PRIMARY KEY, customer TEXT COLLATE {collation}, email TEXT COLLATE {collation},
+      status TEXT, cents INTEGER, weight REAL
+    )
+    """)
+
+  check = install(summary_of([key], [:max(looked_at)])).check
+  steps = [(1, 30), (31, 1000)].map(ids => {
+    // Half of the orders are in one group, and the rest have a group each.
+    add_groups(ids.0, ids.1)
+    run("UPDATE orders SET {key} = 'a' WHERE id % 2")
+    run("INSERT INTO orders (id, {key}, {looked_at}) VALUES (0, 'a', 'z')")
+    Sqlite.count_steps("DELETE FROM orders WHERE id = 0")
+  })
+
+  expect steps[1] <= steps[0]
+  expect query(check) == []
+}
+
 test "a sum of real numbers reads only its own group" {
   create_orders()
   _ = install(summary_of(["email"], [:sum("weight")]))
