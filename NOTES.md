@@ -24,6 +24,7 @@
 - The REPLACE guard has an update trigger of its own, which runs before an update of a unique column or the rowid. It never writes to the summary.
 - A `text_no_case` group keeps the spelling that it was opened with, even after that row has gone.
 - A filter can compare numbers with numbers, text with text and blobs with blobs. Two text columns are compared by the first one's kind. A NaN, or text that holds a NUL, is refused.
+- A real number in a filter is written in decimal, and means what it would in your own SQL. SQLite 3.40 reads a few, such as 981.358587, one bit away from the same number bound by a driver, so `:equal` misses those rows.
 - A filter that's nested too deeply for the SQLite in use fails when it's installed, and one that's over 1000 deep is refused at once.
 - A sum of integers has to fit in 64 bits after each row that's added or removed, and so do the partial sums in the fill and the check, or the statement fails.
 - The check compares sums of real numbers exactly. A newer SQLite may round them differently, and the fill then mends them.

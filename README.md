@@ -75,12 +75,26 @@ The triggers go by what SQLite tells them, and in these cases it tells them some
 - **Another AFTER trigger stops without undoing the write,** by `RAISE(IGNORE)`, `RAISE(FAIL)`, or breaking a constraint under `OR FAIL`. SQLite keeps the row, and skips the triggers that haven't run.
 
 ## What's proved
-These are about the decisions that the SQL is written from, for any description that's accepted.
-- You get each total that you asked for, in order, and a sum is adjusted by differences only if it's of integers.
-- The rows are always counted, and so are the values of each nullable integer column that's summed. Nothing else is added, and neither count is added if it's already there.
-- The columns that count as read are exactly those that you group by, total or name in the filter. The names to watch for them are exactly those that set one of them or, however indirectly, one of their inputs. That the rowid's other names are the right ones is only tested.
-- The comparison that calls for a fresh look holds exactly when an added value beats the extreme or a removed value equals it, and otherwise the extreme is still right.
-- A quoted name or text reads back as itself, and can't end its quotes early.
+The proofs are about the decisions that the SQL is written from, and stop there: none is about what SQLite does with it. They cover the calls that return, so that `generate` never panics is only tested.
+- **A description with a mistake is refused.** A mistake is a name that's empty, reserved, used twice or holds a NUL, an unknown column, a sum of text or blobs, or a filter that compares different kinds, holds a NaN or a NUL, or is over 1000 deep. Which `Problem` you get is only tested.
+- **One with no mistake is accepted,** if the inputs of its generated columns are all described.
+- **You get each total that you asked for,** in order and never called hidden, and a sum is adjusted by differences only if it's of integers. That `decisions` says rightly which of your totals take fresh looks is only tested.
+- **The rows are always counted,** and so are the values of each nullable integer column that's summed. Nothing else is added, and neither count is added if it's already there.
+- **A hidden count's name differs from every other column's** in the summary, even when case is ignored. The names of the check's own columns are only tested.
+- **The columns that count as read are exactly those that you group by, total or name in the filter,** each with the kind, nullability and origin that you gave it.
+- **The names to watch for a column are exactly those that set it** or, however indirectly, one of its inputs. For an INTEGER PRIMARY KEY they include `rowid`, `oid` and `_rowid_`, unless a column has taken the name. The names for the REPLACE guard are those of the unique columns and the rowid.
+- **The comparison that calls for a fresh look** holds exactly when an added value beats the extreme or a removed value equals it, and otherwise the extreme is still right. That's proved for integers, and tested for the other kinds.
+- **A quoted name or text reads back as itself,** and can't end its quotes early.
 
 ## What's only tested
-The SQL itself: that it follows those decisions and quotes all that it should, that the totals stay right, that the check finds wrong ones, and that a write's cost doesn't grow with the table. The tests run it on a real SQLite by way of Python. They compare random summaries with a plain `GROUP BY` after every write of a random history, which has upserts, `REPLACE`, and other triggers that change the same rows first. Which descriptions are refused is only tested too.
+The SQL itself: that it follows those decisions and quotes all that it should, that the totals stay right, that the check finds wrong ones, and that a write's cost doesn't grow with the rows or the groups, except for a sum of real numbers in its own group. The tests run it on a real SQLite by way of Python.
+
+They compare up to three random summaries of one table with a plain `GROUP BY`, after every write of a random history. The histories have:
+- upserts, `REPLACE`, and writes from a connection without the pragma
+- generated columns, unique indexes, foreign keys, collations that differ from the description's, and real numbers that round
+- AFTER triggers that change the same rows before the summary hears of them, and BEFORE triggers that change other rows
+
+The three cases under "What can spoil a summary" are tested too: the summary goes wrong, the check finds it, and the fill mends it.
+
+## What's checked on each write
+SQLite refuses a write that would overflow a sum of integers, or add something else to one, and the REPLACE guard refuses a connection without the pragma. The refused statement is undone, and the rest of its transaction stands. Nothing checks that your description matches your table.
