@@ -117,7 +117,6 @@ fn check_distinct(names: [Text]) fails Problem {
 
   var seen = Set<Text>()
   for at, name in names {
-    invariant are_usable(names[..at])
     invariant every folded: Text {
       seen.has(folded) == any earlier in 0..at { names[earlier].lower_ascii() == folded }
     }

@@ -74,7 +74,6 @@ fn add_condition(edit pieces: List<Piece>, source: Source, condition: Condition,
       (open, close) = if parts.size > run_size { ("((", "))") } else { ("(", ")") }
       pieces.push(:sql(if parts.is_empty() { "{open}{if_empty}" } else { open }))
       for at, part in parts {
-        invariant every done in parts[..at] { can_test(source, done, levels - 1) }
         invariant every name: Text {
           reads(pieces, name)
             == (reads(old pieces, name) or any done in parts[..at] { mentions(done, name) })

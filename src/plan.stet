@@ -93,7 +93,6 @@ pub fn Plan.new(summary: Summary) -> Plan fails Problem {
       == (summary.group_by + summary.totals.map(total => total.name))[summary.group_by.size + at]
   }
 
-  prove are_named_apart(asked)
   proof hidden_names_keep_apart(cells, asked, hidden_prefix, source)
   Plan {
     name: summary.name,
@@ -297,10 +296,12 @@ proof fn hidden_names_keep_apart(cells: [Cell], asked: [Cell], prefix: Str, sour
   prove every at, cell in cells {
     every earlier in 0..at { not are_confused(cells[earlier].name, cell.name) }
   } by {
+    // A hidden name has the prefix, which none of the caller's has.
     if at >= asked.size and earlier < asked.size {
       differs_from_asked(cell, cells[earlier].name, prefix)
     }
 
+    // Two hidden names count different things.
     if earlier >= asked.size { differs_from_hidden(cell, cells[earlier], prefix, source) }
   }
 }

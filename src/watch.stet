@@ -93,6 +93,8 @@ fn with_inputs(source: Source, columns: [Column]) -> List<Column> fails Problem 
   while at < reached.size {
     decreases unseen.size + reached.size - at
     invariant adds_only_inputs(reached, columns, source)
+
+    // Each column before `at` has had its inputs added.
     invariant every done in 0..at { has_inputs_of(reached, reached[done]) }
     invariant every column in source.columns {
       unseen.has(column.name) or has_named(reached, column.name)
