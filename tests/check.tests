@@ -69,3 +69,12 @@ test "the check's own column doesn't hide a total of the same name" {
   run("INSERT INTO totals VALUES (7)")
   expect query("SELECT __side, _side FROM ({check})") == ["'stored' 7"]
 }
+
+test "a wrong total is found even if it's named true" {
+  create_orders()
+  totals = [Total { name: "true", aggregate: :count_rows }]
+  check = install(Summary { ..summary_of([], []), totals }).check
+  run("INSERT INTO orders (cents) VALUES (5)")
+  run("UPDATE totals SET [true] = 7")
+  expect query(check).sorted() == ["'expected' 1", "'stored' 7"]
+}
