@@ -2,9 +2,7 @@
 
 import ./plan { Plan, Upkeep }
 import ./quote
-import ./terms {
-  Row, column_names, from_source, listed, ordered_sum, passes_filter, unqualified, where_all,
-}
+import ./terms { Row, column_names, from_source, listed, ordered_sum, passes_filter, where_all }
 
 pub fn fill(plan: Plan) -> List<Text> {
   summary = quote.name(plan.name)
@@ -17,16 +15,22 @@ pub fn fill(plan: Plan) -> List<Text> {
 // Sets the recounted rows against the stored ones, and returns those that don't cancel. Unlike
 // EXCEPT, this notices a group that's stored twice.
 pub fn check(plan: Plan) -> Text {
-  columns = column_names(plan).join(", ")
   balance = quote.name("{plan.hidden_prefix}balance")
-  compared = plan.keys.map(unqualified)
-    + plan.cells.map(cell => "{quote.name(cell.name)}{cell.upkeep.kind().collation}")
+  kinds = plan.keys.map(key => key.kind) + plan.cells.map(cell => cell.upkeep.kind())
+  var stored = List<Text>(), compared = List<Text>(), shown = List<Text>()
+  for at, name in column_names(plan) {
+    // The subquery's columns are numbered, since SQLite would rename one called true or false.
+    numbered = quote.name("{plan.hidden_prefix}{at}")
+    stored.push("{name} AS {numbered}")
+    compared.push("{numbered}{kinds[at].collation}")
+    shown.push("{numbered} AS {name}")
+  }
 
   """
     SELECT CASE WHEN sum({balance}) > 0 THEN 'stored' ELSE 'expected' END AS {quote.name("{plan.hidden_prefix}side")},
-      {columns}
+      {shown.join(", ")}
     FROM (
-    SELECT 1 AS {balance}, {columns} FROM {quote.name(plan.name)}
+    SELECT 1 AS {balance}, {stored.join(", ")} FROM {quote.name(plan.name)}
     UNION ALL
     {select_totals(plan, ["-1"])}
     )
