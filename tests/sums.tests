@@ -74,7 +74,18 @@ test "a value that isn't an integer can't be written to a column that's summed" 
   expect totals() == ["7 1 1"]
 }
 
-test "the fill refuses such a value too" {
+// A column with no declared type keeps 5.0 as a real number, which SQLite finds equal to 5.
+test "an integer can't be updated to a real number that equals it" {
+  run("CREATE TABLE orders (cents)")
+  _ = install(summary_of([], [:sum("cents")]))
+  run("INSERT INTO orders VALUES (5)")
+  expect Sqlite.execute("UPDATE orders SET cents = 5.0") == :refused(not_an_integer)
+
+  run("DELETE FROM orders")
+  expect totals() == []
+}
+
+test "the fill refuses a value that isn't an integer too" {
   create_orders()
   run("INSERT INTO orders (cents) VALUES {each("(0.5), (0.5)", "(1), ('none')")}")
   expect install(summary_of([], [:sum("cents")])) fails Refused {
