@@ -85,6 +85,31 @@ test "an integer can't be updated to a real number that equals it" {
   expect totals() == []
 }
 
+// `plain` has no summary, and so shows what the write would have stored.
+test "a write is refused exactly if it would store what can't be summed, whatever the column's type" {
+  (definition, options) = each(("INTEGER", ""), ("NUMERIC", ""), ("", ""), ("ANY", "STRICT"))
+
+  lowest = Int.min_value()
+  first = each("NULL", "0", "5", "{lowest}")
+  value = each("NULL", "0", "-0.0", "5", "5.0", "5.5", "'5'", "x'35'", "{lowest}.0")
+  for name in ["orders", "plain"] {
+    run("CREATE TABLE {name} (id INTEGER PRIMARY KEY, cents {definition}) {options}")
+    run("INSERT INTO {name} VALUES (1, {first})")
+  }
+
+  check = install(summary_of([], [:sum("cents")])).check
+  write = each(
+    "UPDATE orders SET cents = {value}",
+    "INSERT INTO orders VALUES (1, {value}) ON CONFLICT DO UPDATE SET cents = excluded.cents",
+    "REPLACE INTO orders VALUES (1, {value})",
+  )
+
+  run(write.replace("orders", "plain"))
+  can_sum = query("SELECT typeof(cents) IN ('integer', 'null') FROM plain") == ["1"]
+  expect Sqlite.execute(write) == if can_sum { :rows([]) } else { :refused(not_an_integer) }
+  expect query(check) == []
+}
+
 test "the fill refuses a value that isn't an integer too" {
   create_orders()
   run("INSERT INTO orders (cents) VALUES {each("(0.5), (0.5)", "(1), ('none')")}")
