@@ -57,13 +57,23 @@ fn trigger(plan: Plan, role: Str, event: Str, directions: [Direction], when: Str
   sql + "BEGIN\n{steps.map(step => "  {step};\n").join("\n")}END"
 }
 
-// UPDATE OF also fires when a column is set to the value that it had. A change of case counts even
-// in a text_no_case column, since the filter may compare that with a column that minds case.
+// UPDATE OF also fires when a column is set to the value that it had.
 fn has_changed(plan: Plan) -> Text {
-  columns = plan.read_columns()
-  before = columns.map(column => "{Row.before.value(column)} COLLATE BINARY").join(", ")
-  after = columns.map(column => Row.after.value(column)).join(", ")
+  before = compared_terms(plan, :before).join(", ")
+  after = compared_terms(plan, :after).join(", ")
   "({before})\n  IS NOT ({after})"
+}
+
+// All that the steps can tell about a row. A change of case counts even in a text_no_case column,
+// since the filter may compare that with a column that minds case.
+fn compared_terms(plan: Plan, row: Row) -> List<Text> {
+  var compared = plan.read_columns().map(column => "{row.value(column)} COLLATE BINARY")
+  for cell in plan.cells {
+    // SQLite finds 5.0 equal to 5, but only one of them can be summed.
+    if cell.upkeep is :integer_sum(column) { compared.push_unique("typeof({row.value(column)})") }
+  }
+
+  compared
 }
 
 // This isn't an upsert, since a unique index never sees a conflict between NULLs.
