@@ -108,6 +108,31 @@ test "a fresh look is one seek, whichever collation the table gives its text" {
   expect query(check) == []
 }
 
+// Adds some orders, and returns the steps that it takes to delete the largest.
+fn steps_to_delete_largest(count: Int) -> Int {
+  run("""
+    WITH RECURSIVE amounts (n) AS (SELECT 1 UNION ALL SELECT n + 1 FROM amounts WHERE n < {count})
+    INSERT INTO orders (cents) SELECT n FROM amounts
+    """)
+
+  run("INSERT INTO orders (id, cents) VALUES (0, 9000000)")
+  Sqlite.count_steps("DELETE FROM orders WHERE id = 0")
+}
+
+fn expect_one_seek(filter: Condition) {
+  check = install(Summary { ..summary_of([], [:max("cents")]), filter }).check
+  when_small = steps_to_delete_largest(10)
+  expect steps_to_delete_largest(200) <= when_small
+  expect query(check) == []
+}
+
+test "a fresh look is one seek when the filter allows a NULL that the table doesn't" {
+  run(
+    "CREATE TABLE orders (id INTEGER PRIMARY KEY, cents INTEGER, status TEXT NOT NULL DEFAULT 'a')"
+  )
+  expect_one_seek(:any_of([:is_null("status"), :compare("status", :equal, :text("a"))]))
+}
+
 test "a sum of real numbers reads only its own group" {
   create_orders()
   _ = install(summary_of(["email"], [:sum("weight")]))
