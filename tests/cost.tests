@@ -1,4 +1,4 @@
-import summarytriggers { Aggregate, Condition, Summary }
+import summarytriggers { Aggregate, Condition, Summary, Value }
 
 import ./database { Sqlite, create_orders, install, query, run, summary_of }
 
@@ -131,6 +131,45 @@ test "a fresh look is one seek when the filter allows a NULL that the table does
     "CREATE TABLE orders (id INTEGER PRIMARY KEY, cents INTEGER, status TEXT NOT NULL DEFAULT 'a')"
   )
   expect_one_seek(:any_of([:is_null("status"), :compare("status", :equal, :text("a"))]))
+}
+
+// SQLite only uses the index if it still recognizes the filter after simplifying it.
+test "a fresh look is one seek, whatever the filter tests and wherever it does" {
+  (name, definition, value) = each(
+    ("items", "INTEGER DEFAULT 1", Value.integer(1)),
+    ("weight", "REAL DEFAULT 0.5", Value.real(0.5)),
+    ("status", "TEXT DEFAULT 'a'", Value.text("a")),
+    ("email", "TEXT DEFAULT 'a'", Value.text("A")),
+    ("tag", "BLOB DEFAULT x'00'", Value.blob([0])),
+  )
+
+  terms: List<Condition> = [
+    :is_null(name),
+    :compare(name, :equal, value),
+    :compare(name, :less, value),
+    :compare_columns(name, :equal, name),
+    :is_one_of(name, []),
+    :is_one_of(name, [value]),
+    :is_one_of(name, [value, value, value]),
+    :all_of([]),
+    :any_of([]),
+  ]
+
+  term = terms[each(0..terms.size)]
+  passes = Condition.compare("cents", :greater, :integer(0))
+  placed: List<Condition> = [
+    term,
+    :negated(term),
+    :any_of([term, passes]),
+    :any_of([:negated(term), passes]),
+    :any_of([passes, :all_of([term, passes])]),
+  ]
+
+  constraint = each("", "NOT NULL")
+  run(
+    "CREATE TABLE orders (id INTEGER PRIMARY KEY, cents INTEGER, {name} {definition} {constraint})"
+  )
+  expect_one_seek(placed[each(0..placed.size)])
 }
 
 test "a sum of real numbers reads only its own group" {
