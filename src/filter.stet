@@ -63,7 +63,9 @@ fn add_condition(edit pieces: List<Piece>, source: Source, condition: Condition,
       literals = values.map(value => literal(column, value))
       pieces += [:column(column), :sql(" IN ({literals.join(", ")})")]
     }
-    :is_null(name) => pieces += [:column(source.column(name)), :sql(" IS NULL")]
+    // SQLite would simplify IS NULL on a NOT NULL column in a fresh look but not in its index, and
+    // would then read the whole table.
+    :is_null(name) => pieces += [:sql("typeof("), :column(source.column(name)), :sql(") = 'null'")]
     :negated(inner) => {
       pieces.push(:sql("NOT ("))
       add_condition(edit pieces, source, inner, levels - 1)
