@@ -1,6 +1,6 @@
 import summarytriggers { Condition, Summary, Value, generate }
 
-import ./database { Sqlite, create_orders, install, run, summary_of, totals }
+import ./database { Sqlite, create_orders, install, query, run, summary_of, totals }
 
 with Sqlite = process("sqlite.py")
 
@@ -114,4 +114,28 @@ test "a filter that's too deep for SQLite is refused" {
 
   filter = :negated(filter)
   expect generate(count_where(filter)) fails :filter_too_deep
+}
+
+// Lists of `width` terms, one inside another. Only an order of 5 cents passes.
+fn nested_lists(depth: Size, width: Size, is_inner_first: Bool) -> Condition {
+  others = List.filled(width - 1, Condition.compare("cents", :less, :integer(0)))
+  var filter = Condition.compare("cents", :equal, :integer(5))
+  for _ in 0..depth {
+    filter = :any_of(if is_inner_first { [filter] + others } else { others + [filter] })
+  }
+
+  filter
+}
+
+fn expect_writes_work(check: Str) {
+  run("INSERT INTO orders (cents) VALUES (5), (6), (7)")
+  run("UPDATE orders SET cents = 5 WHERE cents = 6")
+  run("DELETE FROM orders WHERE cents = 7")
+  expect query("SELECT _rows FROM totals") == ["2"] and query(check) == []
+}
+
+test "the source still takes writes under a filter of long lists inside each other" {
+  create_orders()
+  filter = nested_lists(depth: 6, width: 100, is_inner_first: true)
+  expect_writes_work(install(Summary { ..summary_of([], [:max("cents")]), filter }).check)
 }
