@@ -1,6 +1,8 @@
-import summarytriggers { Condition, Summary, Value, generate }
+import summarytriggers { Aggregate, Condition, Summary, Value, generate }
 
-import ./database { Sqlite, create_orders, install, query, run, summary_of, totals }
+import ./database {
+  Refused, Sqlite, create_orders, install, query, run, run_all, summary_of, totals,
+}
 
 with Sqlite = process("sqlite.py")
 
@@ -138,4 +140,24 @@ test "the source still takes writes under a filter of long lists inside each oth
   create_orders()
   filter = nested_lists(depth: 6, width: 100, is_inner_first: true)
   expect_writes_work(install(Summary { ..summary_of([], [:max("cents")]), filter }).check)
+}
+
+// SQLite compiles a trigger only when a write needs it, which is too late to refuse the summary.
+test "a filter of any shape is either refused by the install, or leaves writes working" {
+  summary = summary_of(["customer"], [each(Aggregate.max("cents"), Aggregate.sum("weight"))])
+  (width, is_inner_first) = (each(2, 7, 8, 20, 100), each(true, false))
+  create_orders()
+  run("PRAGMA recursive_triggers = ON")
+  for depth in 1..100 {
+    statements = generate(Summary { ..summary, filter: nested_lists(depth, width, is_inner_first) })
+
+    run("BEGIN")
+    run_all(statements.install()) catch Refused(refusal) {
+      expect depth > 10 and refusal.message == "parser stack overflow"
+      return
+    }
+
+    expect_writes_work(statements.check)
+    run("ROLLBACK")
+  }
 }
