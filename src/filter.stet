@@ -6,9 +6,10 @@ import ./description { Column, Condition, Kind, Problem, Source, Value }
 import ./quote
 import ./soundness { can_test, suits }
 
-// Each AND or OR in a row takes SQLite's expression one level deeper, so a long list is put in
-// parentheses this many terms at a time.
-const run_size = 100
+// Each AND or OR in a row takes SQLite's expression one level deeper. A fresh look's levels count
+// twice toward the limit, and only when a write compiles the trigger. With chains this short,
+// SQLite 3.40's parser refuses a deep filter first, during the install.
+const max_chained_terms = 7
 
 // SQLite allows no deeper an expression.
 const max_levels = 1000
@@ -72,25 +73,32 @@ fn add_condition(edit pieces: List<Piece>, source: Source, condition: Condition,
       pieces.push(:sql(")"))
     }
     :all_of(parts) | :any_of(parts) => {
-      (operator, if_empty) = if condition is :all_of(_) { (" AND ", "1") } else { (" OR ", "0") }
-      (open, close) = if parts.size > run_size { ("((", "))") } else { ("(", ")") }
-      pieces.push(:sql(if parts.is_empty() { "{open}{if_empty}" } else { open }))
+      (open, separator) = list_syntax(condition is :all_of(_), parts.size)
+      pieces.push(:sql(open))
       for at, part in parts {
         invariant every name: Text {
           reads(pieces, name)
             == (reads(old pieces, name) or any done in parts[..at] { mentions(done, name) })
         }
 
-        if at > 0 {
-          pieces.push(:sql(if at % run_size == 0 { "){operator}(" } else { operator }))
-        }
-
+        if at > 0 { pieces.push(:sql(separator)) }
         add_condition(edit pieces, source, part, levels - 1)
       }
 
-      pieces.push(:sql(close))
+      pieces.push(:sql(")"))
     }
   }
+}
+
+// What opens a list of terms, and what goes between them. IN is one level however long its list is,
+// and since each term is 1, 0 or NULL, it gives just what OR or AND would.
+fn list_syntax(needs_all: Bool, size: Size) -> (Str, Str) {
+  if size > max_chained_terms {
+    return (if needs_all { "0 NOT IN (" } else { "1 IN (" }, ", ")
+  }
+
+  (operator, if_empty) = if needs_all { (" AND ", "(1") } else { (" OR ", "(0") }
+  (if size == 0 { if_empty } else { "(" }, operator)
 }
 
 // SQLite would put every number before every text, so such a test would ignore the values.

@@ -163,6 +163,8 @@ test "a fresh look is one seek, whatever the filter tests and wherever it does" 
     :any_of([term, passes]),
     :any_of([:negated(term), passes]),
     :any_of([passes, :all_of([term, passes])]),
+    :any_of(List.filled(9, term) + [passes]),
+    :all_of(List.filled(9, term) + [passes]),
   ]
 
   constraint = each("", "NOT NULL")

@@ -42,9 +42,9 @@ test "all of nothing is true, and any of nothing is false" {
   expect totals() == ["1"]
 }
 
-// The SQL puts a long list in parentheses, a hundred terms at a time.
+// A list of more than seven terms is written in another way.
 test "every term of a long list counts" {
-  size = each(3, 100, 101, 250)
+  size = each(3, 7, 8, 100, 101, 250)
   values = List.filled_by(size, n => Value.integer(n))
   (filter, passing) = each(
     (Condition.is_one_of("cents", values), size),
@@ -60,6 +60,24 @@ test "every term of a long list counts" {
     """)
 
   expect totals() == ["{passing}"]
+}
+
+test "a list follows SQL's rules for NULL, however long it is" {
+  (needs_all, operator) = each((true, "AND"), (false, "OR"))
+  terms = [Condition.compare("cents", :equal, :integer(1))]
+    + List.filled(each(1, 6, 7, 200), Condition.compare("weight", :equal, :integer(1)))
+  list = if needs_all { Condition.all_of(terms) } else { Condition.any_of(terms) }
+  (filter, negation) = each((list, ""), (Condition.negated(list), "NOT"))
+  create_orders()
+  check = install(Summary { ..summary_of(["cents", "weight"], []), filter }).check
+  run("""
+    WITH truths (n) AS (VALUES (NULL), (0), (1))
+    INSERT INTO orders (cents, weight) SELECT * FROM truths AS a, truths AS b
+    """)
+
+  passing = "{negation} (cents = 1 {operator} weight = 1)"
+  expect totals() == query("SELECT cents, weight, 1 FROM orders WHERE {passing}").sorted()
+  expect query(check) == []
 }
 
 test "a value in a filter is matched exactly, and isn't run" {
