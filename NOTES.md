@@ -1,13 +1,16 @@
 # Notes
 
 ## Open questions about the spec
-- **Must rule 1 hold when SQLite misreports a write?** Today it doesn't, in the three cases that README.md lists under "What can spoil a summary". The likeliest is a BEFORE UPDATE or BEFORE DELETE trigger that changes its own row, whose result SQLite calls undefined. To refuse that, every update and delete would have to record its row in a table and look it up again, and the description would have to name a key. That would slow all writes, so it's left to the check.
+- **Must rule 1 hold when SQLite misreports a write?** Today it doesn't, in the first three cases that README.md lists under "What can spoil a summary". The likeliest is a BEFORE UPDATE or BEFORE DELETE trigger that changes its own row, whose result SQLite calls undefined. To refuse that, every update and delete would have to record its row in a table and look it up again, and the description would have to name a key. That would slow all writes, so it's left to the check.
+- **May a trigger on the summary write back to the source?** Today that can spoil the summary. Opening and adjusting a group in one statement would mend the case of an AFTER trigger, but nothing can if `recursive_triggers` is off.
+- **Should the install check the description against the table?** Today it only fails if a column that's read is missing. A generated column that's described as plain, which is the default, leaves the totals stale. The install could catch that by an `UPDATE … WHERE 0` of each watched column, but it would then need every function that the table's other triggers call.
+- **Which number does a real in a filter mean?** It's written in decimal, and so means what it would in your own SQL. SQLite 3.40 reads about 1 in 4,000 numbers of six decimal places, such as 981.358587, one bit away from the same number bound by a driver. A bound value at the filter's boundary is then on the wrong side of it, and the check agrees. Writing the number exactly would do the same to values that were inserted as literals.
 - **Which database?** SPEC.md names none, and triggers aren't portable. The package writes SQLite's SQL. Postgres would need other triggers, and locks around each recalculation.
 - **What is a filter?** It's a tree of conditions, and not a piece of SQL, so that the package knows exactly which columns it reads.
-- **Is a sum of real numbers adjusted by a difference?** No. Rounding errors would pile up, so it's added up afresh on each change, which takes time in proportion to the group.
+- **Is a sum of real numbers adjusted by a difference?** No. Rounding errors would pile up, so it's added up afresh on each change, which takes time in proportion to the group. Loading 20,000 rows into one group takes about 17 seconds, so install the summary after a bulk load.
 
 ## Rules that must always hold
-1. After any insert, update or delete, my summary says what adding up the source from scratch would say. A write that can't be summed exactly is refused. The only exceptions are the writes that SQLite misreports, in the first question above, and rule 6 holds for those too.
+1. After any insert, update or delete, my summary says what adding up the source from scratch would say. A write that can't be summed exactly is refused. The only exceptions are those under "What can spoil a summary" in README.md, and rule 6 holds for those too.
 2. A row is counted in its own group and no other, and a group with no rows isn't in my summary.
 3. When a group's smallest or largest value goes, the next one takes its place.
 4. An update runs the update trigger if it sets a column that the summary depends on, and not otherwise.
@@ -24,8 +27,9 @@
 - The REPLACE guard has an update trigger of its own, which runs before an update of a unique column or the rowid. It never writes to the summary.
 - A `text_no_case` group keeps the spelling that it was opened with, even after that row has gone.
 - A filter can compare numbers with numbers, text with text and blobs with blobs. Two text columns are compared by the first one's kind. A NaN, or text that holds a NUL, is refused.
-- A real number in a filter is written in decimal, and means what it would in your own SQL. SQLite 3.40 reads a few, such as 981.358587, one bit away from the same number bound by a driver, so `:equal` misses those rows.
-- A filter that's nested too deeply for the SQLite in use fails when it's installed, and one that's over 1000 deep is refused at once.
+- A filter that's nested too deeply for SQLite 3.40 fails when it's installed. That's at about 20 levels, or 12 if they're lists of more than seven terms. One that's over 1000 deep is refused at once.
 - A sum of integers has to fit in 64 bits after each row that's added or removed, and so do the partial sums in the fill and the check, or the statement fails.
 - The check compares sums of real numbers exactly. A newer SQLite may round them differently, and the fill then mends them.
-- `UPDATE OR REPLACE` fails with "constraint failed" if it replaces a row by a unique index, and that deletion changes the source again, as a cascade does. SQLite refuses that on any table with a delete trigger.
+- An `UPDATE OR REPLACE` that replaces a row by a unique index fails with "constraint failed" if that deletion changes the source again, as a cascade does. It can fail with "UNIQUE constraint failed" if it also sets a column of another unique index, and leaves the row's entry there as it was. SQLite 3.40 does both on any table with a delete trigger.
+- If `ANALYZE` was last run when the summary had only one or two groups, SQLite scans for a group on each write, until it's run again.
+- A trigger on the summary sees a new group inserted with zero counts and NULL totals, and then updated.

@@ -41,7 +41,7 @@ fn main() {
 | `install()` | The next five, in order. Run them in one transaction. |
 | `create_table` | The summary table: the grouping columns, your totals, and then any hidden counts. |
 | `create_indexes` | One on the summary's groups, and one on the source for each column that takes fresh looks. |
-| `fill` | Adds up the rows that are there now. Run it again to mend a summary. |
+| `fill` | Adds up the rows that are there now. To mend a summary, run it again in one transaction. |
 | `create_triggers` | The insert, delete and update triggers. |
 | `create_replace_guard` | What refuses a connection without the pragma. |
 | `check` | A query that returns no rows if the summary is right, and otherwise the `stored` and `expected` rows that differ. |
@@ -69,10 +69,12 @@ Describe each column that the summary reads, and each that's unique. The package
 A filter is built from `:compare(column, comparison, value)`, `:compare_columns(a, comparison, b)`, `:is_one_of(column, values)`, `:is_null(column)`, `:negated(filter)`, `:all_of(filters)` and `:any_of(filters)`, with SQL's rules for NULL. The comparisons are `:equal`, `:not_equal`, `:less`, `:at_most`, `:greater` and `:at_least`, and a value is `:integer(1)`, `:real(0.5)`, `:text("a")` or `:blob([0])`.
 
 ## What can spoil a summary
-The triggers go by what SQLite tells them, and in these cases it tells them something untrue, or nothing. The write succeeds and the summary is wrong, until you run `fill`. `check` finds it.
+In these cases the triggers are told something untrue, or nothing, or are interrupted. The write succeeds and the summary is wrong, until you run `fill`. `check` finds it.
 - **A BEFORE UPDATE or BEFORE DELETE trigger changes its own row,** in a column that the summary reads. SQLite calls the result undefined, and reports the row's earlier values twice, so they're subtracted twice. Make the change in an AFTER trigger. A BEFORE trigger may change other rows, or columns that the summary doesn't read.
 - **`UPDATE OR REPLACE` gives a row another row's id, and deleting that row changes the first,** by `ON DELETE SET NULL` or a trigger. The cause is the same. Delete the other row in a statement of its own.
 - **Another AFTER trigger stops without undoing the write,** by `RAISE(IGNORE)`, `RAISE(FAIL)`, or breaking a constraint under `OR FAIL`. SQLite keeps the row, and skips the triggers that haven't run.
+- **A trigger on the summary table writes back to the source.** It runs while the summary is half adjusted. Put it on the source instead. A trigger on the summary may write to other tables.
+- **A value is overwritten in place,** by `sqlite3_blob_write`, which fires no triggers.
 
 ## What's proved
 The proofs are about the decisions that the SQL is written from, and stop there: none is about what SQLite does with it. They cover the calls that return, so that `generate` never panics is only tested.
@@ -94,7 +96,9 @@ They compare up to three random summaries of one table with a plain `GROUP BY`, 
 - generated columns, unique indexes, foreign keys, collations that differ from the description's, and real numbers that round
 - AFTER triggers that change the same rows before the summary hears of them, and BEFORE triggers that change other rows
 
-The three cases under "What can spoil a summary" are tested too: the summary goes wrong, the check finds it, and the fill mends it.
+The first four cases under "What can spoil a summary" are tested too: the summary goes wrong, the check finds it, and the fill mends it.
 
 ## What's checked on each write
-SQLite refuses a write that would overflow a sum of integers, or add something else to one, and the REPLACE guard refuses a connection without the pragma. The refused statement is undone, and the rest of its transaction stands. Nothing checks that your description matches your table.
+SQLite refuses a write that would overflow a sum of integers, or add something else to one, and the REPLACE guard refuses a connection without the pragma. The refused statement is undone, and the rest of its transaction stands. SQLite also refuses some `UPDATE OR REPLACE` statements once a table has a summary, which NOTES.md lists.
+
+Nothing checks that your description matches your table. If you describe a generated column as plain, or give the wrong `kind`, the summary can go wrong with no error, so run `check` in your own tests.

@@ -38,7 +38,8 @@ pub data Statements {
   decisions: List<Decision>,
   create_table: Text,
   create_indexes: List<Text>,
-  // Replaces whatever the summary holds, so it also mends one that has gone wrong.
+  // Replaces whatever the summary holds, so it also mends one that has gone wrong. Run it in one
+  // transaction, or a write that comes between its statements can leave a group stored twice.
   fill: List<Text>,
   create_triggers: List<Text>,
   // This is empty if the Summary's guards_replace is false.

@@ -1,9 +1,9 @@
-// The writes that SQLite misreports to a trigger, which README.md lists under "What can spoil a
-// summary", and the harmless ones that look like them.
+// The writes that README.md lists under "What can spoil a summary", the harmless ones that look
+// like them, and those that SQLite refuses once a table has a summary.
 
-import summarytriggers { Statements }
+import summarytriggers { Statements, Summary }
 
-import ./database { Sqlite, install, query, run, run_all, summary_of, totals }
+import ./database { Sqlite, create_orders, install, query, run, run_all, summary_of, totals }
 
 with Sqlite = process("sqlite.py")
 
@@ -71,6 +71,40 @@ test "the check finds a row whose triggers were cut short" {
   expect_found(statements, ["'expected' 2 9 1 1"])
 }
 
+// The group is opened empty, and the nested update closes it before the new row is counted.
+test "the check finds a group that a trigger on the summary wrote to as it was opened" {
+  create_orders()
+  statements = install(summary_of(["items"], [:max("cents")]))
+  run("CREATE TRIGGER discount AFTER INSERT ON totals BEGIN UPDATE orders SET cents = 4; END")
+  run("INSERT INTO orders (cents) VALUES (5)")
+  expect query(statements.check) == ["'expected' 1 4 1"]
+
+  run_all(statements.fill)
+  expect totals() == ["1 4 1"]
+}
+
+// Without the pragma, SQLite doesn't start the update trigger while it's already running.
+test "the check finds a row that a trigger on the summary changed, without the pragma" {
+  create_orders()
+  statements = install(Summary { ..summary_of(["items"], [:sum("cents")]), guards_replace: false })
+  run("INSERT INTO orders (id, items, cents) VALUES (1, 1, 5), (2, 2, 5)")
+  run("""
+    CREATE TRIGGER roll_up AFTER UPDATE ON totals WHEN NEW.items = 1
+    BEGIN UPDATE orders SET cents = NEW.t0 WHERE id = 2; END
+    """)
+
+  run("UPDATE orders SET cents = 6 WHERE id = 1")
+  expect_found(statements, ["'expected' 2 6 1 1", "'stored' 2 5 1 1"])
+}
+
+test "the check finds a generated column that was described as plain" {
+  run("CREATE TABLE orders (items INTEGER, cents INTEGER AS (items * 100))")
+  check = install(summary_of([], [:sum("cents")])).check
+  run("INSERT INTO orders VALUES (1)")
+  run("UPDATE orders SET items = 2")
+  expect query(check).sorted() == ["'expected' 200 1 1", "'stored' 100 1 1"]
+}
+
 test "a BEFORE trigger may skip its row, change another, or change a column that isn't read" {
   action = each(
     "SELECT RAISE(IGNORE)",
@@ -101,4 +135,18 @@ test "an update can't replace a row by a unique index, if that deletion changes 
     == :refused("constraint failed")
 
   expect totals() == ["1 5 1 1", "NULL 7 1 1"]
+}
+
+// It refuses this for the same reason.
+test "an update can't replace a row by one unique index, while it sets another's column unchanged" {
+  run("CREATE TABLE orders (id INTEGER PRIMARY KEY, status TEXT UNIQUE, tag BLOB UNIQUE)")
+  run("INSERT INTO orders VALUES (1, 'a', x'01'), (2, 'b', x'02')")
+  uninstall = install(summary_of([], [:count_rows])).uninstall
+  replacement = "UPDATE OR REPLACE orders SET status = 'a', tag = x'02' WHERE id = 2"
+  expect Sqlite.execute(replacement) == :refused("UNIQUE constraint failed: orders.tag")
+  expect totals() == ["2"]
+
+  run_all(uninstall)
+  run(replacement)
+  expect query("SELECT * FROM orders") == ["2 'a' x'02'"]
 }
