@@ -1,16 +1,11 @@
 # Notes
 
 ## Open questions about the spec
-- **Must rule 1 hold when SQLite misreports a write?** Today it doesn't, in the first three cases that README.md lists under "What can spoil a summary". The likeliest is a BEFORE UPDATE or BEFORE DELETE trigger that changes its own row, whose result SQLite calls undefined. To refuse that, every update and delete would have to record its row in a table and look it up again, and the description would have to name a key. That would slow all writes, so it's left to the check.
 - **May a trigger on the summary write back to the source?** Today that can spoil the summary. Opening and adjusting a group in one statement would mend the case of an AFTER trigger, but nothing can if `recursive_triggers` is off.
 - **Should the install check the description against the table?** Today it only fails if a column that's read is missing. A generated column that's described as plain, which is the default, leaves the totals stale. The install could catch that by an `UPDATE … WHERE 0` of each watched column, but it would then need every function that the table's other triggers call.
-- **Which number does a real in a filter mean?** It's written in decimal, and so means what it would in your own SQL. SQLite 3.40 reads about 1 in 4,000 numbers of six decimal places, such as 981.358587, one bit away from the same number bound by a driver. A bound value at the filter's boundary is then on the wrong side of it, and the check agrees. Writing the number exactly would do the same to values that were inserted as literals.
-- **Which database?** SPEC.md names none, and triggers aren't portable. The package writes SQLite's SQL. Postgres would need other triggers, and locks around each recalculation.
-- **What is a filter?** It's a tree of conditions, and not a piece of SQL, so that the package knows exactly which columns it reads.
-- **Is a sum of real numbers adjusted by a difference?** No. Rounding errors would pile up, so it's added up afresh on each change, which takes time in proportion to the group. Loading 20,000 rows into one group takes about 17 seconds, so install the summary after a bulk load.
 
 ## Rules that must always hold
-1. After any insert, update or delete, my summary says what adding up the source from scratch would say. A write that can't be summed exactly is refused. The only exceptions are those under "What can spoil a summary" in README.md, and rule 6 holds for those too.
+1. After any insert, update or delete, my summary says what adding up the source from scratch would say. A write that can't be summed exactly is refused. The only exceptions are those under "What can spoil a summary" in README.md, and rule 6 holds for those too. The owner has accepted the three writes that SQLite misreports and a blob that's overwritten in place, and no others may be added.
 2. A row is counted in its own group and no other, and a group with no rows isn't in my summary.
 3. When a group's smallest or largest value goes, the next one takes its place.
 4. An update runs the update trigger if it sets a column that the summary depends on, and not otherwise.
@@ -19,6 +14,10 @@
 7. No name or value that I pass in can be run as SQL.
 
 ## Other rules that a user would notice
+- The package writes SQL for SQLite alone.
+- A filter is a tree of conditions, and never a piece of SQL, so that the package knows exactly which columns it reads.
+- A sum of real numbers is added up afresh on each change, and never adjusted by a difference. Loading 20,000 rows into one group takes about 17 seconds, so install the summary after a bulk load.
+- A real in a filter means what its decimal would in your own SQL, within the limit that README.md gives.
 - A description has to spell a column's name the same way each time. Two names that differ only in ASCII case are refused, as SQLite would confuse them.
 - A summary can't be named `new`, `old` or `sqlite`, or begin with `sqlite_`. Its triggers, indexes and guard table are named `NAME__…`, so its source can't be named `NAME__guard`.
 - A hidden count's name begins with more underscores than any of the caller's names in the summary does.

@@ -68,6 +68,8 @@ Describe each column that the summary reads, and each that's unique. The package
 
 A filter is built from `:compare(column, comparison, value)`, `:compare_columns(a, comparison, b)`, `:is_one_of(column, values)`, `:is_null(column)`, `:negated(filter)`, `:all_of(filters)` and `:any_of(filters)`, with SQL's rules for NULL. The comparisons are `:equal`, `:not_equal`, `:less`, `:at_most`, `:greater` and `:at_least`, and a value is `:integer(1)`, `:real(0.5)`, `:text("a")` or `:blob([0])`.
 
+A real is written in decimal, and means what that decimal would in your own SQL. SQLite 3.40 reads about 1 in 4,000 numbers of six decimal places, such as 981.358587, one bit away from the same number bound by a driver. A bound value at the filter's boundary is then on the wrong side of it, and `check` agrees with the filter.
+
 ## What can spoil a summary
 In these cases the triggers are told something untrue, or nothing, or are interrupted. The write succeeds and the summary is wrong, until you run `fill`. `check` finds it.
 - **A BEFORE UPDATE or BEFORE DELETE trigger changes its own row,** in a column that the summary reads. SQLite calls the result undefined, and reports the row's earlier values twice, so they're subtracted twice. Make the change in an AFTER trigger. A BEFORE trigger may change other rows, or columns that the summary doesn't read.
