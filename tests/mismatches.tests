@@ -1,6 +1,6 @@
 // The install compares the description with the table, as far as the table's schema can tell.
 
-import summarytriggers { Aggregate, Column, Source, Summary, generate }
+import summarytriggers { Aggregate, Column, Kind, Origin, Source, Summary, generate }
 
 import ./database { Refused, Sqlite, install, query, run, run_all, summary_of, totals }
 
@@ -93,4 +93,94 @@ test "a kind is trusted where the type doesn't settle it, and no other trigger i
   _ = install(summary_with(columns, ["day", "tag"], [:sum("paid"), :sum("total")]))
   run("INSERT INTO orders VALUES (1, '2027-01-09', 1, 2.5, 'gift')")
   expect totals() == ["'2027-01-09' 'gift' 1 2.5 1 1"]
+}
+
+// In twos, these try each of SQLite's rules for affinity against each other one.
+const type_words: List<Text> = [
+  "", "BIGINT", "point", "VarChar", "CLOB", "text", "BLOB", "REAL", "float", "DOUBLE", "DATE",
+  "DECIMAL", "BOOLEAN", "ANY", "STRING",
+]
+
+test "a kind is refused exactly if SQLite's affinity for the column rules it out" {
+  declared = "{type_words[each(0..type_words.size)]} {type_words[each(0..type_words.size)]}"
+  run("PRAGMA case_sensitive_like = ON")
+  run("CREATE TABLE orders (id INTEGER PRIMARY KEY, tag {declared})")
+
+  // A table that's made from a query names each column's affinity as its type.
+  run("CREATE TABLE copied AS SELECT tag FROM orders")
+  ruled_out: List<Kind> = match query("SELECT type FROM pragma_table_info('copied')")[0] {
+    "'TEXT'" => [:integer, :real]
+    "'INT'" | "'REAL'" => [:text, :text_no_case]
+    else => []
+  }
+
+  for kind in Kind.all {
+    refusal = refusal_of(summary_with([Column { name: "tag", kind }], ["tag"], []))
+    expect (refusal is not none) == ruled_out.has(kind)
+  }
+}
+
+const shipping: List<Column> = [
+  Column { name: "region", kind: :text },
+  Column { name: "status", kind: :text },
+  Column { name: "grams", kind: :integer },
+  Column { name: "kilos", kind: :real, origin: :generated(["grams"]) },
+  Column { name: "fee", kind: :real, origin: :generated(["kilos"]) },
+  Column { name: "code", kind: :text, is_unique: true },
+]
+
+// Each summary, and the columns that it depends on.
+fn summaries_of(columns: [Column]) -> List<(Summary, List<Text>)> {
+  count = summary_with(columns, [], [:count_rows])
+  [
+    (count, []),
+    (summary_with(columns, ["region"], [:count("code")]), ["region", "code"]),
+    (summary_with(columns, [], [:min("status"), :max("kilos")]), ["status", "kilos", "grams"]),
+    (summary_with(columns, ["fee"], []), ["fee", "kilos", "grams"]),
+    (Summary { ..count, filter: :negated(:is_null("status")) }, ["status"]),
+  ]
+}
+
+test "a mistake is refused exactly if the summary depends on its column, however indirectly" {
+  storage = each("VIRTUAL", "STORED")
+  run("""
+    CREATE TABLE orders (
+      id INTEGER PRIMARY KEY, region TEXT, status TEXT, grams INTEGER,
+      kilos REAL AS (grams / 1000.0) {storage}, fee REAL GENERATED ALWAYS AS (kilos * 2) {storage},
+      code TEXT UNIQUE
+    )
+    """)
+
+  at = each(0..shipping.size)
+  right = shipping[at]
+  var columns = copy shipping
+  columns[at] = each(
+    Column { ..right, kind: if right.kind == :text { :real } else { :text } },
+    Column { ..right, origin: if right.origin == :plain { Origin.generated([]) } else { :plain } },
+  )
+
+  for (summary, _) in summaries_of(shipping) { expect refusal_of(summary) is none }
+  for (summary, depended_on) in summaries_of(columns) {
+    blamed = refusal_of(summary).map(message => "{message.cut(' ').0}")
+    expect blamed == if depended_on.has(right.name) { some("orders.{right.name}") } else { none }
+  }
+}
+
+test "a mistake is refused whatever the names are, and whatever the connection's settings" {
+  name = each("true", "name", "type", "hidden", "100%s", `x'); DROP TABLE y; --`, `a"b`)
+  run(each("PRAGMA trusted_schema = OFF", "PRAGMA ignore_check_constraints = ON"))
+  run("CREATE TABLE [{name}] ([{name}] TEXT)")
+  (kind, refusal) = each<(Kind, Text?)>(
+    (:integer, "{name}.{name} is declared as text, but is described as a number"),
+    (:text, none),
+  )
+
+  source = Source { name, columns: [Column { name, kind }] }
+  expect refusal_of(Summary { ..summary_of([name], []), source }) == refusal
+}
+
+test "a refused install can be corrected and run again, even with no rollback" {
+  run("CREATE TABLE orders (id INTEGER PRIMARY KEY, zip TEXT)")
+  expect install(summary_with([Column { name: "zip", kind: :integer }], ["zip"], [])) fails _
+  expect install(summary_with([Column { name: "zip", kind: :text }], ["zip"], [])) succeeds
 }
