@@ -2,7 +2,6 @@
 
 ## Open questions about the spec
 - **May a trigger on the summary write back to the source?** Today that can spoil the summary. Opening and adjusting a group in one statement would mend the case of an AFTER trigger, but nothing can if `recursive_triggers` is off.
-- **Should the install check the description against the table?** Today it only fails if a column that's read is missing. A generated column that's described as plain, which is the default, leaves the totals stale. The install could catch that by an `UPDATE … WHERE 0` of each watched column, but it would then need every function that the table's other triggers call.
 
 ## Rules that must always hold
 1. After any insert, update or delete, my summary says what adding up the source from scratch would say. A write that can't be summed exactly is refused. The only exceptions are those under "What can spoil a summary" in README.md, and rule 6 holds for those too. The owner has accepted the three writes that SQLite misreports and a blob that's overwritten in place, and no others may be added.
@@ -12,6 +11,7 @@
 5. I get every total that I asked for, and a hidden count only where the upkeep needs one.
 6. The check returns nothing if my summary is right, and something if it's wrong.
 7. No name or value that I pass in can be run as SQL.
+8. The install fails if my table contradicts my description in a way that README.md lists under "What the install checks", and never for a description that matches. Checking that changes no row of the source, needs none of its other triggers, and adds nothing to a write.
 
 ## Other rules that a user would notice
 - The package writes SQL for SQLite alone.
@@ -20,6 +20,7 @@
 - A real in a filter means what its decimal would in your own SQL, within the limit that README.md gives.
 - A description has to spell a column's name the same way each time. Two names that differ only in ASCII case are refused, as SQLite would confuse them.
 - A summary can't be named `new`, `old` or `sqlite`, or begin with `sqlite_`. Its triggers, indexes and guard table are named `NAME__…`, so its source can't be named `NAME__guard`.
+- The install reports one mismatch at a time. It looks for them through a TEMP view named `NAME__each_row_of_SOURCE`, which a failure leaves on the connection until it's rolled back or run again.
 - A hidden count's name begins with more underscores than any of the caller's names in the summary does.
 - With no grouping columns, the summary has one row, or none when no row passes the filter.
 - If a summary reads no column that can be set, it has no update trigger. An update that leaves the values as they were doesn't write to the summary.

@@ -38,7 +38,8 @@ fn main() {
 ## What you get
 | In `statements` | What it is |
 |-|-|
-| `install()` | The next five, in order. Run them in one transaction. |
+| `install()` | The next six, in order. Run them in one transaction, and roll it back if one fails. |
+| `refuse_mismatches` | Fails if your table contradicts the description, as "What the install checks" says. |
 | `create_table` | The summary table: the grouping columns, your totals, and then any hidden counts. |
 | `create_indexes` | One on the summary's groups, and one on the source for each column that takes fresh looks. |
 | `fill` | Adds up the rows that are there now. To mend a summary, run it again in one transaction. |
@@ -61,7 +62,7 @@ Each gives what the same aggregate would in a `GROUP BY`. NULLs form a group of 
 | `:sum(column)` of real numbers | By a fresh look at the whole group on every change, so that rounding errors can't pile up. That's slow in a large group, so keep money in integers. |
 
 ## Columns and filters
-Describe each column that the summary reads, and each that's unique. The package can't see your schema, and trusts what you say.
+Describe each column that the summary reads, and each that's unique.
 - `kind` is what it holds: `:integer`, `:real`, `:text`, `:text_no_case` or `:blob`.
 - Set `is_nullable: false` if it's NOT NULL, and `is_unique: true` if a key or a unique index reads it.
 - `origin` is `:row_id` for an INTEGER PRIMARY KEY, or `:generated(["price", "quantity"])` for a generated column, whose inputs are then watched. Use a generated column to total or group by an expression.
@@ -69,6 +70,24 @@ Describe each column that the summary reads, and each that's unique. The package
 A filter is built from `:compare(column, comparison, value)`, `:compare_columns(a, comparison, b)`, `:is_one_of(column, values)`, `:is_null(column)`, `:negated(filter)`, `:all_of(filters)` and `:any_of(filters)`, with SQL's rules for NULL. The comparisons are `:equal`, `:not_equal`, `:less`, `:at_most`, `:greater` and `:at_least`, and a value is `:integer(1)`, `:real(0.5)`, `:text("a")` or `:blob([0])`.
 
 A real is written in decimal, and means what that decimal would in your own SQL. SQLite 3.40 reads about 1 in 4,000 numbers of six decimal places, such as 981.358587, one bit away from the same number bound by a driver. A bound value at the filter's boundary is then on the wrong side of it, and `check` agrees with the filter.
+
+## What the install checks
+The summary depends on the columns that it groups by, totals or filters on, and on all that those are described as generated from. The install fails, with a message that names the column and says what's wrong, if one of them is:
+- generated and not described so, or described as generated when it isn't
+- declared as text, and described as `:integer` or `:real`
+- declared as an integer or a real, and described as `:text` or `:text_no_case`
+
+A declared type is read by SQLite's rules for affinity, so VARCHAR(10) is text and BIGINT is an integer. The install also fails if the table lacks a column that's grouped by, totaled or filtered on.
+
+**The rest is trusted:**
+- the kind, where the type doesn't settle it, as with DATE, DECIMAL, BOOLEAN, ANY, BLOB or no type
+- `:blob`, the choice between `:integer` and `:real`, and the choice between `:text` and `:text_no_case`
+- which columns a generated one is made from
+- `is_nullable`, `is_unique`, and the choice between `:row_id` and `:plain`
+- all that you say of a column that the summary doesn't depend on
+- that the table's definition doesn't change after the install
+
+A mistake there can make the summary wrong with no error, so run `check` in your own tests.
 
 ## What can spoil a summary
 In these cases the triggers are told something untrue, or nothing, or are interrupted. The write succeeds and the summary is wrong, until you run `fill`. `check` finds it.
@@ -91,7 +110,7 @@ The proofs are about the decisions that the SQL is written from, and stop there:
 - **A quoted name or text reads back as itself,** and can't end its quotes early.
 
 ## What's only tested
-The SQL itself: that it follows those decisions and quotes all that it should, that the totals stay right, that the check finds wrong ones, and that a write's cost doesn't grow with the rows or the groups, except for a sum of real numbers in its own group. The tests run it on a real SQLite by way of Python.
+The SQL itself: that it follows those decisions and quotes all that it should, that the install refuses a mismatch, that the totals stay right, that the check finds wrong ones, and that a write's cost doesn't grow with the rows or the groups, except for a sum of real numbers in its own group. The tests run it on a real SQLite by way of Python.
 
 They compare up to three random summaries of one table with a plain `GROUP BY`, after every write of a random history. The histories have:
 - upserts, `REPLACE`, and writes from a connection without the pragma
@@ -102,5 +121,3 @@ The first four cases under "What can spoil a summary" are tested too: the summar
 
 ## What's checked on each write
 SQLite refuses a write that would overflow a sum of integers, or add something else to one, and the REPLACE guard refuses a connection without the pragma. The refused statement is undone, and the rest of its transaction stands. SQLite also refuses some `UPDATE OR REPLACE` statements once a table has a summary, which NOTES.md lists.
-
-Nothing checks that your description matches your table. If you describe a generated column as plain, or give the wrong `kind`, the summary can go wrong with no error, so run `check` in your own tests.

@@ -5,6 +5,7 @@ pub module
 
 import ./src/comparison
 import ./src/description
+import ./src/mismatch
 import ./src/plan { Plan }
 import ./src/recount
 import ./src/replace_guard
@@ -36,6 +37,8 @@ pub data Decision {
 // Each Text is one statement, with no semicolon at its end.
 pub data Statements {
   decisions: List<Decision>,
+  // Fails if the source's schema contradicts the description. It changes nothing in the database.
+  refuse_mismatches: List<Text>,
   create_table: Text,
   create_indexes: List<Text>,
   // Replaces whatever the summary holds, so it also mends one that has gone wrong. Run it in one
@@ -74,6 +77,7 @@ pub fn generate(summary: Summary) -> Statements fails Problem {
       is_hidden: cell.is_hidden,
       takes_fresh_looks: cell.upkeep.takes_fresh_looks(),
     }),
+    refuse_mismatches: mismatch.refuse(planned),
     create_table: schema.create_table(planned),
     create_indexes: schema.create_indexes(planned),
     fill: recount.fill(planned),
@@ -87,7 +91,12 @@ pub fn generate(summary: Summary) -> Statements fails Problem {
 // All that sets the summary up, in order. Run it in one transaction, or a write that comes between
 // the fill and the triggers will be missed.
 pub fn Statements.install(self) -> List<Text> {
-  [@create_table] + @create_indexes + @fill + @create_triggers + @create_replace_guard
+  @refuse_mismatches
+    + [@create_table]
+    + @create_indexes
+    + @fill
+    + @create_triggers
+    + @create_replace_guard
 }
 
 // Joins statements into one text, for a migration file or a driver that runs scripts.

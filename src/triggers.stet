@@ -10,8 +10,8 @@ import ./extreme { Extreme }
 import ./plan { Cell, Plan }
 import ./quote
 import ./terms {
-  Row, column_names, group_values, helper_name, listed, ordered_sum, passes_filter,
-  unsummable_message, where_all,
+  Row, column_names, group_values, helper_name, listed, ordered_sum, passes_filter, refusal,
+  trigger_body, unsummable_message, where_all,
 }
 import ./watch
 
@@ -54,7 +54,7 @@ fn trigger(plan: Plan, role: Str, event: Str, directions: [Direction], when: Str
   var sql =
     "CREATE TRIGGER {helper_name(plan, role)}\nAFTER {event} ON {quote.name(plan.source.name)}\n"
   if when is some(condition) { sql.add("WHEN {condition}\n") }
-  sql + "BEGIN\n{steps.map(step => "  {step};\n").join("\n")}END"
+  sql + trigger_body(steps)
 }
 
 // UPDATE OF also fires when a column is set to the value that it had.
@@ -112,10 +112,6 @@ fn refuse_inexact_sums(plan: Plan, direction: Direction) -> Text? {
 
   if cases.is_empty() { return none }
   "SELECT CASE\n{cases}  END FROM {quote.name(plan.name)}{where_all(counts_toward(plan, direction.row))}"
-}
-
-fn refusal(condition: Str, message: Str) -> Text {
-  "    WHEN {condition}\n      THEN RAISE(ABORT, {quote.text(message)})\n"
 }
 
 fn adjust_group(plan: Plan, direction: Direction) -> Text {

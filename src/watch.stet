@@ -79,7 +79,7 @@ fn row_id_names(source: Source) -> List<Text> {
 }
 
 // Returns the columns, and all that they're generated from, however indirectly.
-fn with_inputs(source: Source, columns: [Column]) -> List<Column> fails Problem {
+pub fn with_inputs(source: Source, columns: [Column]) -> List<Column> fails Problem {
   claim if describes_all_inputs(source) and columns.all(column => source.columns.has(column)) {
     succeeds
   }

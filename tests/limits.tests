@@ -1,7 +1,7 @@
 // The writes that README.md lists under "What can spoil a summary", the harmless ones that look
 // like them, and those that SQLite refuses once a table has a summary.
 
-import summarytriggers { Statements, Summary }
+import summarytriggers { Column, Source, Statements, Summary }
 
 import ./database { Sqlite, create_orders, install, query, run, run_all, summary_of, totals }
 
@@ -97,9 +97,11 @@ test "the check finds a row that a trigger on the summary changed, without the p
   expect_found(statements, ["'expected' 2 6 1 1", "'stored' 2 5 1 1"])
 }
 
-test "the check finds a generated column that was described as plain" {
+test "the check finds a generated column that was described without one of its inputs" {
   run("CREATE TABLE orders (items INTEGER, cents INTEGER AS (items * 100))")
-  check = install(summary_of([], [:sum("cents")])).check
+  cents = Column { name: "cents", kind: :integer, origin: :generated([]) }
+  source = Source { name: "orders", columns: [cents] }
+  check = install(Summary { ..summary_of([], [:sum("cents")]), source }).check
   run("INSERT INTO orders VALUES (1)")
   run("UPDATE orders SET items = 2")
   expect query(check).sorted() == ["'expected' 200 1 1", "'stored' 100 1 1"]
