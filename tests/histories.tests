@@ -123,9 +123,11 @@ fn any_match(edit rng: random.Rng) -> Text {
   "{field.name} IS {any_value(edit rng, field)}"
 }
 
-fn any_row(edit rng: random.Rng) -> Text {
-  "({rng.below(12)}, {Field.all.map(field => any_value(edit rng, field)).join(", ")})"
+fn any_fields(edit rng: random.Rng) -> Text {
+  Field.all.map(field => any_value(edit rng, field)).join(", ")
 }
+
+fn any_row(edit rng: random.Rng) -> Text { "({rng.below(12)}, {any_fields(edit rng)})" }
 
 fn any_write(edit rng: random.Rng, may_replace: Bool) -> Text {
   policy = if may_replace and rng.below(2) == 0 { "OR REPLACE" } else { "OR IGNORE" }
@@ -158,6 +160,12 @@ fn try_any_write(edit rng: random.Rng, source: Source, may_replace: Bool, is_gua
   is_recursive = is_guarded and rng.below(6) > 0
   run("PRAGMA recursive_triggers = {is_recursive}")
   write = any_write(edit rng, may_replace)
+
+  // README.md's exceptions are a connection without the pragma, and an update that takes another
+  // row's id.
+  takes_an_id =
+    write.starts_with("UPDATE OR REPLACE orders") and write.cut_text("WHERE").0.contains("id = ")
+  allow_write_backs(if is_recursive and not takes_an_id { rng.below(6) } else { 0 })
   :refused(message) = Sqlite.execute(write) else return
   if is_guarded and not is_recursive and message.contains("needs PRAGMA") { return }
 
@@ -200,6 +208,29 @@ fn add_before_triggers(edit rng: random.Rng) {
     run("CREATE TRIGGER before_{at} BEFORE {event} ON orders BEGIN {action}; END")
   }
 }
+
+// These write to the source whenever a group is opened, changed or closed, and so fire each other
+// until the allowance is spent.
+fn add_write_backs(edit rng: random.Rng, summary: Str) {
+  // This is no id that a REPLACE is making room for, which SQLite would refuse.
+  unused_id = "(SELECT min(ifnull(min(id), 0), 0) - 1 FROM orders)"
+  for at, event in ["INSERT", "INSERT", "UPDATE", "UPDATE", "DELETE"] {
+    rows = if rng.below(2) == 0 { "1" } else { any_match(edit rng) }
+    action = match rng.below(5) {
+      0 => "DELETE FROM orders WHERE {rows}"
+      1..=2 => "INSERT INTO orders VALUES ({unused_id}, {any_fields(edit rng)})"
+      else => "UPDATE orders SET {any_assignment(edit rng)} WHERE {rows}"
+    }
+
+    run("""
+      CREATE TRIGGER {summary}_write_back_{at} AFTER {event} ON {summary}
+      WHEN (SELECT writes > 0 AND writes % 3 <> {rng.below(6)} FROM allowance)
+      BEGIN UPDATE allowance SET writes = writes - 1; {action}; END
+      """)
+  }
+}
+
+fn allow_write_backs(count: Int) { run("UPDATE allowance SET writes = {count}") }
 
 // Any spelling may stand for emails that differ only in case.
 fn shown(term: Str, column: Str) -> Text {
@@ -246,6 +277,7 @@ fn expect_right(all: [Installed]) {
 // After a write that SQLite misreported, the check has to find each summary that's wrong.
 fn mend_if_misreported(all: [Installed]) {
   if query("DELETE FROM misreported RETURNING id").is_empty() { return }
+  allow_write_backs(0)
   for installed in all {
     if query(installed.check).is_empty() { continue }
     run_all(generate(installed.summary).fill)
@@ -263,16 +295,17 @@ fn spoil_and_mend(edit rng: random.Rng, installed: Installed) {
   run_all(generate(installed.summary).fill)
 }
 
-type Meddlers = nobody | after | before_and_after
+type Meddlers = nobody | after | before_and_after | on_summaries
 
 fn try_history(seed: u64, has_constraints: Bool, meddlers: Meddlers) {
   var rng = random.new(seed)
   source = create_any_orders(edit rng, has_constraints)
+  run("CREATE TABLE allowance AS SELECT 0 AS writes")
   for _ in 0..rng.below(10) {
     try_any_write(edit rng, source, may_replace: true, is_guarded: false)
   }
 
-  may_replace = rng.below(2) == 0
+  may_replace = meddlers == :on_summaries or rng.below(2) == 0
   var all = List.filled_by(
     1 + rng.below(3),
     n => install_any_summary(edit rng, source, "totals_{n}", guards_replace: may_replace),
@@ -281,6 +314,10 @@ fn try_history(seed: u64, has_constraints: Bool, meddlers: Meddlers) {
   run("DELETE FROM misreported")
   if meddlers != :nobody { add_meddling_triggers(edit rng) }
   if meddlers == :before_and_after { add_before_triggers(edit rng) }
+  if meddlers == :on_summaries {
+    for installed in all { add_write_backs(edit rng, installed.summary.name) }
+  }
+
   expect_right(all)
 
   for step in 0..70 {
@@ -291,6 +328,7 @@ fn try_history(seed: u64, has_constraints: Bool, meddlers: Meddlers) {
     expect_right(all)
   }
 
+  allow_write_backs(0)
   for installed in all { spoil_and_mend(edit rng, installed) }
   expect_right(all)
 }
@@ -313,4 +351,8 @@ test "it's right when the table's constraints refuse, skip or replace rows" (see
 
 test "it's right with both constraints and other triggers" (seed: u64) {
   try_history(seed, has_constraints: true, meddlers: :after)
+}
+
+test "it's right when triggers on the summaries write back to the source" (seed: u64) {
+  try_history(seed, has_constraints: false, meddlers: :on_summaries)
 }
