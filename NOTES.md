@@ -1,10 +1,10 @@
 # Notes
 
 ## Open questions about the spec
-- **May a trigger on the summary write back to the source?** Today that can spoil the summary. Opening and adjusting a group in one statement would mend the case of an AFTER trigger, but nothing can if `recursive_triggers` is off.
+None.
 
 ## Rules that must always hold
-1. After any insert, update or delete, my summary says what adding up the source from scratch would say. A write that can't be summed exactly is refused. The only exceptions are those under "What can spoil a summary" in README.md, and rule 6 holds for those too. The owner has accepted the three writes that SQLite misreports and a blob that's overwritten in place, and no others may be added.
+1. After any insert, update or delete, my summary says what adding up the source from scratch would say. With `recursive_triggers` on, that holds whatever an AFTER trigger on the summary inserts, updates or deletes in the source. A write that can't be summed exactly is refused. The only exceptions are those under "What can spoil a summary" in README.md, and rule 6 holds for those too. The owner has accepted the three writes that SQLite misreports and a blob that's overwritten in place, and no others may be added.
 2. A row is counted in its own group and no other, and a group with no rows isn't in my summary.
 3. When a group's smallest or largest value goes, the next one takes its place.
 4. An update runs the update trigger if it sets a column that the summary depends on, and not otherwise.
@@ -32,4 +32,5 @@
 - The check compares sums of real numbers exactly. A newer SQLite may round them differently, and the fill then mends them.
 - An `UPDATE OR REPLACE` that replaces a row by a unique index fails with "constraint failed" if that deletion changes the source again, as a cascade does. It can fail with "UNIQUE constraint failed" if it also sets a column of another unique index, and leaves the row's entry there as it was. SQLite 3.40 does both on any table with a delete trigger.
 - If `ANALYZE` was last run when the summary had only one or two groups, SQLite scans for a group on each write, until it's run again.
-- A trigger on the summary sees a new group inserted with zero counts and NULL totals, and then updated.
+- A trigger on the summary sees a new group inserted with its first row already counted. It sees an update of the source as a removal and then an addition, and an emptied group as updated to zero and then deleted.
+- If another trigger changes a row before the summary has heard of it, a trigger on the summary can see that row's group opened with a count below zero, closed, and opened again.

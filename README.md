@@ -91,10 +91,10 @@ A mistake there can make the summary wrong with no error, so run `check` in your
 
 ## What can spoil a summary
 In these cases the triggers are told something untrue, or nothing, or are interrupted. The write succeeds and the summary is wrong, until you run `fill`. `check` finds it.
-- **A BEFORE UPDATE or BEFORE DELETE trigger changes its own row,** in a column that the summary reads. SQLite calls the result undefined, and reports the row's earlier values twice, so they're subtracted twice. Make the change in an AFTER trigger. A BEFORE trigger may change other rows, or columns that the summary doesn't read.
-- **`UPDATE OR REPLACE` gives a row another row's id, and deleting that row changes the first,** by `ON DELETE SET NULL` or a trigger. The cause is the same. Delete the other row in a statement of its own.
+- **A BEFORE UPDATE or BEFORE DELETE trigger changes its own row,** itself or through other triggers, in a column that the summary reads. SQLite calls the result undefined, and reports the row's earlier values twice, so they're subtracted twice. Make the change in an AFTER trigger. A BEFORE trigger may change other rows, or columns that the summary doesn't read.
+- **`UPDATE OR REPLACE` gives a row another row's id, and deleting that row changes the first,** by `ON DELETE SET NULL` or a trigger on any table. The cause is the same. Delete the other row in a statement of its own.
 - **Another AFTER trigger stops without undoing the write,** by `RAISE(IGNORE)`, `RAISE(FAIL)`, or breaking a constraint under `OR FAIL`. SQLite keeps the row, and skips the triggers that haven't run.
-- **A trigger on the summary table writes back to the source.** It runs while the summary is half adjusted. Put it on the source instead. A trigger on the summary may write to other tables.
+- **A trigger on the summary writes back to the source, and is a BEFORE trigger or runs without the pragma.** With the pragma on, an AFTER trigger on the summary may insert, update and delete in the source. Any trigger on the summary may write to other tables.
 - **A value is overwritten in place,** by `sqlite3_blob_write`, which fires no triggers.
 
 ## What's proved
@@ -116,6 +116,7 @@ They compare up to three random summaries of one table with a plain `GROUP BY`, 
 - upserts, `REPLACE`, and writes from a connection without the pragma
 - generated columns, unique indexes, foreign keys, collations that differ from the description's, and real numbers that round
 - AFTER triggers that change the same rows before the summary hears of them, and BEFORE triggers that change other rows
+- AFTER triggers on the summaries that insert, update and delete in the source
 
 The first four cases under "What can spoil a summary" are tested too: the summary goes wrong, the check finds it, and the fill mends it.
 

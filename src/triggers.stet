@@ -4,6 +4,9 @@
 // They don't rely on firing in order. If another trigger or a cascade changes a row that was just
 // written, its removal can arrive before its addition. So a removal may open a group and take its
 // counts below zero, and a group is closed only when everything in it has canceled out.
+//
+// A trigger on the summary may write to the source between any two steps. So a row's whole effect
+// on a group is made by one statement, which either adjusts the group or opens it.
 
 import ./description { Column, Problem }
 import ./extreme { Extreme }
@@ -44,9 +47,7 @@ pub fn drop_triggers(plan: Plan) -> List<Text> {
 fn trigger(plan: Plan, role: Str, event: Str, directions: [Direction], when: Str? = none) -> Text {
   var steps = List<Text>()
   for direction in directions {
-    steps.push(open_group(plan, direction.row))
-    if refuse_inexact_sums(plan, direction) is some(step) { steps.push(step) }
-    steps.push(adjust_group(plan, direction))
+    steps += [adjust_group(plan, direction), open_group(plan, direction)]
   }
 
   for direction in directions { steps.push(close_group(plan, direction.row)) }
@@ -76,44 +77,6 @@ fn compared_terms(plan: Plan, row: Row) -> List<Text> {
   compared
 }
 
-// This isn't an upsert, since a unique index never sees a conflict between NULLs.
-fn open_group(plan: Plan, row: Row) -> Text {
-  summary = quote.name(plan.name)
-  values = plan.keys.map(key => row.value(key)) + plan.cells.map(cell => empty_value(cell))
-  is_missing = "NOT EXISTS (SELECT 1 FROM {summary}{where_all(is_group_of(plan, row), " ")})"
-  """
-    INSERT INTO {summary} ({column_names(plan).join(", ")})
-      SELECT {values.join(", ")}{where_all(passes_filter(plan, row) + [is_missing])}
-    """
-}
-
-fn empty_value(cell: Cell) -> Text {
-  match cell.upkeep {
-    :row_count | :value_count(_) => "0"
-    :integer_sum(_) | :extreme(_, _) | :real_sum(_) => "NULL"
-  }
-}
-
-// SQLite's + turns to floating point when it overflows, and takes text for 0. The table's CHECK
-// can't be left to catch that, since under INSERT OR IGNORE it would skip the adjustment and keep
-// the row.
-fn refuse_inexact_sums(plan: Plan, direction: Direction) -> Text? {
-  var cases = ""
-  for cell in plan.cells {
-    :integer_sum(column) = cell.upkeep else continue
-    cases.add(refusal("NOT {direction.row.is_summable(column)}", unsummable_message(plan, column)))
-    cases.add(
-      refusal(
-        "typeof({new_sum(cell, column, direction)}) = 'real'",
-        "integer overflow in {plan.name}.{cell.name}",
-      )
-    )
-  }
-
-  if cases.is_empty() { return none }
-  "SELECT CASE\n{cases}  END FROM {quote.name(plan.name)}{where_all(counts_toward(plan, direction.row))}"
-}
-
 fn adjust_group(plan: Plan, direction: Direction) -> Text {
   changes = plan.cells.map(cell => "{quote.name(cell.name)} = {adjusted(plan, cell, direction)}")
   conditions = counts_toward(plan, direction.row)
@@ -125,7 +88,7 @@ fn adjusted(plan: Plan, cell: Cell, direction: Direction) -> Text {
     :row_count => "{quote.name(cell.name)} {direction.sign} 1"
     :value_count(column) => new_count(cell, column, direction)
     :integer_sum(column) => {
-      sum = new_sum(cell, column, direction)
+      sum = exact_sum(plan, cell, column, direction.row, new_sum(cell, column, direction))
       if not column.is_nullable { return sum }
 
       // A sum of no values is NULL, but only once it has canceled out to 0.
@@ -138,6 +101,39 @@ fn adjusted(plan: Plan, cell: Cell, direction: Direction) -> Text {
       fresh_look(cell, has_value, ordered_sum(plan, column, direction.row))
     }
   }
+}
+
+// This has to come straight after adjust_group, whose count of changed rows it reads. Looking for
+// the group again wouldn't do, since a trigger on the summary may have closed it. An upsert
+// wouldn't either, since a unique index never sees a conflict between NULLs.
+fn open_group(plan: Plan, direction: Direction) -> Text {
+  values = plan.keys.map(key => direction.row.value(key))
+    + plan.cells.map(cell => first_value(plan, cell, direction))
+  conditions = passes_filter(plan, direction.row) + ["changes() = 0"]
+  """
+    INSERT INTO {quote.name(plan.name)} ({column_names(plan).join(", ")}) SELECT
+    {listed(values, "    ")}{where_all(conditions)}
+    """
+}
+
+fn first_value(plan: Plan, cell: Cell, direction: Direction) -> Text {
+  (row, sign) = (direction.row, direction.sign)
+  match cell.upkeep {
+    :row_count => "0 {sign} 1"
+    :value_count(column) => "0 {sign} ({row.value(column)} IS NOT NULL)"
+    :integer_sum(column) => exact_sum(plan, cell, column, row, "0 {sign} {row.value(column)}")
+    :extreme(extreme, column) => "({extreme_value(plan, extreme, column, row)})"
+    :real_sum(column) => "({ordered_sum(plan, column, row)})"
+  }
+}
+
+// SQLite's + turns to floating point when it overflows, and takes text for 0. The table's CHECK
+// can't be left to catch that, since under INSERT OR IGNORE it would skip the adjustment and keep
+// the row.
+fn exact_sum(plan: Plan, cell: Cell, column: Column, row: Row, sum: Str) -> Text {
+  unsummable = refusal("NOT {row.is_summable(column)}", unsummable_message(plan, column))
+  overflow = refusal("typeof({sum}) = 'real'", "integer overflow in {plan.name}.{cell.name}")
+  "CASE\n{unsummable}{overflow}    ELSE {sum} END"
 }
 
 fn new_extreme(
@@ -153,10 +149,14 @@ fn new_extreme(
   }
 
   is_stale = "{direction.row.collated(column)} {comparison.operator} {quote.name(cell.name)}"
-  fresh_look(cell, is_stale, "{group_values(plan, column, direction.row, extreme.order)} LIMIT 1")
+  fresh_look(cell, is_stale, extreme_value(plan, extreme, column, direction.row))
 }
 
-// A group that was just opened holds NULL, and so always gets a look.
+fn extreme_value(plan: Plan, extreme: Extreme, column: Column, row: Row) -> Text {
+  "{group_values(plan, column, row, extreme.order)} LIMIT 1"
+}
+
+// A group that had no values holds NULL, and so always gets a look.
 fn fresh_look(cell: Cell, is_stale: Str, query: Str) -> Text {
   stored = quote.name(cell.name)
   "CASE WHEN {stored} IS NULL OR {is_stale} THEN (\n      {query}\n    ) ELSE {stored} END"

@@ -39,6 +39,7 @@ fn expect_found(statements: Statements, differences: [Text]) {
 }
 
 const clear_cents = "UPDATE orders SET cents = 0 WHERE id = OLD.id AND cents <> 0"
+const clear_second_order = "UPDATE orders SET cents = 0 WHERE id = 2 AND cents <> 0"
 
 test "the check finds a row that a BEFORE DELETE trigger changed" {
   statements = install_with("BEFORE DELETE ON orders BEGIN {clear_cents}; END", each(false, true))
@@ -71,16 +72,31 @@ test "the check finds a row whose triggers were cut short" {
   expect_found(statements, ["'expected' 2 9 1 1"])
 }
 
-// The group is opened empty, and the nested update closes it before the new row is counted.
-test "the check finds a group that a trigger on the summary wrote to as it was opened" {
-  create_orders()
-  statements = install(summary_of(["items"], [:max("cents")]))
-  run("CREATE TRIGGER discount AFTER INSERT ON totals BEGIN UPDATE orders SET cents = 4; END")
-  run("INSERT INTO orders (cents) VALUES (5)")
-  expect query(statements.check) == ["'expected' 1 4 1"]
+// The group's new sum has already been worked out, and overwrites the nested update's.
+test "the check finds a row that a BEFORE trigger on the summary changed" {
+  statements = install_with("BEFORE UPDATE ON totals BEGIN {clear_second_order}; END")
+  run("INSERT INTO orders VALUES (3, 1, 9, 'c')")
+  expect_found(statements, ["'expected' 1 9 2 2", "'stored' 1 14 2 2"])
+}
+
+// These are the first two misreports again, with a trigger on the summary as the last link.
+test "the check finds a row that was changed by way of the summary, just before its own write" {
+  (trigger, write) = each<(Text?, Text)>(
+    (none, "UPDATE OR REPLACE orders SET id = 3 WHERE id = 2"),
+    (
+      "BEFORE DELETE ON orders WHEN OLD.id = 2 BEGIN DELETE FROM orders WHERE id = 3; END",
+      "DELETE FROM orders WHERE id = 2",
+    ),
+  )
+
+  statements = install_with(trigger)
+  run("INSERT INTO orders VALUES (3, 3, 9, 'c')")
+  run("CREATE TRIGGER write_back AFTER DELETE ON totals BEGIN {clear_second_order}; END")
+  run(write)
+  expect query(statements.check) != []
 
   run_all(statements.fill)
-  expect totals() == ["1 4 1"]
+  expect totals() == from_scratch()
 }
 
 // Without the pragma, SQLite doesn't start the update trigger while it's already running.

@@ -74,6 +74,13 @@ test "a value that isn't an integer can't be written to a column that's summed" 
   expect totals() == ["7 1 1"]
 }
 
+test "such a value can't open a group either" {
+  create_orders()
+  _ = install(summary_of(["customer"], [:sum("cents")]))
+  expect Sqlite.execute("INSERT OR IGNORE INTO orders (cents) VALUES ({each("1.5", "'none'")})")
+    == :refused(not_an_integer)
+}
+
 // A column with no declared type keeps 5.0 as a real number, which SQLite finds equal to 5.
 test "an integer can't be updated to a real number that equals it" {
   run("CREATE TABLE orders (cents)")

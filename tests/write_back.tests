@@ -21,3 +21,30 @@ test "a new group's trigger can give its orders a discount" {
   run("UPDATE orders SET customer = 'Bo' WHERE id = 2")
   expect totals() == ["'Ann' 1 850", "'Bo' 1 150"] and query(check) == []
 }
+
+test "a group isn't opened again if its own trigger has just emptied it" {
+  create_orders()
+  _ = install(summary_of(["customer"], [:count_rows]))
+  run("""
+    CREATE TRIGGER cancel AFTER UPDATE ON totals WHEN NEW.t0 > 1
+    BEGIN DELETE FROM orders WHERE customer = NEW.customer; {each("", "SELECT RAISE(IGNORE);")} END
+    """)
+
+  run("INSERT INTO orders (customer) VALUES ('Ann'), ('Bo'), ('Ann')")
+  expect totals() == ["'Bo' 1"]
+}
+
+test "a trigger on the summary sees a new group once, with its first row counted" {
+  create_orders()
+  _ = install(summary_of(["customer"], [:count_rows, :sum("items"), :max("cents"), :sum("weight")]))
+  run("CREATE TABLE seen AS SELECT * FROM totals")
+  for event in ["INSERT", "UPDATE"] {
+    run("""
+      CREATE TRIGGER spy_{event} AFTER {event} ON totals
+      BEGIN INSERT INTO seen VALUES (NEW.customer, NEW.t0, NEW.t1, NEW.t2, NEW.t3); END
+      """)
+  }
+
+  run("INSERT INTO orders (customer, items, cents, weight) VALUES ('Ann', 2, 900, 0.5)")
+  expect query("SELECT * FROM seen") == ["'Ann' 1 2 900 0.5"]
+}
