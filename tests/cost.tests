@@ -1,6 +1,6 @@
 import summarytriggers { Aggregate, Condition, Summary, Value }
 
-import ./database { Sqlite, create_orders, install, query, run, summary_of }
+import ./database { Sqlite, create_orders, install, query, run, run_all, summary_of }
 
 with Sqlite = process("sqlite.py")
 
@@ -82,6 +82,29 @@ test "a write costs no more among many groups than among a few" {
   expect query("SELECT count(*) FROM totals") == ["2000"]
   expect steps_for_an_extreme() <= when_few
   expect query(check) == []
+}
+
+// Returns the steps of an insert, a move between groups and a delete, among 20,000 customers.
+fn steps_after_a_load(first_orders: Str, is_analyzed: Bool) -> List<Int> {
+  create_orders()
+  uninstall = install(summary_of(["customer"], [:count_rows, :max("cents")])).uninstall
+  run("INSERT INTO orders (id, customer, cents) VALUES {first_orders}")
+  if is_analyzed { run("ANALYZE") }
+  add_groups(3, 20_002)
+  steps = [
+    "INSERT INTO orders (id, customer, cents) VALUES (0, 'Cy', 5)",
+    "UPDATE orders SET customer = 'c9999' WHERE id = 0",
+    "DELETE FROM orders WHERE id = 0",
+  ].map(statement => Sqlite.count_steps(statement))
+
+  run_all(uninstall + ["DROP TABLE orders"])
+  steps
+}
+
+test "a write costs no more for an ANALYZE that saw one or two customers" {
+  first_orders = each("(1, 'Ann', 900), (2, 'Bo', 400)", "(1, 'Ann', 900)")
+  plain = steps_after_a_load(first_orders, is_analyzed: false)
+  expect steps_after_a_load(first_orders, is_analyzed: true) == plain
 }
 
 // An index is no help to a query that compares by another collation.
