@@ -1,4 +1,4 @@
-import summarytriggers { Aggregate, Condition, Summary, Value }
+import summarytriggers { Aggregate, Condition, Summary, Total, Value }
 
 import ./database { Sqlite, create_orders, install, query, run, run_all, summary_of }
 
@@ -105,6 +105,68 @@ test "a write costs no more for an ANALYZE that saw one or two customers" {
   first_orders = each("(1, 'Ann', 900), (2, 'Bo', 400)", "(1, 'Ann', 900)")
   plain = steps_after_a_load(first_orders, is_analyzed: false)
   expect steps_after_a_load(first_orders, is_analyzed: true) == plain
+}
+
+// SQLite may take any of these for as good as the package's own.
+const rival_indexes: List<Text> = [
+  "CREATE INDEX by_cents ON orders (cents)",
+  "CREATE INDEX by_email ON orders (email, cents)",
+  "CREATE INDEX by_status ON orders (status)",
+  "CREATE INDEX by_count ON totals (_count_cents)",
+]
+
+fn statistics() -> List<Text> { query("SELECT * FROM sqlite_stat1") }
+
+// Runs ANALYZE while the table is tiny, and then adds both groups and rows to it.
+fn expect_steady_cost(summary: Summary) {
+  create_orders()
+  statements = install(summary)
+  if each(false, true) { run_all(rival_indexes) }
+  early_rows = each(0, 1, 2, 3, 30)
+  if early_rows > 0 {
+    if each(false, true) { add_groups(1, early_rows) } else { add_orders(1, early_rows) }
+  }
+
+  run("ANALYZE")
+  analyzed = statistics()
+  [when_small, when_large] = [(31, 50), (71, 200)].map(((from, to)) => {
+    add_orders(from, to)
+    add_groups(to + 1, to + 1 + to - from)
+    steps_for_an_extreme()
+  }) else panic("there are two")
+
+  expect when_large <= when_small
+  expect query(statements.check) == [] and statistics() == analyzed
+}
+
+test "a write's cost doesn't grow, whatever ANALYZE saw and whatever other indexes there are" {
+  group_by = each<List<Str>>([], ["email"], ["status", "email"])
+  summary = summary_of(group_by, [:sum("cents"), :max("cents"), :min("id"), :max("tag")])
+  expect_steady_cost(Summary { ..summary, filter: filters[each(0, 1)] })
+}
+
+test "nor does it for a sum of real numbers in other groups" {
+  expect_steady_cost(summary_of(["email"], [:sum("cents"), :sum("weight")]))
+}
+
+test "nor when the summary's columns have taken the rowid's names" {
+  names = ["ROWID", "oid", "_rowid_"].first_items(each(1, 2, 3))
+  totals = names.map(name => Total { name, aggregate: :max("cents") })
+    + [Total { name: "_count_cents", aggregate: :count("cents") }]
+  expect_steady_cost(Summary { ..summary_of(["status", "email"], []), totals })
+}
+
+test "the fill and the check take no longer for an early ANALYZE" {
+  create_orders()
+  run_all(["CREATE INDEX by_cents ON orders (cents)", "CREATE INDEX by_weight ON orders (weight)"])
+  add_groups(1, each(1, 2))
+  run("ANALYZE")
+  add_groups(3, 300)
+  statements = install(summary_of(["email"], [:max("cents"), :sum("weight")]))
+  recount = statements.fill + [statements.check]
+  when_stale = recount.sum(statement => Sqlite.count_steps(statement))
+  run("ANALYZE")
+  expect when_stale <= recount.sum(statement => Sqlite.count_steps(statement))
 }
 
 // An index is no help to a query that compares by another collation.
