@@ -12,6 +12,7 @@ None.
 6. The check returns nothing if my summary is right, and something if it's wrong.
 7. No name or value that I pass in can be run as SQL.
 8. The install fails if my table contradicts my description in a way that README.md lists under "What the install checks", and never for a description that matches. Checking that changes no row of the source, needs none of its other triggers, and adds nothing to a write.
+9. A write's cost doesn't grow with the number of groups or rows, whenever `ANALYZE` was last run, except for a sum of real numbers within its own group. My statistics are left alone.
 
 ## Other rules that a user would notice
 - The package writes SQL for SQLite alone.
@@ -31,6 +32,7 @@ None.
 - A sum of integers has to fit in 64 bits after each row that's added or removed, and so do the partial sums in the fill and the check, or the statement fails.
 - The check compares sums of real numbers exactly. A newer SQLite may round them differently, and the fill then mends them.
 - An `UPDATE OR REPLACE` that replaces a row by a unique index fails with "constraint failed" if that deletion changes the source again, as a cascade does. It can fail with "UNIQUE constraint failed" if it also sets a column of another unique index, and leaves the row's entry there as it was. SQLite 3.40 does both on any table with a delete trigger.
-- If `ANALYZE` was last run when the summary had only one or two groups, SQLite scans for a group on each write, until it's run again.
+- The triggers, the fill and the check name the package's indexes. If one is dropped, the statements that need it fail with "no such index".
+- If a summary has columns named `rowid`, `oid` and `_rowid_`, all three, its triggers can only hint at the index on its groups. SQLite 3.40 takes the hint, but doesn't have to.
 - A trigger on the summary sees a new group inserted with its first row already counted. It sees an update of the source as a removal and then an addition, and an emptied group as updated to zero and then deleted.
 - If another trigger changes a row before the summary has heard of it, a trigger on the summary can see that row's group opened with a count below zero, closed, and opened again.

@@ -41,7 +41,7 @@ fn main() {
 | `install()` | The next six, in order. Run them in one transaction, and roll it back if one fails. |
 | `refuse_mismatches` | Fails if your table contradicts the description, as "What the install checks" says. |
 | `create_table` | The summary table: the grouping columns, your totals, and then any hidden counts. |
-| `create_indexes` | One on the summary's groups, and one on the source for each column that takes fresh looks. |
+| `create_indexes` | One on the summary's groups, and one on the source for each column that takes fresh looks. The other statements name them, so keep them. |
 | `fill` | Adds up the rows that are there now. To mend a summary, run it again in one transaction. |
 | `create_triggers` | The insert, delete and update triggers. |
 | `create_replace_guard` | What refuses a connection without the pragma. |
@@ -110,7 +110,7 @@ The proofs are about the decisions that the SQL is written from, and stop there:
 - **A quoted name or text reads back as itself,** and can't end its quotes early.
 
 ## What's only tested
-The SQL itself: that it follows those decisions and quotes all that it should, that the install refuses a mismatch, that the totals stay right, that the check finds wrong ones, and that a write's cost doesn't grow with the rows or the groups, except for a sum of real numbers in its own group. The tests run it on a real SQLite by way of Python.
+The SQL itself: that it follows those decisions and quotes all that it should, that the install refuses a mismatch, that the totals stay right, that the check finds wrong ones, and that a write's cost doesn't grow with the rows or the groups, whenever `ANALYZE` was last run, except for a sum of real numbers in its own group. The tests run it on a real SQLite by way of Python.
 
 They compare up to three random summaries of one table with a plain `GROUP BY`, after every write of a random history. The histories have:
 - upserts, `REPLACE`, and writes from a connection without the pragma

@@ -4,7 +4,8 @@ import ./description { Column, Kind }
 import ./plan { Cell, Plan }
 import ./quote
 import ./terms {
-  helper_name, key_names, listed, passes_filter, unqualified, unsummable_message, where_all,
+  group_index_name, key_names, listed, passes_filter, unqualified, unsummable_message,
+  value_index_name, where_all,
 }
 
 pub fn create_table(plan: Plan) -> Text {
@@ -37,7 +38,7 @@ pub fn drop(plan: Plan) -> List<Text> {
 
 fn group_index(plan: Plan) -> Text {
   columns = key_names(plan).join(", ")
-  "CREATE UNIQUE INDEX {helper_name(plan, "groups")} ON {quote.name(plan.name)} ({columns})"
+  "CREATE UNIQUE INDEX {group_index_name(plan)} ON {quote.name(plan.name)} ({columns})"
 }
 
 fn looked_at_columns(plan: Plan) -> List<Column> {
@@ -60,5 +61,3 @@ fn value_index(plan: Plan, column: Column) -> Text {
     ON {quote.name(plan.source.name)} ({sorted_by.join(", ")}){where_all(conditions, "\n")}
     """
 }
-
-fn value_index_name(plan: Plan, column: Column) -> Text { helper_name(plan, "by_{column.name}") }

@@ -51,15 +51,17 @@ pub fn from_source(plan: Plan, row: Row) -> Text {
   "FROM {quote.name(plan.source.name)} AS {row.alias}"
 }
 
-// Selects a column's values in the group that `row` belongs to, in order. The conditions match
-// those of the column's index in schema.stet, so that SQLite can use it.
+// Selects a column's values in the group that `row` belongs to, in order. It names the column's
+// index, since old statistics can make another look cheaper. So the conditions have to match that
+// index's in schema.stet, or SQLite refuses the statement.
 pub fn group_values(plan: Plan, column: Column, row: Row, order: Str) -> Text {
   value = Row.member.value(column)
   conditions = plan.keys.map(key => "{Row.member.collated(key)} IS {row.value(key)}")
     + ["{value} IS NOT NULL"]
     + passes_filter(plan, :member)
   """
-    SELECT {value} AS value {from_source(plan, :member)}{where_all(conditions, "\n      ")}
+    SELECT {value} AS value {from_source(plan, :member)}
+          INDEXED BY {value_index_name(plan, column)}{where_all(conditions, "\n      ")}
           ORDER BY {Row.member.collated(column)} {order}
     """
 }
@@ -71,6 +73,12 @@ pub fn ordered_sum(plan: Plan, column: Column, row: Row) -> Text {
 
 // The name of an index, a trigger or another helper that belongs to the summary.
 pub fn helper_name(plan: Plan, role: Str) -> Text { quote.name("{plan.name}__{role}") }
+
+pub fn group_index_name(plan: Plan) -> Text { helper_name(plan, "groups") }
+
+pub fn value_index_name(plan: Plan, column: Column) -> Text {
+  helper_name(plan, "by_{column.name}")
+}
 
 pub fn key_names(plan: Plan) -> List<Text> { plan.keys.map(key => quote.name(key.name)) }
 

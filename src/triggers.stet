@@ -13,8 +13,8 @@ import ./extreme { Extreme }
 import ./plan { Cell, Plan }
 import ./quote
 import ./terms {
-  Row, column_names, group_values, helper_name, listed, ordered_sum, passes_filter, refusal,
-  trigger_body, unsummable_message, where_all,
+  Row, column_names, group_index_name, group_values, helper_name, listed, ordered_sum,
+  passes_filter, refusal, trigger_body, unsummable_message, where_all,
 }
 import ./watch
 
@@ -175,9 +175,10 @@ fn close_group(plan: Plan, row: Row) -> Text {
   "DELETE FROM {quote.name(plan.name)}{where_all(conditions)}"
 }
 
+// The + keeps SQLite from looking for the group by an index of the caller's on a count.
 fn has_canceled_out(cell: Cell) -> Text? {
   match cell.upkeep {
-    :row_count | :value_count(_) => "{quote.name(cell.name)} = 0"
+    :row_count | :value_count(_) => "+{quote.name(cell.name)} = 0"
     :integer_sum(_) => "ifnull({quote.name(cell.name)}, 0) = 0"
     :extreme(_, _) | :real_sum(_) => none
   }
@@ -188,7 +189,22 @@ fn counts_toward(plan: Plan, row: Row) -> List<Text> {
   passes_filter(plan, row) + is_group_of(plan, row)
 }
 
-// Unlike =, IS matches NULL with NULL.
+// If ANALYZE saw only a group or two, SQLite would rather scan the summary than use its index. A
+// trigger's UPDATE or DELETE can't name an index, so a subquery does, and passes on the rowid.
 fn is_group_of(plan: Plan, row: Row) -> List<Text> {
-  plan.keys.map(key => "{quote.name(key.name)} IS {row.value(key)}")
+  if plan.keys.is_empty() { return [] }
+
+  // Unlike =, IS matches NULL with NULL.
+  matches = plan.keys.map(key => "{quote.name(key.name)} IS {row.value(key)}")
+
+  // With no way to name the rowid, a hint is all that can be given.
+  row_id = row_id_name(plan) else return matches.map(term => "unlikely({term})")
+  summary = "{quote.name(plan.name)} INDEXED BY {group_index_name(plan)}"
+  ["{row_id} = (SELECT {row_id} FROM {summary}{where_all(matches, "\n    ")})"]
+}
+
+// A name for the summary's rowid, unless its columns have taken them all.
+fn row_id_name(plan: Plan) -> Text? {
+  taken = column_names(plan).map(name => name.lower_ascii())
+  watch.row_id_aliases.first_where(alias => not taken.has(quote.name(alias)))
 }

@@ -4,7 +4,7 @@
 import ./description { Column, Problem, Source }
 import ./soundness { describes_all_inputs }
 
-const row_id_aliases: List<Text> = ["rowid", "oid", "_rowid_"]
+pub const row_id_aliases: List<Text> = ["rowid", "oid", "_rowid_"]
 
 // Returns every name by which an UPDATE can change one of the columns.
 pub fn names_that_set(source: Source, columns: [Column]) -> List<Text> fails Problem {

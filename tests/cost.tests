@@ -112,7 +112,7 @@ const rival_indexes: List<Text> = [
   "CREATE INDEX by_cents ON orders (cents)",
   "CREATE INDEX by_email ON orders (email, cents)",
   "CREATE INDEX by_status ON orders (status)",
-  "CREATE INDEX by_count ON totals (_count_cents)",
+  "CREATE INDEX by_count ON totals (t0)",
 ]
 
 fn statistics() -> List<Text> { query("SELECT * FROM sqlite_stat1") }
@@ -152,7 +152,7 @@ test "nor does it for a sum of real numbers in other groups" {
 test "nor when the summary's columns have taken the rowid's names" {
   names = ["ROWID", "oid", "_rowid_"].first_items(each(1, 2, 3))
   totals = names.map(name => Total { name, aggregate: :max("cents") })
-    + [Total { name: "_count_cents", aggregate: :count("cents") }]
+    + [Total { name: "t0", aggregate: :count("tag") }]
   expect_steady_cost(Summary { ..summary_of(["status", "email"], []), totals })
 }
 
@@ -164,6 +164,9 @@ test "the fill and the check take no longer for an early ANALYZE" {
   add_groups(3, 300)
   statements = install(summary_of(["email"], [:max("cents"), :sum("weight")]))
   recount = statements.fill + [statements.check]
+
+  // A statement takes a few more steps the first time that it's run.
+  run_all(recount)
   when_stale = recount.sum(statement => Sqlite.count_steps(statement))
   run("ANALYZE")
   expect when_stale <= recount.sum(statement => Sqlite.count_steps(statement))
