@@ -1,6 +1,6 @@
 // A trigger on the summary may write back to the source.
 
-import ./database { Sqlite, create_orders, install, query, run, summary_of, totals }
+import ./database { Sqlite, create_orders, install, query, run, run_all, summary_of, totals }
 
 with Sqlite = process("sqlite.py")
 
@@ -47,4 +47,24 @@ test "a trigger on the summary sees a new group once, with its first row counted
 
   run("INSERT INTO orders (customer, items, cents, weight) VALUES ('Ann', 2, 900, 0.5)")
   expect query("SELECT * FROM seen") == ["'Ann' 1 2 900 0.5"]
+}
+
+test "the fill leaves the summary right when a trigger on it writes to another group" {
+  (event, action) = each(
+    ("DELETE", "INSERT INTO orders (customer, cents) VALUES (NULL, 1)"),
+    ("INSERT", "UPDATE orders SET cents = 350 WHERE customer = 'Bo'"),
+    ("INSERT", "DELETE FROM orders WHERE customer = 'Bo'"),
+  )
+
+  create_orders()
+  run("INSERT INTO orders (customer, cents) VALUES (NULL, 5), ('Ann', 900), ('Bo', 400)")
+  fill = install(summary_of(["customer"], [:count_rows, :max("cents")])).fill
+  run("""
+    CREATE TRIGGER write_back AFTER {event} ON totals
+    WHEN {if event == "INSERT" { "NEW" } else { "OLD" }}.customer = 'Ann' BEGIN {action}; END
+    """)
+
+  run_all(fill)
+  expect totals()
+    == query("SELECT customer, count(*), max(cents) FROM orders GROUP BY customer").sorted()
 }
