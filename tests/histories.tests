@@ -287,11 +287,13 @@ fn mend_if_misreported(all: [Installed]) {
 // The check notices if any one value is spoiled, and the fill mends it.
 fn spoil_and_mend(edit rng: random.Rng, installed: Installed) {
   name = installed.summary.name
+  allow_write_backs(0)
   if query("SELECT 1 FROM {name}").is_empty() { return }
   column = pick(edit rng, query("SELECT name FROM pragma_table_info('{name}')"))
   run("UPDATE {name} SET {column} = 1234 WHERE rowid = (SELECT min(rowid) FROM {name})")
   expect query(installed.check).size == 2
 
+  allow_write_backs(rng.below(12))
   run_all(generate(installed.summary).fill)
 }
 
@@ -328,9 +330,11 @@ fn try_history(seed: u64, has_constraints: Bool, meddlers: Meddlers) {
     expect_right(all)
   }
 
-  allow_write_backs(0)
-  for installed in all { spoil_and_mend(edit rng, installed) }
-  expect_right(all)
+  run("PRAGMA recursive_triggers = {may_replace}")
+  for installed in all {
+    spoil_and_mend(edit rng, installed)
+    expect_right(all)
+  }
 }
 
 test "the summary is right after every write" (seed: u64) {
