@@ -1,6 +1,7 @@
 // The pieces of SQL that several statements share.
 
 import ./description { Column }
+import ./extreme { Extreme }
 import ./plan { Plan }
 import ./quote
 
@@ -54,7 +55,7 @@ pub fn from_source(plan: Plan, row: Row) -> Text {
 // Selects a column's values in the group that `row` belongs to, in order. It names the column's
 // index, since old statistics can make another look cheaper. So the conditions have to match that
 // index's in schema.stet, or SQLite refuses the statement.
-pub fn group_values(plan: Plan, column: Column, row: Row, order: Str) -> Text {
+fn group_values(plan: Plan, column: Column, row: Row, order: Str) -> Text {
   value = Row.member.value(column)
   conditions = plan.keys.map(key => "{Row.member.collated(key)} IS {row.value(key)}")
     + ["{value} IS NOT NULL"]
@@ -64,6 +65,10 @@ pub fn group_values(plan: Plan, column: Column, row: Row, order: Str) -> Text {
           INDEXED BY {value_index_name(plan, column)}{where_all(conditions, "\n      ")}
           ORDER BY {Row.member.collated(column)} {order}
     """
+}
+
+pub fn extreme_value(plan: Plan, extreme: Extreme, column: Column, row: Row) -> Text {
+  "{group_values(plan, column, row, extreme.order)} LIMIT 1"
 }
 
 // Adds the values from the smallest up, so that the same values always round to the same sum.

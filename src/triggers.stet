@@ -4,17 +4,15 @@
 // They don't rely on firing in order. If another trigger or a cascade changes a row that was just
 // written, its removal can arrive before its addition. So a removal may open a group and take its
 // counts below zero, and a group is closed only when everything in it has canceled out.
-//
-// A trigger on the summary may write to the source between any two steps. So a row's whole effect
-// on a group is made by one statement, which either adjusts the group or opens it.
 
 import ./description { Column, Problem }
 import ./extreme { Extreme }
+import ./group
 import ./plan { Cell, Plan }
 import ./quote
 import ./terms {
-  Row, column_names, group_index_name, group_values, helper_name, listed, ordered_sum,
-  passes_filter, refusal, trigger_body, unsummable_message, where_all,
+  Row, extreme_value, helper_name, ordered_sum, passes_filter, refusal, trigger_body,
+  unsummable_message,
 }
 import ./watch
 
@@ -47,10 +45,18 @@ pub fn drop_triggers(plan: Plan) -> List<Text> {
 fn trigger(plan: Plan, role: Str, event: Str, directions: [Direction], when: Str? = none) -> Text {
   var steps = List<Text>()
   for direction in directions {
-    steps += [adjust_group(plan, direction), open_group(plan, direction)]
+    steps += group.adjust_or_open(
+      plan,
+      direction.row,
+      passes_filter(plan, direction.row),
+      adjusted: cell => adjusted(plan, cell, direction),
+      first: cell => first_value(plan, cell, direction),
+    )
   }
 
-  for direction in directions { steps.push(close_group(plan, direction.row)) }
+  for direction in directions {
+    steps.push(group.close(plan, direction.row, passes_filter(plan, direction.row)))
+  }
 
   var sql =
     "CREATE TRIGGER {helper_name(plan, role)}\nAFTER {event} ON {quote.name(plan.source.name)}\n"
@@ -77,23 +83,13 @@ fn compared_terms(plan: Plan, row: Row) -> List<Text> {
   compared
 }
 
-fn adjust_group(plan: Plan, direction: Direction) -> Text {
-  changes = plan.cells.map(cell => "{quote.name(cell.name)} = {adjusted(plan, cell, direction)}")
-  conditions = counts_toward(plan, direction.row)
-  "UPDATE {quote.name(plan.name)} SET\n{listed(changes, "    ")}{where_all(conditions)}"
-}
-
 fn adjusted(plan: Plan, cell: Cell, direction: Direction) -> Text {
   match cell.upkeep {
     :row_count => "{quote.name(cell.name)} {direction.sign} 1"
     :value_count(column) => new_count(cell, column, direction)
     :integer_sum(column) => {
       sum = exact_sum(plan, cell, column, direction.row, new_sum(cell, column, direction))
-      if not column.is_nullable { return sum }
-
-      // A sum of no values is NULL, but only once it has canceled out to 0.
-      count = new_count(plan.count_of(column), column, direction)
-      "nullif({sum},\n      CASE WHEN {count} = 0 THEN 0 END)"
+      group.sum_or_null(plan, column, sum, count => new_count(count, column, direction))
     }
     :extreme(extreme, column) => new_extreme(plan, cell, extreme, column, direction)
     :real_sum(column) => {
@@ -101,19 +97,6 @@ fn adjusted(plan: Plan, cell: Cell, direction: Direction) -> Text {
       fresh_look(cell, has_value, ordered_sum(plan, column, direction.row))
     }
   }
-}
-
-// This has to come straight after adjust_group, whose count of changed rows it reads. Looking for
-// the group again wouldn't do, since a trigger on the summary may have closed it. An upsert
-// wouldn't either, since a unique index never sees a conflict between NULLs.
-fn open_group(plan: Plan, direction: Direction) -> Text {
-  values = plan.keys.map(key => direction.row.value(key))
-    + plan.cells.map(cell => first_value(plan, cell, direction))
-  conditions = passes_filter(plan, direction.row) + ["changes() = 0"]
-  """
-    INSERT INTO {quote.name(plan.name)} ({column_names(plan).join(", ")}) SELECT
-    {listed(values, "    ")}{where_all(conditions)}
-    """
 }
 
 fn first_value(plan: Plan, cell: Cell, direction: Direction) -> Text {
@@ -152,10 +135,6 @@ fn new_extreme(
   fresh_look(cell, is_stale, extreme_value(plan, extreme, column, direction.row))
 }
 
-fn extreme_value(plan: Plan, extreme: Extreme, column: Column, row: Row) -> Text {
-  "{group_values(plan, column, row, extreme.order)} LIMIT 1"
-}
-
 // A group that had no values holds NULL, and so always gets a look.
 fn fresh_look(cell: Cell, is_stale: Str, query: Str) -> Text {
   stored = quote.name(cell.name)
@@ -168,43 +147,4 @@ fn new_count(cell: Cell, column: Column, direction: Direction) -> Text {
 
 fn new_sum(cell: Cell, column: Column, direction: Direction) -> Text {
   "ifnull({quote.name(cell.name)}, 0) {direction.sign} ifnull({direction.row.value(column)}, 0)"
-}
-
-fn close_group(plan: Plan, row: Row) -> Text {
-  conditions = counts_toward(plan, row) + plan.cells.filter_map(cell => has_canceled_out(cell))
-  "DELETE FROM {quote.name(plan.name)}{where_all(conditions)}"
-}
-
-// The + keeps SQLite from looking for the group by an index of the caller's on a count.
-fn has_canceled_out(cell: Cell) -> Text? {
-  match cell.upkeep {
-    :row_count | :value_count(_) => "+{quote.name(cell.name)} = 0"
-    :integer_sum(_) => "ifnull({quote.name(cell.name)}, 0) = 0"
-    :extreme(_, _) | :real_sum(_) => none
-  }
-}
-
-// The conditions that pick the row's group from the summary, if the row is one that's summarized.
-fn counts_toward(plan: Plan, row: Row) -> List<Text> {
-  passes_filter(plan, row) + is_group_of(plan, row)
-}
-
-// If ANALYZE saw only a group or two, SQLite would rather scan the summary than use its index. A
-// trigger's UPDATE or DELETE can't name an index, so a subquery does, and passes on the rowid.
-fn is_group_of(plan: Plan, row: Row) -> List<Text> {
-  if plan.keys.is_empty() { return [] }
-
-  // Unlike =, IS matches NULL with NULL.
-  matches = plan.keys.map(key => "{quote.name(key.name)} IS {row.value(key)}")
-
-  // With no way to name the rowid, a hint is all that can be given.
-  row_id = row_id_name(plan) else return matches.map(term => "unlikely({term})")
-  summary = "{quote.name(plan.name)} INDEXED BY {group_index_name(plan)}"
-  ["{row_id} = (SELECT {row_id} FROM {summary}{where_all(matches, "\n    ")})"]
-}
-
-// A name for the summary's rowid, unless its columns have taken them all.
-fn row_id_name(plan: Plan) -> Text? {
-  taken = column_names(plan).map(name => name.lower_ascii())
-  watch.row_id_aliases.first_where(alias => not taken.has(quote.name(alias)))
 }
