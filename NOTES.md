@@ -21,7 +21,8 @@ None.
 - A real in a filter means what its decimal would in your own SQL, within the limit that README.md gives.
 - A description has to spell a column's name the same way each time. Two names that differ only in ASCII case are refused, as SQLite would confuse them.
 - A summary can't be named `new`, `old` or `sqlite`, or begin with `sqlite_`. Its triggers, indexes and guard table are named `NAME__…`, so its source can't be named `NAME__guard`.
-- The install reports one mismatch at a time. It looks for them through a TEMP view named `NAME__each_row_of_SOURCE`, which a failure leaves on the connection until it's rolled back or run again.
+- The install reports one mismatch at a time.
+- The install and the fill work through a TEMP view named `NAME__each_row_of_SOURCE`, which a failure leaves on the connection until it's rolled back or run again.
 - A hidden count's name begins with more underscores than any of the caller's names in the summary does.
 - With no grouping columns, the summary has one row, or none when no row passes the filter.
 - If a summary reads no column that can be set, it has no update trigger. An update that leaves the values as they were doesn't write to the summary.

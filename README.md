@@ -42,7 +42,7 @@ fn main() {
 | `refuse_mismatches` | Fails if your table contradicts the description, as "What the install checks" says. |
 | `create_table` | The summary table: the grouping columns, your totals, and then any hidden counts. |
 | `create_indexes` | One on the summary's groups, and one on the source for each column that takes fresh looks. The other statements name them, so keep them. |
-| `fill` | Adds up the rows that are there now. To mend a summary, run it again in one transaction. |
+| `fill` | Adds up the rows that are there now. To mend a summary, run it again in one transaction. It deletes and inserts every group, which fires your triggers on the summary. |
 | `create_triggers` | The insert, delete and update triggers. |
 | `create_replace_guard` | What refuses a connection without the pragma. |
 | `check` | A query that returns no rows if the summary is right, and otherwise the `stored` and `expected` rows that differ. |
@@ -116,7 +116,7 @@ They compare up to three random summaries of one table with a plain `GROUP BY`, 
 - upserts, `REPLACE`, and writes from a connection without the pragma
 - generated columns, unique indexes, foreign keys, collations that differ from the description's, and real numbers that round
 - AFTER triggers that change the same rows before the summary hears of them, and BEFORE triggers that change other rows
-- AFTER triggers on the summaries that insert, update and delete in the source
+- AFTER triggers on the summaries that insert, update and delete in the source, also during a fill
 
 The first four cases under "What can spoil a summary" are tested too: the summary goes wrong, the check finds it, and the fill mends it.
 

@@ -1,15 +1,83 @@
 // Statements that work out every total from scratch.
 
-import ./plan { Plan, Upkeep }
+import ./each_row
+import ./group
+import ./plan { Cell, Plan, Upkeep }
 import ./quote
-import ./terms { Row, column_names, from_source, listed, ordered_sum, passes_filter, where_all }
+import ./terms {
+  Row, column_names, extreme_value, from_source, key_names, listed, ordered_sum, passes_filter,
+  where_all,
+}
 
+// A summary with no triggers on it is filled by a plain INSERT, which is up to three times as fast
+// as adding differences. A LIMIT of 0 turns off whichever way isn't wanted, and -1 is no limit.
 pub fn fill(plan: Plan) -> List<Text> {
   summary = quote.name(plan.name)
-  [
-    "DELETE FROM {summary}",
-    "INSERT INTO {summary} ({column_names(plan).join(", ")})\n{select_totals(plan, [])}",
-  ]
+  has_triggers = """
+    EXISTS (
+      SELECT 1 FROM (SELECT * FROM sqlite_schema UNION ALL SELECT * FROM sqlite_temp_schema)
+      WHERE type = 'trigger' AND tbl_name = {quote.text(plan.name)} COLLATE NOCASE
+    )
+    """
+
+  insert = """
+    INSERT INTO {summary} ({column_names(plan).join(", ")})
+    {select_totals(plan, [], plan.cells)}
+    LIMIT iif({has_triggers}, 0, -1)
+    """
+
+  ["DELETE FROM {summary}", insert] + add_differences(plan, limit: "iif({has_triggers}, -1, 0)")
+}
+
+// A trigger on the summary may write to the source, and so open or change any group before the fill
+// has reached it. Such a write changes what's stored and what's right by the same amount. So this
+// works out how far each group is from right, and adds that to what it holds when its turn comes.
+fn add_differences(plan: Plan, limit: Str) -> List<Text> {
+  counted = plan.cells.filter(cell => not cell.upkeep.takes_fresh_looks())
+  taken_back = key_names(plan) + counted.map(cell => "-{quote.name(cell.name)}")
+  differences = """
+    SELECT {taken_back.join(", ")} FROM {quote.name(plan.name)}
+    UNION ALL
+    {select_totals(plan, [], counted)}
+    LIMIT {limit}
+    """
+
+  names = plan.keys.map(key => key.name) + counted.map(cell => cell.name)
+  columns = names.map(name => "{Row.difference.prefix}{name}")
+  steps = group.adjust_or_open(
+    plan,
+    :difference,
+    conditions: [],
+    adjusted: cell => adjusted(plan, cell),
+    first: cell => first_value(plan, cell),
+  )
+
+  each_row.run(plan, differences, columns, steps + [group.close(plan, :difference, [])])
+}
+
+fn first_value(plan: Plan, cell: Cell) -> Text {
+  match cell.upkeep {
+    :row_count | :value_count(_) | :integer_sum(_) => Row.difference.field(cell.name)
+    :extreme(extreme, column) => "({extreme_value(plan, extreme, column, :difference)})"
+    :real_sum(column) => "({ordered_sum(plan, column, :difference)})"
+  }
+}
+
+fn adjusted(plan: Plan, cell: Cell) -> Text {
+  match cell.upkeep {
+    :row_count | :value_count(_) => added(cell)
+    :integer_sum(column) => {
+      // The text that stands for a bad sum is kept, so that the table's CHECK refuses it.
+      difference = Row.difference.field(cell.name)
+      sum = group.sum_or_null(plan, column, added(cell), added)
+      "CASE WHEN typeof({difference}) = 'text' THEN {difference} ELSE {sum} END"
+    }
+    :extreme(_, _) | :real_sum(_) => first_value(plan, cell)
+  }
+}
+
+fn added(cell: Cell) -> Text {
+  "ifnull({quote.name(cell.name)}, 0) + ifnull({Row.difference.field(cell.name)}, 0)"
 }
 
 // Sets the recounted rows against the stored ones, and returns those that don't cancel. Unlike
@@ -32,16 +100,16 @@ pub fn check(plan: Plan) -> Text {
     FROM (
     SELECT 1 AS {balance}, {stored.join(", ")} FROM {quote.name(plan.name)}
     UNION ALL
-    {select_totals(plan, ["-1"])}
+    {select_totals(plan, ["-1"], plan.cells)}
     )
     GROUP BY {compared.join(", ")}
     HAVING sum({balance}) <> 0
     """
 }
 
-fn select_totals(plan: Plan, leading: [Text]) -> Text {
+fn select_totals(plan: Plan, leading: [Text], cells: [Cell]) -> Text {
   keys = plan.keys.map(key => Row.source.value(key))
-  totals = plan.cells.map(cell => aggregate(plan, cell.upkeep))
+  totals = cells.map(cell => aggregate(plan, cell.upkeep))
 
   // With no GROUP BY at all, an empty source would still give a row.
   groups = if plan.keys.is_empty() {

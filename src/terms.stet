@@ -5,17 +5,21 @@ import ./extreme { Extreme }
 import ./plan { Plan }
 import ./quote
 
-// A row that a statement can read: one of the source table's, another in the same group, or the one
-// that a trigger fired for.
-pub table Row | alias: Str {
-  source      | "source"
-  member      | "member"
-  before      | "OLD"
-  after       | "NEW"
+// A row that a statement can read: one of the source table's, another in the same group, the one
+// that a trigger fired for, or what the fill is adding to a group. The last comes from a view,
+// where SQLite would rename a column called true or false, so its names have a prefix.
+pub table Row | alias: Str | prefix: Str {
+  source      | "source"   | ""
+  member      | "member"   | ""
+  before      | "OLD"      | ""
+  after       | "NEW"      | ""
+  difference  | "NEW"      | "_"
 }
 
 // The row is always named, since SQLite reads a bare "name" as a string if no column has it.
-pub fn Row.value(self, column: Column) -> Text { "{@alias}.{quote.name(column.name)}" }
+pub fn Row.field(self, name: Str) -> Text { "{@alias}.{quote.name("{@prefix}{name}")}" }
+
+pub fn Row.value(self, column: Column) -> Text { @field(column.name) }
 
 // The value, for comparing, sorting or grouping.
 pub fn Row.collated(self, column: Column) -> Text { "{@value(column)}{column.kind.collation}" }

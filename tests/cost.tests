@@ -163,6 +163,10 @@ test "the fill and the check take no longer for an early ANALYZE" {
   run("ANALYZE")
   add_groups(3, 300)
   statements = install(summary_of(["email"], [:max("cents"), :sum("weight")]))
+  if each(false, true) {
+    run("CREATE TRIGGER spy AFTER INSERT ON totals BEGIN SELECT 1; END")
+  }
+
   recount = statements.fill + [statements.check]
 
   // A statement takes a few more steps the first time that it's run.

@@ -2,7 +2,7 @@
 
 import summarytriggers { Column, Source, Summary, Total }
 
-import ./database { Sqlite, install, query, run, totals }
+import ./database { Sqlite, install, query, run, run_all, totals }
 
 with Sqlite = process("sqlite.py")
 
@@ -28,13 +28,14 @@ const other_words = """
 
 fn expect_name_is_harmless(key: Str, total: Str) {
   run("CREATE TABLE orders ([{key}] TEXT)")
-  check = install(Summary {
+  statements = install(Summary {
     name: "totals",
     source: Source { name: "orders", columns: [Column { name: key, kind: :text }] },
     group_by: [key],
     totals: [Total { name: total, aggregate: :count_rows }],
-  }).check
+  })
 
+  check = statements.check
   run("INSERT INTO orders VALUES ('a'), ('a'), ('b')")
   expect totals() == ["'a' 2", "'b' 1"] and query(check) == []
 
@@ -42,6 +43,11 @@ fn expect_name_is_harmless(key: Str, total: Str) {
   run("UPDATE totals SET [{key}] = 'c' WHERE [{key}] = 'b'")
   expect query(check).sorted()
     == ["'expected' 'a' 2", "'expected' 'b' 1", "'stored' 'a' 7", "'stored' 'c' 1"]
+
+  // The fill takes another way if the summary has a trigger.
+  run("CREATE TRIGGER spy AFTER INSERT ON totals BEGIN SELECT 1; END")
+  run_all(statements.fill)
+  expect totals() == ["'a' 2", "'b' 1"]
 }
 
 test "any word can name a grouping column or a total" {

@@ -1,6 +1,8 @@
 // A trigger on the summary may write back to the source.
 
-import ./database { Sqlite, create_orders, install, query, run, run_all, summary_of, totals }
+import ./database {
+  Refused, Sqlite, create_orders, install, query, run, run_all, summary_of, totals,
+}
 
 with Sqlite = process("sqlite.py")
 
@@ -60,11 +62,27 @@ test "the fill leaves the summary right when a trigger on it writes to another g
   run("INSERT INTO orders (customer, cents) VALUES (NULL, 5), ('Ann', 900), ('Bo', 400)")
   fill = install(summary_of(["customer"], [:count_rows, :max("cents")])).fill
   run("""
-    CREATE TRIGGER write_back AFTER {event} ON totals
+    CREATE {each("", "TEMP")} TRIGGER write_back AFTER {event} ON TOTALS
     WHEN {if event == "INSERT" { "NEW" } else { "OLD" }}.customer = 'Ann' BEGIN {action}; END
     """)
 
   run_all(fill)
   expect totals()
     == query("SELECT customer, count(*), max(cents) FROM orders GROUP BY customer").sorted()
+}
+
+// If the trigger writes to Bo, the fill adjusts his group, and otherwise it opens it.
+test "the fill of a summary with a trigger refuses a value that isn't an integer" {
+  create_orders()
+  run("INSERT INTO orders (customer, cents) VALUES ('Ann', 1), ('Bo', 2)")
+  fill = install(summary_of(["customer"], [:sum("cents")])).fill
+  run_all(["DROP TRIGGER totals__update", "UPDATE orders SET cents = 0.5 WHERE customer = 'Bo'"])
+  run("""
+    CREATE TRIGGER write_back AFTER INSERT ON totals WHEN NEW.customer = 'Ann'
+    BEGIN INSERT INTO orders (customer, cents) VALUES ('{each("Bo", "Cy")}', 3); END
+    """)
+
+  expect run_all(fill) fails Refused {
+    message: "CHECK constraint failed: totals can't sum a value of cents that isn't an integer",
+  }
 }
