@@ -36,10 +36,11 @@ pub fn sum_or_null(plan: Plan, column: Column, sum: Str, new_count: fn(Cell) -> 
   "nullif({sum},\n      CASE WHEN {new_count(plan.count_of(column))} = 0 THEN 0 END)"
 }
 
-// Deletes the group if everything in it has canceled out.
+// Deletes the group if everything in it has canceled out. The search for the group comes last,
+// since each AND after it would count toward SQLite's limit on its depth.
 pub fn close(plan: Plan, row: Row, conditions: [Text]) -> Text {
   is_empty = plan.cells.filter_map(cell => has_canceled_out(cell))
-  "DELETE FROM {quote.name(plan.name)}{where_all(conditions + is_group_of(plan, row) + is_empty)}"
+  "DELETE FROM {quote.name(plan.name)}{where_all(conditions + is_empty + is_group_of(plan, row))}"
 }
 
 // The + keeps SQLite from looking for the group by an index of the caller's on a count.

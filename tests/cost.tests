@@ -1,4 +1,4 @@
-import summarytriggers { Aggregate, Condition, Summary, Total, Value }
+import summarytriggers { Aggregate, Column, Condition, Source, Summary, Total, Value }
 
 import ./database { Sqlite, create_orders, install, query, run, run_all, summary_of }
 
@@ -294,4 +294,15 @@ test "a summary can have hundreds of totals, and a filter thousands of terms" {
   run("UPDATE orders SET cents = 1 WHERE id > 3")
   expect query("SELECT t0, t1 FROM totals ORDER BY email") == ["1000004 1000002", "1000005 1000001"]
   expect query(check) == []
+}
+
+test "a summary can have hundreds of grouping columns, and hundreds of counts beside them" {
+  names = List.filled_by(300, n => "c{n}")
+  source = Source { name: "orders", columns: names.map(name => Column { name, kind: :integer }) }
+  summary = summary_of(names.map(name => name[..]), List.filled(600, Aggregate.count_rows))
+  run("CREATE TABLE orders ({names.join(", ")})")
+  check = install(Summary { ..summary, source }).check
+  run("INSERT INTO orders (c0) VALUES (1), (2)")
+  run("DELETE FROM orders WHERE c0 = 1")
+  expect query("SELECT c0, t599 FROM totals") == ["2 1"] and query(check) == []
 }
