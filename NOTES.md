@@ -1,22 +1,26 @@
 # Notes
 
 ## Open questions about the spec
-None.
+1. Is a time in the years 0000 to 9999 if only UTC, or only the offset, puts it there? I took it that both have to. The week of 0000-01-01 and 0000-01-02 is NULL too, since its Monday can't be written as YYYY-MM-DD.
+2. Is a time read by what's stored, or by its column's described kind? I took what's stored, so a DATETIME column may hold both seconds and text. But a DATE column stores '20260311' as an integer, which is then a day in 1970.
+3. Should arithmetic on reals refuse text, as arithmetic on integers does? The ticket doesn't ask for that, so 'abc' counts as 0, as it does in a sum of reals.
 
 ## Rules that must always hold
-1. After any insert, update or delete, my summary says what adding up the source from scratch would say. With `recursive_triggers` on, that holds whatever an AFTER trigger on the summary inserts, updates or deletes in the source. A write that can't be summed exactly is refused. The only exceptions are those under "What can spoil a summary" in README.md, and rule 6 holds for those too. The owner has accepted the three writes that SQLite misreports and a blob that's overwritten in place, and no others may be added.
+1. After any insert, update or delete, my summary says what working out each row and adding up from scratch would say. With `recursive_triggers` on, that holds whatever an AFTER trigger on the summary inserts, updates or deletes in the source. A write that can't be summed exactly is refused. The only exceptions are those under "What can spoil a summary" in README.md, and rule 6 holds for those too. The owner has accepted the three writes that SQLite misreports and a blob that's overwritten in place, and no others may be added.
 2. A row is counted in its own group and no other, and a group with no rows isn't in my summary.
 3. When a group's smallest or largest value goes, the next one takes its place.
-4. An update runs the update trigger if it sets a column that the summary depends on, and not otherwise.
-5. I get every total that I asked for, and a hidden count only where the upkeep needs one.
+4. An update runs the update trigger if it sets a column that the summary depends on, and not otherwise. That includes each column that a used computed value reads, in any condition or branch. An unused value adds nothing.
+5. I get every total that I asked for, and a hidden count only where the upkeep needs one. A sum of a computed integer needs one only if some part of it can give NULL.
 6. The check returns nothing if my summary is right, and something if it's wrong.
-7. No name or value that I pass in can be run as SQL.
+7. No name, value or constant that I pass in can be run as SQL.
 8. The install fails if my table contradicts my description in a way that README.md lists under "What the install checks", and never for a description that matches. Checking that changes no row of the source, needs none of its other triggers, and adds nothing to a write.
 9. A write's cost doesn't grow with the number of groups or rows, whenever `ANALYZE` was last run, except for a sum of real numbers within its own group. My statistics are left alone.
+10. A computed value depends on its row alone, and never on the clock or the machine's time zone. My table gains no columns.
+11. If integer arithmetic that a row needs would overflow, or is given something other than an integer or NULL, the write is refused, and so is an install or a fill over that row. Every row needs what the filter names. Only a row that passes the filter needs its groups and totals, and a choice needs only its condition and the value that it takes.
 
 ## Other rules that a user would notice
 - The package writes SQL for SQLite alone.
-- A filter is a tree of conditions, and never a piece of SQL, so that the package knows exactly which columns it reads.
+- A filter or a computed value is a tree, and never a piece of SQL, so that the package knows exactly which columns it reads.
 - A sum of real numbers is added up afresh on each change, and never adjusted by a difference. Loading 20,000 rows into one group takes about 17 seconds, so install the summary after a bulk load.
 - A real in a filter means what its decimal would in your own SQL, within the limit that README.md gives.
 - A description has to spell a column's name the same way each time. Two names that differ only in ASCII case are refused, as SQLite would confuse them.
@@ -25,7 +29,7 @@ None.
 - The install and the fill work through a TEMP view named `NAME__each_row_of_SOURCE`, which a failure leaves on the connection until it's rolled back or run again.
 - A hidden count's name begins with more underscores than any of the caller's names in the summary does.
 - With no grouping columns, the summary has one row, or none when no row passes the filter.
-- If a summary reads no column that can be set, it has no update trigger. An update that leaves the values as they were doesn't write to the summary.
+- If a summary reads no column that can be set, it has no update trigger. An update that leaves the values as they were doesn't write to the summary, and nor does one that only changes what a computed value is worked out from, and not the value.
 - The REPLACE guard has an update trigger of its own, which runs before an update of a unique column or the rowid. It never writes to the summary.
 - A `text_no_case` group keeps the spelling that it was opened with, even after that row has gone.
 - A filter can compare numbers with numbers, text with text and blobs with blobs. Two text columns are compared by the first one's kind. A NaN, or text that holds a NUL, is refused.
@@ -37,3 +41,8 @@ None.
 - If a summary has columns named `rowid`, `oid` and `_rowid_`, all three, its triggers can only hint at the index on its groups. SQLite 3.40 takes the hint, but doesn't have to.
 - A trigger on the summary sees a new group inserted with its first row already counted. It sees an update of the source as a removal and then an addition, and an emptied group as updated to zero and then deleted.
 - If another trigger changes a row before the summary has heard of it, a trigger on the summary can see that row's group opened with a count below zero, closed, and opened again.
+- A mistake in a computed value is refused even if nothing uses the value. A total may have a computed value's name, as it may a column's.
+- A condition needs every value that it names, even where its other terms settle it. Arithmetic needs both of its numbers, even if one is NULL.
+- A value that can only give text constants fits either kind of text in a choice, as a constant does. Anywhere else it's `:text`, and so is a period.
+- A fraction of a second is dropped, so 23:59:59.9999 is still in its day. 24:00 is in the next.
+- If a row that can't be worked out gets into the source behind the triggers' back, the check returns an `expected` row that says so in its last column.
