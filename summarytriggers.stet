@@ -16,7 +16,10 @@ import ./src/triggers
 pub type Aggregate = description.Aggregate
 pub type Column = description.Column
 pub type Comparison = comparison.Comparison
+pub type Computed = description.Computed
 pub type Condition = description.Condition
+pub type Expression = description.Expression
+pub type Flaw = description.Flaw
 pub type Kind = description.Kind
 pub type Origin = description.Origin
 pub type Problem = description.Problem

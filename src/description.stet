@@ -51,9 +51,19 @@ pub type Condition =
   | all_of(List<Condition>)
   | any_of(List<Condition>)
 
+// How a value is worked out from one row.
+pub type Expression =
+  // A column of the source, or an earlier computed value.
+  | column(Text)
+  | constant(Value)
+
+// Its name can be used wherever a column's can.
+pub data Computed { name: Text, expression: Expression }
+
 pub data Summary {
   name: Text,
   source: Source,
+  computed: List<Computed> = [],
   filter: Condition? = none,
   // With none, all the rows are one group.
   group_by: List<Text> = [],
@@ -72,6 +82,13 @@ pub type Problem =
   | cannot_compare(Text)
   | unusable_value(Text)
   | filter_too_deep
+  | cannot_compute(Text, Flaw)
+
+// What's wrong with a computed value.
+pub type Flaw =
+  // This is also what a use of the value itself, or of a later one, is called.
+  | unknown_name(Text)
+  | unusable_constant
 
 Problem is Shown {
   fn text(self) -> Text {
@@ -83,6 +100,16 @@ Problem is Shown {
       :cannot_compare(name) => "the filter compares \"{name}\" with something of another kind"
       :unusable_value(name) => "the filter compares \"{name}\" with a NaN, or text that holds a NUL"
       :filter_too_deep => "the filter is nested more than 1000 deep, which SQLite doesn't allow"
+      :cannot_compute(name, flaw) => "the computed value \"{name}\" {flaw}"
+    }
+  }
+}
+
+Flaw is Shown {
+  fn text(self) -> Text {
+    match self {
+      :unknown_name(name) => "uses \"{name}\", which is no column or earlier computed value"
+      :unusable_constant => "has a NaN, or text that holds a NUL"
     }
   }
 }
@@ -101,7 +128,7 @@ pub fn Summary.check_names(self) fails Problem {
 
   // Uninstalling drops the guard's table, even if none was made.
   check_distinct([@source.name, "{@name}__guard"])
-  check_distinct(@source.columns.map(column => column.name))
+  check_distinct(@source.columns.map(column => column.name) + @computed.map(value => value.name))
   check_distinct(@group_by + @totals.map(total => total.name))
 
   // Inside a trigger, a table named NEW or OLD would hide the row that changed. SQLite keeps
@@ -146,6 +173,6 @@ pub spec fn Summary.has_usable_names(self) -> Bool {
     and not are_confused(@source.name, "{@name}__guard")
     and @name.lower_ascii() is not "new" | "old" | "sqlite"
     and not @name.lower_ascii().starts_with("sqlite_")
-    and are_usable(@source.columns.map(column => column.name))
+    and are_usable(@source.columns.map(column => column.name) + @computed.map(value => value.name))
     and are_usable(@group_by + @totals.map(total => total.name))
 }

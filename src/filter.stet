@@ -2,8 +2,9 @@
 
 import codec
 
-import ./description { Column, Condition, Kind, Problem, Source, Value }
+import ./description { Column, Condition, Kind, Problem, Value }
 import ./quote
+import ./scope { Scope }
 import ./soundness { can_test, suits }
 
 // Each AND or OR in a row takes SQLite's expression one level deeper. A fresh look's levels count
@@ -14,62 +15,62 @@ const max_chained_terms = 7
 // SQLite allows no deeper an expression.
 const max_levels = 1000
 
-// A filter is SQL with a gap wherever it reads a column.
+// A filter is SQL with a gap wherever it reads a column or a computed value.
 pub type Piece = sql(Text) | column(Column)
 
 pub fn Piece.read_column(self) -> Column? {
   if self is :column(column) { column } else { none }
 }
 
-pub fn compile(source: Source, condition: Condition) -> List<Piece> fails Problem {
-  claim succeeds == can_test(source, condition, max_levels)
+pub fn compile(scope: Scope, condition: Condition) -> List<Piece> fails Problem {
+  claim succeeds == can_test(scope.known(), condition, max_levels)
   claim if succeeds {
     every name: Text { reads(result, name) == mentions(condition, name) }
   }
 
-  claim if succeeds { reads_described_columns(result, source) }
+  claim if succeeds { reads_described_columns(result, scope) }
 
   var pieces = List<Piece>()
-  add_condition(edit pieces, source, condition, max_levels)
+  add_condition(edit pieces, scope, condition, max_levels)
   pieces
 }
 
-fn add_condition(edit pieces: List<Piece>, source: Source, condition: Condition, levels: Size) {
+fn add_condition(edit pieces: List<Piece>, scope: Scope, condition: Condition, levels: Size) {
   decreases levels
-  claim succeeds == can_test(source, condition, levels)
+  claim succeeds == can_test(scope.known(), condition, levels)
   claim if succeeds {
     every name: Text {
       reads(pieces, name) == (reads(old pieces, name) or mentions(condition, name))
     }
   }
 
-  claim if succeeds and reads_described_columns(old pieces, source) {
-    reads_described_columns(pieces, source)
+  claim if succeeds and reads_described_columns(old pieces, scope) {
+    reads_described_columns(pieces, scope)
   }
 
   if levels == 0 { fail Problem.filter_too_deep }
   match condition {
     :compare(name, comparison, value) => {
-      column = source.column(name)
+      column = scope.column(name)
       pieces += [:column(column), :sql(" {comparison.operator} {literal(column, value)}")]
     }
     :compare_columns(left_name, comparison, right_name) => {
-      left = source.column(left_name)
-      right = source.column(right_name)
+      left = scope.column(left_name)
+      right = scope.column(right_name)
       if not are_comparable(left.kind, right.kind) { fail Problem.cannot_compare(left_name) }
       pieces += [:column(left), :sql(" {comparison.operator} "), :column(right)]
     }
     :is_one_of(name, values) => {
-      column = source.column(name)
+      column = scope.column(name)
       literals = values.map(value => literal(column, value))
       pieces += [:column(column), :sql(" IN ({literals.join(", ")})")]
     }
     // SQLite would simplify IS NULL on a NOT NULL column in a fresh look but not in its index, and
     // would then read the whole table.
-    :is_null(name) => pieces += [:sql("typeof("), :column(source.column(name)), :sql(") = 'null'")]
+    :is_null(name) => pieces += [:sql("typeof("), :column(scope.column(name)), :sql(") = 'null'")]
     :negated(inner) => {
       pieces.push(:sql("NOT ("))
-      add_condition(edit pieces, source, inner, levels - 1)
+      add_condition(edit pieces, scope, inner, levels - 1)
       pieces.push(:sql(")"))
     }
     :all_of(parts) | :any_of(parts) => {
@@ -82,7 +83,7 @@ fn add_condition(edit pieces: List<Piece>, source: Source, condition: Condition,
         }
 
         if at > 0 { pieces.push(:sql(separator)) }
-        add_condition(edit pieces, source, part, levels - 1)
+        add_condition(edit pieces, scope, part, levels - 1)
       }
 
       pieces.push(:sql(")"))
@@ -112,17 +113,35 @@ table are_comparable(left: Kind, right: Kind) -> Bool {
 fn literal(column: Column, value: Value) -> Text fails Problem {
   claim succeeds == suits(value, column.kind)
 
-  (kind, sql) = match value {
-    :integer(number) => (Kind.integer, "{number}")
-    :real(number) if number.is_nan() => fail :unusable_value(column.name)
-    :real(number) => (Kind.real, quote.real(number))
-    :text(text) if text.has('\0') => fail :unusable_value(column.name)
-    :text(text) => (Kind.text, quote.text(text))
-    :blob(bytes) => (Kind.blob, "x'{codec.hex(bytes)}'")
-  }
+  if not is_usable(value) { fail :unusable_value(column.name) }
+  if not are_comparable(column.kind, value_kind(value)) { fail :cannot_compare(column.name) }
+  constant(value)
+}
 
-  if not are_comparable(column.kind, kind) { fail :cannot_compare(column.name) }
-  sql
+pub fn is_usable(value: Value) -> Bool {
+  match value {
+    :integer(_) | :blob(_) => true
+    :real(number) => not number.is_nan()
+    :text(text) => not text.has('\0')
+  }
+}
+
+pub table value_kind(value: Value) -> Kind {
+  :integer(_) => :integer
+  :real(_)    => :real
+  :text(_)    => :text
+  :blob(_)    => :blob
+}
+
+pub fn constant(value: Value) -> Text {
+  require is_usable(value)
+
+  match value {
+    :integer(number) => "{number}"
+    :real(number) => quote.real(number)
+    :text(text) => quote.text(text)
+    :blob(bytes) => "x'{codec.hex(bytes)}'"
+  }
 }
 
 // The claims above are written in these terms.
@@ -131,9 +150,9 @@ pub spec fn reads(pieces: [Piece], name: Str) -> Bool {
   any piece in pieces { piece is :column(column) and column.name == name }
 }
 
-pub spec fn reads_described_columns(pieces: [Piece], source: Source) -> Bool {
+pub spec fn reads_described_columns(pieces: [Piece], scope: Scope) -> Bool {
   every piece in pieces {
-    if piece is :column(column) { source.columns.has(column) }
+    if piece is :column(column) { scope.has(column) }
   }
 }
 

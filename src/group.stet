@@ -18,7 +18,7 @@ pub fn adjust_or_open(
 ) -> List<Text> {
   summary = quote.name(plan.name)
   changes = plan.cells.map(cell => "{quote.name(cell.name)} = {adjusted(cell)}")
-  values = plan.keys.map(key => row.value(key)) + plan.cells.map(cell => first(cell))
+  values = plan.keys.map(key => row.value(plan, key)) + plan.cells.map(cell => first(cell))
   [
     "UPDATE {summary} SET\n{listed(changes, "    ")}{where_all(conditions + is_group_of(plan, row))}",
     // Looking for the group again wouldn't do, since a trigger on the summary may have closed it.
@@ -58,7 +58,7 @@ fn is_group_of(plan: Plan, row: Row) -> List<Text> {
   if plan.keys.is_empty() { return [] }
 
   // Unlike =, IS matches NULL with NULL.
-  matches = plan.keys.map(key => "{quote.name(key.name)} IS {row.value(key)}")
+  matches = plan.keys.map(key => "{quote.name(key.name)} IS {row.value(plan, key)}")
 
   // With no way to name the rowid, a hint is all that can be given.
   row_id = row_id_name(plan) else return matches.map(term => "unlikely({term})")

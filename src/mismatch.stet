@@ -20,7 +20,7 @@ const declared_as = """
   """
 
 pub fn refuse(plan: Plan) -> List<Text> fails Problem {
-  depended_on = watch.with_inputs(plan.source, plan.read_columns())
+  depended_on = watch.with_inputs(plan.source, plan.inputs())
   if depended_on.is_empty() { return [] }
 
   // `hidden` is 2 for a VIRTUAL column, and 3 for a STORED one.

@@ -1,8 +1,10 @@
 // Decides which columns the summary table has, and how each is kept current.
 
+import ./computed
 import ./description { Aggregate, Column, Kind, Problem, Source, Summary, are_confused, are_usable }
 import ./extreme { Extreme }
 import ./filter { Piece }
+import ./scope { Scope }
 import ./soundness { can_total, is_sound }
 
 pub type Upkeep =
@@ -21,6 +23,8 @@ pub data Cell { name: Text, upkeep: Upkeep, is_hidden: Bool }
 pub data Plan {
   name: Text,
   source: Source,
+  // Each Column below is one of these, and so may be a computed value.
+  scope: Scope,
   // This is empty if every row is summarized.
   filter: List<Piece>,
   keys: List<Column>,
@@ -66,7 +70,7 @@ pub fn Plan.new(summary: Summary) -> Plan fails Problem {
   // origin.
   claim if succeeds {
     result.name == summary.name and result.source == summary.source and every column: Column {
-      if result.reads(column) { summary.source.columns.has(column) }
+      if result.reads(column) { result.scope.has(column) }
     }
   }
 
@@ -78,11 +82,11 @@ pub fn Plan.new(summary: Summary) -> Plan fails Problem {
   }
 
   summary.check_names()
-  source = summary.source
-  keys = summary.group_by.map(name => source.column(name))
+  scope = computed.resolve(summary.source, summary.computed)
+  keys = summary.group_by.map(name => scope.column(name))
   asked = summary.totals.map(total => Cell {
     name: total.name,
-    upkeep: choose_upkeep(source, total.aggregate),
+    upkeep: choose_upkeep(scope, total.aggregate),
     is_hidden: false,
   })
 
@@ -93,35 +97,36 @@ pub fn Plan.new(summary: Summary) -> Plan fails Problem {
       == (summary.group_by + summary.totals.map(total => total.name))[summary.group_by.size + at]
   }
 
-  proof hidden_names_keep_apart(cells, asked, hidden_prefix, source)
+  proof hidden_names_keep_apart(cells, asked, hidden_prefix, scope)
   Plan {
     name: summary.name,
-    source,
-    filter: if summary.filter is some(condition) { filter.compile(source, condition) } else { [] },
+    source: summary.source,
+    scope,
+    filter: if summary.filter is some(condition) { filter.compile(scope, condition) } else { [] },
     keys,
     cells,
     hidden_prefix,
   }
 }
 
-fn choose_upkeep(source: Source, aggregate: Aggregate) -> Upkeep fails Problem {
-  claim succeeds == can_total(source, aggregate)
+fn choose_upkeep(scope: Scope, aggregate: Aggregate) -> Upkeep fails Problem {
+  claim succeeds == can_total(scope.known(), aggregate)
   claim if succeeds { keeps(result, aggregate) }
-  claim if succeeds and result.column() is some(column) { source.columns.has(column) }
+  claim if succeeds and result.column() is some(column) { scope.has(column) }
 
   match aggregate {
     :count_rows => :row_count
-    :count(name) => :value_count(source.column(name))
+    :count(name) => :value_count(scope.column(name))
     :sum(name) => {
-      column = source.column(name)
+      column = scope.column(name)
       match column.kind {
         :integer => :integer_sum(column)
         :real => :real_sum(column)
         :text | :text_no_case | :blob => fail :cannot_sum(name)
       }
     }
-    :min(name) => :extreme(:smallest, source.column(name))
-    :max(name) => :extreme(:largest, source.column(name))
+    :min(name) => :extreme(:smallest, scope.column(name))
+    :max(name) => :extreme(:largest, scope.column(name))
   }
 }
 
@@ -189,13 +194,23 @@ pub fn Plan.count_of(self, column: Column) -> Cell {
     else panic("every sum of a nullable column has a count")
 }
 
-// The source's columns whose values the summary is worked out from.
+// The columns and computed values that the summary groups by, totals or filters on.
 pub fn Plan.read_columns(self) -> List<Column> {
   claim every column: Column { result.has(column) == @reads(column) }
 
   var columns = List<Column>()
   totaled = @cells.filter_map(cell => cell.upkeep.column())
   for column in @keys + totaled + @filter.filter_map(piece => piece.read_column()) {
+    columns.push_unique(column)
+  }
+
+  columns
+}
+
+// The source's columns that the summary is worked out from.
+pub fn Plan.inputs(self) -> List<Column> {
+  var columns = List<Column>()
+  for column in @read_columns().flat_map(used => @scope.entry_of(used).term.inputs) {
     columns.push_unique(column)
   }
 
@@ -278,7 +293,7 @@ spec fn are_named_apart(cells: [Cell]) -> Bool {
   }
 }
 
-proof fn hidden_names_keep_apart(cells: [Cell], asked: [Cell], prefix: Str, source: Source) {
+proof fn hidden_names_keep_apart(cells: [Cell], asked: [Cell], prefix: Str, scope: Scope) {
   require extends(cells, asked), has_no_spare_counts(cells), are_named_apart(asked)
   require every cell in cells {
     if cell.is_hidden { has_hidden_name(cell, prefix) }
@@ -286,9 +301,9 @@ proof fn hidden_names_keep_apart(cells: [Cell], asked: [Cell], prefix: Str, sour
 
   require every byte in prefix.bytes { byte == '_' }
   require every cell in asked { not prefix.bytes.is_prefix_of(cell.name.bytes) }
-  require are_usable(source.columns.map(column => column.name))
+  require are_usable(scope.entries.map(entry => entry.column.name))
   require every cell in cells {
-    if cell.upkeep is :value_count(column) { source.columns.has(column) }
+    if cell.upkeep is :value_count(column) { scope.has(column) }
   }
 
   claim are_named_apart(cells)
@@ -302,7 +317,7 @@ proof fn hidden_names_keep_apart(cells: [Cell], asked: [Cell], prefix: Str, sour
     }
 
     // Two hidden names count different things.
-    if earlier >= asked.size { differs_from_hidden(cell, cells[earlier], prefix, source) }
+    if earlier >= asked.size { differs_from_hidden(cell, cells[earlier], prefix, scope) }
   }
 }
 
@@ -312,12 +327,10 @@ proof fn differs_from_asked(hidden: Cell, name: Str, prefix: Str) {
   claim not are_confused(name, hidden.name)
 }
 
-proof fn differs_from_hidden(a: Cell, b: Cell, prefix: Str, source: Source) {
+proof fn differs_from_hidden(a: Cell, b: Cell, prefix: Str, scope: Scope) {
   require has_hidden_name(a, prefix), has_hidden_name(b, prefix), a.upkeep != b.upkeep
-  require are_usable(source.columns.map(column => column.name))
-  require a.upkeep is :row_count
-    or (a.upkeep is :value_count(column) and source.columns.has(column))
-  require b.upkeep is :row_count
-    or (b.upkeep is :value_count(column) and source.columns.has(column))
+  require are_usable(scope.entries.map(entry => entry.column.name))
+  require a.upkeep is :row_count or (a.upkeep is :value_count(column) and scope.has(column))
+  require b.upkeep is :row_count or (b.upkeep is :value_count(column) and scope.has(column))
   claim not are_confused(b.name, a.name)
 }

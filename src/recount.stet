@@ -108,14 +108,14 @@ pub fn check(plan: Plan) -> Text {
 }
 
 fn select_totals(plan: Plan, leading: [Text], cells: [Cell]) -> Text {
-  keys = plan.keys.map(key => Row.source.value(key))
+  keys = plan.keys.map(key => Row.source.value(plan, key))
   totals = cells.map(cell => aggregate(plan, cell.upkeep))
 
   // With no GROUP BY at all, an empty source would still give a row.
   groups = if plan.keys.is_empty() {
     "NULL"
   } else {
-    plan.keys.map(key => Row.source.collated(key)).join(", ")
+    plan.keys.map(key => Row.source.collated(plan, key)).join(", ")
   }
 
   rows = from_source(plan, :source) + where_all(passes_filter(plan, :source), "\n")
@@ -125,12 +125,12 @@ fn select_totals(plan: Plan, leading: [Text], cells: [Cell]) -> Text {
 fn aggregate(plan: Plan, upkeep: Upkeep) -> Text {
   match upkeep {
     :row_count => "count(*)"
-    :value_count(column) => "count({Row.source.value(column)})"
+    :value_count(column) => "count({Row.source.value(plan, column)})"
     :integer_sum(column) => {
-      sum = "sum({Row.source.value(column)})"
-      "CASE WHEN min({Row.source.is_summable(column)}) THEN {sum} ELSE 'not all integers' END"
+      sum = "sum({Row.source.value(plan, column)})"
+      "CASE WHEN min({Row.source.is_summable(plan, column)}) THEN {sum} ELSE 'not all integers' END"
     }
-    :extreme(extreme, column) => "{extreme.function}({Row.source.collated(column)})"
+    :extreme(extreme, column) => "{extreme.function}({Row.source.collated(plan, column)})"
     :real_sum(column) => "({ordered_sum(plan, column, :source)})"
   }
 }

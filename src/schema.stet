@@ -5,7 +5,7 @@ import ./plan { Cell, Plan }
 import ./quote
 import ./terms {
   group_index_name, key_names, listed, passes_filter, unqualified, unsummable_message,
-  value_index_name, where_all,
+  value_index_name, varying_keys, where_all,
 }
 
 pub fn create_table(plan: Plan) -> Text {
@@ -54,8 +54,10 @@ fn looked_at_columns(plan: Plan) -> List<Column> {
 
 // Without this, each fresh look would read the whole source table.
 fn value_index(plan: Plan, column: Column) -> Text {
-  sorted_by = (plan.keys + [column]).map(unqualified)
-  conditions = ["{quote.name(column.name)} IS NOT NULL"] + passes_filter(plan, none)
+  sorted_by = (varying_keys(plan) + [column]).map(sorted => unqualified(plan, sorted))
+  is_computed = plan.scope.entry_of(column).is_computed
+  value = if is_computed { unqualified(plan, column) } else { quote.name(column.name) }
+  conditions = ["{value} IS NOT NULL"] + passes_filter(plan, none)
   """
     CREATE INDEX {value_index_name(plan, column)}
     ON {quote.name(plan.source.name)} ({sorted_by.join(", ")}){where_all(conditions, "\n")}

@@ -1,47 +1,87 @@
 // What makes a description sound, for the claims about which ones are accepted. This is written
 // apart from the code that checks a description, so that a slip there can't change it.
 
-import ./description { Aggregate, Condition, Kind, Source, Summary, Value }
+import ./description { Aggregate, Computed, Condition, Expression, Kind, Source, Summary, Value }
+
+// What can be told of a column or a computed value from its description.
+pub spec data Known { name: Text, kind: Kind }
 
 pub spec fn is_sound(summary: Summary) -> Bool {
+  known = known_from(summary.source, summary.computed)
   summary.has_usable_names()
-    and (every name in summary.group_by { kind_of(summary.source, name) is not none })
-    and (every total in summary.totals { can_total(summary.source, total.aggregate) })
-    and if summary.filter is some(condition) { can_test(summary.source, condition, 1000) }
+    and can_compute_all(summary.source, summary.computed)
+    and (every name in summary.group_by { kind_of(known, name) is not none })
+    and (every total in summary.totals { can_total(known, total.aggregate) })
+    and if summary.filter is some(condition) { can_test(known, condition, 1000) }
+}
+
+pub spec fn known_from(source: Source, values: [Computed]) -> [Known] {
+  last = values.last()
+    else return source.columns.map(column => Known { name: column.name, kind: column.kind })
+
+  earlier = known_from(source, values[..values.size - 1])
+  earlier + [Known { name: last.name, kind: kind_given(earlier, last.expression) }]
+}
+
+// Whether each value means something, given the source's columns and the values before it.
+pub spec fn can_compute_all(source: Source, values: [Computed]) -> Bool {
+  every at, value in values {
+    can_compute(known_from(source, values[..at]), value.expression)
+  }
+}
+
+pub spec fn can_compute(known: [Known], expression: Expression) -> Bool {
+  match expression {
+    :column(name) => kind_of(known, name) is not none
+    :constant(value) => suits(value, kind_given(known, expression))
+  }
+}
+
+// This only matters for an expression that means something.
+pub spec fn kind_given(known: [Known], expression: Expression) -> Kind {
+  match expression {
+    :column(name) => kind_of(known, name) else :blob
+    :constant(:integer(_)) => :integer
+    :constant(:real(_)) => :real
+    :constant(:text(_)) => :text
+    :constant(:blob(_)) => :blob
+  }
 }
 
 // Whether each column that a generated one is made from is described too.
 pub spec fn describes_all_inputs(source: Source) -> Bool {
   every column in source.columns {
     if column.origin is :generated(inputs) {
-      every name in inputs { kind_of(source, name) is not none }
+      every name in inputs {
+        any input in source.columns { input.name == name }
+      }
     }
   }
 }
 
-pub spec fn can_total(source: Source, aggregate: Aggregate) -> Bool {
+pub spec fn can_total(known: [Known], aggregate: Aggregate) -> Bool {
   match aggregate {
     :count_rows => true
-    :count(name) | :min(name) | :max(name) => kind_of(source, name) is not none
-    :sum(name) => kind_of(source, name) is some(kind) and is_number(kind)
+    :count(name) | :min(name) | :max(name) => kind_of(known, name) is not none
+    :sum(name) => kind_of(known, name) is some(kind) and is_number(kind)
   }
 }
 
 // Whether the condition means something, and is nested no more than `levels` deep.
-pub spec fn can_test(source: Source, condition: Condition, levels: Int) -> Bool {
+pub spec fn can_test(known: [Known], condition: Condition, levels: Int) -> Bool {
   decreases max(levels, 0)
 
   levels > 0 and match condition {
-    :compare(name, _, value) => kind_of(source, name) is some(kind) and suits(value, kind)
-    :compare_columns(left, _, right) => kind_of(source, left) is some(a)
-      and kind_of(source, right) is some(b)
+    :compare(name, _, value) => kind_of(known, name) is some(kind) and suits(value, kind)
+    :compare_columns(left, _, right) => kind_of(known, left) is some(a)
+      and kind_of(known, right) is some(b)
       and is_number(a) == is_number(b)
       and is_text(a) == is_text(b)
-    :is_one_of(name, values) => kind_of(source, name) is some(kind)
+    :is_one_of(name, values) => kind_of(known, name) is some(kind)
       and every value in values { suits(value, kind) }
-    :is_null(name) => kind_of(source, name) is not none
-    :negated(inner) => can_test(source, inner, levels - 1)
-    :all_of(parts) | :any_of(parts) => every part in parts { can_test(source, part, levels - 1) }
+    :is_null(name) => kind_of(known, name) is not none
+    :negated(inner) => can_test(known, inner, levels - 1)
+    :all_of(parts) | :any_of(parts) => every part in parts { can_test(known, part, levels - 1) }
   }
 }
 
@@ -54,8 +94,8 @@ pub spec fn suits(value: Value, kind: Kind) -> Bool {
   }
 }
 
-spec fn kind_of(source: Source, name: Str) -> Kind? {
-  source.columns.first_where(column => column.name == name)?.kind
+spec fn kind_of(known: [Known], name: Str) -> Kind? {
+  known.first_where(named => named.name == name)?.kind
 }
 
 spec fn is_number(kind: Kind) -> Bool { kind is :integer | :real }

@@ -2,6 +2,7 @@
 
 import ./description { Column }
 import ./extreme { Extreme }
+import ./formula
 import ./plan { Plan }
 import ./quote
 
@@ -19,14 +20,30 @@ pub table Row | alias: Str | prefix: Str {
 // The row is always named, since SQLite reads a bare "name" as a string if no column has it.
 pub fn Row.field(self, name: Str) -> Text { "{@alias}.{quote.name("{@prefix}{name}")}" }
 
-pub fn Row.value(self, column: Column) -> Text { @field(column.name) }
+// A difference holds its group's keys already worked out.
+pub fn Row.value(self, plan: Plan, column: Column) -> Text {
+  entry = plan.scope.entry_of(column)
+  if not entry.is_computed or self == :difference { return @field(column.name) }
+  formula.standalone(plan.scope, entry.term, "{@alias}.")
+}
 
 // The value, for comparing, sorting or grouping.
-pub fn Row.collated(self, column: Column) -> Text { "{@value(column)}{column.kind.collation}" }
+pub fn Row.collated(self, plan: Plan, column: Column) -> Text {
+  collated(plan, column, "{@alias}.")
+}
+
+// The same, in the form that an index needs.
+pub fn unqualified(plan: Plan, column: Column) -> Text { collated(plan, column, "") }
+
+fn collated(plan: Plan, column: Column, row: Str) -> Text {
+  entry = plan.scope.entry_of(column)
+  if entry.is_computed { return formula.standalone(plan.scope, entry.term, row) }
+  "{row}{quote.name(column.name)}{column.kind.collation}"
+}
 
 // Outside a STRICT table, SQLite lets an INTEGER column hold anything.
-pub fn Row.is_summable(self, column: Column) -> Text {
-  "typeof({@value(column)}) {if column.is_nullable { "IN ('integer', 'null')" } else { "= 'integer'" }}"
+pub fn Row.is_summable(self, plan: Plan, column: Column) -> Text {
+  "typeof({@value(plan, column)}) {if column.is_nullable { "IN ('integer', 'null')" } else { "= 'integer'" }}"
 }
 
 pub fn unsummable_message(plan: Plan, column: Column) -> Text {
@@ -37,20 +54,13 @@ pub fn unsummable_message(plan: Plan, column: Column) -> Text {
 // form that an index needs.
 pub fn passes_filter(plan: Plan, row: Row?) -> List<Text> {
   if plan.filter.is_empty() { return [] }
-  var sql = ""
-  for piece in plan.filter {
-    sql.add(match piece {
-      :sql(text) => text
-      // The + stops SQLite from converting what a table's column is compared with. It never does
-      // that for NEW and OLD, so the triggers and the fill could disagree about a row.
-      :column(column) => "+{row.map(named => named.collated(column)) else unqualified(column)}"
-    })
-  }
-
-  [sql]
+  [formula.condition(plan.scope, plan.filter, row.map(named => "{named.alias}.") else "")]
 }
 
-pub fn unqualified(column: Column) -> Text { "{quote.name(column.name)}{column.kind.collation}" }
+// The keys that tell one row's group from another's. An index can't be searched by a constant.
+pub fn varying_keys(plan: Plan) -> List<Column> {
+  plan.keys.filter(key => not plan.scope.entry_of(key).term.inputs.is_empty())
+}
 
 pub fn from_source(plan: Plan, row: Row) -> Text {
   "FROM {quote.name(plan.source.name)} AS {row.alias}"
@@ -60,14 +70,15 @@ pub fn from_source(plan: Plan, row: Row) -> Text {
 // index, since old statistics can make another look cheaper. So the conditions have to match that
 // index's in schema.stet, or SQLite refuses the statement.
 fn group_values(plan: Plan, column: Column, row: Row, order: Str) -> Text {
-  value = Row.member.value(column)
-  conditions = plan.keys.map(key => "{Row.member.collated(key)} IS {row.value(key)}")
+  value = Row.member.value(plan, column)
+  conditions = varying_keys(plan)
+      .map(key => "{Row.member.collated(plan, key)} IS {row.value(plan, key)}")
     + ["{value} IS NOT NULL"]
     + passes_filter(plan, :member)
   """
     SELECT {value} AS value {from_source(plan, :member)}
           INDEXED BY {value_index_name(plan, column)}{where_all(conditions, "\n      ")}
-          ORDER BY {Row.member.collated(column)} {order}
+          ORDER BY {Row.member.collated(plan, column)} {order}
     """
 }
 

@@ -28,7 +28,7 @@ pub fn create_triggers(plan: Plan) -> List<Text> fails Problem {
   ]
 
   // If the summary is only a count of all the rows, no update can change it.
-  watched = watch.names_that_set(plan.source, plan.read_columns())
+  watched = watch.names_that_set(plan.source, plan.inputs())
   if not watched.is_empty() {
     event = "UPDATE OF {watched.map(name => quote.name(name)).join(", ")}"
     triggers.push(trigger(plan, "update", event, [:removing, :adding], has_changed(plan)))
@@ -74,10 +74,12 @@ fn has_changed(plan: Plan) -> Text {
 // All that the steps can tell about a row. A change of case counts even in a text_no_case column,
 // since the filter may compare that with a column that minds case.
 fn compared_terms(plan: Plan, row: Row) -> List<Text> {
-  var compared = plan.read_columns().map(column => "{row.value(column)} COLLATE BINARY")
+  var compared = plan.read_columns().map(column => "{row.value(plan, column)} COLLATE BINARY")
   for cell in plan.cells {
     // SQLite finds 5.0 equal to 5, but only one of them can be summed.
-    if cell.upkeep is :integer_sum(column) { compared.push_unique("typeof({row.value(column)})") }
+    if cell.upkeep is :integer_sum(column) {
+      compared.push_unique("typeof({row.value(plan, column)})")
+    }
   }
 
   compared
@@ -86,14 +88,14 @@ fn compared_terms(plan: Plan, row: Row) -> List<Text> {
 fn adjusted(plan: Plan, cell: Cell, direction: Direction) -> Text {
   match cell.upkeep {
     :row_count => "{quote.name(cell.name)} {direction.sign} 1"
-    :value_count(column) => new_count(cell, column, direction)
+    :value_count(column) => new_count(plan, cell, column, direction)
     :integer_sum(column) => {
-      sum = exact_sum(plan, cell, column, direction.row, new_sum(cell, column, direction))
-      group.sum_or_null(plan, column, sum, count => new_count(count, column, direction))
+      sum = exact_sum(plan, cell, column, direction.row, new_sum(plan, cell, column, direction))
+      group.sum_or_null(plan, column, sum, count => new_count(plan, count, column, direction))
     }
     :extreme(extreme, column) => new_extreme(plan, cell, extreme, column, direction)
     :real_sum(column) => {
-      has_value = "{direction.row.value(column)} IS NOT NULL"
+      has_value = "{direction.row.value(plan, column)} IS NOT NULL"
       fresh_look(cell, has_value, ordered_sum(plan, column, direction.row))
     }
   }
@@ -103,8 +105,8 @@ fn first_value(plan: Plan, cell: Cell, direction: Direction) -> Text {
   (row, sign) = (direction.row, direction.sign)
   match cell.upkeep {
     :row_count => "0 {sign} 1"
-    :value_count(column) => "0 {sign} ({row.value(column)} IS NOT NULL)"
-    :integer_sum(column) => exact_sum(plan, cell, column, row, "0 {sign} {row.value(column)}")
+    :value_count(column) => "0 {sign} ({row.value(plan, column)} IS NOT NULL)"
+    :integer_sum(column) => exact_sum(plan, cell, column, row, "0 {sign} {row.value(plan, column)}")
     :extreme(extreme, column) => "({extreme_value(plan, extreme, column, row)})"
     :real_sum(column) => "({ordered_sum(plan, column, row)})"
   }
@@ -114,7 +116,7 @@ fn first_value(plan: Plan, cell: Cell, direction: Direction) -> Text {
 // can't be left to catch that, since under INSERT OR IGNORE it would skip the adjustment and keep
 // the row.
 fn exact_sum(plan: Plan, cell: Cell, column: Column, row: Row, sum: Str) -> Text {
-  unsummable = refusal("NOT {row.is_summable(column)}", unsummable_message(plan, column))
+  unsummable = refusal("NOT {row.is_summable(plan, column)}", unsummable_message(plan, column))
   overflow = refusal("typeof({sum}) = 'real'", "integer overflow in {plan.name}.{cell.name}")
   "CASE\n{unsummable}{overflow}    ELSE {sum} END"
 }
@@ -131,7 +133,7 @@ fn new_extreme(
     :removing => extreme.stale_on_removing()
   }
 
-  is_stale = "{direction.row.collated(column)} {comparison.operator} {quote.name(cell.name)}"
+  is_stale = "{direction.row.collated(plan, column)} {comparison.operator} {quote.name(cell.name)}"
   fresh_look(cell, is_stale, extreme_value(plan, extreme, column, direction.row))
 }
 
@@ -141,10 +143,10 @@ fn fresh_look(cell: Cell, is_stale: Str, query: Str) -> Text {
   "CASE WHEN {stored} IS NULL OR {is_stale} THEN (\n      {query}\n    ) ELSE {stored} END"
 }
 
-fn new_count(cell: Cell, column: Column, direction: Direction) -> Text {
-  "{quote.name(cell.name)} {direction.sign} ({direction.row.value(column)} IS NOT NULL)"
+fn new_count(plan: Plan, cell: Cell, column: Column, direction: Direction) -> Text {
+  "{quote.name(cell.name)} {direction.sign} ({direction.row.value(plan, column)} IS NOT NULL)"
 }
 
-fn new_sum(cell: Cell, column: Column, direction: Direction) -> Text {
-  "ifnull({quote.name(cell.name)}, 0) {direction.sign} ifnull({direction.row.value(column)}, 0)"
+fn new_sum(plan: Plan, cell: Cell, column: Column, direction: Direction) -> Text {
+  "ifnull({quote.name(cell.name)}, 0) {direction.sign} ifnull({direction.row.value(plan, column)}, 0)"
 }

@@ -1,0 +1,45 @@
+// Writes a computed value out in full as SQL, wherever it's used. It has no subqueries and raises
+// no errors, so an index can hold it. Each `row` is what goes before a column's name, such as
+// "NEW.".
+
+import ./filter { Piece }
+import ./quote
+import ./scope { Formula, Scope, Term }
+
+// The value in a form that SQLite groups, sorts and indexes just as it does a column.
+//
+// The coalesce changes no value. Without it, SQLite would take a constant for a column's number or
+// name, and wouldn't search an index by a value that it had simplified to one. The collation is
+// always given, or the value would take on one from inside it, and not match its index.
+pub fn standalone(scope: Scope, term: Term, row: Str) -> Text {
+  null = if term.inputs.first() is some(input) {
+    "{row}{quote.name(input.name)} + NULL"
+  } else {
+    "NULL"
+  }
+
+  collation = if term.kind == :text_no_case { "NOCASE" } else { "BINARY" }
+  "coalesce({sql(scope, term.formula, row)}, {null}) COLLATE {collation}"
+}
+
+pub fn condition(scope: Scope, pieces: [Piece], row: Str) -> Text {
+  var written = ""
+  for piece in pieces {
+    written.add(match piece {
+      :sql(text) => text
+      // The + stops SQLite from converting what a table's column is compared with. It never does
+      // that for NEW and OLD, so the triggers and the fill could disagree about a row.
+      :column(column) =>
+        "+{sql(scope, scope.entry_of(column).term.formula, row)}{column.kind.collation}"
+    })
+  }
+
+  written
+}
+
+fn sql(_scope: Scope, formula: Formula, row: Str) -> Text {
+  match formula {
+    :column(column) => "{row}{quote.name(column.name)}"
+    :constant(value) => filter.constant(value)
+  }
+}

@@ -1,0 +1,52 @@
+// What each name in a description stands for: a column of the source, or a computed value.
+
+import ./description { Column, Kind, Problem, Source, Value }
+import ./soundness { Known }
+
+// An expression that has been checked, with each earlier value that it uses put in its place.
+pub type Formula = column(Column) | constant(Value)
+
+pub data Term {
+  formula: Formula,
+  kind: Kind,
+  // The source's columns that it reads.
+  inputs: List<Column>,
+}
+
+// A computed value is given a Column too, so that it can be planned for like any other.
+pub data Entry { column: Column, term: Term, is_computed: Bool }
+
+pub data Scope { entries: List<Entry> }
+
+pub fn Scope.new(source: Source) -> Scope {
+  Scope {
+    entries: source.columns.map(column => Entry {
+      column,
+      term: Term { formula: :column(column), kind: column.kind, inputs: [column] },
+      is_computed: false,
+    }),
+  }
+}
+
+pub fn Scope.find(self, name: Str) -> read Entry? {
+  @entries.first_where(entry => entry.column.name == name)
+}
+
+pub fn Scope.column(self, name: Str) -> Column fails Problem {
+  entry = @find(name) else fail :unknown_column(name)
+  entry.column
+}
+
+pub fn Scope.entry_of(self, column: Column) -> read Entry {
+  @find(column.name) else panic("a plan's columns all come from its scope")
+}
+
+// The claims about a scope are written in these terms.
+
+pub spec fn Scope.has(self, column: Column) -> Bool {
+  any entry in @entries { entry.column == column }
+}
+
+pub spec fn Scope.known(self) -> [Known] {
+  @entries.map(entry => Known { name: entry.column.name, kind: entry.column.kind })
+}
