@@ -21,6 +21,7 @@ pub type Condition = description.Condition
 pub type Expression = description.Expression
 pub type Flaw = description.Flaw
 pub type Kind = description.Kind
+pub type Operator = description.Operator
 pub type Origin = description.Origin
 pub type Problem = description.Problem
 pub type Source = description.Source

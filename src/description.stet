@@ -51,11 +51,21 @@ pub type Condition =
   | all_of(List<Condition>)
   | any_of(List<Condition>)
 
+pub table Operator | symbol: Str {
+  plus             | "+"
+  minus            | "-"
+  times            | "*"
+  divided_by       | "/"
+}
+
 // How a value is worked out from one row.
 pub type Expression =
   // A column of the source, or an earlier computed value.
   | column(Text)
   | constant(Value)
+  // Two integers give an integer, whose quotient rounds toward zero, and any other two numbers give
+  // a real. A NULL, or a divisor of zero, gives NULL.
+  | arithmetic(Expression, Operator, Expression)
 
 // Its name can be used wherever a column's can.
 pub data Computed { name: Text, expression: Expression }
@@ -89,6 +99,8 @@ pub type Flaw =
   // This is also what a use of the value itself, or of a later one, is called.
   | unknown_name(Text)
   | unusable_constant
+  | not_a_number
+  | too_large
 
 Problem is Shown {
   fn text(self) -> Text {
@@ -110,6 +122,8 @@ Flaw is Shown {
     match self {
       :unknown_name(name) => "uses \"{name}\", which is no column or earlier computed value"
       :unusable_constant => "has a NaN, or text that holds a NUL"
+      :not_a_number => "does arithmetic on text or a blob"
+      :too_large => "takes more than 1000 operations, with the values that it uses written out"
     }
   }
 }

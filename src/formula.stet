@@ -37,9 +37,14 @@ pub fn condition(scope: Scope, pieces: [Piece], row: Str) -> Text {
   written
 }
 
-fn sql(_scope: Scope, formula: Formula, row: Str) -> Text {
+fn sql(scope: Scope, formula: Formula, row: Str) -> Text {
   match formula {
     :column(column) => "{row}{quote.name(column.name)}"
     :constant(value) => filter.constant(value)
+    :arithmetic(kind, left, operator, right) => {
+      // A DECIMAL column stores 5.0 as an integer, which SQLite would divide as one.
+      as_real = if kind == :real { " * 1.0" } else { "" }
+      "({sql(scope, left, row)}{as_real} {operator.symbol} {sql(scope, right, row)})"
+    }
   }
 }

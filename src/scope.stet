@@ -1,16 +1,22 @@
 // What each name in a description stands for: a column of the source, or a computed value.
 
-import ./description { Column, Kind, Problem, Source, Value }
+import ./description { Column, Kind, Operator, Problem, Source, Value }
 import ./soundness { Known }
 
 // An expression that has been checked, with each earlier value that it uses put in its place.
-pub type Formula = column(Column) | constant(Value)
+pub type Formula =
+  | column(Column)
+  | constant(Value)
+  // The Kind is what it gives.
+  | arithmetic(Kind, Formula, Operator, Formula)
 
 pub data Term {
   formula: Formula,
   kind: Kind,
   // The source's columns that it reads.
   inputs: List<Column>,
+  // How large it is, once it's written out in full.
+  operations: Int = 0,
 }
 
 // A computed value is given a Column too, so that it can be planned for like any other.
@@ -48,5 +54,9 @@ pub spec fn Scope.has(self, column: Column) -> Bool {
 }
 
 pub spec fn Scope.known(self) -> [Known] {
-  @entries.map(entry => Known { name: entry.column.name, kind: entry.column.kind })
+  @entries.map(entry => Known {
+    name: entry.column.name,
+    kind: entry.column.kind,
+    operations: entry.term.operations,
+  })
 }

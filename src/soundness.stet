@@ -4,7 +4,7 @@
 import ./description { Aggregate, Computed, Condition, Expression, Kind, Source, Summary, Value }
 
 // What can be told of a column or a computed value from its description.
-pub spec data Known { name: Text, kind: Kind }
+pub spec data Known { name: Text, kind: Kind, operations: Int }
 
 pub spec fn is_sound(summary: Summary) -> Bool {
   known = known_from(summary.source, summary.computed)
@@ -16,17 +16,27 @@ pub spec fn is_sound(summary: Summary) -> Bool {
 }
 
 pub spec fn known_from(source: Source, values: [Computed]) -> [Known] {
-  last = values.last()
-    else return source.columns.map(column => Known { name: column.name, kind: column.kind })
+  last = values.last() else return source.columns.map(column => Known {
+    name: column.name,
+    kind: column.kind,
+    operations: 0,
+  })
 
   earlier = known_from(source, values[..values.size - 1])
-  earlier + [Known { name: last.name, kind: kind_given(earlier, last.expression) }]
+  earlier + [
+    Known {
+      name: last.name,
+      kind: kind_given(earlier, last.expression),
+      operations: operations_in(earlier, last.expression),
+    },
+  ]
 }
 
 // Whether each value means something, given the source's columns and the values before it.
 pub spec fn can_compute_all(source: Source, values: [Computed]) -> Bool {
   every at, value in values {
-    can_compute(known_from(source, values[..at]), value.expression)
+    earlier = known_from(source, values[..at])
+    can_compute(earlier, value.expression) and operations_in(earlier, value.expression) <= 1000
   }
 }
 
@@ -34,6 +44,10 @@ pub spec fn can_compute(known: [Known], expression: Expression) -> Bool {
   match expression {
     :column(name) => kind_of(known, name) is not none
     :constant(value) => suits(value, kind_given(known, expression))
+    :arithmetic(left, _, right) => can_compute(known, left)
+      and can_compute(known, right)
+      and is_number(kind_given(known, left))
+      and is_number(kind_given(known, right))
   }
 }
 
@@ -45,6 +59,21 @@ pub spec fn kind_given(known: [Known], expression: Expression) -> Kind {
     :constant(:real(_)) => :real
     :constant(:text(_)) => :text
     :constant(:blob(_)) => :blob
+    :arithmetic(left, _, right) => if kind_given(known, left) is :integer
+        and kind_given(known, right) is :integer {
+      :integer
+    } else {
+      :real
+    }
+  }
+}
+
+// An earlier value's operations count each time that it's used.
+pub spec fn operations_in(known: [Known], expression: Expression) -> Int {
+  match expression {
+    :column(name) => operations_of(known, name)
+    :constant(_) => 0
+    :arithmetic(left, _, right) => 1 + operations_in(known, left) + operations_in(known, right)
   }
 }
 
@@ -96,6 +125,10 @@ pub spec fn suits(value: Value, kind: Kind) -> Bool {
 
 spec fn kind_of(known: [Known], name: Str) -> Kind? {
   known.first_where(named => named.name == name)?.kind
+}
+
+spec fn operations_of(known: [Known], name: Str) -> Int {
+  known.first_where(named => named.name == name)?.operations else 0
 }
 
 spec fn is_number(kind: Kind) -> Bool { kind is :integer | :real }

@@ -38,6 +38,10 @@ pub fn summary_with(
   }
 }
 
+pub const cents = Expression.arithmetic(:column("price"), :times, :column("quantity"))
+
+pub fn real(number: F64) -> Expression { :constant(:real(number)) }
+
 pub fn integer(number: Int) -> Expression { :constant(:integer(number)) }
 
 pub fn text(value: Str) -> Expression { :constant(:text(value)) }
