@@ -37,7 +37,7 @@ pub fn condition(scope: Scope, pieces: [Piece], row: Str) -> Text {
   written
 }
 
-fn sql(scope: Scope, formula: Formula, row: Str) -> Text {
+pub fn sql(scope: Scope, formula: Formula, row: Str) -> Text {
   match formula {
     :column(column) => "{row}{quote.name(column.name)}"
     :constant(value) => filter.constant(value)

@@ -1,6 +1,7 @@
 // Statements that work out every total from scratch.
 
 import ./each_row
+import ./fault
 import ./group
 import ./plan { Cell, Plan, Upkeep }
 import ./quote
@@ -26,7 +27,9 @@ pub fn fill(plan: Plan) -> List<Text> {
     LIMIT iif({has_triggers}, 0, -1)
     """
 
-  ["DELETE FROM {summary}", insert] + add_differences(plan, limit: "iif({has_triggers}, -1, 0)")
+  fault.refuse_fill(plan)
+    + ["DELETE FROM {summary}", insert]
+    + add_differences(plan, limit: "iif({has_triggers}, -1, 0)")
 }
 
 // A trigger on the summary may write to the source, and so open or change any group before the fill
@@ -94,7 +97,7 @@ pub fn check(plan: Plan) -> Text {
     shown.push("{numbered} AS {name}")
   }
 
-  """
+  differing = """
     SELECT CASE WHEN sum({balance}) > 0 THEN 'stored' ELSE 'expected' END AS {quote.name("{plan.hidden_prefix}side")},
       {shown.join(", ")}
     FROM (
@@ -105,6 +108,8 @@ pub fn check(plan: Plan) -> Text {
     GROUP BY {compared.join(", ")}
     HAVING sum({balance}) <> 0
     """
+
+  ([differing] + fault.report(plan)).join("\nUNION ALL\n")
 }
 
 fn select_totals(plan: Plan, leading: [Text], cells: [Cell]) -> Text {

@@ -7,6 +7,7 @@
 
 import ./description { Column, Problem }
 import ./extreme { Extreme }
+import ./fault
 import ./group
 import ./plan { Cell, Plan }
 import ./quote
@@ -43,7 +44,7 @@ pub fn drop_triggers(plan: Plan) -> List<Text> {
 
 // Groups are closed last, so that a group's only row can be updated without the group vanishing.
 fn trigger(plan: Plan, role: Str, event: Str, directions: [Direction], when: Str? = none) -> Text {
-  var steps = List<Text>()
+  var steps = if directions.has(:adding) { fault.refuse_write(plan) } else { [] }
   for direction in directions {
     steps += group.adjust_or_open(
       plan,
@@ -64,11 +65,12 @@ fn trigger(plan: Plan, role: Str, event: Str, directions: [Direction], when: Str
   sql + trigger_body(steps)
 }
 
-// UPDATE OF also fires when a column is set to the value that it had.
+// UPDATE OF also fires when a column is set to the value that it had. A fault may leave a computed
+// value as it was, and still has to be refused.
 fn has_changed(plan: Plan) -> Text {
   before = compared_terms(plan, :before).join(", ")
   after = compared_terms(plan, :after).join(", ")
-  "({before})\n  IS NOT ({after})"
+  (["({before})\n  IS NOT ({after})"] + fault.is_refused(plan)).join("\n  OR ")
 }
 
 // All that the steps can tell about a row. A change of case counts even in a text_no_case column,
