@@ -1,7 +1,9 @@
 // Checks a caller's computed values, and finds out what each one gives and what it reads.
 
-import ./description { Column, Computed, Expression, Flaw, Kind, Operator, Problem, Source }
-import ./filter
+import ./description {
+  Column, Computed, Condition, Expression, Flaw, Kind, Operator, Problem, Source,
+}
+import ./filter { Piece }
 import ./scope { Entry, Formula, Scope, Term }
 
 // A value that uses the one before it twice is twice as long in SQL, so a few dozen of them would
@@ -33,10 +35,21 @@ fn term_of(scope: Scope, expression: Expression, allowed: Int) -> Term fails Fla
     }
     :constant(value) => {
       if not filter.is_usable(value) { fail :unusable_constant }
-      Term { formula: :constant(value), kind: filter.value_kind(value), inputs: [] }
+      Term {
+        formula: :constant(value),
+        kind: filter.value_kind(value),
+        fits_any_text: value is :text(_),
+        inputs: [],
+      }
     }
     :arithmetic(left, operator, right) =>
       arithmetic(term_of(scope, left, allowed - 1), operator, term_of(scope, right, allowed - 1))
+    :choice(condition, first, second) => choice(
+      scope,
+      pieces_of(scope, condition),
+      term_of(scope, first, allowed - 1),
+      if second is some(other) { term_of(scope, other, allowed - 1) } else { none },
+    )
   }
 
   if term.operations > allowed { fail :too_large }
@@ -59,6 +72,51 @@ table arithmetic_kind(left: Kind, right: Kind) -> Kind? {
   _                 | _                 => none
 }
 
+fn pieces_of(scope: Scope, condition: Condition) -> List<Piece> fails Flaw {
+  filter.compile(scope, condition) catch problem {
+    fail if problem is :unknown_column(name) {
+      Flaw.unknown_name(name)
+    } else {
+      Flaw.bad_condition(problem)
+    }
+  }
+}
+
+fn choice(scope: Scope, take condition: List<Piece>, take first: Term, take second: Term?) -> Term
+    fails Flaw {
+  var inputs = List<Column>(), operations = 1
+  for piece in condition {
+    :column(column) = piece else continue
+    tested = scope.entry_of(column).term
+    inputs = merged(inputs, tested.inputs)
+    operations += tested.operations
+  }
+
+  var kind = first.kind, fits_any_text = first.fits_any_text, otherwise: Formula? = none
+  inputs = merged(inputs, first.inputs)
+  operations += first.operations
+  if take second is some(other) {
+    kind = shared_kind(first, other) else fail :mixed_kinds
+    fits_any_text = fits_any_text and other.fits_any_text
+    inputs = merged(inputs, other.inputs)
+    operations += other.operations
+    otherwise = take other.formula
+  }
+
+  Term {
+    formula: :choice(condition, take first.formula, otherwise),
+    kind,
+    fits_any_text,
+    inputs,
+    operations,
+  }
+}
+
+fn shared_kind(a: Term, b: Term) -> Kind? {
+  if a.kind == b.kind or (a.kind == :text_no_case and b.fits_any_text) { return a.kind }
+  if b.kind == :text_no_case and a.fits_any_text { b.kind } else { none }
+}
+
 fn merged(first: [Column], second: [Column]) -> List<Column> {
   first + second.filter(column => not first.has(column))
 }
@@ -72,6 +130,8 @@ fn can_be_null(formula: Formula) -> Bool {
       or can_be_null(left)
       or can_be_null(right)
       or (operator == :divided_by and can_be_zero(right))
+    :choice(_, first, some(second)) => can_be_null(first) or can_be_null(second)
+    :choice(_, _, none) => true
   }
 }
 
@@ -79,6 +139,7 @@ fn can_be_null(formula: Formula) -> Bool {
 fn can_be_zero(formula: Formula) -> Bool {
   match formula {
     :arithmetic(_, left, :times, right) => can_be_zero(left) or can_be_zero(right)
+    :choice(_, first, some(second)) => can_be_zero(first) or can_be_zero(second)
     else => fixed_integer(formula) is none | some(0)
   }
 }

@@ -66,6 +66,9 @@ pub type Expression =
   // Two integers give an integer, whose quotient rounds toward zero, and any other two numbers give
   // a real. A NULL, or a divisor of zero, gives NULL.
   | arithmetic(Expression, Operator, Expression)
+  // The first value if the condition is true, and otherwise the second, or NULL if there's none.
+  // Both are of one kind, but a text constant fits either kind of text.
+  | choice(Condition, Expression, Expression?)
 
 // Its name can be used wherever a column's can.
 pub data Computed { name: Text, expression: Expression }
@@ -100,6 +103,9 @@ pub type Flaw =
   | unknown_name(Text)
   | unusable_constant
   | not_a_number
+  | mixed_kinds
+  // What a filter would be refused for, if it were the choice's condition.
+  | bad_condition(Problem)
   | too_large
 
 Problem is Shown {
@@ -123,6 +129,8 @@ Flaw is Shown {
       :unknown_name(name) => "uses \"{name}\", which is no column or earlier computed value"
       :unusable_constant => "has a NaN, or text that holds a NUL"
       :not_a_number => "does arithmetic on text or a blob"
+      :mixed_kinds => "chooses between values of different kinds"
+      :bad_condition(problem) => "has a condition that would be refused as a filter: {problem}"
       :too_large => "takes more than 1000 operations, with the values that it uses written out"
     }
   }

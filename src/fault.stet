@@ -64,6 +64,7 @@ fn case_of(branches: [Text]) -> Text { "CASE\n    {branches.join("\n    ")}\n  E
 
 // Conditions, of which one is true exactly if the formula has a fault. Every step is tested, since
 // a later NULL or a comparison would hide an earlier overflow.
+// allow(may-not-terminate): a condition only names earlier values, within the limit on size.
 fn faults(scope: Scope, tested: Formula, row: Str) -> List<Text> {
   match tested {
     :column(_) | :constant(_) => []
@@ -76,7 +77,28 @@ fn faults(scope: Scope, tested: Formula, row: Str) -> List<Text> {
 
       Set.of(found).keys()
     }
+    :choice(_, _, _) => {
+      branches = fault_branches(scope, tested, row)
+      if branches.is_empty() { [] } else { ["CASE {branches.join(" ")} END"] }
+    }
   }
+}
+
+// The same, as the branches of a CASE. A choice needs only its condition and the value that it
+// takes.
+fn fault_branches(scope: Scope, tested: Formula, row: Str) -> List<Text> {
+  :choice(pieces, first, second) =
+    tested else return faults(scope, tested, row).map(fault => "WHEN {fault} THEN 1")
+
+  named = pieces.filter_map(piece => piece.read_column())
+  of_condition = named.flat_map(column => faults(scope, scope.entry_of(column).term.formula, row))
+  branches = Set.of(of_condition).keys().map(fault => "WHEN {fault} THEN 1")
+  of_first = fault_branches(scope, first, row)
+  of_second = if second is some(other) { fault_branches(scope, other, row) } else { [] }
+  if of_first.is_empty() and of_second.is_empty() { return branches }
+
+  taken = if of_first.is_empty() { "0" } else { "CASE {of_first.join(" ")} END" }
+  branches + ["WHEN {formula.condition(scope, pieces, row)} THEN {taken}"] + of_second
 }
 
 fn is_inexact(scope: Scope, number: Formula, row: Str) -> List<Text> {

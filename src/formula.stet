@@ -22,6 +22,7 @@ pub fn standalone(scope: Scope, term: Term, row: Str) -> Text {
   "coalesce({sql(scope, term.formula, row)}, {null}) COLLATE {collation}"
 }
 
+// allow(may-not-terminate): a condition only names earlier values, within the limit on size.
 pub fn condition(scope: Scope, pieces: [Piece], row: Str) -> Text {
   var written = ""
   for piece in pieces {
@@ -46,5 +47,13 @@ pub fn sql(scope: Scope, formula: Formula, row: Str) -> Text {
       as_real = if kind == :real { " * 1.0" } else { "" }
       "({sql(scope, left, row)}{as_real} {operator.symbol} {sql(scope, right, row)})"
     }
+    :choice(_, _, _) => "CASE {branches(scope, formula, row)} END"
   }
+}
+
+// A choice whose second value is another choice stays one CASE, since SQLite can't nest very many.
+fn branches(scope: Scope, formula: Formula, row: Str) -> Text {
+  :choice(pieces, first, second) = formula else return "ELSE {sql(scope, formula, row)}"
+  branch = "WHEN {condition(scope, pieces, row)} THEN {sql(scope, first, row)}"
+  if second is some(other) { "{branch} {branches(scope, other, row)}" } else { branch }
 }

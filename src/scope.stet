@@ -1,6 +1,7 @@
 // What each name in a description stands for: a column of the source, or a computed value.
 
 import ./description { Column, Kind, Operator, Problem, Source, Value }
+import ./filter { Piece }
 import ./soundness { Known }
 
 // An expression that has been checked, with each earlier value that it uses put in its place.
@@ -9,10 +10,14 @@ pub type Formula =
   | constant(Value)
   // The Kind is what it gives.
   | arithmetic(Kind, Formula, Operator, Formula)
+  // The values that its condition names are left for the scope to look up.
+  | choice(List<Piece>, Formula, Formula?)
 
 pub data Term {
   formula: Formula,
   kind: Kind,
+  // Whether it can only give text constants, which fit either kind of text.
+  fits_any_text: Bool = false,
   // The source's columns that it reads.
   inputs: List<Column>,
   // How large it is, once it's written out in full.
@@ -57,6 +62,7 @@ pub spec fn Scope.known(self) -> [Known] {
   @entries.map(entry => Known {
     name: entry.column.name,
     kind: entry.column.kind,
+    fits_any_text: entry.term.fits_any_text,
     operations: entry.term.operations,
   })
 }

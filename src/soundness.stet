@@ -4,7 +4,7 @@
 import ./description { Aggregate, Computed, Condition, Expression, Kind, Source, Summary, Value }
 
 // What can be told of a column or a computed value from its description.
-pub spec data Known { name: Text, kind: Kind, operations: Int }
+pub spec data Known { name: Text, kind: Kind, fits_any_text: Bool, operations: Int }
 
 pub spec fn is_sound(summary: Summary) -> Bool {
   known = known_from(summary.source, summary.computed)
@@ -19,6 +19,7 @@ pub spec fn known_from(source: Source, values: [Computed]) -> [Known] {
   last = values.last() else return source.columns.map(column => Known {
     name: column.name,
     kind: column.kind,
+    fits_any_text: false,
     operations: 0,
   })
 
@@ -27,6 +28,7 @@ pub spec fn known_from(source: Source, values: [Computed]) -> [Known] {
     Known {
       name: last.name,
       kind: kind_given(earlier, last.expression),
+      fits_any_text: gives_constant_text(earlier, last.expression),
       operations: operations_in(earlier, last.expression),
     },
   ]
@@ -48,6 +50,26 @@ pub spec fn can_compute(known: [Known], expression: Expression) -> Bool {
       and can_compute(known, right)
       and is_number(kind_given(known, left))
       and is_number(kind_given(known, right))
+    :choice(condition, first, second) => can_test(known, condition, 1000)
+      and can_compute(known, first)
+      and if second is some(other) { can_compute(known, other) and are_alike(known, first, other) }
+  }
+}
+
+spec fn are_alike(known: [Known], a: Expression, b: Expression) -> Bool {
+  kind_given(known, a) == kind_given(known, b)
+    or (is_text(kind_given(known, a))
+      and is_text(kind_given(known, b))
+      and (gives_constant_text(known, a) or gives_constant_text(known, b)))
+}
+
+pub spec fn gives_constant_text(known: [Known], expression: Expression) -> Bool {
+  match expression {
+    :column(name) => known.first_where(named => named.name == name)?.fits_any_text else false
+    :constant(value) => value is :text(_)
+    :arithmetic(_, _, _) => false
+    :choice(_, first, second) => gives_constant_text(known, first)
+      and if second is some(other) { gives_constant_text(known, other) }
   }
 }
 
@@ -59,6 +81,11 @@ pub spec fn kind_given(known: [Known], expression: Expression) -> Kind {
     :constant(:real(_)) => :real
     :constant(:text(_)) => :text
     :constant(:blob(_)) => :blob
+    :choice(_, first, second) => if second is some(other) and gives_constant_text(known, first) {
+      kind_given(known, other)
+    } else {
+      kind_given(known, first)
+    }
     :arithmetic(left, _, right) => if kind_given(known, left) is :integer
         and kind_given(known, right) is :integer {
       :integer
@@ -74,6 +101,19 @@ pub spec fn operations_in(known: [Known], expression: Expression) -> Int {
     :column(name) => operations_of(known, name)
     :constant(_) => 0
     :arithmetic(left, _, right) => 1 + operations_in(known, left) + operations_in(known, right)
+    :choice(condition, first, second) => 1
+      + operations_named(known, condition)
+      + operations_in(known, first)
+      + if second is some(other) { operations_in(known, other) } else { 0 }
+  }
+}
+
+pub spec fn operations_named(known: [Known], condition: Condition) -> Int {
+  match condition {
+    :compare(name, _, _) | :is_one_of(name, _) | :is_null(name) => operations_of(known, name)
+    :compare_columns(left, _, right) => operations_of(known, left) + operations_of(known, right)
+    :negated(inner) => operations_named(known, inner)
+    :all_of(parts) | :any_of(parts) => parts.sum(part => operations_named(known, part))
   }
 }
 

@@ -1,7 +1,7 @@
 import summarytriggers { Column, Expression, Operator, Source, Summary, generate }
 
 import ./database { Sqlite, install, query, run, totals }
-import ./sales { after, cents, create_sales, integer, real, summary_with, text }
+import ./sales { after, cents, create_sales, integer, real, status_is, summary_with, text }
 
 with Sqlite = process("sqlite.py")
 
@@ -82,6 +82,12 @@ test "a sum gets a hidden count only if some part of it can give NULL" {
     (:arithmetic(price, :divided_by, :column("quantity")), true),
     (:arithmetic(price, :plus, :column("seconds")), true),
     (:arithmetic(:column("seconds"), :times, price), true),
+    (:choice(status_is("paid"), cents, integer(0)), false),
+    (:choice(status_is("paid"), cents, none), true),
+    (:choice(status_is("paid"), cents, :column("seconds")), true),
+    (:choice(:is_null("status"), :column("seconds"), cents), true),
+    (:arithmetic(price, :divided_by, :choice(status_is("paid"), integer(2), integer(3))), false),
+    (:arithmetic(price, :divided_by, :choice(status_is("paid"), integer(2), integer(0))), true),
   )
 
   create_sales()

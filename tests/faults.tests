@@ -3,7 +3,7 @@
 import summarytriggers { Aggregate, Column, Expression, Operator, Source, Summary }
 
 import ./database { Refused, Sqlite, install, query, run, run_all, totals }
-import ./sales { after, cents, create_sales, integer, real, summary_with }
+import ./sales { after, cents, create_sales, integer, real, status_is, summary_with }
 
 with Sqlite = process("sqlite.py")
 
@@ -141,4 +141,34 @@ test "arithmetic on reals refuses nothing" {
   check = install(summary_with([("it", scaled)], ["it"], [])).check
   run(order("open", "'abc'"))
   expect after(order("open", "{huge}"), check) == ["0.0", "1.8446744073709552e+19"]
+}
+
+test "a choice needs its condition and the value that it takes, and no other" {
+  (paid, one) = (status_is("paid"), integer(1))
+  of_paid = each<Expression>(
+    :choice(paid, :column("cents"), none),
+    :choice(paid, cents, one),
+    :choice(:negated(paid), one, cents),
+    :choice(status_is("open"), one, :choice(status_is("sent"), one, cents)),
+    :choice(:all_of([]), :choice(paid, cents, one), cents),
+    :choice(status_is("open"), one, :choice(:is_null("cents"), one, none)),
+    :arithmetic(:choice(paid, cents, none), :times, real(1.0)),
+  )
+
+  create_sales()
+  check = install(summary_with([("cents", cents), ("paid", of_paid)], [], [:sum("paid")])).check
+  price = each("{huge}", "'abc'")
+  expect after(order("open", price), check).size == 1
+  expect Sqlite.execute(order("paid", price)) == :refused(refusal_for("paid"))
+}
+
+test "a condition needs all that it names, and arithmetic tests what a choice gives it" {
+  expression = each<Expression>(
+    :choice(:any_of([status_is("open"), :is_null("cents")]), integer(1), none),
+    :arithmetic(:choice(status_is("open"), :column("price"), none), :plus, integer(1)),
+  )
+
+  create_sales()
+  _ = install(summary_with([("cents", cents), ("it", expression)], ["it"], []))
+  expect Sqlite.execute(order("open", "'abc'")) == :refused(refusal_for("it"))
 }

@@ -1,6 +1,6 @@
 // The table that the tests of computed values share.
 
-import summarytriggers { Aggregate, Column, Computed, Expression, Source, Summary }
+import summarytriggers { Aggregate, Column, Computed, Condition, Expression, Source, Summary }
 
 import ./database { Sqlite, query, run, summary_of }
 
@@ -39,6 +39,8 @@ pub fn summary_with(
 }
 
 pub const cents = Expression.arithmetic(:column("price"), :times, :column("quantity"))
+
+pub fn status_is(status: Str) -> Condition { :compare("status", :equal, :text(status)) }
 
 pub fn real(number: F64) -> Expression { :constant(:real(number)) }
 
