@@ -6,6 +6,7 @@ pub module
 import ./src/comparison
 import ./src/description
 import ./src/mismatch
+import ./src/period
 import ./src/plan { Plan }
 import ./src/recount
 import ./src/replace_guard
@@ -23,6 +24,7 @@ pub type Flaw = description.Flaw
 pub type Kind = description.Kind
 pub type Operator = description.Operator
 pub type Origin = description.Origin
+pub type Period = period.Period
 pub type Problem = description.Problem
 pub type Source = description.Source
 pub type Summary = description.Summary

@@ -4,11 +4,17 @@ import ./description {
   Column, Computed, Condition, Expression, Flaw, Kind, Operator, Problem, Source,
 }
 import ./filter { Piece }
+import ./period { Period }
 import ./scope { Entry, Formula, Scope, Term }
 
 // A value that uses the one before it twice is twice as long in SQL, so a few dozen of them would
 // fill any memory.
 const max_operations = 1000
+
+// A period's SQL has its time in it about this many times.
+const copies_of_time = 10
+
+const max_offset_minutes = 840
 
 pub fn resolve(source: Source, values: [Computed]) -> Scope fails Problem {
   var scope = Scope.new(source)
@@ -50,6 +56,7 @@ fn term_of(scope: Scope, expression: Expression, allowed: Int) -> Term fails Fla
       term_of(scope, first, allowed - 1),
       if second is some(other) { term_of(scope, other, allowed - 1) } else { none },
     )
+    :period(period, time, offset) => period_of(period, term_of(scope, time, allowed - 1), offset)
   }
 
   if term.operations > allowed { fail :too_large }
@@ -117,6 +124,17 @@ fn shared_kind(a: Term, b: Term) -> Kind? {
   if b.kind == :text_no_case and a.fits_any_text { b.kind } else { none }
 }
 
+fn period_of(period: Period, take time: Term, offset: Int) -> Term fails Flaw {
+  if time.kind is :real | :blob { fail :not_a_time }
+  if not (-max_offset_minutes <= offset <= max_offset_minutes) { fail :offset_out_of_range }
+  Term {
+    formula: :period(period, time.formula, offset),
+    kind: :text,
+    inputs: time.inputs,
+    operations: 1 + copies_of_time * time.operations,
+  }
+}
+
 fn merged(first: [Column], second: [Column]) -> List<Column> {
   first + second.filter(column => not first.has(column))
 }
@@ -131,7 +149,7 @@ fn can_be_null(formula: Formula) -> Bool {
       or can_be_null(right)
       or (operator == :divided_by and can_be_zero(right))
     :choice(_, first, some(second)) => can_be_null(first) or can_be_null(second)
-    :choice(_, _, none) => true
+    :choice(_, _, none) | :period(_, _, _) => true
   }
 }
 

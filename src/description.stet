@@ -1,6 +1,7 @@
 // What a caller says about a source table, and about the summary that it wants.
 
 import ./comparison { Comparison }
+import ./period { Period }
 
 // What a column holds. A `text_no_case` column is compared as by SQLite's NOCASE, and a `text`
 // column byte by byte, whichever collation the source table gives it.
@@ -69,6 +70,9 @@ pub type Expression =
   // The first value if the condition is true, and otherwise the second, or NULL if there's none.
   // Both are of one kind, but a text constant fits either kind of text.
   | choice(Condition, Expression, Expression?)
+  // The period that a time is in, as text, at an offset from UTC of -840 to 840 minutes. A time is
+  // Unix seconds, or text that begins with YYYY-MM-DD. Anything else gives NULL.
+  | period(Period, Expression, Int)
 
 // Its name can be used wherever a column's can.
 pub data Computed { name: Text, expression: Expression }
@@ -106,6 +110,8 @@ pub type Flaw =
   | mixed_kinds
   // What a filter would be refused for, if it were the choice's condition.
   | bad_condition(Problem)
+  | not_a_time
+  | offset_out_of_range
   | too_large
 
 Problem is Shown {
@@ -131,6 +137,8 @@ Flaw is Shown {
       :not_a_number => "does arithmetic on text or a blob"
       :mixed_kinds => "chooses between values of different kinds"
       :bad_condition(problem) => "has a condition that would be refused as a filter: {problem}"
+      :not_a_time => "takes the period of a real or a blob, which can't be a time"
+      :offset_out_of_range => "has an offset that isn't from -840 to 840 minutes"
       :too_large => "takes more than 1000 operations, with the values that it uses written out"
     }
   }

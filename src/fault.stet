@@ -77,6 +77,7 @@ fn faults(scope: Scope, tested: Formula, row: Str) -> List<Text> {
 
       Set.of(found).keys()
     }
+    :period(_, time, _) => faults(scope, time, row)
     :choice(_, _, _) => {
       branches = fault_branches(scope, tested, row)
       if branches.is_empty() { [] } else { ["CASE {branches.join(" ")} END"] }

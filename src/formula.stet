@@ -48,6 +48,7 @@ pub fn sql(scope: Scope, formula: Formula, row: Str) -> Text {
       "({sql(scope, left, row)}{as_real} {operator.symbol} {sql(scope, right, row)})"
     }
     :choice(_, _, _) => "CASE {branches(scope, formula, row)} END"
+    :period(period, time, offset) => period.of(sql(scope, time, row), offset)
   }
 }
 

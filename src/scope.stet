@@ -2,6 +2,7 @@
 
 import ./description { Column, Kind, Operator, Problem, Source, Value }
 import ./filter { Piece }
+import ./period { Period }
 import ./soundness { Known }
 
 // An expression that has been checked, with each earlier value that it uses put in its place.
@@ -12,6 +13,7 @@ pub type Formula =
   | arithmetic(Kind, Formula, Operator, Formula)
   // The values that its condition names are left for the scope to look up.
   | choice(List<Piece>, Formula, Formula?)
+  | period(Period, Formula, Int)
 
 pub data Term {
   formula: Formula,

@@ -53,6 +53,9 @@ pub spec fn can_compute(known: [Known], expression: Expression) -> Bool {
     :choice(condition, first, second) => can_test(known, condition, 1000)
       and can_compute(known, first)
       and if second is some(other) { can_compute(known, other) and are_alike(known, first, other) }
+    :period(_, time, offset) => can_compute(known, time)
+      and kind_given(known, time) is :integer | :text | :text_no_case
+      and -840 <= offset <= 840
   }
 }
 
@@ -67,7 +70,7 @@ pub spec fn gives_constant_text(known: [Known], expression: Expression) -> Bool 
   match expression {
     :column(name) => known.first_where(named => named.name == name)?.fits_any_text else false
     :constant(value) => value is :text(_)
-    :arithmetic(_, _, _) => false
+    :arithmetic(_, _, _) | :period(_, _, _) => false
     :choice(_, first, second) => gives_constant_text(known, first)
       and if second is some(other) { gives_constant_text(known, other) }
   }
@@ -79,7 +82,7 @@ pub spec fn kind_given(known: [Known], expression: Expression) -> Kind {
     :column(name) => kind_of(known, name) else :blob
     :constant(:integer(_)) => :integer
     :constant(:real(_)) => :real
-    :constant(:text(_)) => :text
+    :constant(:text(_)) | :period(_, _, _) => :text
     :constant(:blob(_)) => :blob
     :choice(_, first, second) => if second is some(other) and gives_constant_text(known, first) {
       kind_given(known, other)
@@ -100,6 +103,7 @@ pub spec fn operations_in(known: [Known], expression: Expression) -> Int {
   match expression {
     :column(name) => operations_of(known, name)
     :constant(_) => 0
+    :period(_, time, _) => 1 + 10 * operations_in(known, time)
     :arithmetic(left, _, right) => 1 + operations_in(known, left) + operations_in(known, right)
     :choice(condition, first, second) => 1
       + operations_named(known, condition)

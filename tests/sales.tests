@@ -48,6 +48,19 @@ pub fn integer(number: Int) -> Expression { :constant(:integer(number)) }
 
 pub fn text(value: Str) -> Expression { :constant(:text(value)) }
 
+pub fn daily_values() -> List<(Text, Expression)> {
+  [
+    ("day", :period(:day, :column("placed"), 0)),
+    ("cents", cents),
+    ("paid", :choice(status_is("paid"), :column("cents"), none)),
+    ("refunded", :choice(status_is("refunded"), :column("cents"), integer(0))),
+  ]
+}
+
+pub fn daily_sales(values: [(Text, Expression)]) -> Summary {
+  summary_with(values, ["day"], [:count_rows, :sum("paid"), :sum("refunded"), :max("cents")])
+}
+
 // Makes a write, and returns the summary's rows without their hidden counts.
 pub fn after(write: Str, check: Str) -> List<Text> {
   run(write)
