@@ -1,8 +1,8 @@
 import random
 import summarytriggers { Column, Expression, Period, Source, Summary, generate }
-import time { Date }
 
 import ./database { Sqlite, install, query, run }
+import ./model { period_of }
 import ./sales { after, create_sales, integer, real, summary_with, text }
 
 with Sqlite = process("sqlite.py")
@@ -125,16 +125,9 @@ test "a period can be of any value that gives a time, even another period" {
     == "'{day}' '2026-12-28' '{day[..7]}' '{day[..4]}'"
 }
 
-// Stet's own calendar is the model, and has the same years.
-fn date_at(seconds: Int) -> Date? {
-  try Date.of(1970, 1, 1)?.plus_days(seconds.floor_div(86_400))
-}
-
 fn expected_periods(seconds: Int, offset: Int) -> Text {
-  if date_at(seconds) is none { return no_periods }
-  day = date_at(seconds + offset * 60) else return no_periods
-  week = day.plus_days(-(day.day_number() + 3).floor_mod(7)).map(monday => "'{monday}'") else "NULL"
-  "'{day}' {week} '{day.year.zero_pad(4)}-{day.month.zero_pad(2)}' '{day.year.zero_pad(4)}'"
+  periods = Period.all.map(period => period_of(period, :integer(seconds), offset))
+  periods.map(period => period.map(start => "'{start}'") else "NULL").join(" ")
 }
 
 fn clock(minutes: Int) -> Text { "{(minutes / 60).zero_pad(2)}:{(minutes % 60).zero_pad(2)}" }
@@ -156,7 +149,7 @@ test "each period agrees with a calendar, at the ends of the range and between t
 
     zone = rng.below(2) * (rng.below(1681) - 840)
     local = seconds + zone * 60
-    date = date_at(local) else continue
+    date = period_of(:day, :integer(local), 0) else continue
     of_day = local.floor_mod(86_400)
     suffix = "{if zone < 0 { "-" } else { "+" }}{clock(zone.abs())}"
     times.push(("'{date}T{clock(of_day / 60)}:{(of_day % 60).zero_pad(2)}.9996{suffix}'", expected))
