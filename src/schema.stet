@@ -4,8 +4,8 @@ import ./description { Column, Kind }
 import ./plan { Cell, Plan }
 import ./quote
 import ./terms {
-  group_index_name, key_names, listed, passes_filter, unqualified, unsummable_message,
-  value_index_name, varying_keys, where_all,
+  group_index_name, indexed_value, key_names, listed, passes_filter, unqualified,
+  unsummable_message, value_index_name, varying_keys, where_all,
 }
 
 pub fn create_table(plan: Plan) -> Text {
@@ -54,9 +54,8 @@ fn looked_at_columns(plan: Plan) -> List<Column> {
 
 // Without this, each fresh look would read the whole source table.
 fn value_index(plan: Plan, column: Column) -> Text {
-  sorted_by = (varying_keys(plan) + [column]).map(sorted => unqualified(plan, sorted))
-  is_computed = plan.scope.entry_of(column).is_computed
-  value = if is_computed { unqualified(plan, column) } else { quote.name(column.name) }
+  (value, sorted) = indexed_value(plan, column, "")
+  sorted_by = varying_keys(plan).map(key => unqualified(plan, key)) + [sorted]
   conditions = ["{value} IS NOT NULL"] + passes_filter(plan, none)
   """
     CREATE INDEX {value_index_name(plan, column)}

@@ -41,6 +41,15 @@ fn collated(plan: Plan, column: Column, row: Str) -> Text {
   "{row}{quote.name(column.name)}{column.kind.collation}"
 }
 
+// What a fresh look reads from its index, and the same for sorting. The + tells a computed value
+// from a key that's worked out the same way, or SQLite would sort the whole group to find its
+// extreme.
+pub fn indexed_value(plan: Plan, column: Column, row: Str) -> (Text, Text) {
+  sorted = collated(plan, column, row)
+  if plan.scope.entry_of(column).is_computed { return ("+{sorted}", "+{sorted}") }
+  ("{row}{quote.name(column.name)}", sorted)
+}
+
 // Outside a STRICT table, SQLite lets an INTEGER column hold anything.
 pub fn Row.is_summable(self, plan: Plan, column: Column) -> Text {
   "typeof({@value(plan, column)}) {if column.is_nullable { "IN ('integer', 'null')" } else { "= 'integer'" }}"
@@ -70,7 +79,7 @@ pub fn from_source(plan: Plan, row: Row) -> Text {
 // index, since old statistics can make another look cheaper. So the conditions have to match that
 // index's in schema.stet, or SQLite refuses the statement.
 fn group_values(plan: Plan, column: Column, row: Row, order: Str) -> Text {
-  value = Row.member.value(plan, column)
+  (value, sorted) = indexed_value(plan, column, "{Row.member.alias}.")
   conditions = varying_keys(plan)
       .map(key => "{Row.member.collated(plan, key)} IS {row.value(plan, key)}")
     + ["{value} IS NOT NULL"]
@@ -78,7 +87,7 @@ fn group_values(plan: Plan, column: Column, row: Row, order: Str) -> Text {
   """
     SELECT {value} AS value {from_source(plan, :member)}
           INDEXED BY {value_index_name(plan, column)}{where_all(conditions, "\n      ")}
-          ORDER BY {Row.member.collated(plan, column)} {order}
+          ORDER BY {sorted} {order}
     """
 }
 

@@ -1,6 +1,7 @@
-import summarytriggers { Aggregate, Column, Condition, Source, Summary, Total, Value }
+import summarytriggers { Aggregate, Column, Condition, Expression, Source, Summary, Total, Value }
 
 import ./database { Sqlite, create_orders, install, query, run, run_all, summary_of }
+import ./sales { create_sales, daily_sales, daily_values, integer, status_is, summary_with }
 
 with Sqlite = process("sqlite.py")
 
@@ -305,4 +306,46 @@ test "a summary can have hundreds of grouping columns, and hundreds of counts be
   run("INSERT INTO orders (c0) VALUES (1), (2)")
   run("DELETE FROM orders WHERE c0 = 1")
   expect query("SELECT c0, t599 FROM totals") == ["2 1"] and query(check) == []
+}
+
+// Returns the steps to delete the busy day's largest order, and to move another to a new day.
+fn steps_with_busy_day(count: Int, summary: Summary) -> List<Int> {
+  create_sales()
+  statements = install(summary)
+  run_all(["INSERT INTO orders VALUES (0, 'paid', '2026-03-08', 0, 1, 1, 'a')", "ANALYZE"])
+  for placed in ["'2026-03-08 12:00'", "date('2026-03-08', n || ' days')"] {
+    run("""
+      WITH RECURSIVE numbers (n) AS (SELECT 1 UNION ALL SELECT n + 1 FROM numbers WHERE n < {count})
+      INSERT INTO orders (status, placed, price, quantity, note) SELECT 'paid', {placed}, n, 2, 'a' FROM numbers
+      """)
+  }
+
+  steps = [
+    "DELETE FROM orders WHERE id = {count}",
+    "UPDATE orders SET placed = '2020-01-01' WHERE id = {count - 1}",
+  ].map(statement => Sqlite.count_steps(statement))
+
+  expect query(statements.check) == []
+  run_all(statements.uninstall + ["DROP TABLE orders"])
+  steps
+}
+
+test "daily sales cost no more for a busy day, or for many days" {
+  summary = daily_sales(daily_values())
+  expect steps_with_busy_day(20_000, summary) == steps_with_busy_day(20, summary)
+}
+
+// SQLite would simplify the first three to constants, and give the last its condition's collation.
+test "a fresh look is one seek, whatever a computed group or extreme is made of" {
+  odd = each<Expression>(
+    integer(2),
+    :choice(:is_one_of("status", []), integer(1), integer(2)),
+    :choice(:all_of([:any_of([]), status_is("paid")]), integer(1), integer(2)),
+    :column("quantity"),
+    :choice(:compare("note", :equal, :text("A")), :column("quantity"), none),
+  )
+
+  values = daily_values() + [("odd", odd)]
+  summary = summary_with(values, ["odd", "day"], [:max("cents"), :max("odd")])
+  expect steps_with_busy_day(200, summary) == steps_with_busy_day(20, summary)
 }

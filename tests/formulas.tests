@@ -170,3 +170,36 @@ test "a row gives what the model says, and is refused exactly when the model is"
     if groups.first() is some(value) { expect is_shown_as(value, stored[0]) }
   }
 }
+
+test "a write's cost doesn't grow with the rows, whatever the values are" (seed: u64) {
+  var rng = random.new(seed)
+  group_by = pick<List<Text>>(edit rng, [[], ["v1"], ["v0", "v1"], ["v2", "status"]])
+  totals = summary_of([], [:max("v2"), :min("v0")]).totals
+  check = try_install(Summary { ..any_summary(edit rng).0, group_by, totals }) else return
+  for id in 1..=12 {
+    values = any_columns(edit rng).values().map(literal).join(", ")
+    _ = Sqlite.execute("INSERT INTO orders VALUES ({id}, {values}, NULL)")
+    if id == 1 { run("ANALYZE") }
+  }
+
+  // With copies of every row, each group is left with the same extremes. It takes several, since
+  // under some statistics a fresh look reads a second row before it stops.
+  [when_small, when_large] = [2, 3].map(doublings => {
+    for _ in 0..doublings {
+      run(
+        "INSERT INTO orders SELECT id + (SELECT max(id) + 12 FROM orders), status, placed, seconds, price, quantity, note FROM orders"
+      )
+    }
+
+    run("BEGIN")
+    var steps = 0
+    for id in 1..=12 {
+      steps += Sqlite.count_steps("DELETE FROM orders WHERE id = {id}")
+    }
+
+    run("ROLLBACK")
+    steps
+  }) else panic("there are two")
+
+  expect when_large <= when_small and query(check) == []
+}
