@@ -1,0 +1,86 @@
+// How deeply a computed value can be nested, before SQLite 3.40's parser refuses it.
+
+import summarytriggers { Condition, Expression, Summary, generate }
+
+import ./database { Refused, Sqlite, query, run, run_all }
+import ./sales { cents, create_sales, integer, real, status_is, summary_with }
+
+with Sqlite = process("sqlite.py")
+
+// `levels` is what README.md promises.
+table Shape       | levels: Size {
+  first_number    | 60
+  second_number   | 20
+  first_value     | 10
+  long_conditions | 5
+  period          | 3
+}
+
+// The values v0 to v{depth}, each of which is inside the next.
+fn nested(shape: Shape, depth: Size) -> List<(Text, Expression)> {
+  var values: List<(Text, Expression)> = [("v0", :column("price"))]
+  for at in 0..depth {
+    inner = Expression.column("v{at}")
+    outer: Expression = match shape {
+      :first_number => :arithmetic(inner, :plus, integer(1))
+      :second_number => :arithmetic(integer(1), :plus, inner)
+      :first_value => :choice(status_is("paid"), inner, cents)
+      :long_conditions => {
+        terms = [Condition.is_null("v{at}")] + List.filled(6, status_is("open"))
+        :choice(:any_of(terms), integer(0), cents)
+      }
+      :period => :period(:month, inner, 60)
+    }
+
+    values.push(("v{at + 1}", outer))
+  }
+
+  values
+}
+
+type Use = group | count | extreme | filter | group_of_reals | filter_of_reals
+
+fn summary_using(use: Use, shape: Shape, depth: Size) -> Summary {
+  values = nested(shape, depth) + [("half", Expression.arithmetic(cents, :times, real(0.5)))]
+  name = "v{depth}"
+  filter = Condition.compare_columns(name, :equal, name)
+  match use {
+    :group => summary_with(values, [name], [])
+    :count => summary_with(values, [], [:count(name)])
+    :extreme => summary_with(values, [], [:max(name)])
+    :filter => Summary { ..summary_with(values, [], []), filter }
+    :group_of_reals => summary_with(values, [name], [:sum("half")])
+    :filter_of_reals => Summary { ..summary_with(values, ["status"], [:sum("half")]), filter }
+  }
+}
+
+// Returns whether it could be installed. SQLite compiles a trigger only when a write needs it,
+// which is too late to refuse the summary, so the writes and the check then have to work.
+fn works(summary: Summary) -> Bool {
+  statements = generate(summary) catch problem {
+    expect problem is :cannot_compute(_, :too_large)
+    return false
+  }
+
+  run("BEGIN")
+  run_all(statements.install()) catch Refused(refusal) {
+    expect refusal.message == "parser stack overflow"
+    run("ROLLBACK")
+    return false
+  }
+
+  run("INSERT INTO orders (status, price, quantity) VALUES ('paid', 5, 1), ('open', 6, 1)")
+  run_all(["UPDATE orders SET price = 7", "DELETE FROM orders WHERE id = 1"])
+  expect query(statements.check) == []
+  run("ROLLBACK")
+  true
+}
+
+test "a value nests as deeply as README.md says, and past that either works or isn't installed" {
+  (shape, use) = (each(Shape.all), each(Use.all))
+  create_sales()
+  run("PRAGMA recursive_triggers = ON")
+  var depth = shape.levels
+  while works(summary_using(use, shape, depth)) { depth += 1 }
+  expect depth > shape.levels
+}
