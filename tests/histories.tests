@@ -2,10 +2,12 @@
 // a plain query that adds the source up from scratch. That query uses none of the package's code.
 
 import random
-import summarytriggers { Aggregate, Comparison, Condition, Source, Summary, Value, generate }
+import summarytriggers {
+  Aggregate, Comparison, Computed, Condition, Source, Summary, Value, generate,
+}
 
 import ./database { Sqlite, install, query, run, run_all, summary_of }
-import ./tables { action_on_parent, create_any_orders, pick }
+import ./tables { action_on_parent, computed_values, create_any_orders, pick }
 
 with Sqlite = process("sqlite.py")
 
@@ -26,16 +28,21 @@ fn any_value(edit rng: random.Rng, field: Field) -> Text {
   pick(edit rng, field.values.words().map(word => "{word}"))
 }
 
-fn any_aggregate(edit rng: random.Rng, source: Source) -> Aggregate {
-  name = pick(edit rng, source.columns).name
-  number = pick(edit rng, ["cents", "items", "weight", "amount", "load"])
+fn any_aggregate(edit rng: random.Rng, names: [Text]) -> Aggregate {
+  name = pick(edit rng, names)
+  number = pick(
+    edit rng,
+    names.filter(other => other is "cents" | "items" | "amount" | "net" | "paid" or is_real(other)),
+  )
   pick<Aggregate>(edit rng, [:count_rows, :count(name), :sum(number), :min(name), :max(name)])
 }
+
+fn is_real(name: Str) -> Bool { name is "weight" | "load" | "ratio" }
 
 // A condition, and the same one written out as SQL.
 data Filter { condition: Condition, sql: Text }
 
-fn any_test(edit rng: random.Rng) -> Filter {
+fn any_test(edit rng: random.Rng, names: [Text]) -> Filter {
   (comparison, operator) = pick<(Comparison, Text)>(edit rng, [
     (:equal, "="),
     (:not_equal, "!="),
@@ -45,7 +52,7 @@ fn any_test(edit rng: random.Rng) -> Filter {
     (:at_least, ">="),
   ])
 
-  (name, value, literal) = pick<(Text, Value, Text)>(edit rng, [
+  tests: List<(Text, Value, Text)> = [
     ("cents", :integer(3), "3"),
     ("items", :real(0.5), "0.5"),
     ("weight", :integer(2), "2"),
@@ -54,14 +61,22 @@ fn any_test(edit rng: random.Rng) -> Filter {
     ("tag", :blob([0]), "x'00'"),
     ("amount", :integer(3), "3"),
     ("label", :text("paida"), "'paida'"),
-  ])
+    ("net", :integer(0), "0"),
+    ("contact", :text("B"), "'B'"),
+    ("week", :text("1969-12-29"), "'1969-12-29'"),
+  ]
 
-  (left, right) = pick<(Text, Text)>(edit rng, [
+  pairs: List<(Text, Text)> = [
     ("cents", "weight"),
     ("load", "items"),
     ("email", "customer"),
     ("customer", "email"),
-  ])
+    ("ratio", "paid"),
+    ("contact", "buyer"),
+  ]
+
+  (name, value, literal) = pick(edit rng, tests.filter(tested => names.has(tested.0)))
+  (left, right) = pick(edit rng, pairs.filter(pair => names.has(pair.0)))
   match rng.below(5) {
     0 => Filter { condition: :is_null(name), sql: "{name} IS NULL" }
     1 => Filter { condition: :is_one_of(name, [value]), sql: "{name} = {literal}" }
@@ -76,10 +91,10 @@ fn any_test(edit rng: random.Rng) -> Filter {
   }
 }
 
-fn any_filter(edit rng: random.Rng, depth: Int) -> Filter {
-  if depth == 0 { return any_test(edit rng) }
-  a = any_filter(edit rng, rng.below(depth))
-  b = any_filter(edit rng, depth - 1)
+fn any_filter(edit rng: random.Rng, names: [Text], depth: Int) -> Filter {
+  if depth == 0 { return any_test(edit rng, names) }
+  a = any_filter(edit rng, names, rng.below(depth))
+  b = any_filter(edit rng, names, depth - 1)
   match rng.below(3) {
     0 => Filter { condition: :negated(b.condition), sql: "NOT ({b.sql})" }
     1 => Filter { condition: :all_of([a.condition, b.condition]), sql: "({a.sql}) AND ({b.sql})" }
@@ -95,16 +110,18 @@ fn install_any_summary(
   source: Source,
   name: Str,
   guards_replace: Bool,
+  computed: [Computed],
 ) -> Installed {
-  filter = if rng.below(3) == 0 { none } else { some(any_filter(edit rng, rng.below(3))) }
-  var columns = copy source.columns
-  rng.shuffle(edit columns)
-  group_by = columns[..rng.below(3)].map(column => column.name[..])
-  aggregates = List.filled_by(rng.below(6), _ => any_aggregate(edit rng, source))
+  var names = source.columns.map(column => column.name) + computed.map(value => value.name)
+  filter = if rng.below(3) == 0 { none } else { some(any_filter(edit rng, names, rng.below(3))) }
+  rng.shuffle(edit names)
+  group_by = names[..rng.below(3)].map(key => key[..])
+  aggregates = List.filled_by(rng.below(6), _ => any_aggregate(edit rng, names))
   summary = Summary {
     ..summary_of(group_by, aggregates),
     name,
     source,
+    computed,
     filter: filter?.condition,
     guards_replace,
   }
@@ -234,7 +251,7 @@ fn allow_write_backs(count: Int) { run("UPDATE allowance SET writes = {count}") 
 
 // Any spelling may stand for emails that differ only in case.
 fn shown(term: Str, column: Str) -> Text {
-  if column == "email" { "lower({term})" } else { term }
+  if column is "email" | "contact" { "lower({term})" } else { term }
 }
 
 fn from_scratch(summary: Summary, filter: Str) -> List<Text> {
@@ -243,7 +260,7 @@ fn from_scratch(summary: Summary, filter: Str) -> List<Text> {
     terms.push(match total.aggregate {
       :count_rows => "count(*)"
       :count(name) => "count({name})"
-      :sum(name) if name is "weight" | "load" => "sorted_sum({name})"
+      :sum(name) if is_real(name) => "sorted_sum({name})"
       :sum(name) => "sum({name})"
       :min(name) => shown("min({name})", name)
       :max(name) => shown("max({name})", name)
@@ -299,7 +316,7 @@ fn spoil_and_mend(edit rng: random.Rng, installed: Installed) {
 
 type Meddlers = nobody | after | before_and_after | on_summaries
 
-fn try_history(seed: u64, has_constraints: Bool, meddlers: Meddlers) {
+fn try_history(seed: u64, has_constraints: Bool, meddlers: Meddlers, computed: [Computed] = []) {
   var rng = random.new(seed)
   source = create_any_orders(edit rng, has_constraints)
   run("CREATE TABLE allowance AS SELECT 0 AS writes")
@@ -310,7 +327,13 @@ fn try_history(seed: u64, has_constraints: Bool, meddlers: Meddlers) {
   may_replace = meddlers == :on_summaries or rng.below(2) == 0
   var all = List.filled_by(
     1 + rng.below(3),
-    n => install_any_summary(edit rng, source, "totals_{n}", guards_replace: may_replace),
+    n => install_any_summary(
+      edit rng,
+      source,
+      "totals_{n}",
+      guards_replace: may_replace,
+      computed: computed,
+    ),
   )
 
   run("DELETE FROM misreported")
@@ -359,4 +382,12 @@ test "it's right with both constraints and other triggers" (seed: u64) {
 
 test "it's right when triggers on the summaries write back to the source" (seed: u64) {
   try_history(seed, has_constraints: false, meddlers: :on_summaries)
+}
+
+test "it's right with computed values, constraints and other triggers" (seed: u64) {
+  try_history(seed, has_constraints: true, meddlers: :after, computed: computed_values)
+}
+
+test "it's right with computed values, when triggers on the summaries write back" (seed: u64) {
+  try_history(seed, has_constraints: false, meddlers: :on_summaries, computed: computed_values)
 }

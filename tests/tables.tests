@@ -1,7 +1,7 @@
 // Makes up the table that a random history writes to.
 
 import random
-import summarytriggers { Column, Source }
+import summarytriggers { Column, Computed, Expression, Source }
 
 import ./database { Sqlite, orders, query, run, run_all }
 
@@ -16,6 +16,52 @@ const added_columns: List<Column> = [
   Column { name: "label", kind: :text, origin: :generated(["status", "email"]) },
 ]
 
+const net = Expression.arithmetic(
+  :arithmetic(:column("amount"), :minus, :column("id")),
+  :divided_by,
+  :column("items"),
+)
+
+const midnight = Expression.arithmetic(:column("cents"), :times, :constant(:integer(86_400)))
+
+pub const computed_values: List<Computed> = [
+  Computed { name: "net", expression: net },
+  Computed { name: "ratio", expression: :arithmetic(:column("net"), :times, :column("weight")) },
+  Computed {
+    name: "paid",
+    expression: :choice(
+      :compare("status", :equal, :text("paid")),
+      :column("items"),
+      :constant(:integer(0)),
+    ),
+  },
+  Computed {
+    name: "contact",
+    expression: :choice(
+      :compare("net", :less, :integer(1)),
+      :column("email"),
+      :constant(:text("b")),
+    ),
+  },
+  Computed {
+    name: "buyer",
+    expression: :choice(:compare("email", :equal, :text("a")), :column("customer"), none),
+  },
+  Computed { name: "week", expression: :period(:week, midnight, -60) },
+]
+
+// The same values in plain SQL. 1970-01-01 is a Thursday. Adding 0.0 turns -0.0 into the 0.0 that
+// it equals, as storing it in any table does.
+const computed_sql = """
+  (amount - id) / items AS net,
+  (amount - id) / items * weight + 0.0 AS ratio,
+  iif(status COLLATE BINARY = 'paid', items, 0) AS paid,
+  iif((amount - id) / items < 1, email, 'b') COLLATE NOCASE AS contact,
+  iif(lower(email) = 'a', customer, NULL) COLLATE BINARY AS buyer,
+  CASE cents WHEN -3 THEN '1969-12-22' WHEN 0 THEN '1969-12-29' WHEN 3 THEN '1969-12-29'
+    WHEN 7 THEN '1970-01-05' END AS week
+  """
+
 // What follows CREATE UNIQUE INDEX … ON orders, and the columns that it reads.
 const unique_indexes: List<(Text, List<Text>)> = [
   ("(cents, tag)", ["cents", "tag"]),
@@ -26,7 +72,8 @@ const unique_indexes: List<(Text, List<Text>)> = [
 ]
 
 // Creates the orders with a parent, three generated columns, and any collation for their text. The
-// view `described` has the same rows, with the collations that the description gives them.
+// view `described` has the same rows, with the collations that the description gives them, and
+// the computed values.
 pub fn create_any_orders(edit rng: random.Rng, has_constraints: Bool) -> Source {
   collations = List.filled_by(3, _ => pick(edit rng, ["BINARY", "NOCASE"]))
   storages = List.filled_by(3, _ => pick(edit rng, ["VIRTUAL", "STORED"]))
@@ -53,7 +100,8 @@ pub fn create_any_orders(edit rng: random.Rng, has_constraints: Bool) -> Source 
   run("""
     CREATE VIEW described AS
     SELECT id, customer COLLATE BINARY AS customer, email COLLATE NOCASE AS email,
-      status COLLATE BINARY AS status, cents, items, weight, tag, parent, amount, load, label
+      status COLLATE BINARY AS status, cents, items, weight, tag, parent, amount, load, label,
+      {computed_sql}
     FROM orders
     """)
 
