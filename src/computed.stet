@@ -5,7 +5,10 @@ import ./description {
 }
 import ./filter { Piece }
 import ./period { Period }
-import ./scope { Entry, Formula, Scope, Term }
+import ./scope { Entry, Formula, Scope, Term, leads_to }
+import ./soundness {
+  can_compute, can_compute_all, gives_constant_text, kind_given, known_from, operations_in,
+}
 
 // A value that uses the one before it twice is twice as long in SQL, so a few dozen of them would
 // fill any memory.
@@ -17,8 +20,18 @@ const copies_of_time = 10
 const max_offset_minutes = 840
 
 pub fn resolve(source: Source, values: [Computed]) -> Scope fails Problem {
+  claim succeeds == can_compute_all(source, values)
+  claim if succeeds { result.known() == known_from(source, values) }
+  claim if succeeds { is_scope_of(result.entries, source, values) }
+  claim if succeeds { has_only_source_inputs(result.entries, source) }
+
   var scope = Scope.new(source)
-  for value in values {
+  for at, value in values {
+    invariant can_compute_all(source, values[..at])
+      and scope.known() == known_from(source, values[..at])
+    invariant is_scope_of(scope.entries, source, values[..at])
+    invariant has_only_source_inputs(scope.entries, source)
+
     term = term_of(scope, value.expression, max_operations) catch flaw {
       fail Problem.cannot_compute(value.name, flaw)
     }
@@ -32,6 +45,20 @@ pub fn resolve(source: Source, values: [Computed]) -> Scope fails Problem {
 
 fn term_of(scope: Scope, expression: Expression, allowed: Int) -> Term fails Flaw {
   decreases max(allowed + 1, 0)
+
+  spec known = scope.known()
+  claim succeeds == (can_compute(known, expression) and operations_in(known, expression) <= allowed)
+  claim if succeeds {
+    result.kind == kind_given(known, expression)
+      and result.fits_any_text == gives_constant_text(known, expression)
+      and result.operations == operations_in(known, expression)
+  }
+
+  claim if succeeds {
+    every column: Column {
+      result.inputs.has(column) == reads(scope.entries, expression, column)
+    }
+  }
 
   if allowed < 0 { fail :too_large }
   term = match expression {
@@ -91,17 +118,9 @@ fn pieces_of(scope: Scope, condition: Condition) -> List<Piece> fails Flaw {
 
 fn choice(scope: Scope, take condition: List<Piece>, take first: Term, take second: Term?) -> Term
     fails Flaw {
-  var inputs = List<Column>(), operations = 1
-  for piece in condition {
-    :column(column) = piece else continue
-    tested = scope.entry_of(column).term
-    inputs = merged(inputs, tested.inputs)
-    operations += tested.operations
-  }
-
+  var inputs = merged(inputs_of(scope, condition), first.inputs)
+  var operations = 1 + operations_of(scope, condition) + first.operations
   var kind = first.kind, fits_any_text = first.fits_any_text, otherwise: Formula? = none
-  inputs = merged(inputs, first.inputs)
-  operations += first.operations
   if take second is some(other) {
     kind = shared_kind(first, other) else fail :mixed_kinds
     fits_any_text = fits_any_text and other.fits_any_text
@@ -117,6 +136,40 @@ fn choice(scope: Scope, take condition: List<Piece>, take first: Term, take seco
     inputs,
     operations,
   }
+}
+
+fn inputs_of(scope: Scope, condition: [Piece]) -> List<Column> {
+  claim every column: Column {
+    result.has(column) == any name: Text {
+      filter.reads(condition, name) and leads_to(scope.entries, name, column)
+    }
+  }
+
+  var inputs = List<Column>()
+  for at, piece in condition {
+    invariant every column: Column {
+      inputs.has(column) == any done in 0..at {
+        condition[done] is :column(tested) and leads_to(scope.entries, tested.name, column)
+      }
+    }
+
+    if piece is :column(tested) { inputs = merged(inputs, scope.entry_of(tested).term.inputs) }
+  }
+
+  inputs
+}
+
+fn operations_of(scope: Scope, condition: [Piece]) -> Int {
+  claim result == filter.operations_read(scope.known(), condition)
+
+  var operations = 0
+  for at, piece in condition {
+    invariant operations == filter.operations_read(scope.known(), condition[..at])
+
+    if piece is :column(tested) { operations += scope.entry_of(tested).term.operations }
+  }
+
+  operations
 }
 
 fn shared_kind(a: Term, b: Term) -> Kind? {
@@ -135,11 +188,20 @@ fn period_of(period: Period, take time: Term, offset: Int) -> Term fails Flaw {
   }
 }
 
-fn merged(first: [Column], second: [Column]) -> List<Column> {
+pub fn merged(first: [Column], second: [Column]) -> List<Column> {
+  claim every column: Column {
+    result.has(column) == (first.has(column) or second.has(column))
+  }
+
   first + second.filter(column => not first.has(column))
 }
 
 fn can_be_null(formula: Formula) -> Bool {
+  // No row's NULL can reach a sum that has no count.
+  claim if not result {
+    every row: Sample { worked_out(formula, row) is not none }
+  }
+
   match formula {
     :column(column) => column.is_nullable
     :constant(_) => false
@@ -155,6 +217,10 @@ fn can_be_null(formula: Formula) -> Bool {
 
 // For a formula that gives an integer.
 fn can_be_zero(formula: Formula) -> Bool {
+  claim if not result {
+    every row: Sample { worked_out(formula, row) is not some(0) }
+  }
+
   match formula {
     :arithmetic(_, left, :times, right) => can_be_zero(left) or can_be_zero(right)
     :choice(_, first, some(second)) => can_be_zero(first) or can_be_zero(second)
@@ -164,6 +230,10 @@ fn can_be_zero(formula: Formula) -> Bool {
 
 // The integer that it gives for every row, if it's made of constants alone.
 fn fixed_integer(formula: Formula) -> Int? {
+  claim if result is some(fixed) {
+    every row: Sample { worked_out(formula, row) == fixed }
+  }
+
   if formula is :constant(:integer(number)) { return number }
   :arithmetic(_, left, operator, right) = formula else return none
   (a, b) = (try fixed_integer(left), try fixed_integer(right))
@@ -172,5 +242,76 @@ fn fixed_integer(formula: Formula) -> Int? {
     :minus => a.checked_sub(b)
     :times => a.checked_mul(b)
     :divided_by => a.checked_div(b)
+  }
+}
+
+// The claims above are written in these terms.
+
+// Whether the entries are the source's columns as they were described, and then the values, each of
+// which reads just what its parts do.
+pub spec fn is_scope_of(entries: [Entry], source: Source, values: [Computed]) -> Bool {
+  entries.size == source.columns.size + values.size and every at, entry in entries {
+    if at < source.columns.size {
+      not entry.is_computed
+        and entry.column == source.columns[at]
+        and entry.term.inputs == [entry.column]
+    } else {
+      value = values[at - source.columns.size]
+      entry.is_computed and entry.column.name == value.name and every column: Column {
+        entry.term.inputs.has(column) == reads(entries[..at], value.expression, column)
+      }
+    }
+  }
+}
+
+// Whether any condition or branch of the expression leads to that column of the source.
+spec fn reads(earlier: [Entry], expression: Expression, column: Column) -> Bool {
+  claim if result {
+    any entry in earlier { entry.term.inputs.has(column) }
+  }
+
+  match expression {
+    :column(name) => leads_to(earlier, name, column)
+    :constant(_) => false
+    :arithmetic(left, _, right) => reads(earlier, left, column) or reads(earlier, right, column)
+    :choice(condition, first, second) => (any name: Text {
+      filter.mentions(condition, name) and leads_to(earlier, name, column)
+    })
+      or reads(earlier, first, column)
+      or (second is some(other) and reads(earlier, other, column))
+    :period(_, time, _) => reads(earlier, time, column)
+  }
+}
+
+pub spec fn has_only_source_inputs(entries: [Entry], source: Source) -> Bool {
+  every entry in entries {
+    every input in entry.term.inputs { source.columns.has(input) }
+  }
+}
+
+// A row, as its integers by name and the conditions that are true of it.
+spec data Sample { integers: Map<Text, Int>, true_conditions: List<List<Piece>> }
+
+// What a formula gives, where none is NULL. Zero stands for a value that isn't an integer.
+spec fn worked_out(formula: Formula, row: Sample) -> Int? {
+  match formula {
+    :column(column) => row.integers.get(column.name)
+      else if column.is_nullable { none } else { some(0) }
+    :constant(value) => if value is :integer(number) { number } else { 0 }
+    :arithmetic(_, left, operator, right) => {
+      a = worked_out(left, row) else return none
+      b = worked_out(right, row) else return none
+      match operator {
+        :plus => a + b
+        :minus => a - b
+        :times => a * b
+        :divided_by => if b == 0 { none } else { a / b }
+      }
+    }
+    :choice(condition, first, second) => {
+      if row.true_conditions.has(condition) { return worked_out(first, row) }
+      if second is some(other) { worked_out(other, row) } else { none }
+    }
+    :period(_, _, _) => none
   }
 }

@@ -5,7 +5,7 @@ import codec
 import ./description { Column, Condition, Kind, Problem, Value }
 import ./quote
 import ./scope { Scope }
-import ./soundness { can_test, suits }
+import ./soundness { Known, can_test, operations_named, operations_of, suits }
 
 // Each AND or OR in a row takes SQLite's expression one level deeper. A fresh look's levels count
 // twice toward the limit, and only when a write compiles the trigger. With chains this short,
@@ -29,6 +29,9 @@ pub fn compile(scope: Scope, condition: Condition) -> List<Piece> fails Problem 
   }
 
   claim if succeeds { reads_described_columns(result, scope) }
+  claim if succeeds {
+    operations_read(scope.known(), result) == operations_named(scope.known(), condition)
+  }
 
   var pieces = List<Piece>()
   add_condition(edit pieces, scope, condition, max_levels)
@@ -46,6 +49,11 @@ fn add_condition(edit pieces: List<Piece>, scope: Scope, condition: Condition, l
 
   claim if succeeds and reads_described_columns(old pieces, scope) {
     reads_described_columns(pieces, scope)
+  }
+
+  claim if succeeds {
+    operations_read(scope.known(), pieces)
+      == operations_read(scope.known(), old pieces) + operations_named(scope.known(), condition)
   }
 
   if levels == 0 { fail Problem.filter_too_deep }
@@ -81,6 +89,10 @@ fn add_condition(edit pieces: List<Piece>, scope: Scope, condition: Condition, l
           reads(pieces, name)
             == (reads(old pieces, name) or any done in parts[..at] { mentions(done, name) })
         }
+
+        invariant operations_read(scope.known(), pieces)
+          == operations_read(scope.known(), old pieces)
+            + parts[..at].sum(done => operations_named(scope.known(), done))
 
         if at > 0 { pieces.push(:sql(separator)) }
         add_condition(edit pieces, scope, part, levels - 1)
@@ -154,6 +166,10 @@ pub spec fn reads_described_columns(pieces: [Piece], scope: Scope) -> Bool {
   every piece in pieces {
     if piece is :column(column) { scope.has(column) }
   }
+}
+
+pub spec fn operations_read(known: [Known], pieces: [Piece]) -> Int {
+  pieces.sum(piece => if piece is :column(column) { operations_of(known, column.name) } else { 0 })
 }
 
 pub spec fn mentions(condition: Condition, name: Str) -> Bool {

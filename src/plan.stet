@@ -1,10 +1,10 @@
 // Decides which columns the summary table has, and how each is kept current.
 
-import ./computed
+import ./computed { has_only_source_inputs, is_scope_of }
 import ./description { Aggregate, Column, Kind, Problem, Source, Summary, are_confused, are_usable }
 import ./extreme { Extreme }
 import ./filter { Piece }
-import ./scope { Scope }
+import ./scope { Scope, leads_to }
 import ./soundness { can_total, is_sound }
 
 pub type Upkeep =
@@ -66,8 +66,13 @@ pub fn Plan.new(summary: Summary) -> Plan fails Problem {
     }
   }
 
-  // Each column that it reads is one that was described, with the same kind, nullability and
-  // origin.
+  // Each column that it reads is a computed value, or one that was described, with the same kind,
+  // nullability and origin.
+  claim if succeeds {
+    is_scope_of(result.scope.entries, summary.source, summary.computed)
+      and has_only_source_inputs(result.scope.entries, summary.source)
+  }
+
   claim if succeeds {
     result.name == summary.name and result.source == summary.source and every column: Column {
       if result.reads(column) { result.scope.has(column) }
@@ -209,9 +214,20 @@ pub fn Plan.read_columns(self) -> List<Column> {
 
 // The source's columns that the summary is worked out from.
 pub fn Plan.inputs(self) -> List<Column> {
+  claim every column: Column {
+    result.has(column)
+      == any used in @read_columns() { leads_to(@scope.entries, used.name, column) }
+  }
+
   var columns = List<Column>()
-  for column in @read_columns().flat_map(used => @scope.entry_of(used).term.inputs) {
-    columns.push_unique(column)
+  named = @read_columns()
+  for at, used in named {
+    invariant every column: Column {
+      columns.has(column)
+        == any done in 0..at { leads_to(@scope.entries, named[done].name, column) }
+    }
+
+    columns = computed.merged(columns, @scope.entry_of(used).term.inputs)
   }
 
   columns

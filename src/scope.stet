@@ -23,11 +23,11 @@ pub data Term {
   // The source's columns that it reads.
   inputs: List<Column>,
   // How large it is, once it's written out in full.
-  operations: Int = 0,
-}
+  operations: Size = 0,
+} where not fits_any_text or kind == :text
 
 // A computed value is given a Column too, so that it can be planned for like any other.
-pub data Entry { column: Column, term: Term, is_computed: Bool }
+pub data Entry { column: Column, term: Term, is_computed: Bool } where column.kind == term.kind
 
 pub data Scope { entries: List<Entry> }
 
@@ -58,6 +58,12 @@ pub fn Scope.entry_of(self, column: Column) -> read Entry {
 
 pub spec fn Scope.has(self, column: Column) -> Bool {
   any entry in @entries { entry.column == column }
+}
+
+// Whether working out the name reads that column of the source.
+pub spec fn leads_to(entries: [Entry], name: Str, column: Column) -> Bool {
+  entries.first_where(entry => entry.column.name == name) is some(entry)
+    and entry.term.inputs.has(column)
 }
 
 pub spec fn Scope.known(self) -> [Known] {

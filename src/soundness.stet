@@ -100,6 +100,8 @@ pub spec fn kind_given(known: [Known], expression: Expression) -> Kind {
 
 // An earlier value's operations count each time that it's used.
 pub spec fn operations_in(known: [Known], expression: Expression) -> Int {
+  claim result >= 0
+
   match expression {
     :column(name) => operations_of(known, name)
     :constant(_) => 0
@@ -113,6 +115,8 @@ pub spec fn operations_in(known: [Known], expression: Expression) -> Int {
 }
 
 pub spec fn operations_named(known: [Known], condition: Condition) -> Int {
+  claim result >= 0
+
   match condition {
     :compare(name, _, _) | :is_one_of(name, _) | :is_null(name) => operations_of(known, name)
     :compare_columns(left, _, right) => operations_of(known, left) + operations_of(known, right)
@@ -171,8 +175,8 @@ spec fn kind_of(known: [Known], name: Str) -> Kind? {
   known.first_where(named => named.name == name)?.kind
 }
 
-spec fn operations_of(known: [Known], name: Str) -> Int {
-  known.first_where(named => named.name == name)?.operations else 0
+pub spec fn operations_of(known: [Known], name: Str) -> Int {
+  max(known.first_where(named => named.name == name)?.operations else 0, 0)
 }
 
 spec fn is_number(kind: Kind) -> Bool { kind is :integer | :real }
