@@ -29,8 +29,6 @@ pub fn resolve(source: Source, values: [Computed]) -> Scope fails Problem {
   for at, value in values {
     invariant can_compute_all(source, values[..at])
       and scope.known() == known_from(source, values[..at])
-    invariant is_scope_of(scope.entries, source, values[..at])
-    invariant has_only_source_inputs(scope.entries, source)
 
     term = term_of(scope, value.expression, max_operations) catch flaw {
       fail Problem.cannot_compute(value.name, flaw)

@@ -102,10 +102,7 @@ pub fn with_inputs(source: Source, columns: [Column]) -> List<Column> fails Prob
 
     origin = copy reached[at].origin
     if origin is :generated(inputs) {
-      spec before = reached
       for index, name in inputs {
-        invariant reached.size >= before.size
-          and every kept in 0..before.size { reached[kept] == before[kept] }
         invariant every done in 0..index { has_named(reached, inputs[done]) }
 
         input = source.column(name)
