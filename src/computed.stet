@@ -24,6 +24,7 @@ pub fn resolve(source: Source, values: [Computed]) -> Scope fails Problem {
   claim if succeeds { result.known() == known_from(source, values) }
   claim if succeeds { is_scope_of(result.entries, source, values) }
   claim if succeeds { has_only_source_inputs(result.entries, source) }
+  claim if succeeds { has_no_hidden_nulls(result.entries) }
 
   var scope = Scope.new(source)
   for at, value in values {
@@ -284,6 +285,14 @@ spec fn reads(earlier: [Entry], expression: Expression, column: Column) -> Bool 
 pub spec fn has_only_source_inputs(entries: [Entry], source: Source) -> Bool {
   every entry in entries {
     every input in entry.term.inputs { source.columns.has(input) }
+  }
+}
+
+pub spec fn has_no_hidden_nulls(entries: [Entry]) -> Bool {
+  every entry in entries {
+    if not entry.column.is_nullable {
+      every row: Sample { worked_out(entry.term.formula, row) is not none }
+    }
   }
 }
 

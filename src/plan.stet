@@ -1,11 +1,11 @@
 // Decides which columns the summary table has, and how each is kept current.
 
-import ./computed { has_only_source_inputs, is_scope_of }
+import ./computed { has_no_hidden_nulls, has_only_source_inputs, is_scope_of }
 import ./description { Aggregate, Column, Kind, Problem, Source, Summary, are_confused, are_usable }
 import ./extreme { Extreme }
 import ./filter { Piece }
 import ./scope { Scope, leads_to }
-import ./soundness { can_total, is_sound }
+import ./soundness { can_total, is_sound, known_from }
 
 pub type Upkeep =
   // These are adjusted by a difference.
@@ -77,6 +77,12 @@ pub fn Plan.new(summary: Summary) -> Plan fails Problem {
     result.name == summary.name and result.source == summary.source and every column: Column {
       if result.reads(column) { result.scope.has(column) }
     }
+  }
+
+  // A computed value has the kind that its parts give, and counts as nullable if it can give NULL.
+  claim if succeeds {
+    result.scope.known() == known_from(summary.source, summary.computed)
+      and has_no_hidden_nulls(result.scope.entries)
   }
 
   // SQLite can't confuse a total's name, hidden or not, with that of another column of the summary.
