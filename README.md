@@ -41,8 +41,8 @@ fn main() {
 | `install()` | The next six, in order. Run them in one transaction, and roll it back if one fails. |
 | `refuse_mismatches` | Fails if your table contradicts the description, as "What the install checks" says. |
 | `create_table` | The summary table: the grouping columns, your totals, and then any hidden counts. |
-| `create_indexes` | One on the summary's groups, and one on the source for each column that takes fresh looks. The other statements name them, so keep them. |
-| `fill` | Adds up the rows that are there now. To mend a summary, run it again in one transaction. It deletes and inserts every group, which fires your triggers on the summary. |
+| `create_indexes` | One on the summary's groups, and one on the source for each column or computed value that takes fresh looks. The other statements name them, so keep them. |
+| `fill` | Adds up the rows that are there now. To mend a summary, run it again in one transaction. It fails first if a row can't be worked out. Then it deletes and inserts every group, which fires your triggers on the summary. |
 | `create_triggers` | The insert, delete and update triggers. |
 | `create_replace_guard` | What refuses a connection without the pragma. |
 | `check` | A query that returns no rows if the summary is right, and otherwise the `stored` and `expected` rows that differ. |
@@ -65,19 +65,82 @@ Each gives what the same aggregate would in a `GROUP BY`. NULLs form a group of 
 Describe each column that the summary reads, and each that's unique.
 - `kind` is what it holds: `:integer`, `:real`, `:text`, `:text_no_case` or `:blob`.
 - Set `is_nullable: false` if it's NOT NULL, and `is_unique: true` if a key or a unique index reads it.
-- `origin` is `:row_id` for an INTEGER PRIMARY KEY, or `:generated(["price", "quantity"])` for a generated column, whose inputs are then watched. Use a generated column to total or group by an expression.
+- `origin` is `:row_id` for an INTEGER PRIMARY KEY, or `:generated(["price", "quantity"])` for a generated column, whose inputs are then watched. A computed value does that job with no new column, and no inputs to list.
 
 A filter is built from `:compare(column, comparison, value)`, `:compare_columns(a, comparison, b)`, `:is_one_of(column, values)`, `:is_null(column)`, `:negated(filter)`, `:all_of(filters)` and `:any_of(filters)`, with SQL's rules for NULL. The comparisons are `:equal`, `:not_equal`, `:less`, `:at_most`, `:greater` and `:at_least`, and a value is `:integer(1)`, `:real(0.5)`, `:text("a")` or `:blob([0])`.
 
 A real is written in decimal, and means what that decimal would in your own SQL. SQLite 3.40 reads about 1 in 4,000 numbers of six decimal places, such as 981.358587, one bit away from the same number bound by a driver. A bound value at the filter's boundary is then on the wrong side of it, and `check` agrees with the filter.
 
+## Computed values
+A summary can name values that are worked out from each row. Each can be used wherever a column can, and in a later value. Your table gains no columns. Import `Computed` too, and these are daily sales:
+
+```stet
+daily_sales = Summary {
+  name: "daily_sales",
+  source: Source {
+    name: "orders",
+    columns: [
+      Column { name: "id", kind: :integer, origin: :row_id },
+      Column { name: "status", kind: :text },
+      Column { name: "placed", kind: :text },
+      Column { name: "price", kind: :integer, is_nullable: false },
+      Column { name: "quantity", kind: :integer, is_nullable: false },
+    ],
+  },
+  computed: [
+    Computed { name: "day", expression: :period(:day, :column("placed"), 0) },
+    Computed {
+      name: "cents",
+      expression: :arithmetic(:column("price"), :times, :column("quantity")),
+    },
+    Computed {
+      name: "paid",
+      expression: :choice(:compare("status", :equal, :text("paid")), :column("cents"), none),
+    },
+    Computed {
+      name: "refunded",
+      expression: :choice(
+        :compare("status", :equal, :text("refunded")),
+        :column("cents"),
+        :constant(:integer(0)),
+      ),
+    },
+  ],
+  group_by: ["day"],
+  totals: [
+    Total { name: "orders", aggregate: :count_rows },
+    Total { name: "paid", aggregate: :sum("paid") },
+    Total { name: "refunded", aggregate: :sum("refunded") },
+    Total { name: "largest", aggregate: :max("cents") },
+  ],
+}
+```
+
+| Expression | What it gives |
+|-|-|
+| `:column(name)` | A column of the source, or an earlier computed value. |
+| `:constant(value)` | A value, written as in a filter. |
+| `:arithmetic(a, operator, b)` | `:plus`, `:minus`, `:times` or `:divided_by`. By their described kinds, two integers give an integer, and any other two numbers a real. An integer quotient rounds toward zero. A NULL, or a divisor of zero, gives NULL. |
+| `:choice(condition, first, second)` | The first if the condition, which is any filter, is true. Otherwise the second, or NULL if that's `none`. Both are of one kind, but a text constant fits either kind of text. |
+| `:period(period, time, offset)` | The time's `:day` ('2026-03-11'), `:week` (its Monday, '2026-03-09'), `:month` ('2026-03') or `:year` ('2026'), at an offset from UTC of -840 to 840 minutes. |
+
+**A time** is an integer of Unix seconds, or text that begins with a real date as YYYY-MM-DD and that SQLite reads as a time. It's in UTC unless the text gives a zone. Anything else gives NULL, as does a time outside the years 0000 to 9999, before or after its offset. A date with no time of day isn't shifted, and there's no summer time.
+
+**Integer arithmetic is exact.** If a row needs some that would overflow, or that's given anything but an integer or NULL, the write is refused, and so is an install or a fill over that row. Every row needs what the filter names. Only a row that passes the filter needs its groups and totals, and a choice needs only its condition and the value that it takes.
+
+A sum of a computed integer gets a hidden count only if some part of it can give NULL: a nullable column, a choice with no second value, or a divisor that could be zero. A mistake in a value fails with `:cannot_compute(name, flaw)`, or for its name with `:unusable_name` or `:duplicate_name`.
+
+**A value's size has two limits,** since it's written out in full wherever it's used.
+- `generate` refuses a value of more than 1000 operations. Each `:arithmetic`, `:choice` and `:period` is one. An earlier value's count again each time that it's named, even in a condition, and those inside a period's time count ten times.
+- SQLite 3.40 fails the install with "parser stack overflow" if a value is nested too deeply, counting the earlier values in it. There's room for one of these, or a mix in proportion: 60 operations each in the next one's first number, 20 in its second number, 10 choices each in the next one's first value, 5 in its condition, or 3 periods. A choice that's another's second value takes no room, so there can be hundreds of alternatives. A filter shares that room with the values that it names.
+
 ## What the install checks
-The summary depends on the columns that it groups by, totals or filters on, and on all that those are described as generated from. The install fails, with a message that names the column and says what's wrong, if one of them is:
+The summary depends on the columns that it groups by, totals or filters on, on those that its used computed values read in any condition or branch, and on all that those are described as generated from. The install fails, with a message that names the column and says what's wrong, if one of them is:
 - generated and not described so, or described as generated when it isn't
 - declared as text, and described as `:integer` or `:real`
 - declared as an integer or a real, and described as `:text` or `:text_no_case`
 
-A declared type is read by SQLite's rules for affinity, so VARCHAR(10) is text and BIGINT is an integer. The install also fails if the table lacks a column that's grouped by, totaled or filtered on.
+A declared type is read by SQLite's rules for affinity, so VARCHAR(10) is text and BIGINT is an integer. The install also fails if the table lacks a column that's grouped by, totaled, filtered on or read by a used value.
 
 **The rest is trusted:**
 - the kind, where the type doesn't settle it, as with DATE, DECIMAL, BOOLEAN, ANY, BLOB or no type
@@ -99,26 +162,30 @@ In these cases the triggers are told something untrue, or nothing, or are interr
 
 ## What's proved
 The proofs are about the decisions that the SQL is written from, and stop there: none is about what SQLite does with it. They cover the calls that return, so that `generate` never panics is only tested.
-- **A description with a mistake is refused.** A mistake is a name that's empty, reserved, used twice or holds a NUL, an unknown column, a sum of text or blobs, or a filter that compares different kinds, holds a NaN or a NUL, or is over 1000 deep. Which `Problem` you get is only tested.
+- **A description with a mistake is refused.** A mistake is a name that's empty, reserved, used twice or holds a NUL, an unknown column, a sum of text or blobs, or a filter that compares different kinds, holds a NaN or a NUL, or is over 1000 deep. In a computed value it's also a use of itself or of a later value, parts of the wrong kind, such a constant or condition, an offset out of range, or more than 1000 operations. Which `Problem` you get, and so which value it names, is only tested.
 - **One with no mistake is accepted,** if the inputs of its generated columns are all described.
 - **You get each total that you asked for,** in order and never called hidden, and a sum is adjusted by differences only if it's of integers. That `decisions` says rightly which of your totals take fresh looks is only tested.
 - **The rows are always counted,** and so are the values of each nullable integer column that's summed. Nothing else is added, and neither count is added if it's already there.
+- **A computed integer counts as nullable if any row can make it NULL,** so its sum never lacks a count. That's proved of the package's own checked copy of the expression. That the copy is faithful, and that nothing else counts as nullable, are only tested.
 - **A hidden count's name differs from every other column's** in the summary, even when case is ignored. The names of the check's own columns are only tested.
-- **The columns that count as read are exactly those that you group by, total or name in the filter,** each with the kind, nullability and origin that you gave it.
+- **The columns that count as read are exactly those that you group by, total or name in the filter,** and for a computed value there, those that any of its conditions or branches leads to. Each has the kind, nullability and origin that you gave it, and a computed value has the kind that its parts give.
 - **The names to watch for a column are exactly those that set it** or, however indirectly, one of its inputs. For an INTEGER PRIMARY KEY they include `rowid`, `oid` and `_rowid_`, unless a column has taken the name. The names for the REPLACE guard are those of the unique columns and the rowid.
 - **The comparison that calls for a fresh look** holds exactly when an added value beats the extreme or a removed value equals it, and otherwise the extreme is still right. That's proved for integers, and tested for the other kinds.
 - **A quoted name or text reads back as itself,** and can't end its quotes early.
 
 ## What's only tested
-The SQL itself: that it follows those decisions and quotes all that it should, that the install refuses a mismatch, that the totals stay right, that the check finds wrong ones, and that a write's cost doesn't grow with the rows or the groups, whenever `ANALYZE` was last run, except for a sum of real numbers in its own group. The tests run it on a real SQLite by way of Python.
+The SQL itself: that it follows those decisions and quotes all that it should, that the install refuses a mismatch, that a computed value comes out right and is refused when it should be, that the totals stay right, that the check finds wrong ones, and that a write's cost doesn't grow with the rows or the groups, whenever `ANALYZE` was last run, except for a sum of real numbers in its own group. The tests run it on a real SQLite by way of Python.
 
 They compare up to three random summaries of one table with a plain `GROUP BY`, after every write of a random history. The histories have:
 - upserts, `REPLACE`, and writes from a connection without the pragma
 - generated columns, unique indexes, foreign keys, collations that differ from the description's, and real numbers that round
+- computed values, as groups, in totals and in filters
 - AFTER triggers that change the same rows before the summary hears of them, and BEFORE triggers that change other rows
 - AFTER triggers on the summaries that insert, update and delete in the source, also during a fill
+
+Random computed values are also compared, row by row, with a model that uses no SQL, and periods with Stet's own calendar.
 
 The first four cases under "What can spoil a summary" are tested too: the summary goes wrong, the check finds it, and the fill mends it.
 
 ## What's checked on each write
-SQLite refuses a write that would overflow a sum of integers, or add something else to one, and the REPLACE guard refuses a connection without the pragma. The refused statement is undone, and the rest of its transaction stands. SQLite also refuses some `UPDATE OR REPLACE` statements once a table has a summary, which NOTES.md lists.
+SQLite refuses a write that would overflow a sum of integers, or add something else to one, or that needs integer arithmetic which isn't exact, and the REPLACE guard refuses a connection without the pragma. The refused statement is undone, and the rest of its transaction stands. SQLite also refuses some `UPDATE OR REPLACE` statements once a table has a summary, which NOTES.md lists.
