@@ -1,9 +1,7 @@
 # Notes
 
 ## Open questions about the spec
-1. Is a time in the years 0000 to 9999 if only UTC, or only the offset, puts it there? I took it that both have to. The week of 0000-01-01 and 0000-01-02 is NULL too, since its Monday can't be written as YYYY-MM-DD.
-2. Is a time read by what's stored, or by its column's described kind? I took what's stored, so a DATETIME column may hold both seconds and text. But a DATE column stores '20260311' as an integer, which is then a day in 1970.
-3. Should arithmetic on reals refuse text, as arithmetic on integers does? The ticket doesn't ask for that, so 'abc' counts as 0, as it does in a sum of reals.
+None.
 
 ## Rules that must always hold
 1. After any insert, update or delete, my summary says what working out each row and adding up from scratch would say. With `recursive_triggers` on, that holds whatever an AFTER trigger on the summary inserts, updates or deletes in the source. A write that can't be summed exactly is refused. The only exceptions are those under "What can spoil a summary" in README.md, and rule 6 holds for those too. The owner has accepted the three writes that SQLite misreports and a blob that's overwritten in place, and no others may be added.
@@ -17,6 +15,8 @@
 9. A write's cost doesn't grow with the number of groups or rows, whenever `ANALYZE` was last run, except for a sum of real numbers within its own group. My statistics are left alone.
 10. A computed value depends on its row alone, and never on the clock or the machine's time zone. My table gains no columns.
 11. If integer arithmetic that a row needs would overflow, or is given something other than an integer or NULL, the write is refused, and so is an install or a fill over that row. Every row needs what the filter names. Only a row that passes the filter needs its groups and totals, and a choice needs only its condition and the value that it takes.
+12. In a count of different values, a buyer counts once in each group where they have a row that passes the filter, and in no other. NULL isn't a buyer, and two are the same if grouping by that column would put them together.
+13. A summary with no count of different values gets no table, statement or refusal for the sake of one.
 
 ## Other rules that a user would notice
 - The package writes SQL for SQLite alone.
@@ -24,7 +24,7 @@
 - A sum of real numbers is added up afresh on each change, and never adjusted by a difference. Loading 20,000 rows into one group takes about 17 seconds, so install the summary after a bulk load.
 - A real in a filter means what its decimal would in your own SQL, within the limit that README.md gives.
 - A description has to spell a column's name the same way each time. Two names that differ only in ASCII case are refused, as SQLite would confuse them.
-- A summary can't be named `new`, `old` or `sqlite`, or begin with `sqlite_`. Its triggers, indexes and guard table are named `NAME__…`, so its source can't be named `NAME__guard`.
+- A summary can't be named `new`, `old` or `sqlite`, or begin with `sqlite_`. Its triggers, indexes and other tables are named `NAME__…`, so its source can't be named `NAME__guard`, or `NAME__tally_COLUMN` if it counts that column's different values.
 - The install reports one mismatch at a time.
 - The install and the fill work through a TEMP view named `NAME__each_row_of_SOURCE`, which a failure leaves on the connection until it's rolled back or run again.
 - A hidden count's name begins with more underscores than any of the caller's names in the summary does.
@@ -46,3 +46,6 @@
 - A value that can only give text constants fits either kind of text in a choice, as a constant does. Anywhere else it's `:text`, and so is a period.
 - A fraction of a second is dropped, so 23:59:59.9999 is still in its day. 24:00 is in the next.
 - If a row that can't be worked out gets into the source behind the triggers' back, the check returns an `expected` row that says so in its last column.
+- The week of 0000-01-01 and 0000-01-02 is NULL, since its Monday can't be written as YYYY-MM-DD.
+- Different values are told apart as they're stored, as `GROUP BY` does. In a column with no type, 2 and 2.0 are one value, and 2 and '2' are two.
+- The tally behind a count of different values is part of the summary, as a hidden count is. If it's wrong, the check returns an `expected` row for the group that says so in its last column, even while the totals are still right.
