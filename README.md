@@ -126,6 +126,10 @@ daily_sales = Summary {
 
 **A time** is an integer of Unix seconds, or text that begins with a real date as YYYY-MM-DD and that SQLite reads as a time. It's in UTC unless the text gives a zone. Anything else gives NULL, as does a time outside the years 0000 to 9999, before or after its offset. A date with no time of day isn't shifted, and there's no summer time.
 
+**A time is read by what's stored,** whichever kind its column is described as, so a DATETIME column may hold both seconds and text. Beware that a DATE column stores '20260311' as a number, which is then a day in 1970. Write '2026-03-11'.
+
+**Arithmetic on reals takes text such as 'abc' for 0,** as a sum of reals does. Nothing is refused, and the check agrees, so keep text out of those columns with a CHECK or a STRICT table.
+
 **Integer arithmetic is exact.** If a row needs some that would overflow, or that's given anything but an integer or NULL, the write is refused, and so is an install or a fill over that row. Every row needs what the filter names. Only a row that passes the filter needs its groups and totals, and a choice needs only its condition and the value that it takes.
 
 A sum of a computed integer gets a hidden count only if some part of it can give NULL: a nullable column, a choice with no second value, or a divisor that could be zero. A mistake in a value fails with `:cannot_compute(name, flaw)`, or for its name with `:unusable_name` or `:duplicate_name`.

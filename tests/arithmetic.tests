@@ -67,6 +67,13 @@ test "a real column gives a real, even where SQLite stores it as an integer" {
   expect after("INSERT INTO orders VALUES (5.0)", check) == ["2.5 0.4 0"]
 }
 
+test "arithmetic on reals takes text for 0" {
+  create_sales()
+  summary = summary_with([("more", :arithmetic(price, :plus, real(0.5)))], [], [:max("more")])
+  insert = "INSERT INTO orders (quantity, price) VALUES (1, 'abc')"
+  expect after(insert, install(summary).check) == ["0.5"]
+}
+
 test "a sum gets a hidden count only if some part of it can give NULL" {
   (expression, can_be_null) = each<(Expression, Bool)>(
     (cents, false),

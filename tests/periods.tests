@@ -112,6 +112,12 @@ test "a time is read by what's stored, whichever kind its column is described as
     == "'2027-01-01' '2026-12-28' '2027-01' '2027'"
 }
 
+test "a DATE column stores '20260311' as a number, which is a day in 1970" {
+  run("CREATE TABLE orders (id INTEGER PRIMARY KEY, placed DATE, price, quantity)")
+  check = install(by_periods(:column("placed"), 0)).check
+  expect periods_of("placed", "'20260311'", check) == "'1970-08-23' '1970-08-17' '1970-08' '1970'"
+}
+
 test "a period can be of any value that gives a time, even another period" {
   (time, day) = each<(Expression, Text)>(
     (:arithmetic(:column("seconds"), :divided_by, integer(1000)), "2027-01-01"),
