@@ -12,6 +12,7 @@ import ./src/recount
 import ./src/replace_guard
 import ./src/schema
 import ./src/soundness { describes_all_inputs, is_sound }
+import ./src/tally
 import ./src/triggers
 
 pub type Aggregate = description.Aggregate
@@ -46,6 +47,7 @@ pub data Statements {
   // Fails if the source's schema contradicts the description. It changes nothing in the database.
   refuse_mismatches: List<Text>,
   create_table: Text,
+  // These also create the tally behind each count of different values.
   create_indexes: List<Text>,
   // Replaces whatever the summary holds, so it also mends one that has gone wrong. Run it in one
   // transaction, or a write that comes between its statements can leave a group stored twice.
@@ -85,12 +87,15 @@ pub fn generate(summary: Summary) -> Statements fails Problem {
     }),
     refuse_mismatches: mismatch.refuse(planned),
     create_table: schema.create_table(planned),
-    create_indexes: schema.create_indexes(planned),
+    create_indexes: schema.create_indexes(planned) + tally.create(planned),
     fill: recount.fill(planned),
     create_triggers: triggers.create_triggers(planned),
     create_replace_guard: if summary.guards_replace { replace_guard.create(planned) } else { [] },
     check: recount.check(planned),
-    uninstall: triggers.drop_triggers(planned) + replace_guard.drop(planned) + schema.drop(planned),
+    uninstall: triggers.drop_triggers(planned)
+      + replace_guard.drop(planned)
+      + tally.drop(planned)
+      + schema.drop(planned),
   }
 }
 

@@ -34,7 +34,14 @@ pub data Column {
 pub data Source { name: Text, columns: List<Column> }
 
 // As in SQL, all but `count_rows` name a column and pass over its NULLs.
-pub type Aggregate = count_rows | count(Text) | sum(Text) | min(Text) | max(Text)
+pub type Aggregate =
+  | count_rows
+  | count(Text)
+  // How many different values there are. Two are the same if grouping would put them together.
+  | count_distinct(Text)
+  | sum(Text)
+  | min(Text)
+  | max(Text)
 
 // One column of the summary table.
 pub data Total { name: Text, aggregate: Aggregate }

@@ -46,7 +46,7 @@ pub fn close(plan: Plan, row: Row, conditions: [Text]) -> Text {
 // The + keeps SQLite from looking for the group by an index of the caller's on a count.
 fn has_canceled_out(cell: Cell) -> Text? {
   match cell.upkeep {
-    :row_count | :value_count(_) => "+{quote.name(cell.name)} = 0"
+    :row_count | :value_count(_) | :distinct_count(_) => "+{quote.name(cell.name)} = 0"
     :integer_sum(_) => "ifnull({quote.name(cell.name)}, 0) = 0"
     :extreme(_, _) | :real_sum(_) => none
   }

@@ -12,6 +12,8 @@ pub type Upkeep =
   | row_count
   | value_count(Column)
   | integer_sum(Column)
+  // So is this, when the column's tally says that a value has come or gone.
+  | distinct_count(Column)
   // This takes a fresh look at the group when a value that reaches it comes or goes.
   | extreme(Extreme, Column)
   // This takes one for every value. A difference would leave its rounding error behind for good.
@@ -128,6 +130,7 @@ fn choose_upkeep(scope: Scope, aggregate: Aggregate) -> Upkeep fails Problem {
   match aggregate {
     :count_rows => :row_count
     :count(name) => :value_count(scope.column(name))
+    :count_distinct(name) => :distinct_count(scope.column(name))
     :sum(name) => {
       column = scope.column(name)
       match column.kind {
@@ -179,7 +182,7 @@ fn unused_prefix(names: [Text]) -> Text {
 
 pub fn Upkeep.kind(self) -> Kind {
   match self {
-    :row_count | :value_count(_) | :integer_sum(_) => :integer
+    :row_count | :value_count(_) | :integer_sum(_) | :distinct_count(_) => :integer
     :extreme(_, column) => column.kind
     :real_sum(_) => :real
   }
@@ -188,13 +191,14 @@ pub fn Upkeep.kind(self) -> Kind {
 pub fn Upkeep.column(self) -> Column? {
   match self {
     :row_count => none
-    :value_count(column) | :integer_sum(column) | :extreme(_, column) | :real_sum(column) => column
+    :value_count(column) | :integer_sum(column) | :distinct_count(column) => column
+    :extreme(_, column) | :real_sum(column) => column
   }
 }
 
 pub fn Upkeep.takes_fresh_looks(self) -> Bool {
   match self {
-    :row_count | :value_count(_) | :integer_sum(_) => false
+    :row_count | :value_count(_) | :integer_sum(_) | :distinct_count(_) => false
     :extreme(_, _) | :real_sum(_) => true
   }
 }
@@ -203,6 +207,16 @@ pub fn Upkeep.takes_fresh_looks(self) -> Bool {
 pub fn Plan.count_of(self, column: Column) -> Cell {
   @cells.first_where(cell => cell.upkeep is :value_count(counted) and counted == column)
     else panic("every sum of a nullable column has a count")
+}
+
+// The columns and computed values whose different values are counted. Each has one tally.
+pub fn Plan.tallied_columns(self) -> List<Column> {
+  var columns = List<Column>()
+  for cell in @cells {
+    if cell.upkeep is :distinct_count(column) { columns.push_unique(column) }
+  }
+
+  columns
 }
 
 // The columns and computed values that the summary groups by, totals or filters on.
@@ -246,6 +260,7 @@ spec fn keeps(upkeep: Upkeep, aggregate: Aggregate) -> Bool {
   match upkeep {
     :row_count => aggregate is :count_rows
     :value_count(column) => aggregate is :count(name) and name == column.name
+    :distinct_count(column) => aggregate is :count_distinct(name) and name == column.name
     :integer_sum(column) =>
       aggregate is :sum(name) and name == column.name and column.kind is :integer
     :real_sum(column) => aggregate is :sum(name) and name == column.name and column.kind is :real
@@ -260,8 +275,8 @@ spec fn Plan.reads(self, column: Column) -> Bool {
     or any cell in @cells {
       match cell.upkeep {
         :row_count => false
-        :value_count(totaled) | :integer_sum(totaled) | :real_sum(totaled) | :extreme(_, totaled) =>
-          totaled == column
+        :value_count(totaled) | :distinct_count(totaled) => totaled == column
+        :integer_sum(totaled) | :real_sum(totaled) | :extreme(_, totaled) => totaled == column
       }
     }
 }

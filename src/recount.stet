@@ -5,9 +5,10 @@ import ./fault
 import ./group
 import ./plan { Cell, Plan, Upkeep }
 import ./quote
+import ./tally
 import ./terms {
-  Row, column_names, extreme_value, from_source, key_names, listed, ordered_sum, passes_filter,
-  where_all,
+  Row, column_names, counted_value, extreme_value, from_source, key_names, listed, ordered_sum,
+  passes_filter, where_all,
 }
 
 // A summary with no triggers on it is filled by a plain INSERT, which is up to three times as fast
@@ -27,7 +28,9 @@ pub fn fill(plan: Plan) -> List<Text> {
     LIMIT iif({has_triggers}, 0, -1)
     """
 
+  // The tallies have to be right before a trigger on the summary can write to the source.
   fault.refuse_fill(plan)
+    + tally.fill(plan)
     + ["DELETE FROM {summary}", insert]
     + add_differences(plan, limit: "iif({has_triggers}, -1, 0)")
 }
@@ -60,7 +63,8 @@ fn add_differences(plan: Plan, limit: Str) -> List<Text> {
 
 fn first_value(plan: Plan, cell: Cell) -> Text {
   match cell.upkeep {
-    :row_count | :value_count(_) | :integer_sum(_) => Row.difference.field(cell.name)
+    :row_count | :value_count(_) | :integer_sum(_) | :distinct_count(_) =>
+      Row.difference.field(cell.name)
     :extreme(extreme, column) => "({extreme_value(plan, extreme, column, :difference)})"
     :real_sum(column) => "({ordered_sum(plan, column, :difference)})"
   }
@@ -68,7 +72,7 @@ fn first_value(plan: Plan, cell: Cell) -> Text {
 
 fn adjusted(plan: Plan, cell: Cell) -> Text {
   match cell.upkeep {
-    :row_count | :value_count(_) => added(cell)
+    :row_count | :value_count(_) | :distinct_count(_) => added(cell)
     :integer_sum(column) => {
       // The text that stands for a bad sum is kept, so that the table's CHECK refuses it.
       difference = Row.difference.field(cell.name)
@@ -131,6 +135,7 @@ fn aggregate(plan: Plan, upkeep: Upkeep) -> Text {
   match upkeep {
     :row_count => "count(*)"
     :value_count(column) => "count({Row.source.value(plan, column)})"
+    :distinct_count(column) => "count(DISTINCT {counted_value(plan, column, :source)})"
     :integer_sum(column) => {
       sum = "sum({Row.source.value(plan, column)})"
       "CASE WHEN min({Row.source.is_summable(plan, column)}) THEN {sum} ELSE 'not all integers' END"

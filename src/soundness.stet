@@ -139,7 +139,8 @@ pub spec fn describes_all_inputs(source: Source) -> Bool {
 pub spec fn can_total(known: [Known], aggregate: Aggregate) -> Bool {
   match aggregate {
     :count_rows => true
-    :count(name) | :min(name) | :max(name) => kind_of(known, name) is not none
+    :count(name) | :count_distinct(name) | :min(name) | :max(name) =>
+      kind_of(known, name) is not none
     :sum(name) => kind_of(known, name) is some(kind) and is_number(kind)
   }
 }

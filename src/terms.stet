@@ -50,6 +50,14 @@ pub fn indexed_value(plan: Plan, column: Column, row: Str) -> (Text, Text) {
   ("{row}{quote.name(column.name)}", sorted)
 }
 
+// The value, for telling it from others in a count of different values. Only its described kind
+// gives it a collation. The + keeps a rowid from converting what it's compared with, which would
+// rule out the tally's index.
+pub fn counted_value(plan: Plan, column: Column, row: Row) -> Text {
+  collation = if column.kind == :text_no_case { "NOCASE" } else { "BINARY" }
+  "+{row.value(plan, column)} COLLATE {collation}"
+}
+
 // Outside a STRICT table, SQLite lets an INTEGER column hold anything.
 pub fn Row.is_summable(self, plan: Plan, column: Column) -> Text {
   "typeof({@value(plan, column)}) {if column.is_nullable { "IN ('integer', 'null')" } else { "= 'integer'" }}"

@@ -6,21 +6,18 @@
 // counts below zero, and a group is closed only when everything in it has canceled out.
 
 import ./description { Column, Problem }
+import ./direction { Direction }
 import ./extreme { Extreme }
 import ./fault
 import ./group
 import ./plan { Cell, Plan }
 import ./quote
+import ./tally
 import ./terms {
   Row, extreme_value, helper_name, ordered_sum, passes_filter, refusal, trigger_body,
   unsummable_message,
 }
 import ./watch
-
-table Direction | row: Row | sign: Str {
-  adding        | :after   | "+"
-  removing      | :before  | "-"
-}
 
 pub fn create_triggers(plan: Plan) -> List<Text> fails Problem {
   var triggers: List<Text> = [
@@ -46,6 +43,7 @@ pub fn drop_triggers(plan: Plan) -> List<Text> {
 fn trigger(plan: Plan, role: Str, event: Str, directions: [Direction], when: Str? = none) -> Text {
   var steps = if directions.has(:adding) { fault.refuse_write(plan) } else { [] }
   for direction in directions {
+    steps += tally.adjust(plan, direction)
     steps += group.adjust_or_open(
       plan,
       direction.row,
@@ -95,6 +93,8 @@ fn adjusted(plan: Plan, cell: Cell, direction: Direction) -> Text {
       sum = exact_sum(plan, cell, column, direction.row, new_sum(plan, cell, column, direction))
       group.sum_or_null(plan, column, sum, count => new_count(plan, count, column, direction))
     }
+    :distinct_count(column) =>
+      "{quote.name(cell.name)} {direction.sign} {tally.has_turned(plan, column, direction)}"
     :extreme(extreme, column) => new_extreme(plan, cell, extreme, column, direction)
     :real_sum(column) => {
       has_value = "{direction.row.value(plan, column)} IS NOT NULL"
@@ -109,6 +109,7 @@ fn first_value(plan: Plan, cell: Cell, direction: Direction) -> Text {
     :row_count => "0 {sign} 1"
     :value_count(column) => "0 {sign} ({row.value(plan, column)} IS NOT NULL)"
     :integer_sum(column) => exact_sum(plan, cell, column, row, "0 {sign} {row.value(plan, column)}")
+    :distinct_count(column) => "0 {sign} {tally.has_turned(plan, column, direction)}"
     :extreme(extreme, column) => "({extreme_value(plan, extreme, column, row)})"
     :real_sum(column) => "({ordered_sum(plan, column, row)})"
   }

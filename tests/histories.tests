@@ -260,6 +260,7 @@ fn from_scratch(summary: Summary, filter: Str) -> List<Text> {
     terms.push(match total.aggregate {
       :count_rows => "count(*)"
       :count(name) => "count({name})"
+      :count_distinct(name) => "count(DISTINCT {name})"
       :sum(name) if is_real(name) => "sorted_sum({name})"
       :sum(name) => "sum({name})"
       :min(name) => shown("min({name})", name)

@@ -1,0 +1,100 @@
+// A tally is a table of how many rows have each value of a column, in each group. It tells a
+// trigger whether a row is its value's first or last, so a count of different values can be
+// adjusted by a difference.
+//
+// Looking in the source for another row with the value wouldn't do, since the source may already
+// hold changes that the summary hasn't heard of. A tally hears of them in the same order as the
+// summary, and its numbers can go below zero for a while in the same way.
+
+import ./description { Column }
+import ./direction { Direction }
+import ./plan { Plan }
+import ./terms { Row, counted_value, from_source, helper_name, listed, passes_filter, where_all }
+
+pub fn create(plan: Plan) -> List<Text> {
+  plan.tallied_columns()
+    .flat_map(column => [create_table(plan, column), create_index(plan, column)])
+}
+
+pub fn drop(plan: Plan) -> List<Text> {
+  plan.tallied_columns().map(column => "DROP TABLE IF EXISTS {table_name(plan, column)}")
+}
+
+// The value has no type, or SQLite would convert some that differ into the same one.
+fn create_table(plan: Plan, column: Column) -> Text {
+  keys =
+    named_keys(plan).map(((name, key)) => "{name} {key.kind.declared_type}{key.kind.collation}")
+  columns = keys + ["value{column.kind.collation}", "row_count INTEGER"]
+  "CREATE TABLE {table_name(plan, column)} (\n{listed(columns)}\n)"
+}
+
+fn create_index(plan: Plan, column: Column) -> Text {
+  columns = (key_names(plan) + ["value"]).join(", ")
+  "CREATE UNIQUE INDEX {index_name(plan, column)} ON {table_name(plan, column)} ({columns})"
+}
+
+pub fn fill(plan: Plan) -> List<Text> {
+  plan.tallied_columns().flat_map(column => [
+    "DELETE FROM {table_name(plan, column)}",
+    "INSERT INTO {table_name(plan, column)}\n{select_entries(plan, column)}",
+  ])
+}
+
+fn select_entries(plan: Plan, column: Column) -> Text {
+  value = counted_value(plan, column, :source)
+  selected = plan.keys.map(key => Row.source.value(plan, key)) + [value, "count(*)"]
+  conditions = passes_filter(plan, :source) + ["{value} IS NOT NULL"]
+  groups = plan.keys.map(key => Row.source.collated(plan, key)) + [value]
+  """
+    SELECT
+    {listed(selected)}
+    {from_source(plan, :source)}{where_all(conditions, "\n")}
+    GROUP BY {groups.join(", ")}
+    """
+}
+
+// A trigger's steps that add the row to each tally, or remove it. The step that adjusts its group
+// has to come next, before a trigger on the summary can change a tally again.
+pub fn adjust(plan: Plan, direction: Direction) -> List<Text> {
+  plan.tallied_columns().flat_map(column => adjust_one(plan, column, direction))
+}
+
+fn adjust_one(plan: Plan, column: Column, direction: Direction) -> List<Text> {
+  (row, sign, tally) = (direction.row, direction.sign, table_name(plan, column))
+  value = counted_value(plan, column, row)
+  entry = look_up(plan, column, row, "rowid", passes_filter(plan, row))
+  first = plan.keys.map(key => row.value(plan, key)) + [value, "0 {sign} 1"]
+  is_missing = ["changes() = 0"] + passes_filter(plan, row) + ["{value} IS NOT NULL"]
+  [
+    "UPDATE {tally} SET row_count = row_count {sign} 1\n  WHERE rowid = {entry}",
+    "INSERT INTO {tally} SELECT\n{listed(first, "    ")}{where_all(is_missing)}",
+    "DELETE FROM {tally}\n  WHERE row_count = 0 AND rowid = {entry}",
+  ]
+}
+
+// After those steps, this is 1 if the row was its value's first or last, and otherwise 0.
+pub fn has_turned(plan: Plan, column: Column, direction: Direction) -> Text {
+  has_value = "{direction.row.value(plan, column)} IS NOT NULL"
+  rows = look_up(plan, column, direction.row, "row_count", [])
+  "(ifnull({rows}, 0) = {direction.turning_point} AND {has_value})"
+}
+
+// Selects a field of the entry for the row's group and value. It names the index, since old
+// statistics can make a scan look cheaper.
+fn look_up(plan: Plan, column: Column, row: Row, field: Str, conditions: [Text]) -> Text {
+  matches = named_keys(plan).map(((name, key)) => "{name} IS {row.value(plan, key)}")
+    + ["value = {counted_value(plan, column, row)}"]
+  tally = "{table_name(plan, column)} INDEXED BY {index_name(plan, column)}"
+  "(SELECT {field} FROM {tally}{where_all(conditions + matches, "\n      ")})"
+}
+
+fn table_name(plan: Plan, column: Column) -> Text { helper_name(plan, "tally_{column.name}") }
+
+fn index_name(plan: Plan, column: Column) -> Text { helper_name(plan, "values_{column.name}") }
+
+// The keys are numbered, so that no name of the caller's can clash with a tally's own.
+fn named_keys(plan: Plan) -> List<(Text, Column)> {
+  List.filled_by(plan.keys.size, at => ("key_{at}", plan.keys[at]))
+}
+
+fn key_names(plan: Plan) -> List<Text> { named_keys(plan).map(((name, _)) => name) }

@@ -1,0 +1,152 @@
+// Counts of different values, such as README.md's daily buyers.
+
+import summarytriggers { Column, Computed, Decision, Kind, Source, Summary, generate }
+
+import ./database { Refused, Sqlite, install, query, run, run_all, summary_of, totals }
+import ./sales { after, status_is }
+
+with Sqlite = process("sqlite.py")
+
+fn create_orders(collation: Str = "BINARY") {
+  run("""
+    CREATE TABLE orders (
+      id INTEGER PRIMARY KEY, status TEXT, placed TEXT, buyer TEXT COLLATE {collation}, kg REAL
+    )
+    """)
+}
+
+fn daily_buyers(buyer_kind: Kind = :text) -> Summary {
+  columns = [
+    Column { name: "id", kind: :integer, origin: :row_id },
+    Column { name: "status", kind: :text },
+    Column { name: "placed", kind: :text },
+    Column { name: "buyer", kind: buyer_kind },
+    Column { name: "kg", kind: :real },
+  ]
+
+  Summary {
+    ..summary_of(["day"], [:count_rows, :count_distinct("buyer")]),
+    source: Source { name: "orders", columns },
+    computed: [Computed { name: "day", expression: :period(:day, :column("placed"), 0) }],
+  }
+}
+
+fn order(buyer: Str, day: Str = "2026-03-08") -> Text {
+  "INSERT INTO orders (placed, buyer) VALUES ('{day}', {buyer})"
+}
+
+fn four_orders() -> List<Text> {
+  [order("'ann'"), order("'ann'"), order("'bo'"), order("'ann'", "2026-03-09")]
+}
+
+const second_day = "'2026-03-09' 1 1"
+
+// Returns the check.
+fn start_with_four_orders() -> Text {
+  create_orders()
+  check = install(daily_buyers()).check
+  for write in four_orders() { _ = after(write, check) }
+  expect totals() == ["'2026-03-08' 3 2", second_day]
+  check
+}
+
+test "a buyer counts until their last order of the day goes" {
+  check = start_with_four_orders()
+  expect after("DELETE FROM orders WHERE id = 1", check) == ["'2026-03-08' 2 2", second_day]
+  expect after("DELETE FROM orders WHERE id = 2", check) == ["'2026-03-08' 1 1", second_day]
+  expect after("DELETE FROM orders WHERE id = 3", check) == [second_day]
+  expect query("SELECT * FROM totals__tally_buyer") == ["'2026-03-09' 'ann' 1"]
+}
+
+test "an order can change its buyer or its day" {
+  check = start_with_four_orders()
+  expect after("UPDATE orders SET buyer = 'ann' WHERE id = 3", check)
+    == ["'2026-03-08' 3 1", second_day]
+  expect after("UPDATE orders SET buyer = 'cy' WHERE id = 1", check)
+    == ["'2026-03-08' 3 2", second_day]
+  expect after("UPDATE orders SET placed = '2026-03-09' WHERE id = 1", check)
+    == ["'2026-03-08' 2 1", "'2026-03-09' 2 2"]
+}
+
+test "NULL isn't a value, and empty text is" {
+  create_orders()
+  check = install(daily_buyers()).check
+  expect after(order("NULL"), check) == ["'2026-03-08' 1 0"]
+  expect after(order("''"), check) == ["'2026-03-08' 2 1"]
+  expect after("UPDATE orders SET buyer = NULL WHERE id = 2", check) == ["'2026-03-08' 2 0"]
+}
+
+test "the described kind decides whether case matters, and not the table's collation" {
+  (kind, buyers) = each((Kind.text, 4), (Kind.text_no_case, 3))
+  create_orders(each("BINARY", "NOCASE"))
+  statements = install(daily_buyers(kind))
+  for buyer in ["'ann'", "'Ann'", "'é'", "'É'"] { _ = after(order(buyer), statements.check) }
+  expect totals() == ["'2026-03-08' 4 {buyers}"]
+
+  run_all(statements.fill)
+  expect totals() == ["'2026-03-08' 4 {buyers}"]
+  expect after("DELETE FROM orders WHERE id = 1", statements.check) == ["'2026-03-08' 3 3"]
+}
+
+test "several columns and computed values can be counted, in the rows that pass the filter" {
+  create_orders()
+  counts = summary_of([], [:count_distinct("buyer"), :count_distinct("day"), :count_distinct("kg")])
+  summary = Summary {
+    ..daily_buyers(),
+    filter: status_is("paid"),
+    group_by: [],
+    totals: counts.totals,
+  }
+
+  check = install(summary).check
+  for values in [
+    "'paid', '2026-03-08 09:00', 'ann', 2",
+    "'paid', '2026-03-08 17:00', 'bo', 2.0",
+    "'open', '2026-03-09', 'cy', 0.5",
+  ] {
+    _ = after("INSERT INTO orders VALUES (NULL, {values})", check)
+  }
+
+  expect query("SELECT t0, t1, t2 FROM totals") == ["2 1 1"]
+  expect after("UPDATE orders SET status = 'paid' WHERE id = 3", check) == ["3 2 2"]
+}
+
+test "the fill, the check and the uninstall cover the buyers" {
+  create_orders()
+  run_all(four_orders())
+  schema = query("SELECT * FROM sqlite_schema")
+  statements = install(daily_buyers())
+  expect totals() == ["'2026-03-08' 3 2", second_day]
+  expect statements.create_triggers[2].contains(`UPDATE OF "placed", "buyer" ON`)
+
+  run("UPDATE totals SET t1 = 7 WHERE day = '2026-03-08'")
+  expect query(statements.check).sorted()
+    == ["'expected' '2026-03-08' 3 2", "'stored' '2026-03-08' 3 7"]
+
+  run_all(statements.fill)
+  expect totals() == ["'2026-03-08' 3 2", second_day]
+  expect after("DELETE FROM orders WHERE id = 3", statements.check)
+    == ["'2026-03-08' 2 1", second_day]
+
+  run_all(statements.uninstall)
+  expect query("SELECT * FROM sqlite_schema UNION ALL SELECT * FROM sqlite_temp_schema") == schema
+}
+
+test "an unknown name is refused" {
+  misspelled = summary_of([], [:count_distinct("byer")]).totals
+  expect generate(Summary { ..daily_buyers(), totals: misspelled }) fails :unknown_column("byer")
+}
+
+test "the install checks the counted column" {
+  create_orders()
+  expect install(daily_buyers(:integer)) fails Refused {
+    message: "orders.buyer is declared as text, but is described as a number",
+  }
+}
+
+test "the buyers are adjusted by differences, and add no hidden count" {
+  expect generate(daily_buyers()).decisions == [
+    Decision { column: "t0", is_hidden: false, takes_fresh_looks: false },
+    Decision { column: "t1", is_hidden: false, takes_fresh_looks: false },
+  ]
+}
