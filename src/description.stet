@@ -165,6 +165,14 @@ pub fn Summary.check_names(self) fails Problem {
 
   // Uninstalling drops the guard's table, even if none was made.
   check_distinct([@source.name, "{@name}__guard"])
+
+  // It drops the tallies too.
+  for total in @totals {
+    :count_distinct(counted) = total.aggregate else continue
+    tally = "{@name}__tally_{counted}"
+    if tally.lower_ascii() == @source.name.lower_ascii() { fail :duplicate_name(tally) }
+  }
+
   check_distinct(@source.columns.map(column => column.name) + @computed.map(value => value.name))
   check_distinct(@group_by + @totals.map(total => total.name))
 
@@ -208,6 +216,11 @@ pub spec fn are_usable(names: [Text]) -> Bool {
 pub spec fn Summary.has_usable_names(self) -> Bool {
   are_usable([@source.name, @name])
     and not are_confused(@source.name, "{@name}__guard")
+    and (every total in @totals {
+      if total.aggregate is :count_distinct(counted) {
+        not are_confused(@source.name, "{@name}__tally_{counted}")
+      }
+    })
     and @name.lower_ascii() is not "new" | "old" | "sqlite"
     and not @name.lower_ascii().starts_with("sqlite_")
     and are_usable(@source.columns.map(column => column.name) + @computed.map(value => value.name))

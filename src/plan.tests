@@ -75,3 +75,12 @@ test "a source that has the guard table's name is refused, since uninstalling wo
     guards_replace: false,
   }) fails :duplicate_name("totals__guard")
 }
+
+test "so is one that has a tally's name, but only if the summary has that tally" {
+  source = Source { ..orders, name: "TOTALS__tally_Cents" }
+  counting_cents = summary_of([("n", :count_distinct("cents"))])
+  expect Plan.new(Summary { ..counting_cents, source }) fails :duplicate_name("totals__tally_cents")
+
+  others = summary_of([("n", :count("cents")), ("m", :count_distinct("items"))])
+  expect Plan.new(Summary { ..others, source }) succeeds
+}
