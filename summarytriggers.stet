@@ -56,7 +56,8 @@ pub data Statements {
   // This is empty if the Summary's guards_replace is false.
   create_replace_guard: List<Text>,
   // Returns no rows if the summary is right. Otherwise it returns each 'stored' row that's wrong
-  // and each 'expected' row that's missing, as that word and then the summary's columns.
+  // and each 'expected' row that's missing, as that word and then the summary's columns. A group
+  // whose tally is wrong gets an 'expected' row that says so in its last column.
   check: Text,
   // Drops all that `install` made. Dropping just the table would make writes to the source fail.
   uninstall: List<Text>,

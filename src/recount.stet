@@ -113,7 +113,7 @@ pub fn check(plan: Plan) -> Text {
     HAVING sum({balance}) <> 0
     """
 
-  ([differing] + fault.report(plan)).join("\nUNION ALL\n")
+  ([differing] + tally.report(plan) + fault.report(plan)).join("\nUNION ALL\n")
 }
 
 fn select_totals(plan: Plan, leading: [Text], cells: [Cell]) -> Text {

@@ -9,7 +9,11 @@
 import ./description { Column }
 import ./direction { Direction }
 import ./plan { Plan }
+import ./quote
 import ./terms { Row, counted_value, from_source, helper_name, listed, passes_filter, where_all }
+
+// SQLite allows no more queries in one UNION ALL.
+const max_united = 500
 
 pub fn create(plan: Plan) -> List<Text> {
   plan.tallied_columns()
@@ -36,18 +40,42 @@ fn create_index(plan: Plan, column: Column) -> Text {
 pub fn fill(plan: Plan) -> List<Text> {
   plan.tallied_columns().flat_map(column => [
     "DELETE FROM {table_name(plan, column)}",
-    "INSERT INTO {table_name(plan, column)}\n{select_entries(plan, column)}",
+    "INSERT INTO {table_name(plan, column)}\n{select_entries(plan, column, [])}",
   ])
 }
 
-fn select_entries(plan: Plan, column: Column) -> Text {
+// More rows for the check, one for each group whose tally is wrong. Its totals may still be right,
+// but a later write would spoil them.
+pub fn report(plan: Plan) -> List<Text> {
+  queries = plan.tallied_columns().map(column => select_wrong_groups(plan, column))
+  queries.chunks(max_united).map(batch => "SELECT * FROM (\n{batch.join("\nUNION ALL\n")}\n)")
+}
+
+fn select_wrong_groups(plan: Plan, column: Column) -> Text {
+  message = quote.text("{plan.name} has a wrong tally of {column.name}")
+  shown = key_names(plan) + List.filled(plan.cells.size - 1, "NULL") + [message]
+  compared = named_keys(plan).map(((name, key)) => "{name}{key.kind.collation}")
+    + ["value{column.kind.collation}", "row_count"]
+  """
+    SELECT DISTINCT 'expected', {shown.join(", ")}
+    FROM (
+    SELECT 1 AS balance, * FROM {table_name(plan, column)}
+    UNION ALL
+    {select_entries(plan, column, ["-1"])}
+    )
+    GROUP BY {compared.join(", ")}
+    HAVING sum(balance) <> 0
+    """
+}
+
+fn select_entries(plan: Plan, column: Column, leading: [Text]) -> Text {
   value = counted_value(plan, column, :source)
   selected = plan.keys.map(key => Row.source.value(plan, key)) + [value, "count(*)"]
   conditions = passes_filter(plan, :source) + ["{value} IS NOT NULL"]
   groups = plan.keys.map(key => Row.source.collated(plan, key)) + [value]
   """
     SELECT
-    {listed(selected)}
+    {listed(leading + selected)}
     {from_source(plan, :source)}{where_all(conditions, "\n")}
     GROUP BY {groups.join(", ")}
     """

@@ -1,6 +1,6 @@
 // Counts of different values, such as README.md's daily buyers.
 
-import summarytriggers { Column, Computed, Decision, Kind, Source, Summary, generate }
+import summarytriggers { Aggregate, Column, Computed, Decision, Kind, Source, Summary, generate }
 
 import ./database { Refused, Sqlite, install, query, run, run_all, summary_of, totals }
 import ./sales { after, status_is }
@@ -149,4 +149,34 @@ test "the buyers are adjusted by differences, and add no hidden count" {
     Decision { column: "t0", is_hidden: false, takes_fresh_looks: false },
     Decision { column: "t1", is_hidden: false, takes_fresh_looks: false },
   ]
+}
+
+test "the check finds a wrong tally while the totals are still right, and the fill mends it" {
+  check = start_with_four_orders()
+  run(
+    each(
+      "UPDATE totals__tally_buyer SET row_count = 3 - row_count WHERE key_0 = '2026-03-08'",
+      "UPDATE totals__tally_buyer SET value = 'BO' WHERE value = 'bo'",
+      "DELETE FROM totals__tally_buyer WHERE value = 'bo'",
+      "INSERT INTO totals__tally_buyer VALUES ('2026-03-08', 'cy', -1)",
+    )
+  )
+
+  expect query(check) == ["'expected' '2026-03-08' NULL 'totals has a wrong tally of buyer'"]
+
+  run_all(generate(daily_buyers()).fill)
+  expect after("DELETE FROM orders WHERE id = 3", check) == ["'2026-03-08' 2 1", second_day]
+}
+
+test "the check can cover more tallies than one UNION ALL holds" {
+  names = List.filled_by(520, n => "c{n}")
+  source = Source { name: "orders", columns: names.map(name => Column { name, kind: :integer }) }
+  run("CREATE TABLE orders ({names.join(", ")})")
+  summary = summary_of([], names.map(name => Aggregate.count_distinct(name)))
+  check = install(Summary { ..summary, source }).check
+  run("INSERT INTO orders (c0, c519) VALUES (1, 1), (1, 2)")
+  expect query("SELECT t0, t1, t519 FROM totals") == ["1 0 2"] and query(check) == []
+
+  run("DELETE FROM totals__tally_c519")
+  expect query(check).size == 1
 }

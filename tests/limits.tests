@@ -72,6 +72,24 @@ test "the check finds a row whose triggers were cut short" {
   expect_found(statements, ["'expected' 2 9 1 1"])
 }
 
+// The order is taken from Ann twice, and stays with Bo. Both of them still have others.
+test "the check finds a misreported row that has only spoiled a tally so far" {
+  create_orders()
+  statements = install(summary_of([], [:count_distinct("customer")]))
+  run("INSERT INTO orders (id, customer) VALUES (1, 'ann'), (2, 'ann'), (3, 'ann'), (4, 'bo')")
+  run("""
+    CREATE TRIGGER other BEFORE DELETE ON orders WHEN OLD.id = 1
+    BEGIN UPDATE orders SET customer = 'bo' WHERE id = 1; END
+    """)
+
+  run("DELETE FROM orders WHERE id = 1")
+  expect totals() == ["2 3"]
+  expect query(statements.check) == ["'expected' NULL 'totals has a wrong tally of customer'"]
+
+  run_all(statements.fill + ["DELETE FROM orders WHERE id = 4"])
+  expect totals() == ["1 2"] and query(statements.check) == []
+}
+
 // The group's new sum has already been worked out, and overwrites the nested update's.
 test "the check finds a row that a BEFORE trigger on the summary changed" {
   statements = install_with("BEFORE UPDATE ON totals BEGIN {clear_second_order}; END")
