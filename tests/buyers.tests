@@ -180,3 +180,68 @@ test "the check can cover more tallies than one UNION ALL holds" {
   run("DELETE FROM totals__tally_c519")
   expect query(check).size == 1
 }
+
+// SQLite fires the newest trigger first, so the summary hears of the first order last.
+test "a buyer counts once when another trigger writes their orders before the summary hears" {
+  (action, expected) = each(
+    ("INSERT INTO orders (placed, buyer) VALUES (NEW.placed, NEW.buyer)", "'2026-03-08' 2 1"),
+    ("UPDATE orders SET buyer = 'bo'", "'2026-03-08' 1 1"),
+    ("UPDATE orders SET buyer = NULL", "'2026-03-08' 1 0"),
+    ("UPDATE orders SET placed = '2026-03-09'", second_day),
+  )
+
+  create_orders()
+  check = install(daily_buyers()).check
+  run("CREATE TRIGGER meddle AFTER INSERT ON orders WHEN NEW.id = 1 BEGIN {action}; END")
+  expect after(order("'ann'"), check) == [expected]
+  expect after("DELETE FROM orders", check) == []
+}
+
+test "the fill mends a lost tally while a trigger on the summary writes to the source" {
+  check = start_with_four_orders()
+  run("DELETE FROM totals__tally_buyer")
+  (event, row) = each(("INSERT", "NEW"), ("DELETE", "OLD"))
+  run("""
+    CREATE TRIGGER write_back AFTER {event} ON totals WHEN {row}.day = '2026-03-08'
+    BEGIN {order("'ann'", "2026-03-09")}; {order("'bo'", "2026-03-09")}; END
+    """)
+
+  run_all(generate(daily_buyers()).fill)
+  expect totals() == ["'2026-03-08' 3 2", "'2026-03-09' 3 2"] and query(check) == []
+}
+
+// The two large numbers are the same once they're made reals, and the two small ones as text.
+test "values are told apart as they're stored, whichever kind they're described as" {
+  kind = each(Kind.all)
+  values = """
+    2 2.0 '2' x'32' 9007199254740992 9007199254740993 0.3 0.30000000000000004 0 -0.0 '' x'' 'a' 'A'
+    """
+
+  run("CREATE TABLE orders (id INTEGER PRIMARY KEY, placed, buyer COLLATE NOCASE)")
+  statements = install(daily_buyers(kind))
+  for value in values.words() { _ = after(order(value), statements.check) }
+  expected = ["'2026-03-08' 14 {if kind == :text_no_case { 11 } else { 12 }}"]
+  expect totals() == expected
+
+  run_all(statements.fill)
+  expect totals() == expected
+  for id in 1..=14 {
+    _ = after("DELETE FROM orders WHERE id = {id}", statements.check)
+  }
+
+  expect totals() == []
+}
+
+test "a refused write leaves no buyer behind, whatever it says to do on a conflict" {
+  create_orders()
+  summary = summary_of([], [:count_distinct("buyer"), :sum("id")])
+  check = install(Summary { ..daily_buyers(), totals: summary.totals }).check
+  run_all(["BEGIN", order("'ann'")])
+  insert = """
+    INSERT {each("", "OR IGNORE", "OR FAIL", "OR REPLACE")} INTO orders (id, placed, buyer)
+    VALUES ({Int.max_value()}, '2026-03-08', 'bo')
+    """
+
+  expect Sqlite.execute(insert) == :refused("integer overflow in totals.t1")
+  expect after(order("'bo'"), check) == ["'2026-03-08' 2 3"]
+}

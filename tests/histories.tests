@@ -34,7 +34,14 @@ fn any_aggregate(edit rng: random.Rng, names: [Text]) -> Aggregate {
     edit rng,
     names.filter(other => other is "cents" | "items" | "amount" | "net" | "paid" or is_real(other)),
   )
-  pick<Aggregate>(edit rng, [:count_rows, :count(name), :sum(number), :min(name), :max(name)])
+  pick<Aggregate>(edit rng, [
+    :count_rows,
+    :count(name),
+    :count_distinct(name),
+    :sum(number),
+    :min(name),
+    :max(name),
+  ])
 }
 
 fn is_real(name: Str) -> Bool { name is "weight" | "load" | "ratio" }
@@ -116,7 +123,7 @@ fn install_any_summary(
   filter = if rng.below(3) == 0 { none } else { some(any_filter(edit rng, names, rng.below(3))) }
   rng.shuffle(edit names)
   group_by = names[..rng.below(3)].map(key => key[..])
-  aggregates = List.filled_by(rng.below(6), _ => any_aggregate(edit rng, names))
+  aggregates = List.filled_by(rng.below(7), _ => any_aggregate(edit rng, names))
   summary = Summary {
     ..summary_of(group_by, aggregates),
     name,

@@ -59,3 +59,21 @@ test "any word can name a grouping column or a total" {
     expect_name_is_harmless(key: "customer", total: word)
   }
 }
+
+test "any word can name a column whose different values are counted, or a group of them" {
+  words = "{other_words} key_0 row_count balance select it's a\"b".words().map(word => "{word}")
+  word = words[each(0..words.size)]
+  (key, counted) = each<(Text, Text)>((word, "buyer"), ("day", word))
+  run("CREATE TABLE orders ([{key}] TEXT, [{counted}] TEXT)")
+  columns = [Column { name: key, kind: :text }, Column { name: counted, kind: :text }]
+  check = install(Summary {
+    name: "totals",
+    source: Source { name: "orders", columns },
+    group_by: [key],
+    totals: [Total { name: counted, aggregate: :count_distinct(counted) }],
+  }).check
+
+  run("INSERT INTO orders VALUES ('a', 'x'), ('a', 'x'), ('a', 'y'), ('a', 'z'), ('b', 'x')")
+  run("UPDATE orders SET [{counted}] = 'y' WHERE [{counted}] = 'z'")
+  expect totals() == ["'a' 2 4", "'b' 1 1"] and query(check) == []
+}
