@@ -90,7 +90,7 @@ pub fn adjust(plan: Plan, direction: Direction) -> List<Text> {
 fn adjust_one(plan: Plan, column: Column, direction: Direction) -> List<Text> {
   (row, sign, tally) = (direction.row, direction.sign, table_name(plan, column))
   value = counted_value(plan, column, row)
-  entry = look_up(plan, column, row, "rowid", passes_filter(plan, row))
+  entry = look_up(plan, column, row, "rowid")
   first = plan.keys.map(key => row.value(plan, key)) + [value, "0 {sign} 1"]
   is_missing = ["changes() = 0"] + passes_filter(plan, row) + ["{value} IS NOT NULL"]
   [
@@ -103,17 +103,18 @@ fn adjust_one(plan: Plan, column: Column, direction: Direction) -> List<Text> {
 // After those steps, this is 1 if the row was its value's first or last, and otherwise 0.
 pub fn has_turned(plan: Plan, column: Column, direction: Direction) -> Text {
   has_value = "{direction.row.value(plan, column)} IS NOT NULL"
-  rows = look_up(plan, column, direction.row, "row_count", [])
+  rows = look_up(plan, column, direction.row, "row_count")
   "(ifnull({rows}, 0) = {direction.turning_point} AND {has_value})"
 }
 
-// Selects a field of the entry for the row's group and value. It names the index, since old
-// statistics can make a scan look cheaper.
-fn look_up(plan: Plan, column: Column, row: Row, field: Str, conditions: [Text]) -> Text {
+// Selects a field of the entry for the row's group and value, if the row passes the filter. It
+// names the index, since old statistics can make a scan look cheaper. The filter is deeper here
+// than in the check, so one that's too deep for SQLite's parser fails the install first.
+fn look_up(plan: Plan, column: Column, row: Row, field: Str) -> Text {
   matches = named_keys(plan).map(((name, key)) => "{name} IS {row.value(plan, key)}")
     + ["value = {counted_value(plan, column, row)}"]
   tally = "{table_name(plan, column)} INDEXED BY {index_name(plan, column)}"
-  "(SELECT {field} FROM {tally}{where_all(conditions + matches, "\n      ")})"
+  "(SELECT {field} FROM {tally}{where_all(passes_filter(plan, row) + matches, "\n      ")})"
 }
 
 fn table_name(plan: Plan, column: Column) -> Text { helper_name(plan, "tally_{column.name}") }

@@ -150,6 +150,13 @@ test "nor does it for a sum of real numbers in other groups" {
   expect_steady_cost(summary_of(["email"], [:sum("cents"), :sum("weight")]))
 }
 
+// Each order has an id of its own, so that tally grows with the rows.
+test "nor for counts of different values" {
+  group_by = each<List<Str>>([], ["email"], ["status", "email"])
+  counts = ["cents", "id", "email", "tag"].map(name => Aggregate.count_distinct(name))
+  expect_steady_cost(Summary { ..summary_of(group_by, counts), filter: filters[each(0, 1)] })
+}
+
 test "nor when the summary's columns have taken the rowid's names" {
   names = ["ROWID", "oid", "_rowid_"].first_items(each(1, 2, 3))
   totals = names.map(name => Total { name, aggregate: :max("cents") })
@@ -300,7 +307,8 @@ test "a summary can have hundreds of totals, and a filter thousands of terms" {
 test "a summary can have hundreds of grouping columns, and hundreds of counts beside them" {
   names = List.filled_by(300, n => "c{n}")
   source = Source { name: "orders", columns: names.map(name => Column { name, kind: :integer }) }
-  summary = summary_of(names.map(name => name[..]), List.filled(600, Aggregate.count_rows))
+  last = each(Aggregate.count_rows, Aggregate.count_distinct("c0"))
+  summary = summary_of(names.map(name => name[..]), List.filled(599, Aggregate.count_rows) + [last])
   run("CREATE TABLE orders ({names.join(", ")})")
   check = install(Summary { ..summary, source }).check
   run("INSERT INTO orders (c0) VALUES (1), (2)")
@@ -333,6 +341,12 @@ fn steps_with_busy_day(count: Int, summary: Summary) -> List<Int> {
 test "daily sales cost no more for a busy day, or for many days" {
   summary = daily_sales(daily_values())
   expect steps_with_busy_day(20_000, summary) == steps_with_busy_day(20, summary)
+}
+
+test "nor do counts of different values, whether each has one order or thousands" {
+  counts = ["cents", "day", "note"].map(name => Aggregate.count_distinct(name))
+  summary = summary_with(daily_values(), ["day"], counts)
+  expect steps_with_busy_day(5000, summary) == steps_with_busy_day(20, summary)
 }
 
 // SQLite would simplify the first three to constants, and give the last its condition's collation.

@@ -162,7 +162,10 @@ test "the source still takes writes under a filter of long lists inside each oth
 
 // SQLite compiles a trigger only when a write needs it, which is too late to refuse the summary.
 test "a filter of any shape is either refused by the install, or leaves writes working" {
-  summary = summary_of(["customer"], [each(Aggregate.max("cents"), Aggregate.sum("weight"))])
+  summary = summary_of(
+    ["customer"],
+    [each<Aggregate>(:max("cents"), :sum("weight"), :count_distinct("cents"))],
+  )
   (width, is_inner_first) = (each(2, 7, 8, 20, 100), each(true, false))
   create_orders()
   run("PRAGMA recursive_triggers = ON")

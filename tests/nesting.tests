@@ -1,6 +1,6 @@
 // How deeply a computed value can be nested, before SQLite 3.40's parser refuses it.
 
-import summarytriggers { Condition, Expression, Summary, generate }
+import summarytriggers { Aggregate, Condition, Expression, Summary, generate }
 
 import ./database { Refused, Sqlite, query, run, run_all }
 import ./sales { cents, create_sales, integer, real, status_is, summary_with }
@@ -38,12 +38,24 @@ fn nested(shape: Shape, depth: Size) -> List<(Text, Expression)> {
   values
 }
 
-type Use = group | count | extreme | filter | group_of_reals | filter_of_reals
+type Use =
+  | group
+  | count
+  | extreme
+  | filter
+  | group_of_reals
+  | filter_of_reals
+  | tally
+  | group_of_tally
+  | filter_of_tally
 
 fn summary_using(use: Use, shape: Shape, depth: Size) -> Summary {
   values = nested(shape, depth) + [("half", Expression.arithmetic(cents, :times, real(0.5)))]
   name = "v{depth}"
   filter = Condition.compare_columns(name, :equal, name)
+
+  // A later tally is deeper in the check than the first.
+  tallies: List<Aggregate> = [:count_distinct("status"), :count_distinct("quantity")]
   match use {
     :group => summary_with(values, [name], [])
     :count => summary_with(values, [], [:count(name)])
@@ -51,6 +63,9 @@ fn summary_using(use: Use, shape: Shape, depth: Size) -> Summary {
     :filter => Summary { ..summary_with(values, [], []), filter }
     :group_of_reals => summary_with(values, [name], [:sum("half")])
     :filter_of_reals => Summary { ..summary_with(values, ["status"], [:sum("half")]), filter }
+    :tally => summary_with(values, ["status"], tallies + [:count_distinct(name)])
+    :group_of_tally => summary_with(values, [name], tallies)
+    :filter_of_tally => Summary { ..summary_with(values, [], tallies), filter }
   }
 }
 
