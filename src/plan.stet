@@ -211,6 +211,11 @@ pub fn Plan.count_of(self, column: Column) -> Cell {
 
 // The columns and computed values whose different values are counted. Each has one tally.
 pub fn Plan.tallied_columns(self) -> List<Column> {
+  claim every column: Column {
+    result.count(tallied => tallied == column)
+      == if @cells.any(cell => cell.upkeep == :distinct_count(column)) { 1 } else { 0 }
+  }
+
   var columns = List<Column>()
   for cell in @cells {
     if cell.upkeep is :distinct_count(column) { columns.push_unique(column) }
