@@ -52,8 +52,6 @@ pub proof fn counts_each_value_once(changes: [Change], limit: Int) {
     counts_each_value_once(changes[..changes.size - 1], limit)
     tally_is_right(changes, last.value)
     only_last_value_turns(changes, limit)
-  } else {
-    none_has_rows(changes, limit)
   }
 }
 
@@ -63,13 +61,6 @@ proof fn tally_is_right(changes: [Change], value: Int) {
       - changes.count(change => change.value == value and change.direction == :removing)
 
   if not changes.is_empty() { tally_is_right(changes[..changes.size - 1], value) }
-}
-
-proof fn none_has_rows(changes: [Change], limit: Int) {
-  require changes.is_empty()
-  claim with_rows(changes, limit) == 0
-
-  if limit > 0 { none_has_rows(changes, limit - 1) }
 }
 
 proof fn only_last_value_turns(changes: [Change], limit: Int) {
