@@ -41,11 +41,11 @@ fn main() {
 | `install()` | The next six, in order. Run them in one transaction, and roll it back if one fails. |
 | `refuse_mismatches` | Fails if your table contradicts the description, as "What the install checks" says. |
 | `create_table` | The summary table: the grouping columns, your totals, and then any hidden counts. |
-| `create_indexes` | One on the summary's groups, and one on the source for each column or computed value that takes fresh looks. The other statements name them, so keep them. |
+| `create_indexes` | One on the summary's groups, and one on the source for each column or computed value that takes fresh looks. The other statements name them, so keep them. It also creates the tally behind each count of different values. |
 | `fill` | Adds up the rows that are there now. To mend a summary, run it again in one transaction. It fails first if a row can't be worked out. Then it deletes and inserts every group, which fires your triggers on the summary. |
 | `create_triggers` | The insert, delete and update triggers. |
 | `create_replace_guard` | What refuses a connection without the pragma. |
-| `check` | A query that returns no rows if the summary is right, and otherwise the `stored` and `expected` rows that differ. |
+| `check` | A query that returns no rows if the summary is right, and otherwise the `stored` and `expected` rows that differ. A group whose tally is wrong gets an `expected` row that says so in its last column. |
 | `uninstall` | Drops all of it. To change a summary, run the old description's `uninstall` first. |
 | `decisions` | For each total, whether it's hidden and whether it takes fresh looks. |
 
@@ -57,6 +57,7 @@ Each gives what the same aggregate would in a `GROUP BY`. NULLs form a group of 
 | Aggregate | How it's kept |
 |-|-|
 | `:count_rows`, `:count(column)` | By a difference. If you don't count the rows, a hidden `_rows` does. |
+| `:count_distinct(column)` | By a difference, when a value's first row comes or its last row goes. A tally tells which, as "Counting different values" says. |
 | `:sum(column)` of integers | By a difference. A nullable column that you don't count gets a hidden `_count_column`. A write that would overflow the sum, or isn't an integer, is refused. |
 | `:min(column)`, `:max(column)` | By a fresh look when the extreme is removed or beaten, which is one seek in an index. |
 | `:sum(column)` of real numbers | By a fresh look at the whole group on every change, so that rounding errors can't pile up. That's slow in a large group, so keep money in integers. |
@@ -138,6 +139,33 @@ A sum of a computed integer gets a hidden count only if some part of it can give
 - `generate` refuses a value of more than 1000 operations. Each `:arithmetic`, `:choice` and `:period` is one. An earlier value's count again each time that it's named, even in a condition, and those inside a period's time count ten times.
 - SQLite 3.40 fails the install with "parser stack overflow" if a value is nested too deeply, counting the earlier values in it. There's room for one of these, or a mix in proportion: 60 operations each in the next one's first number, 20 in its second number, 10 choices each in the next one's first value, 5 in its condition, or 3 periods. A choice that's another's second value takes no room, so there can be hundreds of alternatives. A filter shares that room with the values that it names.
 
+## Counting different values
+`:count_distinct` counts the different values that a column or a computed value has in the group. These are buyers per day:
+
+```stet
+daily_buyers = Summary {
+  name: "daily_buyers",
+  source: Source {
+    name: "orders",
+    columns: [
+      Column { name: "id", kind: :integer, origin: :row_id },
+      Column { name: "placed", kind: :text },
+      Column { name: "buyer", kind: :text },
+    ],
+  },
+  computed: [Computed { name: "day", expression: :period(:day, :column("placed"), 0) }],
+  group_by: ["day"],
+  totals: [
+    Total { name: "orders", aggregate: :count_rows },
+    Total { name: "buyers", aggregate: :count_distinct("buyer") },
+  ],
+}
+```
+
+Any kind can be counted, in the rows that pass the filter. NULL isn't a value, so a group with only NULLs counts 0, but empty text is one. Two values are the same if grouping would put them together: 2 and 2.0 are, and 'ann' and 'Ann' are if the column is described as `:text_no_case`.
+
+Each column that's counted this way gets a **tally**, a table such as `daily_buyers__tally_buyer` that says how many rows have each value in each group. So a write takes a few seeks however large its group is, and the tally takes a row and an index entry for each buyer on each day. The fill, the check and the uninstall all cover it, so don't write to it yourself.
+
 ## What the install checks
 The summary depends on the columns that it groups by, totals or filters on, on those that its used computed values read in any condition or branch, and on all that those are described as generated from. The install fails, with a message that names the column and says what's wrong, if one of them is:
 - generated and not described so, or described as generated when it isn't
@@ -175,6 +203,7 @@ The proofs are about the decisions that the SQL is written from, and stop there:
 - **The columns that count as read are exactly those that you group by, total or name in the filter,** and for a computed value there, those that any of its conditions or branches leads to. Each has the kind, nullability and origin that you gave it, and a computed value has the kind that its parts give.
 - **The names to watch for a column are exactly those that set it** or, however indirectly, one of its inputs. For an INTEGER PRIMARY KEY they include `rowid`, `oid` and `_rowid_`, unless a column has taken the name. The names for the REPLACE guard are those of the unique columns and the rowid.
 - **The comparison that calls for a fresh look** holds exactly when an added value beats the extreme or a removed value equals it, and otherwise the extreme is still right. That's proved for integers, and tested for the other kinds.
+- **The rule that adjusts a count of different values** counts each value that has a row once, and no other, in whatever order a group's additions and removals arrive. Each column that's counted has exactly one tally. That the SQL follows the rule, and finds the right group and value, is only tested.
 - **A quoted name or text reads back as itself,** and can't end its quotes early.
 
 ## What's only tested
@@ -184,6 +213,7 @@ They compare up to three random summaries of one table with a plain `GROUP BY`, 
 - upserts, `REPLACE`, and writes from a connection without the pragma
 - generated columns, unique indexes, foreign keys, collations that differ from the description's, and real numbers that round
 - computed values, as groups, in totals and in filters
+- counts of different values, beside the other totals
 - AFTER triggers that change the same rows before the summary hears of them, and BEFORE triggers that change other rows
 - AFTER triggers on the summaries that insert, update and delete in the source, also during a fill
 
