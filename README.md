@@ -193,17 +193,22 @@ In these cases the triggers are told something untrue, or nothing, or are interr
 - **A value is overwritten in place,** by `sqlite3_blob_write`, which fires no triggers.
 
 ## What's proved
-The proofs are about the decisions that the SQL is written from, and stop there: none is about what SQLite does with it. They cover the calls that return, so that `generate` never panics is only tested.
-- **A description with a mistake is refused.** A mistake is a name that's empty, reserved, used twice or holds a NUL, an unknown column, a sum of text or blobs, or a filter that compares different kinds, holds a NaN or a NUL, or is over 1000 deep. In a computed value it's also a use of itself or of a later value, parts of the wrong kind, such a constant or condition, an offset out of range, or more than 1000 operations. Which `Problem` you get, and so which value it names, is only tested.
-- **One with no mistake is accepted,** if the inputs of its generated columns are all described.
-- **You get each total that you asked for,** in order and never called hidden, and a sum is adjusted by differences only if it's of integers. That `decisions` says rightly which of your totals take fresh looks is only tested.
-- **The rows are always counted,** and so are the values of each nullable integer column that's summed. Nothing else is added, and neither count is added if it's already there.
-- **A computed integer counts as nullable if any row can make it NULL,** so its sum never lacks a count. That's proved of the package's own checked copy of the expression. That the copy is faithful, and that nothing else counts as nullable, are only tested.
-- **A hidden count's name differs from every other column's** in the summary, even when case is ignored. The names of the check's own columns are only tested.
-- **The columns that count as read are exactly those that you group by, total or name in the filter,** and for a computed value there, those that any of its conditions or branches leads to. Each has the kind, nullability and origin that you gave it, and a computed value has the kind that its parts give.
-- **The names to watch for a column are exactly those that set it** or, however indirectly, one of its inputs. For an INTEGER PRIMARY KEY they include `rowid`, `oid` and `_rowid_`, unless a column has taken the name. The names for the REPLACE guard are those of the unique columns and the rowid.
-- **The comparison that calls for a fresh look** holds exactly when an added value beats the extreme or a removed value equals it, and otherwise the extreme is still right. That's proved for integers, and tested for the other kinds.
-- **The rule that adjusts a count of different values** counts each value that has a row once, and no other, in whatever order a group's additions and removals arrive. Each column that's counted has exactly one tally. That the SQL follows the rule, and finds the right group and value, is only tested.
+The proofs are about the decisions that the SQL is written from. None is about the SQL itself, so none says that your totals stay right. They take your description of the table as true. That `generate` never panics is only tested.
+- **A description with a mistake is refused.** Which `Problem` you get is only tested, and so is refusing a generated column whose inputs aren't all described. The mistakes are:
+  - a name that's empty, reserved, used twice or holds a NUL
+  - an unknown name in a group, a total, a condition or a computed value
+  - a sum of text or blobs
+  - a condition that compares different kinds or is over 1000 deep, or a constant that's a NaN or holds a NUL
+  - a computed value that uses itself or a later value, or has parts of the wrong kind, an offset out of range, or more than 1000 operations
+- **One with no mistake is accepted,** if the inputs of its generated columns are all described. SQLite may still refuse to install it.
+- **You get each total that you asked for,** in order and never marked as hidden. A sum is adjusted by differences only if it's of integers. That `decisions` says which totals take fresh looks is only tested.
+- **The rows are always counted,** and so are the values of each nullable integer column that's summed. A hidden count is added only if you haven't asked for that count yourself, and no other column is added.
+- **A computed integer that can be NULL is treated as nullable,** so its sum never lacks a count. That's proved of the package's own form of your expression. Turning yours into that form is only tested, and so is leaving the count out when it can't be NULL.
+- **A hidden count's name differs from every other column's** in the summary, even when case is ignored.
+- **The summary reads exactly the columns that you group by, total or filter on.** For a computed value, those are the columns behind all of its conditions and branches. Each column keeps the kind, nullability and origin that you gave it, and a computed value has the kind that its parts give.
+- **A column is watched under exactly the names by which an update can change it.** For a generated column, those are its inputs' names, however indirect. For an INTEGER PRIMARY KEY they include `rowid`, `oid` and `_rowid_`, unless a column has taken the name. The REPLACE guard watches the rowid and the columns that you describe as unique.
+- **A smallest or largest value gets a fresh look exactly when a new value beats it or a removed value equals it.** Otherwise it's still right. That's proved for integers, one change at a time. Other kinds are only tested, and so are changes that another trigger puts out of order.
+- **A count of different values counts each value that has a row once, and no other,** in whatever order rows are added and removed. That's proved of the rule for one group that starts empty. Leaving out NULLs, telling which values are the same, finding the group and the fill are only tested. It's also proved that each counted column has exactly one tally.
 - **A quoted name or text reads back as itself,** and can't end its quotes early.
 
 ## What's only tested
