@@ -45,3 +45,49 @@ I tried each of these. All but the last are named in README.md or NOTES.md, and 
 - The deepest arithmetic, choices and filters that install: the writes, the check and the fill still run. So does a choice of 999 alternatives.
 - Buyers per day over a million orders: 8 s to install, 7 s to check, and 4 s to update 100,000.
 - A summary of a summary, a dump and restore, `VACUUM`, an attached database, and dropping a parent table that cascades.
+
+## 2027-01-09, of 220689b
+A second review of the same code, so the bugs above still stand. I looked at recovering from a spoiled summary, at long filters, and at what a summary does to the rest of its database. The setup is as above.
+
+### Bugs, worst first
+**1. After a value is overwritten in place, the fill leaves a sum of reals wrong, and the check then passes.**
+- Input: `:sum("kg")` of a REAL column, with no groups and a filter on `status` being 'paid'. Insert (1, 'paid', 1.0) and (2, 'open', 20.0). Overwrite order 2's status with 'paid' by `sqlite3_blob_write`, which is `blobopen` in Python. Run the fill.
+- Right: 21.0. README.md lists this write, and says that the summary is wrong "until you run `fill`", and that the check finds it. Rule 1 in NOTES.md says that rule 6 holds for it too.
+- Got: the check finds it at first. But the fill stores 1.0, and the check then returns nothing. Deleting order 2 fails with "database disk image is malformed".
+
+Overwriting 'paid' with 'open' leaves 21.0 where 1.0 is right, and the check passes there too. With `:max("cents")` the fill is right, but the delete fails in the same way. A sum of integers is fine. `REINDEX` and another fill gave 21.0.
+
+**2. A long list in a filter makes every write about a hundred times slower.**
+- Input: `:count_rows` and `:sum("cents")` by customer, with the filter `:is_one_of("sku", …)` of 1,000 texts, 'SKU-0' to 'SKU-999'. Insert 100,000 orders in one statement, half of them with a listed sku. Then run `UPDATE orders SET cents = cents + 1`.
+- Right: a few seconds. With one comparison as the filter, the two take 0.8 s and 0.5 s. The fill applies the same list to the same rows in 0.03 s. Nothing warns of this cost.
+- Got: the right totals, after 69 s and 119 s. Even an order that the filter leaves out takes 9,121 of SQLite's steps. With 5,000 texts, a largest value and a count of different values, an insert takes 20 ms and an update 36 ms.
+
+Lists in a choice are slow too: an insert takes 7 ms when the group is a choice of 250 alternatives, each a list of five numbers.
+
+**3. A row that can't be summed, once it's in the source, can't be deleted or corrected, and the fill fails.**
+- Input: `:sum("cents")` by customer, and then `CREATE TRIGGER skip AFTER INSERT ON orders WHEN NEW.customer = 'import' BEGIN SELECT RAISE(IGNORE); END`. Insert an order by 'import' of 12.5. Drop that trigger, and set the order's cents to 1250, or delete it.
+- Right: the row can be put right, and the fill then mends the summary. README.md lists this case as wrong only "until you run `fill`". Neither write would leave anything that can't be summed.
+- Got: the check finds it. But the update, the delete, a `REPLACE` and the fill all fail with "can't sum a value of cents that isn't an integer". The way out that I found is to uninstall, correct the row and install again.
+
+**4. A BEFORE trigger on a child table can spoil the summary, in a way that isn't listed.** It's akin to bug 2 of the last review, but there's no trigger of the user's on the summary or the source.
+- Input: `:sum("cents")` by customer, with orders by 'ann' of 900 and 200. Foreign keys are on, and `items` refers to `orders` with `ON DELETE CASCADE DEFERRABLE INITIALLY DEFERRED`. A BEFORE DELETE trigger on `items` runs `RAISE(FAIL, 'shipped')` for a shipped item, and the first order has one. In one transaction, delete that order, and get the error. Mark the item as not shipped, delete it, delete the order again, and commit.
+- Right: 200. Of triggers that stop, rule 1 in NOTES.md excepts only an AFTER trigger.
+- Got: one order is left, and the sum is 1100. The check finds it. A key that isn't deferred is fine, and so is `RAISE(ABORT)`.
+
+### Gaps for the owner to decide
+I tried each of these.
+- **A sum of reals can differ from `GROUP BY`'s, even where that's exact.** Insert 19.99, -19.99, 5.01, -5.01, 0.1 and -0.1, as charges and their refunds. SQLite's sum is 0.0, the summary's is -3.55e-15, and the check passes. README.md says that each total gives what its aggregate would, and that rounding errors can't pile up.
+- **A filter can silently match nothing in a column whose type doesn't settle its kind.** Describe `zip STRING` as `:text`, filter on its being '90210', and insert '90210'. `WHERE zip = '90210'` finds the row, but the summary is empty, and the check passes. Whoever mends bug 1 of the last review should try this too.
+- **Changing a summary as README.md says stops any summary of it.** After the lower one's `uninstall` and a new install, writes succeed and the upper one stands still. Its check finds it.
+- **`uninstall` reaches into an attached database.** If an attached archive has a summary of that name and the main database has none, the archive's is dropped. If the main one has it with `guards_replace: false`, the archive loses its guard.
+- **The fill deletes your own rows** that refer to the summary's groups with `ON DELETE CASCADE`, even if the summary was right. README.md mentions only that it fires your triggers.
+- **With `PRAGMA journal_mode = OFF`, one refusal can block every later insert.** Inside a transaction, and without `recursive_triggers`, an insert is refused but its row stays. Inserts are then refused on a new connection that has the pragma on, even after a fill. SQLite doesn't promise to undo anything in that mode, but people use it for bulk loads, and README.md says that a refused statement is undone.
+- **The largest of a computed value stops `sqlite3_blob_write` on a column that the summary doesn't read,** with "cannot open indexed column for writing". The largest of a plain column doesn't.
+
+### What else I tried, and found right
+- About 23,000 random histories, compared with a `GROUP BY`, and with the same writes on a database with no summary. They had STRICT tables, chains of generated columns, composite and descending keys, foreign keys in a cycle, savepoints, and triggers on the summary that write to FTS5. Twenty went wrong, each at an `UPDATE OR REPLACE` of the id on a table whose foreign keys lead back to it, which README.md lists. The check found the six that I looked at.
+- About 8,000 more, with triggers that change their own row first or stop early. The check found every wrong summary, and the fill mended it.
+- Thirteen pragmas, such as `trusted_schema = OFF` and `reverse_unordered_selects`. Renaming, adding and dropping columns that the summary doesn't read, and renaming another table.
+- The cost of a write after an `ANALYZE` of skewed rows, many ties or only NULLs.
+- Wide summaries: 490 sums of nullable values work, and 497 fail at the install. A chain of 999 additions takes 7 s to generate.
+- The largest and smallest reals in a filter, and README.md's three examples in a new project that adds the package.
