@@ -1,8 +1,12 @@
 // Groups and extremes are the source's values as it stores them, whatever their described kind.
 
-import summarytriggers { Aggregate, Column, Kind, Source, Statements, Summary }
+import random
+import summarytriggers {
+  Aggregate, Column, Computed, Expression, Kind, Source, Statements, Summary,
+}
 
 import ./database { Sqlite, install, query, run, run_all, summary_of, totals }
+import ./tables { pick }
 
 with Sqlite = process("sqlite.py")
 
@@ -48,4 +52,132 @@ test "a group is its value as it's stored" {
   statements = install(summary_over(declared, kind, ["it"], [:count_rows]))
   run("INSERT INTO orders (it) VALUES {values}")
   expect_totals(statements, groups)
+}
+
+// Some type would convert each of these. No two that stay different in a column are equal, unless
+// they differ in case, so a group has only one way to be shown.
+const odd_values: List<Text> = [
+  "NULL", "2", "'2'", "' 2 '", "10", "'10'", "3.0", "0.5", "'0.50'", "'1e3'", "9007199254740993",
+  "9007199254740995", "1e19", "'2026-03-11'", "'a'", "'A'", "''", "x'32'",
+]
+
+// Each type, and the kinds that the install lets it be described as.
+const described_types: List<(Text, List<Kind>)> = [
+  ("", [:integer, :real, :text, :text_no_case, :blob]),
+  ("DATE", [:integer, :real, :text, :text_no_case, :blob]),
+  ("INTEGER", [:integer, :real, :blob]),
+  ("REAL", [:integer, :real, :blob]),
+  ("TEXT", [:text, :text_no_case, :blob]),
+]
+
+// Any spelling may stand for text that differs only in case.
+fn shown(term: Str, kind: Kind) -> Text {
+  if kind == :text_no_case { "iif(typeof({term}) = 'text', lower({term}), {term})" } else { term }
+}
+
+// Whether the source would hold text that an INTEGER column turns into a number.
+fn is_number_in_text(value: Str) -> Bool {
+  run_all(["DELETE FROM probe", "INSERT INTO probe VALUES ({value}, {value})"])
+  query("SELECT typeof(it) = 'text' AND typeof(number) <> 'text' FROM probe") == ["1"]
+}
+
+test "groups and extremes are what GROUP BY gives, for any type, kind and values" (seed: u64) {
+  var rng = random.new(seed)
+  (declared, kinds) = pick(edit rng, described_types)
+  (kind, name) = (pick(edit rng, kinds), pick(edit rng, ["it", "alias", "chosen"]))
+  is_grouped = rng.below(2) == 0
+  summary = summary_over(
+    "{declared} COLLATE {pick(edit rng, ["BINARY", "NOCASE"])}",
+    kind,
+    if is_grouped { [name[..]] } else { List<Str>() },
+    [:min(name), :max(name), :count_distinct(name), :count_distinct("id")],
+  )
+
+  computed = [
+    Computed { name: "alias", expression: :column("it") },
+    Computed { name: "chosen", expression: Expression.choice(:all_of([]), :column("it"), none) },
+  ]
+
+  statements = install(Summary { ..summary, computed })
+  run("CREATE TABLE probe (it {declared}, number INTEGER)")
+
+  // The fill takes another way if the summary has a trigger.
+  if rng.below(2) == 0 {
+    run("CREATE TRIGGER spy AFTER INSERT ON totals BEGIN SELECT 1; END")
+  }
+
+  it = "it COLLATE {if kind == :text_no_case { "NOCASE" } else { "BINARY" }}"
+
+  // README.md says that a group that's described as an integer shows a whole real as an integer.
+  as_integer = "iif(typeof(it) = 'real' AND it = CAST(it AS INTEGER), CAST(it AS INTEGER), it)"
+  group = if kind == :integer { as_integer } else { shown("it", kind) }
+  (stored_group, expected_group, grouping) = if is_grouped {
+    (shown(name, kind), group, it)
+  } else {
+    ("0", "0", "NULL")
+  }
+
+  stored = "SELECT {stored_group}, {shown("t0", kind)}, {shown("t1", kind)}, t2, t3 FROM totals"
+  expected = """
+    SELECT {expected_group}, {shown("min({it})", kind)}, {shown("max({it})", kind)},
+      count(DISTINCT {it}), count(*)
+    FROM orders GROUP BY {grouping}
+    """
+
+  for _ in 0..20 {
+    (id, value) = (rng.below(6), pick(edit rng, odd_values))
+    write = "INSERT INTO orders VALUES ({id}, {value}) ON CONFLICT DO UPDATE SET it = excluded.it"
+    match rng.below(6) {
+      0 => run("DELETE FROM orders WHERE id = {id}")
+      1 => run_all(statements.fill)
+      else => expect (Sqlite.execute(write) is :refused(_))
+        == (is_grouped and kind == :integer and is_number_in_text(value))
+    }
+
+    expect query(stored).sorted() == query(expected).sorted()
+    expect query(statements.check) == []
+  }
+}
+
+test "an extreme follows an update that only changes how its value is stored" {
+  _ = install(summary_over("", :real, [], [:max("it")]))
+  run_all(["INSERT INTO orders VALUES (1, 2)", "UPDATE orders SET it = 2.0"])
+  expect totals() == ["2.0 1"]
+}
+
+// Adds some groups, and returns the steps to look one up, to join on it, and to add a row to it.
+fn steps_among(count: Int, value: Str) -> List<Int> {
+  run("""
+    WITH RECURSIVE ids (id) AS (SELECT 1 UNION ALL SELECT id + 1 FROM ids WHERE id < {count})
+    INSERT OR IGNORE INTO orders SELECT id, {value} FROM ids
+    """)
+
+  [
+    "SELECT t0 FROM totals WHERE it = (SELECT +it FROM wanted)",
+    "SELECT t0 FROM wanted LEFT JOIN totals ON totals.it = wanted.it",
+    "INSERT INTO orders SELECT -{count}, it FROM wanted",
+  ].map(statement => Sqlite.count_steps(statement))
+}
+
+test "a group is found by one seek, from a column of the type that its kind suggests" {
+  (declared, kind, joined, value) = each<(Text, Kind, Text, Text)>(
+    (each("INTEGER", "DECIMAL", ""), :integer, "INTEGER", "id"),
+    (each("REAL", "DECIMAL", "INTEGER"), :real, each("REAL", "INTEGER"), "id * 1.0"),
+    (each("TEXT", "DATE", ""), :text, "TEXT", "'c' || id"),
+    ("TEXT", :text_no_case, "TEXT", "'c' || id"),
+    ("BLOB", :blob, "BLOB", "CAST(id AS BLOB)"),
+  )
+
+  _ = install(summary_over(declared, kind, ["it"], [:count_rows, :count_distinct("id")]))
+  run("CREATE TABLE wanted (it {joined})")
+  run("INSERT INTO wanted SELECT {value} FROM (SELECT 7 AS id)")
+  _ = steps_among(10, value)
+  expect steps_among(20, value) == steps_among(500, value)
+}
+
+test "a year is still text, which a number can look up" {
+  computed = [Computed { name: "year", expression: :period(:year, :column("it"), 0) }]
+  _ = install(Summary { ..summary_over("DATE", :text, ["year"], [:count_rows]), computed })
+  run("INSERT INTO orders (it) VALUES ('2026-03-11')")
+  expect query("SELECT * FROM totals WHERE year = 2026") == ["'2026' 1"]
 }
