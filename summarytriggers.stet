@@ -47,7 +47,8 @@ pub data Statements {
   // Fails if the source's schema contradicts the description. It changes nothing in the database.
   refuse_mismatches: List<Text>,
   create_table: Text,
-  // These also create the tally behind each count of different values.
+  // These also create the tally behind each count of different values. If a group is a column
+  // that's described as a real, they first add the summary's columns that come after it.
   create_indexes: List<Text>,
   // Replaces whatever the summary holds, so it also mends one that has gone wrong. Run it in one
   // transaction, or a write that comes between its statements can leave a group stored twice.
@@ -80,6 +81,7 @@ pub fn generate(summary: Summary) -> Statements fails Problem {
   }
 
   planned = Plan.new(summary)
+  (create_table, add_columns) = schema.create_table(planned)
   Statements {
     decisions: planned.cells.map(cell => Decision {
       column: cell.name,
@@ -87,8 +89,8 @@ pub fn generate(summary: Summary) -> Statements fails Problem {
       takes_fresh_looks: cell.upkeep.takes_fresh_looks(),
     }),
     refuse_mismatches: mismatch.refuse(planned),
-    create_table: schema.create_table(planned),
-    create_indexes: schema.create_indexes(planned) + tally.create(planned),
+    create_table,
+    create_indexes: add_columns + schema.create_indexes(planned) + tally.create(planned),
     fill: recount.fill(planned),
     create_triggers: triggers.create_triggers(planned),
     create_replace_guard: if summary.guards_replace { replace_guard.create(planned) } else { [] },

@@ -151,6 +151,11 @@ Flaw is Shown {
   }
 }
 
+// How its values are told apart and sorted. Any column may hold text, whatever its kind.
+pub fn Kind.value_collation(self) -> Str {
+  if self == :text_no_case { "COLLATE NOCASE" } else { "COLLATE BINARY" }
+}
+
 pub fn Source.column(self, name: Str) -> Column fails Problem {
   claim succeeds == any column in @columns { column.name == name }
   claim if succeeds { @columns.has(result) and result.name == name }

@@ -1,14 +1,15 @@
 // Refuses a row that needs integer arithmetic which can't be done exactly. SQLite would turn to
-// floating point when it overflows, and take text for 0.
+// floating point when it overflows, and take text for 0. It also refuses a row whose group is text
+// that the summary's INTEGER column would turn into a number.
 
 import ./each_row
 import ./formula
 import ./plan { Plan }
 import ./quote
 import ./scope { Formula, Scope }
-import ./terms { Row, column_names, from_source, passes_filter }
+import ./terms { Row, column_names, from_source, passes_filter, reads_as_number }
 
-// Each of these returns nothing if the summary does no integer arithmetic.
+// Each of these returns nothing if no row can have a fault.
 
 // A trigger's step that undoes the write, if the row that was written has a fault.
 pub fn refuse_write(plan: Plan) -> List<Text> {
@@ -55,6 +56,14 @@ fn first_fault(plan: Plan, row: Row, outcome: fn(Str) -> Text) -> Text? {
 
   if not if_passing.is_empty() {
     always.push("WHEN {passes_filter(plan, row)[0]} THEN {case_of(if_passing)}")
+  }
+
+  for key in plan.keys {
+    if key.kind != :integer or plan.scope.keeps_to_kind(key) { continue }
+    value = row.value(plan, key)
+    is_converted = ["typeof({value}) = 'text'", reads_as_number(value)] + passes_filter(plan, row)
+    message = "{plan.name} can't group by {key.name}: it's described as an integer, but holds a number as text"
+    always.push("WHEN {is_converted.join(" AND ")}\n      THEN {outcome(message)}")
   }
 
   if always.is_empty() { none } else { case_of(always) }

@@ -18,8 +18,7 @@ pub fn standalone(scope: Scope, term: Term, row: Str) -> Text {
     "NULL"
   }
 
-  collation = if term.kind == :text_no_case { "NOCASE" } else { "BINARY" }
-  "coalesce({sql(scope, term.formula, row)}, {null}) COLLATE {collation}"
+  "coalesce({sql(scope, term.formula, row)}, {null}) {term.kind.value_collation()}"
 }
 
 // allow(may-not-terminate): a condition only names earlier values, within the limit on size.

@@ -4,7 +4,7 @@
 import ./description { Column }
 import ./plan { Cell, Plan }
 import ./quote
-import ./terms { Row, column_names, group_index_name, listed, where_all }
+import ./terms { Row, column_names, group_index_name, is_key_of, listed, where_all }
 import ./watch
 
 // Sets the group's cells to `adjusted`, or if there's no such group, opens it with `first`. A
@@ -57,8 +57,7 @@ fn has_canceled_out(cell: Cell) -> Text? {
 fn is_group_of(plan: Plan, row: Row) -> List<Text> {
   if plan.keys.is_empty() { return [] }
 
-  // Unlike =, IS matches NULL with NULL.
-  matches = plan.keys.map(key => "{quote.name(key.name)} IS {row.value(plan, key)}")
+  matches = plan.keys.map(key => is_key_of(plan, quote.name(key.name), key, row))
 
   // With no way to name the rowid, a hint is all that can be given.
   row_id = row_id_name(plan) else return matches.map(term => "unlikely({term})")

@@ -1,5 +1,6 @@
 // Statements that work out every total from scratch.
 
+import ./description { Column }
 import ./each_row
 import ./fault
 import ./group
@@ -117,7 +118,7 @@ pub fn check(plan: Plan) -> Text {
 }
 
 fn select_totals(plan: Plan, leading: [Text], cells: [Cell]) -> Text {
-  keys = plan.keys.map(key => Row.source.value(plan, key))
+  keys = plan.keys.map(key => stored_value(plan, key))
   totals = cells.map(cell => aggregate(plan, cell.upkeep))
 
   // With no GROUP BY at all, an empty source would still give a row.
@@ -131,6 +132,10 @@ fn select_totals(plan: Plan, leading: [Text], cells: [Cell]) -> Text {
   "SELECT\n{listed(leading + keys + totals)}\n{rows}\nGROUP BY {groups}"
 }
 
+fn stored_value(plan: Plan, column: Column) -> Text {
+  Row.source.true_value(plan, column) else Row.source.value(plan, column)
+}
+
 fn aggregate(plan: Plan, upkeep: Upkeep) -> Text {
   match upkeep {
     :row_count => "count(*)"
@@ -140,7 +145,8 @@ fn aggregate(plan: Plan, upkeep: Upkeep) -> Text {
       sum = "sum({Row.source.value(plan, column)})"
       "CASE WHEN min({Row.source.is_summable(plan, column)}) THEN {sum} ELSE 'not all integers' END"
     }
-    :extreme(extreme, column) => "{extreme.function}({Row.source.collated(plan, column)})"
+    :extreme(extreme, column) =>
+      "{extreme.function}({stored_value(plan, column)} {column.kind.value_collation()})"
     :real_sum(column) => "({ordered_sum(plan, column, :source)})"
   }
 }

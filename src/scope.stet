@@ -15,6 +15,12 @@ pub type Formula =
   | choice(List<Piece>, Formula, Formula?)
   | period(Period, Formula, Int)
 
+// The formulas whose value it may give unchanged: a choice's alternatives, or else itself.
+pub fn Formula.outcomes(self) -> List<Formula> {
+  :choice(_, first, second) = self else return [self]
+  first.outcomes() + if second is some(other) { other.outcomes() } else { [] }
+}
+
 pub data Term {
   formula: Formula,
   kind: Kind,
@@ -52,6 +58,15 @@ pub fn Scope.column(self, name: Str) -> Column fails Problem {
 
 pub fn Scope.entry_of(self, column: Column) -> read Entry {
   @find(column.name) else panic("a plan's columns all come from its scope")
+}
+
+// Whether its values are sure to be of its kind. A column of the source may hold any, as a DATETIME
+// holds both seconds and text, but a rowid is always an integer.
+pub fn Scope.keeps_to_kind(self, column: Column) -> Bool {
+  @entry_of(column).term.formula.outcomes().all(outcome => match outcome {
+    :column(stored) => stored.origin == :row_id and stored.kind == :integer
+    else => true
+  })
 }
 
 // The claims about a scope are written in these terms.

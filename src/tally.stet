@@ -10,7 +10,9 @@ import ./description { Column }
 import ./direction { Direction }
 import ./plan { Plan }
 import ./quote
-import ./terms { Row, counted_value, from_source, helper_name, listed, passes_filter, where_all }
+import ./terms {
+  Row, counted_value, from_source, helper_name, is_key_of, listed, passes_filter, where_all,
+}
 
 // SQLite allows no more queries in one UNION ALL.
 const max_united = 500
@@ -24,10 +26,9 @@ pub fn drop(plan: Plan) -> List<Text> {
   plan.tallied_columns().map(column => "DROP TABLE IF EXISTS {table_name(plan, column)}")
 }
 
-// The value has no type, or SQLite would convert some that differ into the same one.
+// The keys and the value have no type, or SQLite would convert some that differ into the same one.
 fn create_table(plan: Plan, column: Column) -> Text {
-  keys =
-    named_keys(plan).map(((name, key)) => "{name} {key.kind.declared_type}{key.kind.collation}")
+  keys = named_keys(plan).map(((name, key)) => "{name}{key.kind.collation}")
   columns = keys + ["value{column.kind.collation}", "row_count INTEGER"]
   "CREATE TABLE {table_name(plan, column)} (\n{listed(columns)}\n)"
 }
@@ -111,7 +112,7 @@ pub fn has_turned(plan: Plan, column: Column, direction: Direction) -> Text {
 // names the index, since old statistics can make a scan look cheaper. The filter is deeper here
 // than in the check, so one that's too deep for SQLite's parser fails the install first.
 fn look_up(plan: Plan, column: Column, row: Row, field: Str) -> Text {
-  matches = named_keys(plan).map(((name, key)) => "{name} IS {row.value(plan, key)}")
+  matches = named_keys(plan).map(((name, key)) => is_key_of(plan, name, key, row))
     + ["value = {counted_value(plan, column, row)}"]
   tally = "{table_name(plan, column)} INDEXED BY {index_name(plan, column)}"
   "(SELECT {field} FROM {tally}{where_all(passes_filter(plan, row) + matches, "\n      ")})"

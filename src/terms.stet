@@ -27,6 +27,19 @@ pub fn Row.value(self, plan: Plan, column: Column) -> Text {
   formula.standalone(plan.scope, entry.term, "{@alias}.")
 }
 
+// SQLite 3.40 stores a generated column's 2.0 as 2, both in a column with no type and in an index
+// on a computed value. If the value may be one of those, this works it out afresh as a true real.
+pub fn Row.true_value(self, plan: Plan, column: Column) -> Text? {
+  term = plan.scope.entry_of(column).term
+  if not term.formula.outcomes()
+      .any(given => given is :column(stored) and stored.origin is :generated(_)) {
+    return none
+  }
+
+  value = formula.sql(plan.scope, term.formula, "{@alias}.")
+  "iif(typeof({value}) = 'real', {value} * 1.0, {value})"
+}
+
 // The value, for comparing, sorting or grouping.
 pub fn Row.collated(self, plan: Plan, column: Column) -> Text {
   collated(plan, column, "{@alias}.")
@@ -38,7 +51,7 @@ pub fn unqualified(plan: Plan, column: Column) -> Text { collated(plan, column, 
 fn collated(plan: Plan, column: Column, row: Str) -> Text {
   entry = plan.scope.entry_of(column)
   if entry.is_computed { return formula.standalone(plan.scope, entry.term, row) }
-  "{row}{quote.name(column.name)}{column.kind.collation}"
+  "{row}{quote.name(column.name)} {column.kind.value_collation()}"
 }
 
 // What a fresh look reads from its index, and the same for sorting. The + tells a computed value
@@ -54,9 +67,18 @@ pub fn indexed_value(plan: Plan, column: Column, row: Str) -> (Text, Text) {
 // gives it a collation. The + keeps a rowid from converting what it's compared with, which would
 // rule out the tally's index.
 pub fn counted_value(plan: Plan, column: Column, row: Row) -> Text {
-  collation = if column.kind == :text_no_case { "NOCASE" } else { "BINARY" }
-  "+{row.value(plan, column)} COLLATE {collation}"
+  "+{row.value(plan, column)} {column.kind.value_collation()}"
 }
+
+// A condition that the stored key is the row's. Unlike =, IS matches NULL with NULL. The + is for
+// a rowid, as above.
+pub fn is_key_of(plan: Plan, stored: Str, key: Column, row: Row) -> Text {
+  "{stored} IS +{row.value(plan, key)}"
+}
+
+// A condition that a column of a numeric type would store the value as a number. The CAST has
+// SQLite convert it in the same way before comparing, and text comes after every number.
+pub fn reads_as_number(value: Str) -> Text { "+{value} <= CAST(9e999 AS NUMERIC)" }
 
 // Outside a STRICT table, SQLite lets an INTEGER column hold anything.
 pub fn Row.is_summable(self, plan: Plan, column: Column) -> Text {
@@ -93,7 +115,7 @@ fn group_values(plan: Plan, column: Column, row: Row, order: Str) -> Text {
     + ["{value} IS NOT NULL"]
     + passes_filter(plan, :member)
   """
-    SELECT {value} AS value {from_source(plan, :member)}
+    SELECT {Row.member.true_value(plan, column) else value} AS value {from_source(plan, :member)}
           INDEXED BY {value_index_name(plan, column)}{where_all(conditions, "\n      ")}
           ORDER BY {sorted} {order}
     """

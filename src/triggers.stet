@@ -76,8 +76,8 @@ fn has_changed(plan: Plan) -> Text {
 fn compared_terms(plan: Plan, row: Row) -> List<Text> {
   var compared = plan.read_columns().map(column => "{row.value(plan, column)} COLLATE BINARY")
   for cell in plan.cells {
-    // SQLite finds 5.0 equal to 5, but only one of them can be summed.
-    if cell.upkeep is :integer_sum(column) {
+    // SQLite finds 5.0 equal to 5, but only one of them can be summed, or is the stored extreme.
+    if cell.upkeep is :integer_sum(column) | :extreme(_, column) {
       compared.push_unique("typeof({row.value(plan, column)})")
     }
   }

@@ -1,11 +1,11 @@
 // Groups and extremes are the source's values as it stores them, whatever their described kind.
 
 import random
-import summarytriggers {
-  Aggregate, Column, Computed, Expression, Kind, Source, Statements, Summary,
-}
+import summarytriggers { Aggregate, Column, Computed, Kind, Source, Statements, Summary }
 
-import ./database { Sqlite, install, query, run, run_all, summary_of, totals }
+import ./database {
+  Refused, Sqlite, create_orders, install, query, run, run_all, summary_of, totals,
+}
 import ./tables { pick }
 
 with Sqlite = process("sqlite.py")
@@ -70,6 +70,15 @@ const described_types: List<(Text, List<Kind>)> = [
   ("TEXT", [:text, :text_no_case, :blob]),
 ]
 
+// Each of these gives the column's value unchanged.
+const stand_ins: List<Computed> = [
+  Computed { name: "alias", expression: :column("it") },
+  Computed { name: "chosen", expression: :choice(:all_of([]), :column("it"), none) },
+]
+
+// The fill takes another way if the summary has a trigger.
+const spy = "CREATE TRIGGER spy AFTER INSERT ON totals BEGIN SELECT 1; END"
+
 // Any spelling may stand for text that differs only in case.
 fn shown(term: Str, kind: Kind) -> Text {
   if kind == :text_no_case { "iif(typeof({term}) = 'text', lower({term}), {term})" } else { term }
@@ -93,18 +102,9 @@ test "groups and extremes are what GROUP BY gives, for any type, kind and values
     [:min(name), :max(name), :count_distinct(name), :count_distinct("id")],
   )
 
-  computed = [
-    Computed { name: "alias", expression: :column("it") },
-    Computed { name: "chosen", expression: Expression.choice(:all_of([]), :column("it"), none) },
-  ]
-
-  statements = install(Summary { ..summary, computed })
+  statements = install(Summary { ..summary, computed: stand_ins })
   run("CREATE TABLE probe (it {declared}, number INTEGER)")
-
-  // The fill takes another way if the summary has a trigger.
-  if rng.below(2) == 0 {
-    run("CREATE TRIGGER spy AFTER INSERT ON totals BEGIN SELECT 1; END")
-  }
+  if rng.below(2) == 0 { run(spy) }
 
   it = "it COLLATE {if kind == :text_no_case { "NOCASE" } else { "BINARY" }}"
 
@@ -180,4 +180,58 @@ test "a year is still text, which a number can look up" {
   _ = install(Summary { ..summary_over("DATE", :text, ["year"], [:count_rows]), computed })
   run("INSERT INTO orders (it) VALUES ('2026-03-11')")
   expect query("SELECT * FROM totals WHERE year = 2026") == ["'2026' 1"]
+}
+
+const number_as_text =
+  "totals can't group by it: it's described as an integer, but holds a number as text"
+
+test "text that an integer group can't keep is refused, if its row passes the filter" {
+  summary = summary_over("", :integer, ["it"], [:count_rows])
+  statements = install(Summary { ..summary, filter: :compare("id", :greater, :integer(0)) })
+  run("INSERT INTO orders VALUES (0, '2'), (1, 2)")
+  write = each("INSERT OR IGNORE INTO orders VALUES (2, '2')", "UPDATE orders SET id = id + 5")
+  expect Sqlite.execute(write) == :refused(number_as_text)
+  expect_totals(statements, ["2 1"])
+
+  run_all(["DROP TRIGGER totals__insert", "INSERT INTO orders VALUES (2, '2')"])
+  expect query(statements.check).has("'expected' NULL '{number_as_text}'")
+  expect run_all(statements.fill) fails Refused { message: number_as_text }
+}
+
+test "a real group can stand anywhere among the others, under any name" {
+  group_by = each<List<Str>>(
+    ["weight", "email", "customer"],
+    ["customer", "items", "id", "weight", "email"],
+    ["email", "weight"],
+    ["true", "email", "weight"],
+  )
+
+  create_orders()
+  computed = [Computed { name: "true", expression: :column("weight") }]
+  statements = install(Summary { ..summary_of(group_by, [:sum("cents")]), computed })
+  expect query("SELECT name FROM pragma_table_info('totals')")
+    == (group_by + ["t0", "_rows", "_count_cents"]).map(name => "'{name}'")
+
+  run("INSERT INTO orders (email, weight, cents) VALUES ('a', 2.0, 5)")
+  expect query("SELECT weight, t0 FROM totals WHERE email = 'A'") == ["2.0 5"]
+
+  run_all(["DROP TRIGGER totals__insert", "INSERT INTO orders (cents) VALUES (0.5)"])
+  expect run_all(statements.fill) fails Refused {
+    message: "CHECK constraint failed: totals can't sum a value of cents that isn't an integer",
+  }
+}
+
+test "a generated column's whole reals stay reals" {
+  name = each("it", "alias", "chosen")
+  run(
+    "CREATE TABLE orders (id INTEGER PRIMARY KEY, it REAL AS (id % 2) {each("VIRTUAL", "STORED")})"
+  )
+  if each(false, true) { run("CREATE INDEX by_it ON orders (it)") }
+  id = Column { name: "id", kind: :integer, origin: :row_id }
+  it = Column { name: "it", kind: each<Kind>(:real, :blob), origin: :generated(["id"]) }
+  source = Source { name: "orders", columns: [id, it] }
+  statements = install(Summary { ..summary_of([name], [:max(name)]), source, computed: stand_ins })
+  if each(false, true) { run(spy) }
+  run("INSERT INTO orders VALUES (1), (3)")
+  expect_totals(statements, ["1.0 1.0 2"])
 }
