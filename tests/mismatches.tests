@@ -1,6 +1,6 @@
 // The install compares the description with the table, as far as the table's schema can tell.
 
-import summarytriggers { Aggregate, Column, Kind, Origin, Source, Summary, generate }
+import summarytriggers { Aggregate, Column, Condition, Kind, Origin, Source, Summary, generate }
 
 import ./database { Refused, Sqlite, install, query, run, run_all, summary_of, totals }
 
@@ -183,4 +183,40 @@ test "a refused install can be corrected and run again, even with no rollback" {
   run("CREATE TABLE orders (id INTEGER PRIMARY KEY, zip TEXT)")
   expect install(summary_with([Column { name: "zip", kind: :integer }], ["zip"], [])) fails _
   expect install(summary_with([Column { name: "zip", kind: :text }], ["zip"], [])) succeeds
+}
+
+fn count_where(name: Str, filter: Condition) -> Summary {
+  Summary { ..summary_with([Column { name, kind: :text }], [], [:count_rows]), filter }
+}
+
+fn stored_as_number(name: Str) -> Text {
+  "orders.{name} is compared with text that it would store as a number"
+}
+
+test "a zip code can't be looked for in a column that would store it as a number" {
+  filter = each<Condition>(
+    :compare("zip", :equal, :text("90210")),
+    :is_one_of("zip", [:text("N1"), :text("90210")]),
+  )
+
+  declared = each("STRING", "TEXT", "")
+  run("CREATE TABLE orders (id INTEGER PRIMARY KEY, zip {declared})")
+  if declared == "STRING" {
+    expect refusal_of(count_where("zip", filter)) == stored_as_number("zip")
+    return
+  }
+
+  check = install(count_where("zip", filter)).check
+  run("INSERT INTO orders (zip) VALUES ('90210')")
+  expect totals() == ["1"] and query(check) == []
+}
+
+test "a DATE column can be compared with a date, but not with a year" {
+  run("CREATE TABLE orders (id INTEGER PRIMARY KEY, placed DATE)")
+  expect refusal_of(count_where("placed", :compare("placed", :at_least, :text("2026"))))
+    == stored_as_number("placed")
+
+  check = install(count_where("placed", :compare("placed", :at_least, :text("2026-01-01")))).check
+  run("INSERT INTO orders (placed) VALUES ('2025-12-31'), ('2026-03-11')")
+  expect totals() == ["1"] and query(check) == []
 }
