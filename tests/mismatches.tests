@@ -1,6 +1,8 @@
 // The install compares the description with the table, as far as the table's schema can tell.
 
-import summarytriggers { Aggregate, Column, Condition, Kind, Origin, Source, Summary, generate }
+import summarytriggers {
+  Aggregate, Column, Computed, Condition, Kind, Origin, Source, Summary, Value, generate,
+}
 
 import ./database { Refused, Sqlite, install, query, run, run_all, summary_of, totals }
 
@@ -219,4 +221,68 @@ test "a DATE column can be compared with a date, but not with a year" {
   check = install(count_where("placed", :compare("placed", :at_least, :text("2026-01-01")))).check
   run("INSERT INTO orders (placed) VALUES ('2025-12-31'), ('2026-03-11')")
   expect totals() == ["1"] and query(check) == []
+}
+
+test "text is refused in a condition exactly if the column would store it as a number" {
+  (declared, options) = each<(Text, Text)>(
+    (type_words[each(0..type_words.size)], ""),
+    ("DATE BLOB", ""),
+    (each("any", "TEXT"), "STRICT"),
+  )
+
+  run("CREATE TABLE orders (id INTEGER PRIMARY KEY, zip {declared}) {options}")
+
+  // It may be refused for being described as text at all.
+  if refusal_of(count_where("zip", :is_null("zip"))) is not none { return }
+  texts =
+    "7|-7|+7|007| 7 |7.|.5|1e3|1e999|99999999999999999999|0x10|7a|7 7|1e|-|.||2026-03|Inf|it's"
+  for text in texts.split('|') {
+    stored =
+      query("REPLACE INTO orders VALUES (1, '{text.replace("'", "''")}') RETURNING typeof(zip)")
+    expect refusal_of(count_where("zip", :compare("zip", :less, :text(text))))
+      == if stored == ["'text'"] { none } else { some(stored_as_number("zip")) }
+  }
+}
+
+const is_7 = Condition.compare("zip", :equal, :text("7"))
+
+const zip_values: List<Computed> = [
+  Computed { name: "alias", expression: :column("zip") },
+  Computed { name: "either", expression: :choice(:all_of([]), :column("note"), :column("alias")) },
+  Computed { name: "seven", expression: :choice(:all_of([]), :constant(:text("7")), none) },
+  Computed { name: "year", expression: :period(:year, :column("zip"), 0) },
+  Computed { name: "month", expression: :period(:month, :column("zip"), 0) },
+  Computed { name: "flag", expression: :choice(is_7, :column("id"), none) },
+  Computed { name: "late", expression: :choice(:all_of([]), :column("id"), :column("flag")) },
+  Computed { name: "sum", expression: :arithmetic(:column("id"), :plus, :column("late")) },
+  Computed { name: "day", expression: :period(:day, :column("sum"), 0) },
+  Computed { name: "dated", expression: :choice(:is_null("day"), :column("id"), none) },
+]
+
+test "it's refused wherever a used condition has it, and whatever stands for the column or the text" {
+  (filter, is_refused) = each<(Condition, Bool)>(
+    (:negated(:any_of([:is_null("note"), :all_of([is_7])])), true),
+    (:is_one_of("zip", List.filled_by(3000, n => Value.text("a{n}")) + [Value.text("7")]), true),
+    (:compare("alias", :equal, :text("7")), true),
+    (:is_one_of("either", [:text("7")]), true),
+    (:compare_columns("zip", :equal, "seven"), true),
+    (:compare_columns("seven", :equal, "either"), true),
+    (:compare_columns("zip", :equal, "year"), true),
+    (:is_null(each("flag", "late", "sum", "day", "dated")), true),
+    (:all_of([:compare("note", :equal, :text("7")), :is_null("zip")]), false),
+    (:compare("year", :equal, :text("2026")), false),
+    (:compare_columns("zip", :equal, each("note", "month")), false),
+  )
+
+  run("CREATE TABLE orders (id INTEGER PRIMARY KEY, zip STRING, note TEXT)")
+  columns = [Column { name: "zip", kind: :text }, Column { name: "note", kind: :text }]
+  used = Computed { name: "used", expression: :choice(filter, :column("id"), none) }
+  summary_using = each<Summary>(
+    Summary { ..summary_with(columns, [], []), filter },
+    summary_with(columns, ["used"], []),
+    summary_with(columns, [], [:count("used")]),
+  )
+
+  expect refusal_of(Summary { ..summary_using, computed: zip_values + [used] })
+    == if is_refused { some(stored_as_number("zip")) } else { none }
 }
