@@ -148,11 +148,11 @@ fn inputs_of(scope: Scope, condition: [Piece]) -> List<Column> {
   for at, piece in condition {
     invariant every column: Column {
       inputs.has(column) == any done in 0..at {
-        condition[done] is :column(tested) and leads_to(scope.entries, tested.name, column)
+        condition[done] is :column(tested, _) and leads_to(scope.entries, tested.name, column)
       }
     }
 
-    if piece is :column(tested) { inputs = merged(inputs, scope.entry_of(tested).term.inputs) }
+    if piece is :column(tested, _) { inputs = merged(inputs, scope.entry_of(tested).term.inputs) }
   }
 
   inputs
@@ -165,7 +165,7 @@ fn operations_of(scope: Scope, condition: [Piece]) -> Int {
   for at, piece in condition {
     invariant operations == filter.operations_read(scope.known(), condition[..at])
 
-    if piece is :column(tested) { operations += scope.entry_of(tested).term.operations }
+    if piece is :column(tested, _) { operations += scope.entry_of(tested).term.operations }
   }
 
   operations

@@ -16,10 +16,13 @@ const max_chained_terms = 7
 const max_levels = 1000
 
 // A filter is SQL with a gap wherever it reads a column or a computed value.
-pub type Piece = sql(Text) | column(Column)
+pub type Piece = sql(Text) | column(Column, Against)
+
+// What it's compared with there.
+pub type Against = nothing | constant(Value) | list(List<Value>) | column(Column)
 
 pub fn Piece.read_column(self) -> Column? {
-  if self is :column(column) { column } else { none }
+  if self is :column(column, _) { column } else { none }
 }
 
 pub fn compile(scope: Scope, condition: Condition) -> List<Piece> fails Problem {
@@ -60,22 +63,30 @@ fn add_condition(edit pieces: List<Piece>, scope: Scope, condition: Condition, l
   match condition {
     :compare(name, comparison, value) => {
       column = scope.column(name)
-      pieces += [:column(column), :sql(" {comparison.operator} {literal(column, value)}")]
+      pieces += [
+        :column(column, :constant(value)),
+        :sql(" {comparison.operator} {literal(column, value)}"),
+      ]
     }
     :compare_columns(left_name, comparison, right_name) => {
       left = scope.column(left_name)
       right = scope.column(right_name)
       if not are_comparable(left.kind, right.kind) { fail Problem.cannot_compare(left_name) }
-      pieces += [:column(left), :sql(" {comparison.operator} "), :column(right)]
+      pieces += [
+        :column(left, :column(right)),
+        :sql(" {comparison.operator} "),
+        :column(right, :column(left)),
+      ]
     }
     :is_one_of(name, values) => {
       column = scope.column(name)
       literals = values.map(value => literal(column, value))
-      pieces += [:column(column), :sql(" IN ({literals.join(", ")})")]
+      pieces += [:column(column, :list(values)), :sql(" IN ({literals.join(", ")})")]
     }
     // SQLite would simplify IS NULL on a NOT NULL column in a fresh look but not in its index, and
     // would then read the whole table.
-    :is_null(name) => pieces += [:sql("typeof("), :column(scope.column(name)), :sql(") = 'null'")]
+    :is_null(name) =>
+      pieces += [:sql("typeof("), :column(scope.column(name), :nothing), :sql(") = 'null'")]
     :negated(inner) => {
       pieces.push(:sql("NOT ("))
       add_condition(edit pieces, scope, inner, levels - 1)
@@ -159,17 +170,21 @@ pub fn constant(value: Value) -> Text {
 // The claims above are written in these terms.
 
 pub spec fn reads(pieces: [Piece], name: Str) -> Bool {
-  any piece in pieces { piece is :column(column) and column.name == name }
+  any piece in pieces { piece is :column(column, _) and column.name == name }
 }
 
 pub spec fn reads_described_columns(pieces: [Piece], scope: Scope) -> Bool {
   every piece in pieces {
-    if piece is :column(column) { scope.has(column) }
+    if piece is :column(column, _) { scope.has(column) }
   }
 }
 
 pub spec fn operations_read(known: [Known], pieces: [Piece]) -> Int {
-  pieces.sum(piece => if piece is :column(column) { operations_of(known, column.name) } else { 0 })
+  pieces.sum(piece => if piece is :column(column, _) {
+    operations_of(known, column.name)
+  } else {
+    0
+  })
 }
 
 pub spec fn mentions(condition: Condition, name: Str) -> Bool {

@@ -29,7 +29,7 @@ pub fn condition(scope: Scope, pieces: [Piece], row: Str) -> Text {
       :sql(text) => text
       // The + stops SQLite from converting what a table's column is compared with. It never does
       // that for NEW and OLD, so the triggers and the fill could disagree about a row.
-      :column(column) =>
+      :column(column, _) =>
         "+{sql(scope, scope.entry_of(column).term.formula, row)}{column.kind.collation}"
     })
   }

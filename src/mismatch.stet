@@ -1,21 +1,24 @@
 // Stops the install if the source's schema contradicts the description of a column that the summary
-// depends on.
+// depends on, or would keep a condition on that column from meaning what it says.
 
+import ./compared
 import ./description { Column, Problem }
 import ./each_row
 import ./plan { Plan }
 import ./quote
-import ./terms { refusal }
+import ./terms { reads_as_number, refusal }
 import ./watch
 
-// SQLite's rules for affinity, of which the first that matches wins. The rest is NUMERIC, which
-// may hold anything, as a DATE holds text.
+// SQLite's rules for affinity, of which the first that matches wins. NUMERIC may hold anything, as
+// a DATE holds text. ANY is NUMERIC too, except in a STRICT table.
 const declared_as = """
   CASE
       WHEN instr(type, 'INT') THEN 'a number'
       WHEN instr(type, 'CHAR') OR instr(type, 'CLOB') OR instr(type, 'TEXT') THEN 'text'
       WHEN instr(type, 'BLOB') THEN NULL
       WHEN instr(type, 'REAL') OR instr(type, 'FLOA') OR instr(type, 'DOUB') THEN 'a number'
+      WHEN type = 'ANY' THEN type
+      WHEN type <> '' THEN 'NUMERIC'
     END
   """
 
@@ -30,13 +33,15 @@ pub fn refuse(plan: Plan) -> List<Text> fails Problem {
     FROM (SELECT name, hidden, upper(type) AS type FROM pragma_table_xinfo({quote.text(plan.source.name)}))
     """
 
-  steps = depended_on.map(column => refuse_column(plan, column))
+  texts = compared.texts(plan)
+  steps =
+    depended_on.map(column => refuse_column(plan, column, texts.get(column.name)?.keys() else []))
   each_row.run(plan, table_columns, ["name", "is_generated", "declared_as"], steps)
 }
 
-fn refuse_column(plan: Plan, column: Column) -> Text {
+fn refuse_column(plan: Plan, column: Column, texts: [Text]) -> Text {
   var cases = ""
-  for (condition, complaint) in contradictions(column) {
+  for (condition, complaint) in contradictions(column) + conversions(plan, texts) {
     cases.add(refusal(condition, "{plan.source.name}.{column.name} {complaint}"))
   }
 
@@ -63,4 +68,22 @@ fn contradictions(column: Column) -> List<(Text, Text)> {
       "is declared as {declared}, but is described as {described}",
     ),
   ]
+}
+
+// The same, for a column that's compared with these texts. A condition converts nothing, so it
+// would never find one that was stored as a number.
+fn conversions(plan: Plan, texts: [Text]) -> List<(Text, Text)> {
+  rows = texts
+    .filter(text => text.bytes.any(byte => byte.is_digit()))
+    .map(text => "({quote.text(text)})")
+  if rows.is_empty() { return [] }
+
+  tables = "pragma_table_list({quote.text(plan.source.name)})"
+  is_strict = "EXISTS (SELECT 1 FROM {tables} WHERE strict AND schema IN ('main', 'temp'))"
+  condition = """
+    (NEW.declared_as = 'NUMERIC' OR NEW.declared_as = 'ANY' AND NOT {is_strict})
+          AND EXISTS (SELECT 1 FROM (VALUES {rows.join(", ")}) WHERE {reads_as_number("column1")})
+    """
+
+  [(condition, "is compared with text that it would store as a number")]
 }

@@ -106,9 +106,9 @@ test "a change of case in a text_no_case column can take a row past the filter" 
 
 // SQLite takes DATE for a numeric type, and would turn '2027' into a number to compare it.
 test "the fill and the triggers agree about a DATE column that holds text" {
-  run("CREATE TABLE orders (status DATE)")
-  run("INSERT INTO orders VALUES ('2026-12-31'), ('2027-01-01')")
-  _ = install(count_where(:compare("status", :at_least, :text("2027"))))
+  run("CREATE TABLE orders (status DATE, customer TEXT)")
+  run("INSERT INTO orders VALUES ('2026-12-31', '2027'), ('2027-01-01', '2027')")
+  _ = install(count_where(:compare_columns("status", :at_least, "customer")))
   expect totals() == ["1"]
 
   run("DELETE FROM orders")

@@ -231,6 +231,7 @@ test "text is refused in a condition exactly if the column would store it as a n
   )
 
   run("CREATE TABLE orders (id INTEGER PRIMARY KEY, zip {declared}) {options}")
+  run("PRAGMA trusted_schema = OFF")
 
   // It may be refused for being described as text at all.
   if refusal_of(count_where("zip", :is_null("zip"))) is not none { return }
