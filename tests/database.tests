@@ -10,6 +10,9 @@ pub port Sqlite {
 
   // Runs a statement, and returns how many steps SQLite's virtual machine took.
   count_steps(statement: Str) -> Int
+
+  // Starts a new main database, with the old one attached to it as `archive`.
+  archive()
 }
 
 pub data Refused { message: Text }

@@ -47,7 +47,18 @@ def count_steps(database, statement):
     return len(steps)
 
 
-OPERATIONS = {"Sqlite.execute": execute, "Sqlite.count_steps": count_steps}
+def archive(database):
+    contents = database.serialize()
+    sqlite3.connect(":memory:").backup(database)
+    database.execute("ATTACH ':memory:' AS archive")
+    database.deserialize(contents, name="archive")
+
+
+OPERATIONS = {
+    "Sqlite.execute": execute,
+    "Sqlite.count_steps": count_steps,
+    "Sqlite.archive": archive,
+}
 
 for line in sys.stdin:
     request = json.loads(line)
