@@ -64,3 +64,63 @@ test "an attached archive keeps its summary" {
   run_all(generate(summary).uninstall)
   expect contents("archive") == archive and contents("main") == main
 }
+
+// It has a table, an index or a trigger of every sort that the package makes.
+fn with_every_helper() -> Summary {
+  Summary {
+    ..summary_of(["customer"], [:max("cents"), :count_distinct("tag")]),
+    name: "s",
+    filter: :is_null("status"),
+  }
+}
+
+test "a table with any of the summary's names is kept, if its columns differ in any way" {
+  create_orders()
+  uninstall = install(with_every_helper()).uninstall
+  names = query("SELECT name FROM sqlite_schema WHERE type = 'table' AND name <> 'orders'")
+  name = names[each(0..names.size)].trim_chars("'")
+  columns = query("SELECT name FROM pragma_table_info('{name}')")
+  definition = each<List<Text>>(
+    ["note"],
+    columns + ["note"],
+    columns + ["note AS (1)"],
+    columns[1..] + ["note"],
+    if columns.size > 1 { columns.reversed() } else { ["note"] },
+    if columns.size > 1 { columns[..1] } else { ["note"] },
+    ["{columns[0]} {each("PRIMARY KEY", "NOT NULL", "DEFAULT 0")}"] + columns[1..],
+  )
+
+  run("DROP TABLE {name}")
+  run("CREATE TABLE {each<Text>(name, name.upper_ascii())} ({definition.join(", ")})")
+  before = contents("main")
+  expect run_all(uninstall) fails Refused { message: not_its_own(name) }
+  expect contents("main") == before
+}
+
+test "nothing in an attached database is dropped, whatever the main one has or lacks" {
+  attach_archive(with_every_helper())
+  run_all(["CREATE TABLE archive.mine (note)", "CREATE TEMP TABLE s__guard (note)"])
+  before = [contents("main"), contents("archive"), contents("temp")]
+  uninstall = generate(with_every_helper()).uninstall
+  if each(false, true) {
+    _ = install(Summary { ..with_every_helper(), guards_replace: false })
+  }
+
+  // The second time finds nothing left in the main database.
+  run_all(uninstall + uninstall)
+  expect [contents("main"), contents("archive"), contents("temp")] == before
+}
+
+test "an attached table with the summary's name doesn't stop the uninstall" {
+  run("CREATE TABLE s (note TEXT)")
+  Sqlite.archive()
+  expect run_all(generate(spending()).uninstall) succeeds
+  expect query("SELECT name FROM archive.sqlite_schema") == ["'s'"]
+}
+
+test "a summary of a TEMP table is removed" {
+  run("CREATE TEMP TABLE orders (id INTEGER PRIMARY KEY, customer, status, cents, tag)")
+  before = contents("temp")
+  run_all(install(with_every_helper()).uninstall)
+  expect contents("temp") == before and contents("main") == []
+}
