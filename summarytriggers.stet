@@ -14,6 +14,7 @@ import ./src/schema
 import ./src/soundness { describes_all_inputs, is_sound }
 import ./src/tally
 import ./src/triggers
+import ./src/uninstall
 
 pub type Aggregate = description.Aggregate
 pub type Column = description.Column
@@ -61,6 +62,7 @@ pub data Statements {
   // whose tally is wrong gets an 'expected' row that says so in its last column.
   check: Text,
   // Drops all that `install` made. Dropping just the table would make writes to the source fail.
+  // It fails first if a table with one of its names is yours, so stop at the first error.
   uninstall: List<Text>,
 }
 
@@ -95,10 +97,7 @@ pub fn generate(summary: Summary) -> Statements fails Problem {
     create_triggers: triggers.create_triggers(planned),
     create_replace_guard: if summary.guards_replace { replace_guard.create(planned) } else { [] },
     check: recount.check(planned),
-    uninstall: triggers.drop_triggers(planned)
-      + replace_guard.drop(planned)
-      + tally.drop(planned)
-      + schema.drop(planned),
+    uninstall: uninstall.statements(planned),
   }
 }
 

@@ -6,7 +6,7 @@
 import ./description { Problem }
 import ./plan { Plan }
 import ./quote
-import ./terms { helper_name }
+import ./terms { Table, helper_name, unquoted_helper_name }
 import ./watch
 
 pub fn create(plan: Plan) -> List<Text> fails Problem {
@@ -26,12 +26,12 @@ pub fn create(plan: Plan) -> List<Text> fails Problem {
   statements
 }
 
-pub fn drop(plan: Plan) -> List<Text> {
-  [
-    "DROP TRIGGER IF EXISTS {helper_name(plan, "guard_insert")}",
-    "DROP TRIGGER IF EXISTS {helper_name(plan, "guard_update")}",
-    "DROP TABLE IF EXISTS {helper_name(plan, "guard")}",
-  ]
+pub fn trigger_names(plan: Plan) -> List<Text> {
+  ["guard_insert", "guard_update"].map(role => helper_name(plan, role))
+}
+
+pub fn probed_table(plan: Plan) -> Table {
+  Table { name: unquoted_helper_name(plan, "guard"), columns: ["depth"] }
 }
 
 // This finds out the setting by trying to fire itself. If it can, both inserts are ignored and the

@@ -4,8 +4,15 @@ import ./description { Column, Kind }
 import ./plan { Cell, Plan }
 import ./quote
 import ./terms {
-  Row, from_source, group_index_name, indexed_value, key_names, listed, passes_filter, unqualified,
-  unsummable_message, value_index_name, varying_keys, where_all,
+  Row, Table, from_source, group_index_name, indexed_value, key_names, listed, passes_filter,
+  unqualified, unsummable_message, value_index_name, varying_keys, where_all,
+}
+
+pub fn summary_table(plan: Plan) -> Table {
+  Table {
+    name: plan.name,
+    columns: plan.keys.map(key => key.name) + plan.cells.map(cell => cell.name),
+  }
 }
 
 // Returns the statement that creates the table, and any that add the rest of its columns.
@@ -85,9 +92,8 @@ pub fn create_indexes(plan: Plan) -> List<Text> {
   if plan.keys.is_empty() { by_value } else { [group_index(plan)] + by_value }
 }
 
-pub fn drop(plan: Plan) -> List<Text> {
-  looked_at_columns(plan).map(column => "DROP INDEX IF EXISTS {value_index_name(plan, column)}")
-    + ["DROP TABLE IF EXISTS {quote.name(plan.name)}"]
+pub fn source_index_names(plan: Plan) -> List<Text> {
+  looked_at_columns(plan).map(column => value_index_name(plan, column))
 }
 
 fn group_index(plan: Plan) -> Text {

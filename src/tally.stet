@@ -11,7 +11,8 @@ import ./direction { Direction }
 import ./plan { Plan }
 import ./quote
 import ./terms {
-  Row, counted_value, from_source, helper_name, is_key_of, listed, passes_filter, where_all,
+  Row, Table, counted_value, from_source, helper_name, is_key_of, listed, passes_filter,
+  unquoted_helper_name, where_all,
 }
 
 // SQLite allows no more queries in one UNION ALL.
@@ -22,8 +23,15 @@ pub fn create(plan: Plan) -> List<Text> {
     .flat_map(column => [create_table(plan, column), create_index(plan, column)])
 }
 
-pub fn drop(plan: Plan) -> List<Text> {
-  plan.tallied_columns().map(column => "DROP TABLE IF EXISTS {table_name(plan, column)}")
+pub fn tables(plan: Plan) -> List<Table> {
+  plan.tallied_columns().map(column => table_of(plan, column))
+}
+
+fn table_of(plan: Plan, column: Column) -> Table {
+  Table {
+    name: unquoted_helper_name(plan, "tally_{column.name}"),
+    columns: key_names(plan) + ["value", "row_count"],
+  }
 }
 
 // The keys and the value have no type, or SQLite would convert some that differ into the same one.
@@ -118,7 +126,7 @@ fn look_up(plan: Plan, column: Column, row: Row, field: Str) -> Text {
   "(SELECT {field} FROM {tally}{where_all(passes_filter(plan, row) + matches, "\n      ")})"
 }
 
-fn table_name(plan: Plan, column: Column) -> Text { helper_name(plan, "tally_{column.name}") }
+fn table_name(plan: Plan, column: Column) -> Text { quote.name(table_of(plan, column).name) }
 
 fn index_name(plan: Plan, column: Column) -> Text { helper_name(plan, "values_{column.name}") }
 

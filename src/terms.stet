@@ -130,8 +130,13 @@ pub fn ordered_sum(plan: Plan, column: Column, row: Row) -> Text {
   "SELECT sum(value) FROM ({group_values(plan, column, row, "ASC")})"
 }
 
+// A table that the install makes. These names aren't quoted.
+pub data Table { name: Text, columns: List<Text> }
+
 // The name of an index, a trigger or another helper that belongs to the summary.
-pub fn helper_name(plan: Plan, role: Str) -> Text { quote.name("{plan.name}__{role}") }
+pub fn helper_name(plan: Plan, role: Str) -> Text { quote.name(unquoted_helper_name(plan, role)) }
+
+pub fn unquoted_helper_name(plan: Plan, role: Str) -> Text { "{plan.name}__{role}" }
 
 pub fn group_index_name(plan: Plan) -> Text { helper_name(plan, "groups") }
 

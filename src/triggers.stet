@@ -35,8 +35,8 @@ pub fn create_triggers(plan: Plan) -> List<Text> fails Problem {
   triggers
 }
 
-pub fn drop_triggers(plan: Plan) -> List<Text> {
-  ["insert", "delete", "update"].map(role => "DROP TRIGGER IF EXISTS {helper_name(plan, role)}")
+pub fn names(plan: Plan) -> List<Text> {
+  ["insert", "delete", "update"].map(role => helper_name(plan, role))
 }
 
 // Groups are closed last, so that a group's only row can be updated without the group vanishing.
