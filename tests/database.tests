@@ -11,6 +11,9 @@ pub port Sqlite {
   // Runs a statement, and returns how many steps SQLite's virtual machine took.
   count_steps(statement: Str) -> Int
 
+  // Overwrites the start of one order's value in place, by sqlite3_blob_write.
+  overwrite(column: Str, id: Int, text: Str) -> Answer
+
   // Starts a new main database, with the old one attached to it as `archive`.
   archive()
 }

@@ -47,6 +47,15 @@ def count_steps(database, statement):
     return len(steps)
 
 
+def overwrite(database, column, row_id, text):
+    try:
+        with database.blobopen("orders", column, row_id) as blob:
+            blob.write(text.encode())
+        return {"rows": [[]]}
+    except sqlite3.Error as error:
+        return {"refused": [str(error)]}
+
+
 def archive(database):
     contents = database.serialize()
     sqlite3.connect(":memory:").backup(database)
@@ -57,6 +66,7 @@ def archive(database):
 OPERATIONS = {
     "Sqlite.execute": execute,
     "Sqlite.count_steps": count_steps,
+    "Sqlite.overwrite": overwrite,
     "Sqlite.archive": archive,
 }
 
