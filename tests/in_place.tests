@@ -1,8 +1,8 @@
 // Overwriting a value in place fires no triggers, and updates no indexes.
 
-import summarytriggers { Summary }
+import summarytriggers { Aggregate, Column, Computed, Condition, Source, Statements, Summary }
 
-import ./database { Sqlite, create_orders, install, query, run, run_all, summary_of }
+import ./database { Sqlite, create_orders, install, query, run, run_all, summary_of, totals }
 
 with Sqlite = process("sqlite.py")
 
@@ -20,4 +20,83 @@ test "an order can't be paid in place behind a sum of reals" {
 
   run("DELETE FROM orders WHERE id = 2")
   expect query("SELECT t0, t1 FROM totals") == ["1.0 1.0"] and query(statements.check) == []
+}
+
+const source = Source {
+  name: "orders",
+  columns: [
+    Column { name: "id", kind: :integer, origin: :row_id },
+    Column { name: "status", kind: :text },
+    Column { name: "code", kind: :text },
+    Column { name: "note", kind: :text },
+    Column { name: "weight", kind: :real },
+    Column { name: "lower", kind: :text, origin: :generated(["code"]) },
+    Column { name: "label", kind: :text, origin: :generated(["lower"]) },
+  ],
+}
+
+// Each order has 'a' or 'b' in all of its text.
+fn install_over_two_orders(summary: Summary) -> Statements {
+  run("""
+    CREATE TABLE orders (
+      id INTEGER PRIMARY KEY, status TEXT, code TEXT, note TEXT, weight REAL,
+      lower TEXT AS (lower(code)), label TEXT AS (lower || '')
+    )
+    """)
+
+  run("INSERT INTO orders VALUES (1, 'a', 'a', 'a', 1.0), (2, 'b', 'b', 'b', 20.0)")
+  install(Summary {
+    ..summary,
+    source,
+    computed: [Computed { name: "alias", expression: :column("status") }],
+  })
+}
+
+fn is_a(name: Str) -> Condition { :compare(name, :equal, :text("a")) }
+
+test "whatever is overwritten, the check finds a wrong summary and the fill leaves all sound" {
+  name = each("status", "label", "alias")
+  (total, sql) = each<(Aggregate, Text)>(
+    (:sum("weight"), "sum(weight)"),
+    (:max("weight"), "max(weight)"),
+    (:max(name), "max({name})"),
+    (:count_distinct(name), "count(DISTINCT {name})"),
+  )
+
+  (summary, expected) = each<(Summary, Text)>(
+    (summary_of([], [total]), "{sql}, count(*) FROM rows"),
+    (summary_of([name], [total]), "{name}, {sql}, count(*) FROM rows GROUP BY 1"),
+    (
+      Summary { ..summary_of([], [total]), filter: is_a(name) },
+      "{sql}, count(*) FROM rows WHERE {name} = 'a'",
+    ),
+  )
+
+  statements = install_over_two_orders(summary)
+
+  // The orders swap their values, so no count gives the change away.
+  column = each("status", "code", "note")
+  _ = [(1, "b"), (2, "a")].map(((id, text)) => Sqlite.overwrite(column, id, text))
+  rows = "SELECT status, status AS alias, code AS label, weight FROM orders NOT INDEXED"
+  right = query("WITH rows AS ({rows}) SELECT {expected}").sorted()
+  expect query(statements.check).is_empty() == (totals() == right)
+
+  run_all(statements.fill)
+  expect totals() == right and query("PRAGMA integrity_check") == ["'ok'"]
+
+  run("DELETE FROM orders")
+  expect totals() == []
+}
+
+test "a column that no fresh look depends on can still be overwritten" {
+  summary = each<Summary>(
+    Summary {
+      ..summary_of(["label"], [:max("weight"), :count_distinct("note")]),
+      filter: is_a("status"),
+    },
+    Summary { ..summary_of(["note"], [:count_rows]), filter: is_a("note") },
+  )
+
+  _ = install_over_two_orders(summary)
+  expect Sqlite.overwrite("note", 1, "c") == :rows([])
 }
