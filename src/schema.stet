@@ -1,12 +1,13 @@
 // The summary table and its indexes.
 
-import ./description { Column, Kind }
+import ./description { Column, Kind, Problem }
 import ./plan { Cell, Plan }
 import ./quote
 import ./terms {
-  Row, Table, from_source, group_index_name, indexed_value, key_names, listed, passes_filter,
-  unqualified, unsummable_message, value_index_name, varying_keys, where_all,
+  Row, Table, from_source, group_index_name, helper_name, indexed_value, key_names, listed,
+  passes_filter, unqualified, unsummable_message, value_index_name, varying_keys, where_all,
 }
+import ./watch
 
 pub fn summary_table(plan: Plan) -> Table {
   Table {
@@ -87,13 +88,14 @@ fn definition(name: Str, declared: Str, kind: Kind) -> Text {
   "{quote.name(name)}{declared}{kind.collation}"
 }
 
-pub fn create_indexes(plan: Plan) -> List<Text> {
-  by_value = looked_at_columns(plan).map(column => value_index(plan, column))
+pub fn create_indexes(plan: Plan) -> List<Text> fails Problem {
+  by_value = looked_at_columns(plan).map(column => value_index(plan, column)) + inputs_index(plan)
   if plan.keys.is_empty() { by_value } else { [group_index(plan)] + by_value }
 }
 
 pub fn source_index_names(plan: Plan) -> List<Text> {
   looked_at_columns(plan).map(column => value_index_name(plan, column))
+    + [helper_name(plan, "inputs")]
 }
 
 fn group_index(plan: Plan) -> Text {
@@ -121,4 +123,26 @@ fn value_index(plan: Plan, column: Column) -> Text {
     CREATE INDEX {value_index_name(plan, column)}
     ON {quote.name(plan.source.name)} ({sorted_by.join(", ")}){where_all(conditions, "\n")}
     """
+}
+
+// Overwriting a value in place updates no index. SQLite refuses it for a column that an index
+// holds, but not for one that an index's filter or generated column only reads. This lists those
+// columns in an index that's always empty, so that the indexes above can't go wrong.
+fn inputs_index(plan: Plan) -> List<Text> fails Problem {
+  looked_at = looked_at_columns(plan)
+  if looked_at.is_empty() { return [] }
+
+  held = plan.keys + looked_at
+  named = held + plan.filter.filter_map(piece => piece.read_column())
+  inputs = watch.with_inputs(
+    plan.source,
+    named.flat_map(column => plan.scope.entry_of(column).term.inputs),
+  )
+  unheld = inputs.filter(column => column.origin != :row_id and not held.has(column))
+  if unheld.is_empty() { return [] }
+
+  columns = Set.of(unheld.map(column => quote.name(column.name))).keys().join(", ")
+  [
+    "CREATE INDEX {helper_name(plan, "inputs")} ON {quote.name(plan.source.name)} ({columns}) WHERE 0",
+  ]
 }
