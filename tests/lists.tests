@@ -1,8 +1,13 @@
 // A list of values means what IN would, and a write's cost hardly depends on its length.
 
-import summarytriggers { Column, Condition, Source, Summary, Value }
+import codec
+import random
+import summarytriggers {
+  Aggregate, Column, Computed, Condition, Expression, Kind, Source, Summary, Value,
+}
 
 import ./database { Sqlite, install, query, run, run_all, summary_of }
+import ./tables { pick }
 
 with Sqlite = process("sqlite.py")
 
@@ -61,5 +66,105 @@ test "a filter of 1,000 SKUs costs at most five times as much as one comparison"
 
   run(add_a_cent)
   expect query("SELECT t0, t1, count(*) FROM totals GROUP BY 1, 2") == ["100 200 100"]
+  expect query(check) == []
+}
+
+fn number(n: Int) -> Expression { :constant(:integer(n)) }
+
+// The ways that a summary can use a condition. Those that take fresh looks put it in an index.
+fn summaries_testing(condition: Condition) -> List<Summary> {
+  computed = [
+    Computed { name: "code", expression: :choice(:all_of([]), :column("sku"), none) },
+    Computed { name: "it", expression: :choice(condition, :column("cents"), number(0)) },
+    Computed {
+      name: "half",
+      expression: :arithmetic(:column("it"), :times, :constant(:real(0.5))),
+    },
+  ]
+
+  all: List<Aggregate> = [:sum("cents"), :max("cents"), :count_distinct("cents")]
+  [
+    Summary { ..summary_of(["customer"], all), filter: condition },
+    summary_of(["it"], [:count_rows]),
+    summary_of(["it"], all),
+    summary_of(["customer"], [:sum("it")]),
+    summary_of(["customer"], [:max("it"), :count_distinct("it")]),
+    summary_of(["customer"], [:sum("half")]),
+  ].map(summary => Summary { ..summary, computed })
+}
+
+test "so does a list in a choice, or in a summary that takes fresh looks" {
+  (at, name) = (each(0..6), each("sku", "code"))
+  expect_within_five_times(
+    summaries_testing(:is_one_of(name, skus(1000)))[at],
+    summaries_testing(:compare(name, :less, :text("SKU-2")))[at],
+  )
+}
+
+// A choice of 100 alternatives, none of which an order takes.
+fn summary_by_band(condition: Condition, total: Aggregate) -> Summary {
+  var band = number(0)
+  for n in 1..=100 { band = :choice(condition, number(n), band) }
+  Summary {
+    ..summary_of(["band"], [total]),
+    computed: [Computed { name: "band", expression: band }],
+  }
+}
+
+test "so do many short lists" {
+  total = each<Aggregate>(:count_rows, :max("cents"))
+  expect_within_five_times(
+    summary_by_band(:is_one_of("cents", List.filled_by(5, n => Value.integer(10 + n))), total),
+    summary_by_band(:compare("cents", :equal, :integer(10)), total),
+  )
+}
+
+// Some of these sort differently in UTF-8 and in UTF-16, or when case is ignored.
+const letters: List<Text> = ["a", "A", "b", "B", "_", "'", " ", "é", "É", "Ā", "ｚ", "😀"]
+
+// Integers and reals that are equal, or as close as they can be, and the largest of each.
+const centers: List<Int> = [0, 9007199254740992, -4611686018427387904, 9223372036854775767]
+
+fn any_value(edit rng: random.Rng, kind: Kind) -> (Value, Text) {
+  text = List.filled_by(rng.below(5), _ => pick(edit rng, letters)).join("")
+  whole = pick(edit rng, centers) + (rng.below(81) - 40)
+  real = F64(whole) + pick(edit rng, [0.0, 0.5])
+  match kind {
+    :text | :text_no_case => (:text(text), "'{text.replace("'", "''")}'")
+    :blob => (:blob(copy text.bytes), "x'{codec.hex(text.bytes)}'")
+    :integer | :real if rng.below(2) == 0 => (:integer(whole), "{whole}")
+    :integer | :real => (:real(real), real.to_fixed(1))
+  }
+}
+
+test "a list of any length, kind and order holds just what IN says, in any encoding" (seed: u64) {
+  var rng = random.new(seed)
+  kind = pick(edit rng, Kind.all)
+  listed = List.filled_by(rng.below(pick(edit rng, [6, 30, 300])), _ => any_value(edit rng, kind))
+  (name, negation) = (pick(edit rng, ["it", "chosen"]), pick(edit rng, ["", "NOT"]))
+  is_listed = Condition.is_one_of(name, listed.map(value => value.0))
+  run("PRAGMA encoding = '{pick(edit rng, ["UTF-8", "UTF-16le", "UTF-16be"])}'")
+  run("CREATE TABLE orders (n INTEGER, it)")
+  check = install(Summary {
+    ..summary_of(["n"], [:max("n")]),
+    source: Source {
+      name: "orders",
+      columns: [Column { name: "n", kind: :integer }, Column { name: "it", kind }],
+    },
+    computed: [Computed { name: "chosen", expression: :choice(:all_of([]), :column("it"), none) }],
+    filter: if negation.is_empty() { is_listed } else { :negated(is_listed) },
+  }).check
+
+  literals = listed.map(value => value.1)
+  others = List.filled_by(30, _ => any_value(edit rng, kind).1) + ["NULL", "7", "'7'", "x'37'"]
+  values = literals + others
+  run(
+    "INSERT INTO orders VALUES {List.filled_by(values.size, n => "({n}, {values[n]})").join(", ")}"
+  )
+
+  collation = if kind == :text_no_case { "NOCASE" } else { "BINARY" }
+  passing = "{negation} it COLLATE {collation} IN ({literals.join(", ")})"
+  expect query("SELECT n, t0 FROM totals ORDER BY n")
+    == query("SELECT n, n FROM orders NOT INDEXED WHERE {passing}")
   expect query(check) == []
 }
