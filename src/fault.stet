@@ -49,7 +49,7 @@ fn first_fault(plan: Plan, row: Row, outcome: fn(Str) -> Text) -> Text? {
     edit branches = if filtered.has(column) or plan.filter.is_empty() { always } else { if_passing }
     message =
       "{plan.name} can't work out {column.name}: integer overflow, or a value that isn't an integer"
-    for fault in faults(plan.scope, plan.scope.entry_of(column).term.formula, "{row.alias}.") {
+    for fault in faults(plan.scope, plan.scope.entry_of(column).term.formula, row) {
       branches.push("WHEN {fault}\n      THEN {outcome(message)}")
     }
   }
@@ -74,7 +74,7 @@ fn case_of(branches: [Text]) -> Text { "CASE\n    {branches.join("\n    ")}\n  E
 // Conditions, of which one is true exactly if the formula has a fault. Every step is tested, since
 // a later NULL or a comparison would hide an earlier overflow.
 // allow(may-not-terminate): a condition only names earlier values, within the limit on size.
-fn faults(scope: Scope, tested: Formula, row: Str) -> List<Text> {
+fn faults(scope: Scope, tested: Formula, row: Row) -> List<Text> {
   match tested {
     :column(_) | :constant(_) => []
     :arithmetic(kind, left, _, right) => {
@@ -96,7 +96,7 @@ fn faults(scope: Scope, tested: Formula, row: Str) -> List<Text> {
 
 // The same, as the branches of a CASE. A choice needs only its condition and the value that it
 // takes.
-fn fault_branches(scope: Scope, tested: Formula, row: Str) -> List<Text> {
+fn fault_branches(scope: Scope, tested: Formula, row: Row) -> List<Text> {
   :choice(pieces, first, second) =
     tested else return faults(scope, tested, row).map(fault => "WHEN {fault} THEN 1")
 
@@ -111,7 +111,7 @@ fn fault_branches(scope: Scope, tested: Formula, row: Str) -> List<Text> {
   branches + ["WHEN {formula.condition(scope, pieces, row)} THEN {taken}"] + of_second
 }
 
-fn is_inexact(scope: Scope, number: Formula, row: Str) -> List<Text> {
+fn is_inexact(scope: Scope, number: Formula, row: Row) -> List<Text> {
   if number is :constant(_) { return [] }
   ["typeof({formula.sql(scope, number, row)}) NOT IN ('integer', 'null')"]
 }

@@ -1,28 +1,23 @@
 // Writes a computed value out in full as SQL, wherever it's used. It has no subqueries and raises
-// no errors, so an index can hold it. Each `row` is what goes before a column's name, such as
-// "NEW.".
+// no errors, so an index can hold it.
 
 import ./filter { Piece }
-import ./quote
 import ./scope { Formula, Scope, Term }
+import ./terms { Row }
 
 // The value in a form that SQLite groups, sorts and indexes just as it does a column.
 //
 // The coalesce changes no value. Without it, SQLite would take a constant for a column's number or
 // name, and wouldn't search an index by a value that it had simplified to one. The collation is
 // always given, or the value would take on one from inside it, and not match its index.
-pub fn standalone(scope: Scope, term: Term, row: Str) -> Text {
-  null = if term.inputs.first() is some(input) {
-    "{row}{quote.name(input.name)} + NULL"
-  } else {
-    "NULL"
-  }
+pub fn standalone(scope: Scope, term: Term, row: Row) -> Text {
+  null = if term.inputs.first() is some(input) { "{row.field(input.name)} + NULL" } else { "NULL" }
 
   "coalesce({sql(scope, term.formula, row)}, {null}) {term.kind.value_collation()}"
 }
 
 // allow(may-not-terminate): a condition only names earlier values, within the limit on size.
-pub fn condition(scope: Scope, pieces: [Piece], row: Str) -> Text {
+pub fn condition(scope: Scope, pieces: [Piece], row: Row) -> Text {
   var written = ""
   for piece in pieces {
     written.add(match piece {
@@ -37,9 +32,9 @@ pub fn condition(scope: Scope, pieces: [Piece], row: Str) -> Text {
   written
 }
 
-pub fn sql(scope: Scope, formula: Formula, row: Str) -> Text {
+pub fn sql(scope: Scope, formula: Formula, row: Row) -> Text {
   match formula {
-    :column(column) => "{row}{quote.name(column.name)}"
+    :column(column) => row.field(column.name)
     :constant(value) => filter.constant(value)
     :arithmetic(kind, left, operator, right) => {
       // A DECIMAL column stores 5.0 as an integer, which SQLite would divide as one.
@@ -52,7 +47,7 @@ pub fn sql(scope: Scope, formula: Formula, row: Str) -> Text {
 }
 
 // A choice whose second value is another choice stays one CASE, since SQLite can't nest very many.
-fn branches(scope: Scope, formula: Formula, row: Str) -> Text {
+fn branches(scope: Scope, formula: Formula, row: Row) -> Text {
   :choice(pieces, first, second) = formula else return "ELSE {sql(scope, formula, row)}"
   branch = "WHEN {condition(scope, pieces, row)} THEN {sql(scope, first, row)}"
   if second is some(other) { "{branch} {branches(scope, other, row)}" } else { branch }

@@ -5,7 +5,7 @@ import ./plan { Cell, Plan }
 import ./quote
 import ./terms {
   Row, Table, from_source, group_index_name, helper_name, indexed_value, key_names, listed,
-  passes_filter, unqualified, unsummable_message, value_index_name, varying_keys, where_all,
+  passes_filter, unsummable_message, value_index_name, varying_keys, where_all,
 }
 import ./watch
 
@@ -116,9 +116,9 @@ fn looked_at_columns(plan: Plan) -> List<Column> {
 
 // Without this, each fresh look would read the whole source table.
 fn value_index(plan: Plan, column: Column) -> Text {
-  (value, sorted) = indexed_value(plan, column, "")
-  sorted_by = varying_keys(plan).map(key => unqualified(plan, key)) + [sorted]
-  conditions = ["{value} IS NOT NULL"] + passes_filter(plan, none)
+  (value, sorted) = indexed_value(plan, column, :indexed)
+  sorted_by = varying_keys(plan).map(key => Row.indexed.collated(plan, key)) + [sorted]
+  conditions = ["{value} IS NOT NULL"] + passes_filter(plan, :indexed)
   """
     CREATE INDEX {value_index_name(plan, column)}
     ON {quote.name(plan.source.name)} ({sorted_by.join(", ")}){where_all(conditions, "\n")}

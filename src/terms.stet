@@ -6,25 +6,31 @@ import ./formula
 import ./plan { Plan }
 import ./quote
 
-// A row that a statement can read: one of the source table's, another in the same group, the one
-// that a trigger fired for, or what the fill is adding to a group. The last comes from a view,
-// where SQLite would rename a column called true or false, so its names have a prefix.
+// A row that a statement can read: one of the source table's, another in the same group, one that's
+// being indexed, the one that a trigger fired for, or what the fill is adding to a group. The last
+// comes from a view, where SQLite would rename a column called true or false, so its names have a
+// prefix.
 pub table Row | alias: Str | prefix: Str {
   source      | "source"   | ""
   member      | "member"   | ""
+  indexed     | ""         | ""
   before      | "OLD"      | ""
   after       | "NEW"      | ""
   difference  | "NEW"      | "_"
 }
 
-// The row is always named, since SQLite reads a bare "name" as a string if no column has it.
-pub fn Row.field(self, name: Str) -> Text { "{@alias}.{quote.name("{@prefix}{name}")}" }
+// Only an index leaves the row unnamed, since SQLite reads a bare "name" as a string if no column
+// has it.
+pub fn Row.field(self, name: Str) -> Text {
+  column = quote.name("{@prefix}{name}")
+  if self == :indexed { column } else { "{@alias}.{column}" }
+}
 
 // A difference holds its group's keys already worked out.
 pub fn Row.value(self, plan: Plan, column: Column) -> Text {
   entry = plan.scope.entry_of(column)
   if not entry.is_computed or self == :difference { return @field(column.name) }
-  formula.standalone(plan.scope, entry.term, "{@alias}.")
+  formula.standalone(plan.scope, entry.term, self)
 }
 
 // SQLite 3.40 stores a generated column's 2.0 as 2, both in a column with no type and in an index
@@ -36,31 +42,27 @@ pub fn Row.true_value(self, plan: Plan, column: Column) -> Text? {
     return none
   }
 
-  value = formula.sql(plan.scope, term.formula, "{@alias}.")
+  value = formula.sql(plan.scope, term.formula, self)
   "iif(typeof({value}) = 'real', {value} * 1.0, {value})"
 }
 
 // The value, for comparing, sorting or grouping.
 pub fn Row.collated(self, plan: Plan, column: Column) -> Text {
-  collated(plan, column, "{@alias}.")
-}
-
-// The same, in the form that an index needs.
-pub fn unqualified(plan: Plan, column: Column) -> Text { collated(plan, column, "") }
-
-fn collated(plan: Plan, column: Column, row: Str) -> Text {
-  entry = plan.scope.entry_of(column)
-  if entry.is_computed { return formula.standalone(plan.scope, entry.term, row) }
-  "{row}{quote.name(column.name)} {column.kind.value_collation()}"
+  value = @value(plan, column)
+  if plan.scope.entry_of(column).is_computed {
+    value
+  } else {
+    "{value} {column.kind.value_collation()}"
+  }
 }
 
 // What a fresh look reads from its index, and the same for sorting. The + tells a computed value
 // from a key that's worked out the same way, or SQLite would sort the whole group to find its
 // extreme.
-pub fn indexed_value(plan: Plan, column: Column, row: Str) -> (Text, Text) {
-  sorted = collated(plan, column, row)
+pub fn indexed_value(plan: Plan, column: Column, row: Row) -> (Text, Text) {
+  sorted = row.collated(plan, column)
   if plan.scope.entry_of(column).is_computed { return ("+{sorted}", "+{sorted}") }
-  ("{row}{quote.name(column.name)}", sorted)
+  (row.field(column.name), sorted)
 }
 
 // The value, for telling it from others in a count of different values. Only its described kind
@@ -89,11 +91,10 @@ pub fn unsummable_message(plan: Plan, column: Column) -> Text {
   "{plan.name} can't sum a value of {column.name} that isn't an integer"
 }
 
-// The filter as a list of conditions, which is empty if there's no filter. With no row, it's in the
-// form that an index needs.
-pub fn passes_filter(plan: Plan, row: Row?) -> List<Text> {
+// The filter as a list of conditions, which is empty if there's no filter.
+pub fn passes_filter(plan: Plan, row: Row) -> List<Text> {
   if plan.filter.is_empty() { return [] }
-  [formula.condition(plan.scope, plan.filter, row.map(named => "{named.alias}.") else "")]
+  [formula.condition(plan.scope, plan.filter, row)]
 }
 
 // The keys that tell one row's group from another's. An index can't be searched by a constant.
@@ -109,7 +110,7 @@ pub fn from_source(plan: Plan, row: Row) -> Text {
 // index, since old statistics can make another look cheaper. So the conditions have to match that
 // index's in schema.stet, or SQLite refuses the statement.
 fn group_values(plan: Plan, column: Column, row: Row, order: Str) -> Text {
-  (value, sorted) = indexed_value(plan, column, "{Row.member.alias}.")
+  (value, sorted) = indexed_value(plan, column, :member)
   conditions = varying_keys(plan)
       .map(key => "{Row.member.collated(plan, key)} IS {row.value(plan, key)}")
     + ["{value} IS NOT NULL"]
