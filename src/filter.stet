@@ -18,7 +18,8 @@ const max_levels = 1000
 // A filter is SQL with a gap wherever it reads a column or a computed value.
 pub type Piece = sql(Text) | column(Column, Against)
 
-// What it's compared with there.
+// What it's compared with there. The gap stands for the whole test of a list, since the best SQL
+// for that depends on where it's used.
 pub type Against = nothing | constant(Value) | list(List<Value>) | column(Column)
 
 pub fn Piece.read_column(self) -> Column? {
@@ -63,9 +64,10 @@ fn add_condition(edit pieces: List<Piece>, scope: Scope, condition: Condition, l
   match condition {
     :compare(name, comparison, value) => {
       column = scope.column(name)
+      check_comparable(column, value)
       pieces += [
         :column(column, :constant(value)),
-        :sql(" {comparison.operator} {literal(column, value)}"),
+        :sql(" {comparison.operator} {constant(value)}"),
       ]
     }
     :compare_columns(left_name, comparison, right_name) => {
@@ -80,8 +82,8 @@ fn add_condition(edit pieces: List<Piece>, scope: Scope, condition: Condition, l
     }
     :is_one_of(name, values) => {
       column = scope.column(name)
-      literals = values.map(value => literal(column, value))
-      pieces += [:column(column, :list(values)), :sql(" IN ({literals.join(", ")})")]
+      for value in values { check_comparable(column, value) }
+      pieces.push(:column(column, :list(values)))
     }
     // SQLite would simplify IS NULL on a NOT NULL column in a fresh look but not in its index, and
     // would then read the whole table.
@@ -133,12 +135,11 @@ table are_comparable(left: Kind, right: Kind) -> Bool {
   _                      | _                      => false
 }
 
-fn literal(column: Column, value: Value) -> Text fails Problem {
+fn check_comparable(column: Column, value: Value) fails Problem {
   claim succeeds == suits(value, column.kind)
 
   if not is_usable(value) { fail :unusable_value(column.name) }
   if not are_comparable(column.kind, value_kind(value)) { fail :cannot_compare(column.name) }
-  constant(value)
 }
 
 pub fn is_usable(value: Value) -> Bool {

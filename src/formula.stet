@@ -1,7 +1,9 @@
-// Writes a computed value out in full as SQL, wherever it's used. It has no subqueries and raises
-// no errors, so an index can hold it.
+// Writes a computed value out in full as SQL, wherever it's used. It raises no errors, and has no
+// subqueries outside a trigger, so an index can hold it.
 
+import ./description { Column }
 import ./filter { Piece }
+import ./list
 import ./scope { Formula, Scope, Term }
 import ./terms { Row }
 
@@ -22,14 +24,19 @@ pub fn condition(scope: Scope, pieces: [Piece], row: Row) -> Text {
   for piece in pieces {
     written.add(match piece {
       :sql(text) => text
-      // The + stops SQLite from converting what a table's column is compared with. It never does
-      // that for NEW and OLD, so the triggers and the fill could disagree about a row.
-      :column(column, _) =>
-        "+{sql(scope, scope.entry_of(column).term.formula, row)}{column.kind.collation}"
+      :column(column, :list(values)) =>
+        list.has(scope, column, operand(scope, column, row), values, row)
+      :column(column, _) => operand(scope, column, row)
     })
   }
 
   written
+}
+
+// The + stops SQLite from converting what a table's column is compared with. It never does that for
+// NEW and OLD, so the triggers and the fill could disagree about a row.
+fn operand(scope: Scope, column: Column, row: Row) -> Text {
+  "+{sql(scope, scope.entry_of(column).term.formula, row)}{column.kind.collation}"
 }
 
 pub fn sql(scope: Scope, formula: Formula, row: Row) -> Text {

@@ -3,6 +3,7 @@
 import ./description { Column }
 import ./extreme { Extreme }
 import ./formula
+import ./list { Place }
 import ./plan { Plan }
 import ./quote
 
@@ -10,13 +11,16 @@ import ./quote
 // being indexed, the one that a trigger fired for, or what the fill is adding to a group. The last
 // comes from a view, where SQLite would rename a column called true or false, so its names have a
 // prefix.
-pub table Row | alias: Str | prefix: Str {
-  source      | "source"   | ""
-  member      | "member"   | ""
-  indexed     | ""         | ""
-  before      | "OLD"      | ""
-  after       | "NEW"      | ""
-  difference  | "NEW"      | "_"
+//
+// `earlier_member` is `member` as earlier versions of the package wrote it in their indexes.
+pub table Row    | alias: Str | prefix: Str | place: Place {
+  source         | "source"   | ""          | :query
+  member         | "member"   | ""          | :index
+  earlier_member | "member"   | ""          | :query
+  indexed        | ""         | ""          | :index
+  before         | "OLD"      | ""          | :trigger
+  after          | "NEW"      | ""          | :trigger
+  difference     | "NEW"      | "_"         | :trigger
 }
 
 // Only an index leaves the row unnamed, since SQLite reads a bare "name" as a string if no column
@@ -111,15 +115,27 @@ pub fn from_source(plan: Plan, row: Row) -> Text {
 // index's in schema.stet, or SQLite refuses the statement.
 fn group_values(plan: Plan, column: Column, row: Row, order: Str) -> Text {
   (value, sorted) = indexed_value(plan, column, :member)
-  conditions = varying_keys(plan)
-      .map(key => "{Row.member.collated(plan, key)} IS {row.value(plan, key)}")
-    + ["{value} IS NOT NULL"]
-    + passes_filter(plan, :member)
+  var conditions = in_group(plan, column, row, :member)
+
+  // The fill and the check also have to match the index of a summary that an earlier version
+  // installed. The two differ only if they have a list.
+  if row is :source | :difference {
+    for condition in in_group(plan, column, row, :earlier_member) {
+      conditions.push_unique(condition)
+    }
+  }
+
   """
     SELECT {Row.member.true_value(plan, column) else value} AS value {from_source(plan, :member)}
           INDEXED BY {value_index_name(plan, column)}{where_all(conditions, "\n      ")}
           ORDER BY {sorted} {order}
     """
+}
+
+fn in_group(plan: Plan, column: Column, row: Row, member: Row) -> List<Text> {
+  varying_keys(plan).map(key => "{member.collated(plan, key)} IS {row.value(plan, key)}")
+    + ["{indexed_value(plan, column, member).0} IS NOT NULL"]
+    + passes_filter(plan, member)
 }
 
 pub fn extreme_value(plan: Plan, extreme: Extreme, column: Column, row: Row) -> Text {

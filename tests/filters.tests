@@ -136,10 +136,17 @@ test "a filter that's too deep for SQLite is refused" {
   expect generate(count_where(filter)) fails :filter_too_deep
 }
 
+const is_five = Condition.compare("cents", :equal, :integer(5))
+
 // Lists of `width` terms, one inside another. Only an order of 5 cents passes.
-fn nested_lists(depth: Size, width: Size, is_inner_first: Bool) -> Condition {
+fn nested_lists(
+  depth: Size,
+  width: Size,
+  is_inner_first: Bool,
+  inner: Condition = is_five,
+) -> Condition {
   others = List.filled(width - 1, Condition.compare("cents", :less, :integer(0)))
-  var filter = Condition.compare("cents", :equal, :integer(5))
+  var filter = copy inner
   for _ in 0..depth {
     filter = :any_of(if is_inner_first { [filter] + others } else { others + [filter] })
   }
@@ -161,24 +168,34 @@ test "the source still takes writes under a filter of long lists inside each oth
 }
 
 // SQLite compiles a trigger only when a write needs it, which is too late to refuse the summary.
-test "a filter of any shape is either refused by the install, or leaves writes working" {
+fn expect_room(more_than: Size, filter_at: fn(Size) -> Condition) {
   summary = summary_of(
     ["customer"],
     [each<Aggregate>(:max("cents"), :sum("weight"), :count_distinct("cents"))],
   )
-  (width, is_inner_first) = (each(2, 7, 8, 20, 100), each(true, false))
   create_orders()
   run("PRAGMA recursive_triggers = ON")
   for depth in 1..100 {
-    statements = generate(Summary { ..summary, filter: nested_lists(depth, width, is_inner_first) })
+    statements = generate(Summary { ..summary, filter: filter_at(depth) })
 
     run("BEGIN")
     run_all(statements.install()) catch Refused(refusal) {
-      expect depth > 10 and refusal.message == "parser stack overflow"
+      expect depth > more_than and refusal.message == "parser stack overflow"
       return
     }
 
     expect_writes_work(statements.check)
     run("ROLLBACK")
   }
+}
+
+test "a filter of any shape is either refused by the install, or leaves writes working" {
+  (width, is_inner_first) = (each(2, 7, 8, 20, 100), each(true, false))
+  expect_room(10, depth => nested_lists(depth, width, is_inner_first))
+}
+
+test "so is one with a list of values inside it, which leaves less room" {
+  inner = Condition.is_one_of("cents", List.filled_by(each(16, 17), n => Value.integer(5 - n)))
+  (width, room) = each((2, 15), (8, 9))
+  expect_room(room, depth => nested_lists(depth, width, false, inner))
 }

@@ -75,6 +75,7 @@ fn number(n: Int) -> Expression { :constant(:integer(n)) }
 fn summaries_testing(condition: Condition) -> List<Summary> {
   computed = [
     Computed { name: "code", expression: :choice(:all_of([]), :column("sku"), none) },
+    Computed { name: "day", expression: :period(:day, :column("cents"), 0) },
     Computed { name: "it", expression: :choice(condition, :column("cents"), number(0)) },
     Computed {
       name: "half",
@@ -94,7 +95,8 @@ fn summaries_testing(condition: Condition) -> List<Summary> {
 }
 
 test "so does a list in a choice, or in a summary that takes fresh looks" {
-  (at, name) = (each(0..6), each("sku", "code"))
+  // A period is too long for an index to repeat, so README.md only promises this of its triggers.
+  (at, name) = each((each(0..6), each("sku", "code")), (each(1, 3), "day"))
   expect_within_five_times(
     summaries_testing(:is_one_of(name, skus(1000)))[at],
     summaries_testing(:compare(name, :less, :text("SKU-2")))[at],
@@ -141,8 +143,11 @@ test "a list of any length, kind and order holds just what IN says, in any encod
   var rng = random.new(seed)
   kind = pick(edit rng, Kind.all)
   listed = List.filled_by(rng.below(pick(edit rng, [6, 30, 300])), _ => any_value(edit rng, kind))
-  (name, negation) = (pick(edit rng, ["it", "chosen"]), pick(edit rng, ["", "NOT"]))
+  (name, negation) = (pick(edit rng, ["it", "chosen", "long"]), pick(edit rng, ["", "NOT"]))
   is_listed = Condition.is_one_of(name, listed.map(value => value.0))
+
+  // The value's SQL is about as long as an index will repeat, and may be on either side of that.
+  always = Condition.all_of(List.filled(5 + rng.below(6), Condition.negated(:is_null("n"))))
   run("PRAGMA encoding = '{pick(edit rng, ["UTF-8", "UTF-16le", "UTF-16be"])}'")
   run("CREATE TABLE orders (n INTEGER, it)")
   check = install(Summary {
@@ -151,7 +156,10 @@ test "a list of any length, kind and order holds just what IN says, in any encod
       name: "orders",
       columns: [Column { name: "n", kind: :integer }, Column { name: "it", kind }],
     },
-    computed: [Computed { name: "chosen", expression: :choice(:all_of([]), :column("it"), none) }],
+    computed: [
+      Computed { name: "chosen", expression: :choice(:all_of([]), :column("it"), none) },
+      Computed { name: "long", expression: :choice(always, :column("it"), none) },
+    ],
     filter: if negation.is_empty() { is_listed } else { :negated(is_listed) },
   }).check
 

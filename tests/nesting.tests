@@ -1,6 +1,6 @@
 // How deeply a computed value can be nested, before SQLite 3.40's parser refuses it.
 
-import summarytriggers { Aggregate, Condition, Expression, Summary, generate }
+import summarytriggers { Aggregate, Condition, Expression, Summary, Value, generate }
 
 import ./database { Refused, Sqlite, query, run, run_all }
 import ./sales { cents, create_sales, integer, real, status_is, summary_with }
@@ -8,12 +8,19 @@ import ./sales { cents, create_sales, integer, real, status_is, summary_with }
 with Sqlite = process("sqlite.py")
 
 // `levels` is what README.md promises.
-table Shape       | levels: Size {
-  first_number    | 60
-  second_number   | 20
-  first_value     | 10
-  long_conditions | 5
-  period          | 3
+table Shape                 | levels: Size {
+  first_number              | 60
+  second_number             | 20
+  first_value               | 10
+  long_conditions           | 5
+  period                    | 3
+  first_value_by_short_list | 9
+  first_value_by_long_list  | 7
+  long_list_conditions      | 3
+}
+
+fn is_below(name: Str, limit: Size) -> Condition {
+  :is_one_of(name, List.filled_by(limit, n => Value.integer(n)))
 }
 
 // The values v0 to v{depth}, each of which is inside the next.
@@ -30,6 +37,9 @@ fn nested(shape: Shape, depth: Size) -> List<(Text, Expression)> {
         :choice(:any_of(terms), integer(0), cents)
       }
       :period => :period(:month, inner, 60)
+      :first_value_by_short_list => :choice(is_below("price", 16), inner, cents)
+      :first_value_by_long_list => :choice(is_below("price", 17), inner, cents)
+      :long_list_conditions => :choice(is_below("v{at}", 17), integer(0), cents)
     }
 
     values.push(("v{at + 1}", outer))
