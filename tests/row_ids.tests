@@ -1,6 +1,6 @@
 // A table that declares no id still has a rowid, which an index can't name.
 
-import summarytriggers { Column, Source, Summary }
+import summarytriggers { Column, Computed, Condition, Source, Summary }
 
 import ./database { Sqlite, install, query, run, run_all, summary_of, totals }
 
@@ -42,4 +42,64 @@ fn steps_among(count: Int, name: Str) -> List<Int> {
 test "the smallest and largest rowid cost no more among 10,000 orders than among 100" {
   name = each("rowid", "oid", "_rowid_")
   expect steps_among(10_000, name) == steps_among(100, name)
+}
+
+fn values_of(row_id: Str) -> List<Computed> {
+  is_ann = Condition.compare("c", :equal, :text("ann"))
+  [
+    Computed { name: "anns", expression: :choice(is_ann, :column(row_id), none) },
+    Computed {
+      name: "page",
+      expression: :arithmetic(:column(row_id), :divided_by, :constant(:integer(1000))),
+    },
+    Computed { name: "buyer", expression: :choice(is_ann, :column("c"), none) },
+  ]
+}
+
+// The steps to add, move and delete the orders at each end.
+fn steps_at_the_ends(check: Str) -> Int {
+  [
+    "INSERT INTO orders (rowid, c) VALUES (999, 'ann'), (-999, 'ann')",
+    "UPDATE orders SET oid = oid - sign(oid) WHERE oid IN (999, -999)",
+    "UPDATE orders SET c = 'bo' WHERE oid = 998",
+    "DELETE FROM orders WHERE oid IN (998, -998)",
+  ].sum(write => {
+    steps = Sqlite.count_steps(write)
+    expect query(check) == []
+    steps
+  })
+}
+
+test "a write's cost is steady wherever the summary uses the rowid, declared or not" {
+  (id, declared) = each(("ROWID", ""), ("oid", ", oid INTEGER PRIMARY KEY"))
+  group_by = each<List<Str>>([], ["c"], ["buyer"], [id], ["c", "page"])
+  name = each(id, "anns", "c")
+  filter = each<Condition?>(none, :negated(:is_null("c")), :compare(id, :not_equal, :integer(7)))
+  run("CREATE TABLE orders (c TEXT {declared})")
+  statements = install(Summary {
+    ..summary_of(group_by, [:min(name), :max(name)]),
+    source: source_with(id),
+    computed: values_of(id),
+    filter,
+  })
+
+  add_orders(2)
+  if each(false, true) { run("ANALYZE") }
+  [when_small, when_large] = [20, 200].map(count => {
+    add_orders(count)
+    steps_at_the_ends(statements.check)
+  }) else panic("there are two")
+
+  expect when_large <= when_small
+
+  // VACUUM would renumber the rows of a table with no index.
+  run_all(["DELETE FROM orders WHERE oid = 1", "VACUUM"])
+  expect query(statements.check) == []
+
+  // The fill takes fresh looks too, if the summary has a trigger.
+  run_all(["CREATE TRIGGER spy AFTER INSERT ON totals BEGIN SELECT 1; END"] + statements.fill)
+  expect query(statements.check) == []
+
+  run_all(statements.uninstall)
+  expect query("SELECT name FROM sqlite_schema WHERE name GLOB 'totals*'") == []
 }
