@@ -6,6 +6,7 @@ import ./extreme { Extreme }
 import ./filter { Piece }
 import ./scope { Scope, leads_to }
 import ./soundness { can_total, is_sound, known_from }
+import ./watch
 
 pub type Upkeep =
   // These are adjusted by a difference.
@@ -209,16 +210,35 @@ pub fn Plan.count_of(self, column: Column) -> Cell {
     else panic("every sum of a nullable column has a count")
 }
 
-// The columns and computed values whose different values are counted. Each has one tally.
+// Whether an index of the source can put each group in order of the column or computed value. It
+// can't name an undeclared rowid, but every index ends with one.
+pub fn Plan.can_index(self, column: Column) -> Bool {
+  not @keys.any(key => @scope.reads_undeclared(key))
+    and (watch.may_be_undeclared(column) or not @scope.reads_undeclared(column))
+}
+
+// The columns and computed values whose different values are counted, or whose extremes no index
+// can find. Each has one tally.
 pub fn Plan.tallied_columns(self) -> List<Column> {
   claim every column: Column {
     result.count(tallied => tallied == column)
-      == if @cells.any(cell => cell.upkeep == :distinct_count(column)) { 1 } else { 0 }
+      == if @cells.any(
+        cell => cell.upkeep == :distinct_count(column)
+          or (cell.upkeep is :extreme(_, sought) and sought == column and not @can_index(column))
+      ) {
+        1
+      } else {
+        0
+      }
   }
 
   var columns = List<Column>()
   for cell in @cells {
-    if cell.upkeep is :distinct_count(column) { columns.push_unique(column) }
+    match cell.upkeep {
+      :distinct_count(column) => columns.push_unique(column)
+      :extreme(_, column) if not @can_index(column) => columns.push_unique(column)
+      else => {}
+    }
   }
 
   columns

@@ -114,10 +114,15 @@ fn looked_at_columns(plan: Plan) -> List<Column> {
   columns
 }
 
-// Without this, each fresh look would read the whole source table.
+// Without this, each fresh look would read the whole source table. It's made even if a tally takes
+// its place, since VACUUM renumbers the rows of a table that has no id and no index.
 fn value_index(plan: Plan, column: Column) -> Text {
   (value, sorted) = indexed_value(plan, column, :indexed)
-  sorted_by = varying_keys(plan).map(key => Row.indexed.collated(plan, key)) + [sorted]
+  var sorted_by = varying_keys(plan).map(key => Row.indexed.collated(plan, key))
+
+  // Every index ends with the rowid, but needs something before it.
+  if not watch.may_be_undeclared(column) { sorted_by.push(sorted) }
+  if sorted_by.is_empty() { sorted_by.push("NULL") }
   conditions = ["{value} IS NOT NULL"] + passes_filter(plan, :indexed)
   """
     CREATE INDEX {value_index_name(plan, column)}

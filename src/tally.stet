@@ -1,6 +1,6 @@
 // A tally is a table of how many rows have each value of a column, in each group. It tells a
 // trigger whether a row is its value's first or last, so a count of different values can be
-// adjusted by a difference.
+// adjusted by a difference. It also finds an extreme that no index of the source can.
 //
 // Looking in the source for another row with the value wouldn't do, since the source may already
 // hold changes that the summary hasn't heard of. A tally hears of them in the same order as the
@@ -8,6 +8,7 @@
 
 import ./description { Column }
 import ./direction { Direction }
+import ./extreme { Extreme }
 import ./plan { Plan }
 import ./quote
 import ./terms {
@@ -116,14 +117,28 @@ pub fn has_turned(plan: Plan, column: Column, direction: Direction) -> Text {
   "(ifnull({rows}, 0) = {direction.turning_point} AND {has_value})"
 }
 
-// Selects a field of the entry for the row's group and value, if the row passes the filter. It
-// names the index, since old statistics can make a scan look cheaper. The filter is deeper here
-// than in the check, so one that's too deep for SQLite's parser fails the install first.
+// Selects the smallest or largest value that has rows, in the group that `row` belongs to.
+pub fn extreme_value(plan: Plan, extreme: Extreme, column: Column, row: Row) -> Text {
+  conditions = where_all(is_in_group(plan, row) + ["row_count > 0"], "\n      ")
+  "SELECT value FROM {by_index(plan, column)}{conditions}\n      ORDER BY value {extreme.order} LIMIT 1"
+}
+
+// Selects a field of the entry for the row's group and value, if the row passes the filter. The
+// filter is deeper here than in the check, so one that's too deep for SQLite's parser fails the
+// install first.
 fn look_up(plan: Plan, column: Column, row: Row, field: Str) -> Text {
-  matches = named_keys(plan).map(((name, key)) => is_key_of(plan, name, key, row))
-    + ["value = {counted_value(plan, column, row)}"]
-  tally = "{table_name(plan, column)} INDEXED BY {index_name(plan, column)}"
-  "(SELECT {field} FROM {tally}{where_all(passes_filter(plan, row) + matches, "\n      ")})"
+  matches = is_in_group(plan, row) + ["value = {counted_value(plan, column, row)}"]
+  conditions = where_all(passes_filter(plan, row) + matches, "\n      ")
+  "(SELECT {field} FROM {by_index(plan, column)}{conditions})"
+}
+
+fn is_in_group(plan: Plan, row: Row) -> List<Text> {
+  named_keys(plan).map(((name, key)) => is_key_of(plan, name, key, row))
+}
+
+// The index is named, since old statistics can make a scan look cheaper.
+fn by_index(plan: Plan, column: Column) -> Text {
+  "{table_name(plan, column)} INDEXED BY {index_name(plan, column)}"
 }
 
 fn table_name(plan: Plan, column: Column) -> Text { quote.name(table_of(plan, column).name) }

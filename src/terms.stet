@@ -6,6 +6,8 @@ import ./formula
 import ./list { Place }
 import ./plan { Plan }
 import ./quote
+import ./tally
+import ./watch
 
 // A row that a statement can read: one of the source table's, another in the same group, one that's
 // being indexed, the one that a trigger fired for, or what the fill is adding to a group. The last
@@ -115,6 +117,14 @@ pub fn from_source(plan: Plan, row: Row) -> Text {
 // index's in schema.stet, or SQLite refuses the statement.
 fn group_values(plan: Plan, column: Column, row: Row, order: Str) -> Text {
   (value, sorted) = indexed_value(plan, column, :member)
+
+  // With no keys, the rowid's index holds a NULL before it.
+  before = if watch.may_be_undeclared(column) and varying_keys(plan).is_empty() {
+    "NULL {order}, "
+  } else {
+    ""
+  }
+
   var conditions = in_group(plan, column, row, :member)
 
   // The fill and the check also have to match the index of a summary that an earlier version
@@ -128,7 +138,7 @@ fn group_values(plan: Plan, column: Column, row: Row, order: Str) -> Text {
   """
     SELECT {Row.member.true_value(plan, column) else value} AS value {from_source(plan, :member)}
           INDEXED BY {value_index_name(plan, column)}{where_all(conditions, "\n      ")}
-          ORDER BY {sorted} {order}
+          ORDER BY {before}{sorted} {order}
     """
 }
 
@@ -139,6 +149,7 @@ fn in_group(plan: Plan, column: Column, row: Row, member: Row) -> List<Text> {
 }
 
 pub fn extreme_value(plan: Plan, extreme: Extreme, column: Column, row: Row) -> Text {
+  if not plan.can_index(column) { return tally.extreme_value(plan, extreme, column, row) }
   "{group_values(plan, column, row, extreme.order)} LIMIT 1"
 }
 

@@ -60,9 +60,10 @@ fn values_of(row_id: Str) -> List<Computed> {
 fn steps_at_the_ends(check: Str) -> Int {
   [
     "INSERT INTO orders (rowid, c) VALUES (999, 'ann'), (-999, 'ann')",
-    "UPDATE orders SET oid = oid - sign(oid) WHERE oid IN (999, -999)",
+    "UPDATE orders SET oid = 998 WHERE oid = 999",
     "UPDATE orders SET c = 'bo' WHERE oid = 998",
-    "DELETE FROM orders WHERE oid IN (998, -998)",
+    "DELETE FROM orders WHERE oid = 998",
+    "DELETE FROM orders WHERE oid = -999",
   ].sum(write => {
     steps = Sqlite.count_steps(write)
     expect query(check) == []
@@ -102,4 +103,21 @@ test "a write's cost is steady wherever the summary uses the rowid, declared or 
 
   run_all(statements.uninstall)
   expect query("SELECT name FROM sqlite_schema WHERE name GLOB 'totals*'") == []
+}
+
+test "an extreme that a tally finds is right when another trigger changes its row first" {
+  run("CREATE TABLE orders (c TEXT)")
+  summary = summary_of([], [:min("anns"), :max("anns")])
+  check =
+    install(Summary { ..summary, source: source_with("rowid"), computed: values_of("rowid") }).check
+  run("""
+    CREATE TRIGGER meddle AFTER INSERT ON orders WHEN NEW.rowid % 2
+    BEGIN UPDATE orders SET c = 'bo' WHERE rowid = NEW.rowid; END
+    """)
+
+  add_orders(7)
+  expect totals() == ["2 6 7"] and query(check) == []
+
+  run("DELETE FROM orders WHERE rowid IN (2, 6)")
+  expect totals() == ["4 4 5"] and query(check) == []
 }
