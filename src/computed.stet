@@ -316,7 +316,10 @@ spec fn worked_out(formula: Formula, row: Sample) -> Int? {
       }
     }
     :choice(condition, first, second) => {
-      if row.true_conditions.has(condition) { return worked_out(first, row) }
+      if any known in row.true_conditions { identical(known, condition) } {
+        return worked_out(first, row)
+      }
+
       if second is some(other) { worked_out(other, row) } else { none }
     }
     :period(_, _, _) => none

@@ -139,10 +139,9 @@ fn inputs_index(plan: Plan) -> List<Text> fails Problem {
 
   held = plan.keys + looked_at
   named = held + plan.filter.filter_map(piece => piece.read_column())
-  inputs = watch.with_inputs(
-    plan.source,
-    named.flat_map(column => plan.scope.entry_of(column).term.inputs),
-  )
+  direct = plan.inputs()
+    .filter(input => named.any(column => plan.scope.entry_of(column).term.inputs.has(input)))
+  inputs = watch.with_inputs(plan.source, direct)
   unheld = inputs.filter(column => column.origin != :row_id and not held.has(column))
   if unheld.is_empty() { return [] }
 
