@@ -72,6 +72,14 @@ test "the check finds a row whose triggers were cut short" {
   expect_found(statements, ["'expected' 2 9 1 1"])
 }
 
+test "the check finds a row whose triggers were cut short by a BEFORE trigger on the summary" {
+  statements = install_with("BEFORE INSERT ON totals BEGIN SELECT RAISE(FAIL, 'no'); END")
+  expect Sqlite.execute("INSERT INTO orders VALUES (3, 2, 9, 'c')") == :refused("no")
+
+  run("DROP TRIGGER other")
+  expect_found(statements, ["'expected' 2 9 1 1"])
+}
+
 // The order is taken from Ann twice, and stays with Bo. Both of them still have others.
 test "the check finds a misreported row that has only spoiled a tally so far" {
   create_orders()

@@ -95,7 +95,8 @@ fn summaries_testing(condition: Condition) -> List<Summary> {
 }
 
 test "so does a list in a choice, or in a summary that takes fresh looks" {
-  // A period is too long for an index to repeat, so README.md only promises this of its triggers.
+  // An index tries a period against each value in turn. Those steps are far quicker than the
+  // period's own, so counting them says little, and a period is only tested in the triggers.
   (at, name) = each((each(0..6), each("sku", "code")), (each(1, 3), "day"))
   expect_within_five_times(
     summaries_testing(:is_one_of(name, skus(1000)))[at],
