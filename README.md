@@ -40,13 +40,13 @@ fn main() {
 |-|-|
 | `install()` | The next six, in order. Run them in one transaction, and roll it back if one fails. |
 | `refuse_mismatches` | Fails if your table contradicts the description, as "What the install checks" says. |
-| `create_table` | The summary table: the grouping columns, your totals, and then any hidden counts. |
-| `create_indexes` | One on the summary's groups, and one on the source for each column or computed value that takes fresh looks. The other statements name them, so keep them. It also creates the tally behind each count of different values. |
-| `fill` | Adds up the rows that are there now. To mend a summary, run it again in one transaction. It fails first if a row can't be worked out. Then it deletes and inserts every group, which fires your triggers on the summary. |
+| `create_table` | The summary table: the grouping columns, your totals, and then any hidden counts. If a group is a column that's described as `:real`, those after it may be added by `create_indexes`. |
+| `create_indexes` | One on the summary's groups, and one on the source for each column or computed value that takes fresh looks. The other statements name them, so keep them. It also creates the tallies, and an empty index that guards the others against overwriting in place. |
+| `fill` | Adds up the rows that are there now. To mend a summary, run it again in one transaction. It fails first if a row can't be worked out. Then it deletes and inserts every group, which fires your triggers on the summary, and **deletes your own rows** that refer to a group with `ON DELETE CASCADE`. |
 | `create_triggers` | The insert, delete and update triggers. |
 | `create_replace_guard` | What refuses a connection without the pragma. |
 | `check` | A query that returns no rows if the summary is right, and otherwise the `stored` and `expected` rows that differ. A group whose tally is wrong gets an `expected` row that says so in its last column. |
-| `uninstall` | Drops all of it. To change a summary, run the old description's `uninstall` first. |
+| `uninstall` | Drops all of it, as "Uninstalling" says. To change a summary, run the old description's `uninstall` first. |
 | `decisions` | For each total, whether it's hidden and whether it takes fresh looks. |
 
 `generate` fails with a `Problem` if the description has a mistake, such as an unknown column or a sum of text.
@@ -60,15 +60,26 @@ Each gives what the same aggregate would in a `GROUP BY`. NULLs form a group of 
 | `:count_distinct(column)` | By a difference, when a value's first row comes or its last row goes. A tally tells which, as "Counting different values" says. |
 | `:sum(column)` of integers | By a difference. A nullable column that you don't count gets a hidden `_count_column`. A write that would overflow the sum, or isn't an integer, is refused. |
 | `:min(column)`, `:max(column)` | By a fresh look when the extreme is removed or beaten, which is one seek in an index. |
-| `:sum(column)` of real numbers | By a fresh look at the whole group on every change, so that rounding errors can't pile up. That's slow in a large group, so keep money in integers. |
+| `:sum(column)` of real numbers | By a fresh look at the whole group on every change, so that rounding errors can't pile up. That's slow in a large group, so keep money in integers. It adds from the smallest value up, so it may round differently from your own query: -3.55e-15, say, where that gives 0.0. |
+
+**Groups, and smallest and largest values, are your values as they're stored,** whatever their described kind. In a DATETIME column 999999999 stays an integer, and with no type 2 and '2' are two groups. So those columns of the summary mostly have no type, and convert nothing: look up the group '90210' as text, and not as 90210.
+
+Looking up a group, or joining on it, takes one seek. A join from a number needs the group to have a numeric type for that, which has these effects:
+- **A group that's described as `:integer`** refuses a row that passes the filter and holds text such as '2', and so does an install or a fill over that row. It shows a whole real, such as 2.0, as the equal integer. Only a column with no type, a BLOB or a STRICT table's ANY can hold such text.
+- **A group that's described as `:real`** takes your column's type. It has none if your column has none, if it's a choice among columns, or if it is or comes after a group that's `:text_no_case` or is named `true` or `false`. Then join by `summary.rate = +other.rate`, or SQLite reads every group.
 
 ## Columns and filters
 Describe each column that the summary reads, and each that's unique.
 - `kind` is what it holds: `:integer`, `:real`, `:text`, `:text_no_case` or `:blob`.
 - Set `is_nullable: false` if it's NOT NULL, and `is_unique: true` if a key or a unique index reads it.
 - `origin` is `:row_id` for an INTEGER PRIMARY KEY, or `:generated(["price", "quantity"])` for a generated column, whose inputs are then watched. A computed value does that job with no new column, and no inputs to list.
+- If your table declares no id, you can describe `rowid`, `oid` or `_rowid_` with the origin `:row_id`. No index can hold a group or a computed value that reads one of those, so a tally then finds the smallest and largest values, and a sum of reals in such a group reads every row.
 
 A filter is built from `:compare(column, comparison, value)`, `:compare_columns(a, comparison, b)`, `:is_one_of(column, values)`, `:is_null(column)`, `:negated(filter)`, `:all_of(filters)` and `:any_of(filters)`, with SQL's rules for NULL. The comparisons are `:equal`, `:not_equal`, `:less`, `:at_most`, `:greater` and `:at_least`, and a value is `:integer(1)`, `:real(0.5)`, `:text("a")` or `:blob([0])`.
+
+**A long `:is_one_of` is cheap,** in a filter or a choice. With 1,000 values a write takes two to four times as long as with one comparison. The time only grows in step with the list if a fresh look depends on it, and it tests a period or another large computed value. An `:any_of` always tries its terms one by one.
+
+**A list leaves less room for nesting.** A filter can be about 20 levels deep, or 12 if each has more than seven terms. With a list of three or more values inside it, count on 15 and 9. The limits for choices are under "Computed values".
 
 A real is written in decimal, and means what that decimal would in your own SQL. SQLite 3.40 reads about 1 in 4,000 numbers of six decimal places, such as 981.358587, one bit away from the same number bound by a driver. A bound value at the filter's boundary is then on the wrong side of it, and `check` agrees with the filter.
 
@@ -137,7 +148,7 @@ A sum of a computed integer gets a hidden count only if some part of it can give
 
 **A value's size has two limits,** since it's written out in full wherever it's used.
 - `generate` refuses a value of more than 1000 operations. Each `:arithmetic`, `:choice` and `:period` is one. An earlier value's count again each time that it's named, even in a condition, and those inside a period's time count ten times.
-- SQLite 3.40 fails the install with "parser stack overflow" if a value is nested too deeply, counting the earlier values in it. There's room for one of these, or a mix in proportion: 60 operations each in the next one's first number, 20 in its second number, 10 choices each in the next one's first value, 5 in its condition, or 3 periods. A choice that's another's second value takes no room, so there can be hundreds of alternatives. A filter shares that room with the values that it names.
+- SQLite 3.40 fails the install with "parser stack overflow" if a value is nested too deeply, counting the earlier values in it. There's room for one of these, or a mix in proportion: 60 operations each in the next one's first number, 20 in its second number, 10 choices each in the next one's first value, 5 in its condition, or 3 periods. A choice that's another's second value takes no room, so there can be hundreds of alternatives. A filter shares that room with the values that it names. Lists take some too: there's room for 9 choices in first values if they test lists of 3 to 16, or 7 with longer lists, and for 3 if each is what the next one's longer list tests.
 
 ## Counting different values
 `:count_distinct` counts the different values that a column or a computed value has in the group. These are buyers per day:
@@ -172,7 +183,9 @@ The summary depends on the columns that it groups by, totals or filters on, on t
 - declared as text, and described as `:integer` or `:real`
 - declared as an integer or a real, and described as `:text` or `:text_no_case`
 
-A declared type is read by SQLite's rules for affinity, so VARCHAR(10) is text and BIGINT is an integer. The install also fails if the table lacks a column that's grouped by, totaled, filtered on or read by a used value.
+It fails too, and names the column, if a condition that the summary uses compares a column with text that the column would store as a number. A STRING or DATE column stores '90210' or '2026' that way, so the condition would never find it. That covers the filter and each used choice, a computed value that passes on the column or the text, and a `:year`. Declare the column as TEXT, or write '2026-01-01'.
+
+A declared type is read by SQLite's rules for affinity, so VARCHAR(10) is text and BIGINT is an integer. The install also fails if the table lacks a column that's grouped by, totaled, filtered on or read by a used value, unless it's the rowid.
 
 **The rest is trusted:**
 - the kind, where the type doesn't settle it, as with DATE, DECIMAL, BOOLEAN, ANY, BLOB or no type
@@ -184,13 +197,25 @@ A declared type is read by SQLite's rules for affinity, so VARCHAR(10) is text a
 
 A mistake there can make the summary wrong with no error, so run `check` in your own tests.
 
+## Uninstalling
+The uninstall only drops from the main database, and never from an attached one. It works after the source has been rebuilt or dropped, and does nothing if there's no summary.
+
+**A table counts as the summary's if it has exactly the columns that the install gives it,** by name and in order, and none is a primary key, NOT NULL, generated or given a default. If a table with the name of the summary, its guard or a tally doesn't, the uninstall fails and names it, before it drops anything. So stop at the first error, as `sqlite3 -bail` does. The rule's limit is that a table of yours with just those plain columns can't be told apart, and is dropped. If you've added a column to the summary, drop that column first.
+
+**Uninstall and install again:**
+- after rebuilding the source, as many migration tools do, or reinstalling a summary that is the source. Either drops the triggers, so writes succeed and the summary stands still.
+- to correct a row that got in behind the triggers' back and can't be summed. Until you uninstall, it can't be updated or deleted, and the fill fails.
+- after updating this package. Until then a summary keeps the tables, indexes and triggers of the version that installed it, with their faults.
+
 ## What can spoil a summary
 In these cases the triggers are told something untrue, or nothing, or are interrupted. The write succeeds and the summary is wrong, until you run `fill`. `check` finds it.
 - **A BEFORE UPDATE or BEFORE DELETE trigger changes its own row,** itself or through other triggers, in a column that the summary reads. SQLite calls the result undefined, and reports the row's earlier values twice, so they're subtracted twice. Make the change in an AFTER trigger. A BEFORE trigger may change other rows, or columns that the summary doesn't read.
 - **`UPDATE OR REPLACE` gives a row another row's id, and deleting that row changes the first,** by `ON DELETE SET NULL` or a trigger on any table. The cause is the same. Delete the other row in a statement of its own.
-- **Another AFTER trigger stops without undoing the write,** by `RAISE(IGNORE)`, `RAISE(FAIL)`, or breaking a constraint under `OR FAIL`. SQLite keeps the row, and skips the triggers that haven't run.
+- **Another trigger stops without undoing the write,** by `RAISE(IGNORE)`, `RAISE(FAIL)`, or breaking a constraint under `OR FAIL`. SQLite keeps the row, and skips the triggers that haven't run. That covers BEFORE triggers too, on any table, such as the summary or one that a cascade reaches. `RAISE(ABORT)` is safe.
 - **A trigger on the summary writes back to the source, and is a BEFORE trigger or runs without the pragma.** With the pragma on, an AFTER trigger on the summary may insert, update and delete in the source. Any trigger on the summary may write to other tables.
-- **A value is overwritten in place,** by `sqlite3_blob_write`, which fires no triggers.
+- **A value is overwritten in place,** by `sqlite3_blob_write`, which fires no triggers. If the summary takes fresh looks, SQLite refuses that for each column that they depend on: the groups, the filter's columns and the values looked at.
+
+**The largest of a computed value stops all overwriting in place,** in any column of the source. So does any other fresh look at a computed value or in a computed group, and some at an undeclared rowid.
 
 ## What's proved
 The proofs are about the decisions that the SQL is written from. None is about the SQL itself, so none says that your totals stay right. They take your description of the table as true. That `generate` never panics is only tested.
@@ -212,7 +237,7 @@ The proofs are about the decisions that the SQL is written from. None is about t
 - **A quoted name or text reads back as itself,** and can't end its quotes early.
 
 ## What's only tested
-The SQL itself: that it follows those decisions and quotes all that it should, that the install refuses a mismatch, that a computed value comes out right and is refused when it should be, that the totals stay right, that the check finds wrong ones, and that a write's cost doesn't grow with the rows or the groups, whenever `ANALYZE` was last run, except for a sum of real numbers in its own group. The tests run it on a real SQLite by way of Python.
+The SQL itself: that it follows those decisions and quotes all that it should, that the install refuses a mismatch, that values come back as they're stored, that a list holds what `IN` says, that the uninstall drops only its own tables, that a computed value comes out right and is refused when it should be, that the totals stay right, that the check finds wrong ones, and that a write's cost doesn't grow with the rows or the groups, whenever `ANALYZE` was last run, except for a sum of real numbers. The tests run it on a real SQLite by way of Python.
 
 They compare up to three random summaries of one table with a plain `GROUP BY`, after every write of a random history. The histories have:
 - upserts, `REPLACE`, and writes from a connection without the pragma
@@ -224,7 +249,11 @@ They compare up to three random summaries of one table with a plain `GROUP BY`, 
 
 Random computed values are also compared, row by row, with a model that uses no SQL, and periods with Stet's own calendar.
 
-The first four cases under "What can spoil a summary" are tested too: the summary goes wrong, the check finds it, and the fill mends it.
+Groups and extremes are compared with `GROUP BY` for random types, kinds and values, and random lists with `IN` in each of SQLite's encodings. A list's cost is tested in SQLite's steps, and was only timed by hand.
+
+The cases under "What can spoil a summary" are tested too: the summary goes wrong, the check finds it, and the fill mends it.
 
 ## What's checked on each write
-SQLite refuses a write that would overflow a sum of integers, or add something else to one, or that needs integer arithmetic which isn't exact, and the REPLACE guard refuses a connection without the pragma. The refused statement is undone, and the rest of its transaction stands. SQLite also refuses some `UPDATE OR REPLACE` statements once a table has a summary, which NOTES.md lists.
+SQLite refuses a write that would overflow a sum of integers, or add something else to one, or that needs integer arithmetic which isn't exact, or whose group is text that an integer group can't keep, and the REPLACE guard refuses a connection without the pragma. The refused statement is undone, and the rest of its transaction stands. SQLite also refuses some `UPDATE OR REPLACE` statements once a table has a summary, which NOTES.md lists.
+
+**With `PRAGMA journal_mode = OFF`, a refused write isn't undone.** A refusal by the REPLACE guard can then block every later insert, even with `recursive_triggers` on, until you uninstall and install again.
