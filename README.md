@@ -41,11 +41,11 @@ fn main() {
 | `install()` | The next six, in order. Run them in one transaction, and roll it back if one fails. |
 | `refuse_mismatches` | Fails if your table contradicts the description, as "What the install checks" says. |
 | `create_table` | The summary table: the grouping columns, your totals, and then any hidden counts. If a group is a column that's described as `:real`, those after it may be added by `create_indexes`. |
-| `create_indexes` | One on the summary's groups, and one on the source for each column or computed value that takes fresh looks. The other statements name them, so keep them. It also creates the tallies, and an empty index that guards the others against overwriting in place. |
+| `create_indexes` | One on the summary's groups, and one on the source for each column or computed value that takes fresh looks. The other statements name them, and fail with "no such index" if you drop one. It also creates the tallies, and an empty index that guards the others against overwriting in place. |
 | `fill` | Adds up the rows that are there now. To mend a summary, run it again in one transaction. It fails first if a row can't be worked out. Then it deletes and inserts every group, which fires your triggers on the summary, and **deletes your own rows** that refer to a group with `ON DELETE CASCADE`. |
 | `create_triggers` | The insert, delete and update triggers. |
 | `create_replace_guard` | What refuses a connection without the pragma. |
-| `check` | A query that returns no rows if the summary is right, and otherwise the `stored` and `expected` rows that differ. A group whose tally is wrong gets an `expected` row that says so in its last column. |
+| `check` | A query that returns no rows if the summary is right, and otherwise the `stored` and `expected` rows that differ. A group whose tally is wrong gets an `expected` row that says so in its last column, even while its totals are right. |
 | `uninstall` | Drops all of it, as "Uninstalling" says. To change a summary, run the old description's `uninstall` first. |
 | `decisions` | For each total, whether it's hidden and whether it takes fresh looks. |
 
@@ -60,7 +60,7 @@ Each gives what the same aggregate would in a `GROUP BY`. NULLs form a group of 
 | `:count_distinct(column)` | By a difference, when a value's first row comes or its last row goes. A tally tells which, as "Counting different values" says. |
 | `:sum(column)` of integers | By a difference. A nullable column that you don't count gets a hidden `_count_column`. A write that would overflow the sum, or isn't an integer, is refused. |
 | `:min(column)`, `:max(column)` | By a fresh look when the extreme is removed or beaten, which is one seek in an index. |
-| `:sum(column)` of real numbers | By a fresh look at the whole group on every change, so that rounding errors can't pile up. That's slow in a large group, so keep money in integers. It adds from the smallest value up, so it may round differently from your own query: -3.55e-15, say, where that gives 0.0. |
+| `:sum(column)` of real numbers | By a fresh look at the whole group on every change, so that rounding errors can't pile up. That's slow in a large group: loading 20,000 rows into one takes about 17 seconds. So keep money in integers, and install after a bulk load. It adds from the smallest value up, so it may round differently from your own query: -3.55e-15, say, where that gives 0.0. |
 
 **Groups, and smallest and largest values, are your values as they're stored,** whatever their described kind. In a DATETIME column 999999999 stays an integer, and with no type 2 and '2' are two groups. So those columns of the summary mostly have no type, and convert nothing: look up the group '90210' as text, and not as 90210.
 
@@ -173,7 +173,7 @@ daily_buyers = Summary {
 }
 ```
 
-Any kind can be counted, in the rows that pass the filter. NULL isn't a value, so a group with only NULLs counts 0, but empty text is one. Two values are the same if grouping would put them together: 2 and 2.0 are, and 'ann' and 'Ann' are if the column is described as `:text_no_case`.
+Any kind can be counted, in the rows that pass the filter. NULL isn't a value, so a group with only NULLs counts 0, but empty text is one. Two values are the same if grouping would put them together: 2 and 2.0 are, 2 and '2' in a column with no type aren't, and 'ann' and 'Ann' are if the column is described as `:text_no_case`.
 
 Each column that's counted this way gets a **tally**, a table such as `daily_buyers__tally_buyer` that says how many rows have each value in each group. So a write takes a few seeks however large its group is, and the tally takes a row and an index entry for each buyer on each day. The fill, the check and the uninstall all cover it, so don't write to it yourself.
 
