@@ -7,7 +7,7 @@ import ./sales { after, status_is }
 
 with Sqlite = process("sqlite.py")
 
-fn create_orders(collation: Str = "BINARY") {
+fn create_buyer_orders(collation: Str = "BINARY") {
   run("""
     CREATE TABLE orders (
       id INTEGER PRIMARY KEY, status TEXT, placed TEXT, buyer TEXT COLLATE {collation}, kg REAL
@@ -43,7 +43,7 @@ const second_day = "'2026-03-09' 1 1"
 
 // Returns the check.
 fn start_with_four_orders() -> Text {
-  create_orders()
+  create_buyer_orders()
   check = install(daily_buyers()).check
   for write in four_orders() { _ = after(write, check) }
   expect totals() == ["'2026-03-08' 3 2", second_day]
@@ -69,7 +69,7 @@ test "an order can change its buyer or its day" {
 }
 
 test "NULL isn't a value, and empty text is" {
-  create_orders()
+  create_buyer_orders()
   check = install(daily_buyers()).check
   expect after(order("NULL"), check) == ["'2026-03-08' 1 0"]
   expect after(order("''"), check) == ["'2026-03-08' 2 1"]
@@ -78,7 +78,7 @@ test "NULL isn't a value, and empty text is" {
 
 test "the described kind decides whether case matters, and not the table's collation" {
   (kind, buyers) = each((Kind.text, 4), (Kind.text_no_case, 3))
-  create_orders(each("BINARY", "NOCASE"))
+  create_buyer_orders(each("BINARY", "NOCASE"))
   statements = install(daily_buyers(kind))
   for buyer in ["'ann'", "'Ann'", "'é'", "'É'"] { _ = after(order(buyer), statements.check) }
   expect totals() == ["'2026-03-08' 4 {buyers}"]
@@ -89,7 +89,7 @@ test "the described kind decides whether case matters, and not the table's colla
 }
 
 test "several columns and computed values can be counted, in the rows that pass the filter" {
-  create_orders()
+  create_buyer_orders()
   counts = summary_of([], [:count_distinct("buyer"), :count_distinct("day"), :count_distinct("kg")])
   summary = Summary {
     ..daily_buyers(),
@@ -112,7 +112,7 @@ test "several columns and computed values can be counted, in the rows that pass 
 }
 
 test "the fill, the check and the uninstall cover the buyers" {
-  create_orders()
+  create_buyer_orders()
   run_all(four_orders())
   schema = query("SELECT * FROM sqlite_schema")
   statements = install(daily_buyers())
@@ -138,7 +138,7 @@ test "an unknown name is refused" {
 }
 
 test "the install checks the counted column" {
-  create_orders()
+  create_buyer_orders()
   expect install(daily_buyers(:integer)) fails Refused {
     message: "orders.buyer is declared as text, but is described as a number",
   }
@@ -190,7 +190,7 @@ test "a buyer counts once when another trigger writes their orders before the su
     ("UPDATE orders SET placed = '2026-03-09'", second_day),
   )
 
-  create_orders()
+  create_buyer_orders()
   check = install(daily_buyers()).check
   run("CREATE TRIGGER meddle AFTER INSERT ON orders WHEN NEW.id = 1 BEGIN {action}; END")
   expect after(order("'ann'"), check) == [expected]
@@ -233,7 +233,7 @@ test "values are told apart as they're stored, whichever kind they're described 
 }
 
 test "a refused write leaves no buyer behind, whatever it says to do on a conflict" {
-  create_orders()
+  create_buyer_orders()
   summary = summary_of([], [:count_distinct("buyer"), :sum("id")])
   check = install(Summary { ..daily_buyers(), totals: summary.totals }).check
   run_all(["BEGIN", order("'ann'")])

@@ -1,6 +1,9 @@
 import summarytriggers { Aggregate, Column, Condition, Expression, Source, Summary, Total, Value }
 
-import ./database { Sqlite, create_orders, install, query, run, run_all, summary_of }
+import ./database {
+  Sqlite, create_orders, install, make_fill_add_differences, query, run, run_all, summary_of,
+  with_numbers,
+}
 import ./sales { create_sales, daily_sales, daily_values, integer, status_is, summary_with }
 
 with Sqlite = process("sqlite.py")
@@ -15,10 +18,10 @@ const filters: List<Condition?> = [
 // A third of these orders are paid, and those cost the least. None has a tag.
 fn add_orders(from: Int, to: Int) {
   run("""
-    WITH RECURSIVE ids (id) AS (SELECT {from} UNION ALL SELECT id + 1 FROM ids WHERE id < {to})
+    {with_numbers(from, to)}
     INSERT INTO orders (id, email, status, cents)
-    SELECT id, iif(id % 2, 'ann', NULL), iif(id % 3, 'open', 'paid'), iif(id % 3, 1000000, 0) + id
-    FROM ids
+    SELECT n, iif(n % 2, 'ann', NULL), iif(n % 3, 'open', 'paid'), iif(n % 3, 1000000, 0) + n
+    FROM numbers
     """)
 }
 
@@ -59,9 +62,9 @@ test "a write costs no more in a large table than in a small one" {
 // Each of these orders has a customer and an email of its own.
 fn add_groups(from: Int, to: Int) {
   run("""
-    WITH RECURSIVE ids (id) AS (SELECT {from} UNION ALL SELECT id + 1 FROM ids WHERE id < {to})
+    {with_numbers(from, to)}
     INSERT INTO orders (id, customer, email, status, cents, weight)
-    SELECT id, 'c' || id, 'e' || id, 'paid', id, id FROM ids
+    SELECT n, 'c' || n, 'e' || n, 'paid', n, n FROM numbers
     """)
 }
 
@@ -171,10 +174,7 @@ test "the fill and the check take no longer for an early ANALYZE" {
   run("ANALYZE")
   add_groups(3, 300)
   statements = install(summary_of(["email"], [:max("cents"), :sum("weight")]))
-  if each(false, true) {
-    run("CREATE TRIGGER spy AFTER INSERT ON totals BEGIN SELECT 1; END")
-  }
-
+  if each(false, true) { make_fill_add_differences() }
   recount = statements.fill + [statements.check]
 
   // A statement takes a few more steps the first time that it's run.
@@ -210,11 +210,7 @@ test "a fresh look is one seek, whichever collation the table gives its text" {
 
 // Adds some orders, and returns the steps that it takes to delete the largest.
 fn steps_to_delete_largest(count: Int) -> Int {
-  run("""
-    WITH RECURSIVE amounts (n) AS (SELECT 1 UNION ALL SELECT n + 1 FROM amounts WHERE n < {count})
-    INSERT INTO orders (cents) SELECT n FROM amounts
-    """)
-
+  run("{with_numbers(1, count)} INSERT INTO orders (cents) SELECT n FROM numbers")
   run("INSERT INTO orders (id, cents) VALUES (0, 9000000)")
   Sqlite.count_steps("DELETE FROM orders WHERE id = 0")
 }
@@ -323,7 +319,7 @@ fn steps_with_busy_day(count: Int, summary: Summary) -> List<Int> {
   run_all(["INSERT INTO orders VALUES (0, 'paid', '2026-03-08', 0, 1, 1, 'a')", "ANALYZE"])
   for placed in ["'2026-03-08 12:00'", "date('2026-03-08', n || ' days')"] {
     run("""
-      WITH RECURSIVE numbers (n) AS (SELECT 1 UNION ALL SELECT n + 1 FROM numbers WHERE n < {count})
+      {with_numbers(1, count)}
       INSERT INTO orders (status, placed, price, quantity, note) SELECT 'paid', {placed}, n, 2, 'a' FROM numbers
       """)
   }

@@ -1,6 +1,8 @@
 // Helpers for the tests that run the package's SQL on a real SQLite, by way of sqlite.py.
 
-import summarytriggers { Aggregate, Column, Source, Statements, Summary, Total, generate }
+import summarytriggers {
+  Aggregate, Column, Condition, Source, Statements, Summary, Total, generate,
+}
 
 // A row is its values as SQL would write them, with spaces between.
 pub type Answer = rows(List<Text>) | refused(Text)
@@ -31,6 +33,11 @@ pub fn run(statement: Str) { _ = query(statement) }
 
 pub fn run_all(statements: [Text]) {
   for statement in statements { run(statement) }
+}
+
+// Goes before a statement, and gives it a table `numbers` whose `n` counts from one to the other.
+pub fn with_numbers(from: Int, to: Int) -> Text {
+  "WITH RECURSIVE numbers (n) AS (SELECT {from} UNION ALL SELECT n + 1 FROM numbers WHERE n < {to})"
 }
 
 pub const orders = Source {
@@ -69,11 +76,39 @@ pub fn summary_of(group_by: [Str], aggregates: [Aggregate]) -> Summary {
   }
 }
 
+pub fn count_where(filter: Condition, source: Source = orders) -> Summary {
+  Summary { ..summary_of([], [:count_rows]), source, filter }
+}
+
 pub fn install(summary: Summary) -> Statements {
   statements = generate(summary)
   if summary.guards_replace { run("PRAGMA recursive_triggers = ON") }
   run_all(statements.install())
   statements
+}
+
+// Returns none if a computed value is past README.md's limit on operations.
+pub fn generate_unless_too_large(summary: Summary) -> Statements? {
+  generate(summary) catch problem {
+    expect problem is :cannot_compute(_, :too_large)
+    return none
+  }
+}
+
+// Returns false if the summary is nested too deeply for SQLite, and leaves the caller to roll back.
+pub fn install_unless_too_deep(statements: Statements) -> Bool {
+  run("PRAGMA recursive_triggers = ON")
+  run_all(statements.install()) catch Refused(refusal) {
+    expect refusal.message == "parser stack overflow"
+    return false
+  }
+
+  true
+}
+
+// The fill goes that way if the summary has any trigger, and is otherwise one INSERT.
+pub fn make_fill_add_differences() {
+  run("CREATE TRIGGER spy AFTER INSERT ON totals BEGIN SELECT 1; END")
 }
 
 pub fn totals() -> List<Text> { query("SELECT * FROM totals").sorted() }

@@ -1,12 +1,11 @@
 import summarytriggers { Aggregate, Condition, Summary, Value, generate }
 
 import ./database {
-  Refused, Sqlite, create_orders, install, query, run, run_all, summary_of, totals,
+  Sqlite, count_where, create_orders, install, install_unless_too_deep, query, run, summary_of,
+  totals, with_numbers,
 }
 
 with Sqlite = process("sqlite.py")
-
-fn count_where(filter: Condition) -> Summary { Summary { ..summary_of([], [:count_rows]), filter } }
 
 test "a row enters and leaves the summary as it passes the filter" {
   create_orders()
@@ -55,8 +54,8 @@ test "every term of a long list counts" {
   create_orders()
   _ = install(count_where(:all_of([filter, :is_null("status")])))
   run("""
-    WITH RECURSIVE amounts (n) AS (SELECT 0 UNION ALL SELECT n + 1 FROM amounts WHERE n < 299)
-    INSERT INTO orders (cents, status) SELECT n, column1 FROM amounts, (VALUES (NULL), ('void'))
+    {with_numbers(0, 299)}
+    INSERT INTO orders (cents, status) SELECT n, column1 FROM numbers, (VALUES (NULL), ('void'))
     """)
 
   expect totals() == ["{passing}"]
@@ -174,13 +173,12 @@ fn expect_room(more_than: Size, filter_at: fn(Size) -> Condition) {
     [each<Aggregate>(:max("cents"), :sum("weight"), :count_distinct("cents"))],
   )
   create_orders()
-  run("PRAGMA recursive_triggers = ON")
   for depth in 1..100 {
     statements = generate(Summary { ..summary, filter: filter_at(depth) })
 
     run("BEGIN")
-    run_all(statements.install()) catch Refused(refusal) {
-      expect depth > more_than and refusal.message == "parser stack overflow"
+    if not install_unless_too_deep(statements) {
+      expect depth > more_than
       return
     }
 

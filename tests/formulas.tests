@@ -2,10 +2,12 @@
 
 import random
 import summarytriggers {
-  Comparison, Computed, Condition, Expression, Kind, Operator, Period, Summary, Value, generate,
+  Comparison, Computed, Condition, Expression, Kind, Operator, Period, Summary, Value,
 }
 
-import ./database { Refused, Sqlite, query, run, run_all, summary_of }
+import ./database {
+  Sqlite, generate_unless_too_large, install_unless_too_deep, query, run, summary_of,
+}
 import ./model { Inexact, Row }
 import ./sales { create_sales, sales }
 import ./tables { pick }
@@ -101,19 +103,9 @@ fn any_summary(edit rng: random.Rng) -> (Summary, List<Named>) {
 
 // Returns the check, or none if the values are past README.md's limits, as a few in a thousand are.
 fn try_install(summary: Summary) -> Text? {
-  statements = generate(summary) catch problem {
-    expect problem is :cannot_compute(_, :too_large)
-    return none
-  }
-
+  statements = try generate_unless_too_large(summary)
   create_sales()
-  run("PRAGMA recursive_triggers = ON")
-  run_all(statements.install()) catch Refused(refusal) {
-    expect refusal.message == "parser stack overflow"
-    return none
-  }
-
-  statements.check
+  if install_unless_too_deep(statements) { statements.check } else { none }
 }
 
 fn any_columns(edit rng: random.Rng) -> Map<Text, Value?> {

@@ -4,7 +4,8 @@ import random
 import summarytriggers { Aggregate, Column, Computed, Kind, Source, Statements, Summary }
 
 import ./database {
-  Refused, Sqlite, create_orders, install, query, run, run_all, summary_of, totals,
+  Refused, Sqlite, create_orders, install, make_fill_add_differences, query, run, run_all,
+  summary_of, totals, with_numbers,
 }
 import ./tables { pick }
 
@@ -76,9 +77,6 @@ const stand_ins: List<Computed> = [
   Computed { name: "chosen", expression: :choice(:all_of([]), :column("it"), none) },
 ]
 
-// The fill takes another way if the summary has a trigger.
-const spy = "CREATE TRIGGER spy AFTER INSERT ON totals BEGIN SELECT 1; END"
-
 // Any spelling may stand for text that differs only in case.
 fn shown(term: Str, kind: Kind) -> Text {
   if kind == :text_no_case { "iif(typeof({term}) = 'text', lower({term}), {term})" } else { term }
@@ -104,7 +102,7 @@ test "groups and extremes are what GROUP BY gives, for any type, kind and values
 
   statements = install(Summary { ..summary, computed: stand_ins })
   run("CREATE TABLE probe (it {declared}, number INTEGER)")
-  if rng.below(2) == 0 { run(spy) }
+  if rng.below(2) == 0 { make_fill_add_differences() }
 
   it = "it COLLATE {if kind == :text_no_case { "NOCASE" } else { "BINARY" }}"
 
@@ -147,11 +145,7 @@ test "an extreme follows an update that only changes how its value is stored" {
 
 // Adds some groups, and returns the steps to look one up, to join on it, and to add a row to it.
 fn steps_among(count: Int, value: Str) -> List<Int> {
-  run("""
-    WITH RECURSIVE ids (id) AS (SELECT 1 UNION ALL SELECT id + 1 FROM ids WHERE id < {count})
-    INSERT OR IGNORE INTO orders SELECT id, {value} FROM ids
-    """)
-
+  run("{with_numbers(1, count)} INSERT OR IGNORE INTO orders SELECT n, {value} FROM numbers")
   [
     "SELECT t0 FROM totals WHERE it = (SELECT +it FROM wanted)",
     "SELECT t0 FROM wanted LEFT JOIN totals ON totals.it = wanted.it",
@@ -161,16 +155,16 @@ fn steps_among(count: Int, value: Str) -> List<Int> {
 
 test "a group is found by one seek, from a column of the type that its kind suggests" {
   (declared, kind, joined, value) = each<(Text, Kind, Text, Text)>(
-    (each("INTEGER", "DECIMAL", ""), :integer, "INTEGER", "id"),
-    (each("REAL", "DECIMAL", "INTEGER"), :real, each("REAL", "INTEGER"), "id * 1.0"),
-    (each("TEXT", "DATE", ""), :text, "TEXT", "'c' || id"),
-    ("TEXT", :text_no_case, "TEXT", "'c' || id"),
-    ("BLOB", :blob, "BLOB", "CAST(id AS BLOB)"),
+    (each("INTEGER", "DECIMAL", ""), :integer, "INTEGER", "n"),
+    (each("REAL", "DECIMAL", "INTEGER"), :real, each("REAL", "INTEGER"), "n * 1.0"),
+    (each("TEXT", "DATE", ""), :text, "TEXT", "'c' || n"),
+    ("TEXT", :text_no_case, "TEXT", "'c' || n"),
+    ("BLOB", :blob, "BLOB", "CAST(n AS BLOB)"),
   )
 
   _ = install(summary_over(declared, kind, ["it"], [:count_rows, :count_distinct("id")]))
   run("CREATE TABLE wanted (it {joined})")
-  run("INSERT INTO wanted SELECT {value} FROM (SELECT 7 AS id)")
+  run("INSERT INTO wanted SELECT {value} FROM (SELECT 7 AS n)")
   _ = steps_among(10, value)
   expect steps_among(20, value) == steps_among(500, value)
 }
@@ -231,7 +225,7 @@ test "a generated column's whole reals stay reals" {
   it = Column { name: "it", kind: each<Kind>(:real, :blob), origin: :generated(["id"]) }
   source = Source { name: "orders", columns: [id, it] }
   statements = install(Summary { ..summary_of([name], [:max(name)]), source, computed: stand_ins })
-  if each(false, true) { run(spy) }
+  if each(false, true) { make_fill_add_differences() }
   run("INSERT INTO orders VALUES (1), (3)")
   expect_totals(statements, ["1.0 1.0 2"])
 }

@@ -2,11 +2,10 @@
 
 import codec
 import random
-import summarytriggers {
-  Aggregate, Column, Computed, Condition, Expression, Kind, Source, Summary, Value,
-}
+import summarytriggers { Aggregate, Column, Computed, Condition, Kind, Source, Summary, Value }
 
-import ./database { Sqlite, install, query, run, run_all, summary_of }
+import ./database { Sqlite, install, query, run, run_all, summary_of, with_numbers }
+import ./sales { integer, real }
 import ./tables { pick }
 
 with Sqlite = process("sqlite.py")
@@ -21,7 +20,7 @@ const source = Source {
   ],
 }
 
-fn create_orders() {
+fn create_sku_orders() {
   run("CREATE TABLE orders (id INTEGER PRIMARY KEY, customer TEXT, sku TEXT, cents INTEGER)")
 }
 
@@ -31,9 +30,9 @@ const one_comparison = Condition.compare("sku", :less, :text("SKU-2"))
 
 fn insert_orders(count: Int) -> Text {
   """
-    WITH RECURSIVE numbers (i) AS (SELECT 0 UNION ALL SELECT i + 1 FROM numbers WHERE i < {count - 1})
+    {with_numbers(0, count - 1)}
     INSERT INTO orders (customer, sku, cents)
-    SELECT 'c' || (i % 100), 'SKU-' || (i * {max(1, 2000 / count)} % 2000), 1 FROM numbers
+    SELECT 'c' || (n % 100), 'SKU-' || (n * {max(1, 2000 / count)} % 2000), 1 FROM numbers
     """
 }
 
@@ -41,7 +40,7 @@ const add_a_cent = "UPDATE orders SET cents = cents + 1"
 
 // Returns the steps that it takes to insert 100 orders with SKUs of every sort, and to update them.
 fn steps_of(summary: Summary) -> List<Int> {
-  create_orders()
+  create_sku_orders()
   statements = install(Summary { ..summary, source })
   steps = [insert_orders(100), add_a_cent].map(write => Sqlite.count_steps(write))
   expect query(statements.check) == []
@@ -59,7 +58,7 @@ test "a filter of 1,000 SKUs costs at most five times as much as one comparison"
   listed = Summary { ..summary, source, filter: :is_one_of("sku", skus(1000)) }
   expect_within_five_times(listed, Summary { ..summary, filter: one_comparison })
 
-  create_orders()
+  create_sku_orders()
   check = install(listed).check
   run(insert_orders(20_000))
   expect query("SELECT t0, t1, count(*) FROM totals GROUP BY 1, 2") == ["100 100 100"]
@@ -69,18 +68,13 @@ test "a filter of 1,000 SKUs costs at most five times as much as one comparison"
   expect query(check) == []
 }
 
-fn number(n: Int) -> Expression { :constant(:integer(n)) }
-
 // The ways that a summary can use a condition. Those that take fresh looks put it in an index.
 fn summaries_testing(condition: Condition) -> List<Summary> {
   computed = [
     Computed { name: "code", expression: :choice(:all_of([]), :column("sku"), none) },
     Computed { name: "day", expression: :period(:day, :column("cents"), 0) },
-    Computed { name: "it", expression: :choice(condition, :column("cents"), number(0)) },
-    Computed {
-      name: "half",
-      expression: :arithmetic(:column("it"), :times, :constant(:real(0.5))),
-    },
+    Computed { name: "it", expression: :choice(condition, :column("cents"), integer(0)) },
+    Computed { name: "half", expression: :arithmetic(:column("it"), :times, real(0.5)) },
   ]
 
   all: List<Aggregate> = [:sum("cents"), :max("cents"), :count_distinct("cents")]
@@ -106,8 +100,8 @@ test "so does a list in a choice, or in a summary that takes fresh looks" {
 
 // A choice of 100 alternatives, none of which an order takes.
 fn summary_by_band(condition: Condition, total: Aggregate) -> Summary {
-  var band = number(0)
-  for n in 1..=100 { band = :choice(condition, number(n), band) }
+  var band = integer(0)
+  for n in 1..=100 { band = :choice(condition, integer(n), band) }
   Summary {
     ..summary_of(["band"], [total]),
     computed: [Computed { name: "band", expression: band }],
@@ -131,12 +125,12 @@ const centers: List<Int> = [0, 9007199254740992, -4611686018427387904, 922337203
 fn any_value(edit rng: random.Rng, kind: Kind) -> (Value, Text) {
   text = List.filled_by(rng.below(5), _ => pick(edit rng, letters)).join("")
   whole = pick(edit rng, centers) + (rng.below(81) - 40)
-  real = F64(whole) + pick(edit rng, [0.0, 0.5])
+  number = F64(whole) + pick(edit rng, [0.0, 0.5])
   match kind {
     :text | :text_no_case => (:text(text), "'{text.replace("'", "''")}'")
     :blob => (:blob(copy text.bytes), "x'{codec.hex(text.bytes)}'")
     :integer | :real if rng.below(2) == 0 => (:integer(whole), "{whole}")
-    :integer | :real => (:real(real), real.to_fixed(1))
+    :integer | :real => (:real(number), number.to_fixed(1))
   }
 }
 

@@ -4,15 +4,16 @@ import summarytriggers {
   Aggregate, Column, Computed, Condition, Kind, Origin, Source, Summary, Value, generate,
 }
 
-import ./database { Refused, Sqlite, install, query, run, run_all, summary_of, totals }
+import ./database { Refused, Sqlite, count_where, install, query, run, run_all, summary_of, totals }
 
 with Sqlite = process("sqlite.py")
 
-fn summary_with(columns: [Column], group_by: [Str], aggregates: [Aggregate]) -> Summary {
-  id = Column { name: "id", kind: :integer, origin: :row_id }
+const row_id = Column { name: "id", kind: :integer, origin: :row_id }
+
+fn summary_of_columns(columns: [Column], group_by: [Str], aggregates: [Aggregate]) -> Summary {
   Summary {
     ..summary_of(group_by, aggregates),
-    source: Source { name: "orders", columns: [id] + columns },
+    source: Source { name: "orders", columns: [row_id] + columns },
   }
 }
 
@@ -48,11 +49,11 @@ test "a generated column has to be described as generated" {
   ]
 
   plain = Column { name: "cents", kind: :integer }
-  expect refusal_of(summary_with(others + [plain], ["customer"], [:sum("cents")]))
+  expect refusal_of(summary_of_columns(others + [plain], ["customer"], [:sum("cents")]))
     == "orders.cents is generated, but isn't described as generated"
 
   generated = Column { ..plain, origin: :generated(["price", "quantity"]) }
-  _ = install(summary_with(others + [generated], ["customer"], [:sum("cents")]))
+  _ = install(summary_of_columns(others + [generated], ["customer"], [:sum("cents")]))
   run("INSERT INTO orders (customer, price, quantity) VALUES ('Ann', 100, 2)")
   run("UPDATE orders SET quantity = 5")
   expect totals() == ["'Ann' 500 1 1"]
@@ -61,7 +62,7 @@ test "a generated column has to be described as generated" {
 test "a plain column can't be described as generated" {
   run("CREATE TABLE orders (id INTEGER PRIMARY KEY, cents INTEGER)")
   cents = Column { name: "cents", kind: :integer, origin: :generated(["id"]) }
-  expect refusal_of(summary_with([cents], [], [:sum("cents")]))
+  expect refusal_of(summary_of_columns([cents], [], [:sum("cents")]))
     == "orders.cents isn't generated, but is described as generated"
 }
 
@@ -70,12 +71,12 @@ test "text can't be described as a number, nor a number as text" {
   name = each("zip", "ZIP")
   zip = Column { name, kind: :text }
   cents = Column { name: "cents", kind: :integer }
-  expect refusal_of(summary_with([Column { ..zip, kind: :integer }, cents], [name], []))
+  expect refusal_of(summary_of_columns([Column { ..zip, kind: :integer }, cents], [name], []))
     == "orders.{name} is declared as text, but is described as a number"
-  expect refusal_of(summary_with([zip, Column { ..cents, kind: :text }], [], [:max("cents")]))
+  expect refusal_of(summary_of_columns([zip, Column { ..cents, kind: :text }], [], [:max("cents")]))
     == "orders.cents is declared as a number, but is described as text"
 
-  _ = install(summary_with([zip, cents], [name], [:max("cents")]))
+  _ = install(summary_of_columns([zip, cents], [name], [:max("cents")]))
   run("INSERT INTO orders (zip, cents) VALUES ('02134', 1), ('2134', 2)")
   expect totals() == ["'02134' 1 1", "'2134' 2 1"]
 }
@@ -92,7 +93,7 @@ test "a kind is trusted where the type doesn't settle it, and no other trigger i
     Column { name: "tag", kind: :text },
   ]
 
-  _ = install(summary_with(columns, ["day", "tag"], [:sum("paid"), :sum("total")]))
+  _ = install(summary_of_columns(columns, ["day", "tag"], [:sum("paid"), :sum("total")]))
   run("INSERT INTO orders VALUES (1, '2027-01-09', 1, 2.5, 'gift')")
   expect totals() == ["'2027-01-09' 'gift' 1 2.5 1 1"]
 }
@@ -117,7 +118,7 @@ test "a kind is refused exactly if SQLite's affinity for the column rules it out
   }
 
   for kind in Kind.all {
-    refusal = refusal_of(summary_with([Column { name: "tag", kind }], ["tag"], []))
+    refusal = refusal_of(summary_of_columns([Column { name: "tag", kind }], ["tag"], []))
     expect (refusal is not none) == ruled_out.has(kind)
   }
 }
@@ -133,12 +134,15 @@ const shipping: List<Column> = [
 
 // Each summary, and the columns that it depends on.
 fn summaries_of(columns: [Column]) -> List<(Summary, List<Text>)> {
-  count = summary_with(columns, [], [:count_rows])
+  count = summary_of_columns(columns, [], [:count_rows])
   [
     (count, []),
-    (summary_with(columns, ["region"], [:count("code")]), ["region", "code"]),
-    (summary_with(columns, [], [:min("status"), :max("kilos")]), ["status", "kilos", "grams"]),
-    (summary_with(columns, ["fee"], []), ["fee", "kilos", "grams"]),
+    (summary_of_columns(columns, ["region"], [:count("code")]), ["region", "code"]),
+    (
+      summary_of_columns(columns, [], [:min("status"), :max("kilos")]),
+      ["status", "kilos", "grams"],
+    ),
+    (summary_of_columns(columns, ["fee"], []), ["fee", "kilos", "grams"]),
     (Summary { ..count, filter: :negated(:is_null("status")) }, ["status"]),
   ]
 }
@@ -183,13 +187,12 @@ test "a mistake is refused whatever the names are, and whatever the connection's
 
 test "a refused install can be corrected and run again, even with no rollback" {
   run("CREATE TABLE orders (id INTEGER PRIMARY KEY, zip TEXT)")
-  expect install(summary_with([Column { name: "zip", kind: :integer }], ["zip"], [])) fails _
-  expect install(summary_with([Column { name: "zip", kind: :text }], ["zip"], [])) succeeds
+  expect install(summary_of_columns([Column { name: "zip", kind: :integer }], ["zip"], [])) fails _
+  expect install(summary_of_columns([Column { name: "zip", kind: :text }], ["zip"], [])) succeeds
 }
 
-fn count_where(name: Str, filter: Condition) -> Summary {
-  Summary { ..summary_with([Column { name, kind: :text }], [], [:count_rows]), filter }
-}
+const zips = Source { name: "orders", columns: [row_id, Column { name: "zip", kind: :text }] }
+const dates = Source { name: "orders", columns: [row_id, Column { name: "placed", kind: :text }] }
 
 fn stored_as_number(name: Str) -> Text {
   "orders.{name} is compared with text that it would store as a number"
@@ -204,21 +207,21 @@ test "a zip code can't be looked for in a column that would store it as a number
   declared = each("STRING", "TEXT", "")
   run("CREATE TABLE orders (id INTEGER PRIMARY KEY, zip {declared})")
   if declared == "STRING" {
-    expect refusal_of(count_where("zip", filter)) == stored_as_number("zip")
+    expect refusal_of(count_where(filter, zips)) == stored_as_number("zip")
     return
   }
 
-  check = install(count_where("zip", filter)).check
+  check = install(count_where(filter, zips)).check
   run("INSERT INTO orders (zip) VALUES ('90210')")
   expect totals() == ["1"] and query(check) == []
 }
 
 test "a DATE column can be compared with a date, but not with a year" {
   run("CREATE TABLE orders (id INTEGER PRIMARY KEY, placed DATE)")
-  expect refusal_of(count_where("placed", :compare("placed", :at_least, :text("2026"))))
+  expect refusal_of(count_where(:compare("placed", :at_least, :text("2026")), dates))
     == stored_as_number("placed")
 
-  check = install(count_where("placed", :compare("placed", :at_least, :text("2026-01-01")))).check
+  check = install(count_where(:compare("placed", :at_least, :text("2026-01-01")), dates)).check
   run("INSERT INTO orders (placed) VALUES ('2025-12-31'), ('2026-03-11')")
   expect totals() == ["1"] and query(check) == []
 }
@@ -234,13 +237,13 @@ test "text is refused in a condition exactly if the column would store it as a n
   run("PRAGMA trusted_schema = OFF")
 
   // It may be refused for being described as text at all.
-  if refusal_of(count_where("zip", :is_null("zip"))) is not none { return }
+  if refusal_of(count_where(:is_null("zip"), zips)) is not none { return }
   texts =
     "7|-7|+7|007| 7 |7.|.5|1e3|1e999|99999999999999999999|0x10|7a|7 7|1e|-|.||2026-03|Inf|it's"
   for text in texts.split('|') {
     stored =
       query("REPLACE INTO orders VALUES (1, '{text.replace("'", "''")}') RETURNING typeof(zip)")
-    expect refusal_of(count_where("zip", :compare("zip", :less, :text(text))))
+    expect refusal_of(count_where(:compare("zip", :less, :text(text)), zips))
       == if stored == ["'text'"] { none } else { some(stored_as_number("zip")) }
   }
 }
@@ -279,9 +282,9 @@ test "it's refused wherever a used condition has it, and whatever stands for the
   columns = [Column { name: "zip", kind: :text }, Column { name: "note", kind: :text }]
   used = Computed { name: "used", expression: :choice(filter, :column("id"), none) }
   summary_using = each<Summary>(
-    Summary { ..summary_with(columns, [], []), filter },
-    summary_with(columns, ["used"], []),
-    summary_with(columns, [], [:count("used")]),
+    Summary { ..summary_of_columns(columns, [], []), filter },
+    summary_of_columns(columns, ["used"], []),
+    summary_of_columns(columns, [], [:count("used")]),
   )
 
   expect refusal_of(Summary { ..summary_using, computed: zip_values + [used] })

@@ -2,7 +2,7 @@
 
 import summarytriggers { Column, Source, Summary, Total }
 
-import ./database { Sqlite, install, query, run, run_all, totals }
+import ./database { Sqlite, install, make_fill_add_differences, query, run, run_all, totals }
 
 with Sqlite = process("sqlite.py")
 
@@ -44,8 +44,7 @@ fn expect_name_is_harmless(key: Str, total: Str) {
   expect query(check).sorted()
     == ["'expected' 'a' 2", "'expected' 'b' 1", "'stored' 'a' 7", "'stored' 'c' 1"]
 
-  // The fill takes another way if the summary has a trigger.
-  run("CREATE TRIGGER spy AFTER INSERT ON totals BEGIN SELECT 1; END")
+  make_fill_add_differences()
   run_all(statements.fill)
   expect totals() == ["'a' 2", "'b' 1"]
 }

@@ -1,8 +1,10 @@
 // How deeply a computed value can be nested, before SQLite 3.40's parser refuses it.
 
-import summarytriggers { Aggregate, Condition, Expression, Summary, Value, generate }
+import summarytriggers { Aggregate, Condition, Expression, Summary, Value }
 
-import ./database { Refused, Sqlite, query, run, run_all }
+import ./database {
+  Sqlite, generate_unless_too_large, install_unless_too_deep, query, run, run_all,
+}
 import ./sales { cents, create_sales, integer, real, status_is, summary_with }
 
 with Sqlite = process("sqlite.py")
@@ -82,14 +84,9 @@ fn summary_using(use: Use, shape: Shape, depth: Size) -> Summary {
 // Returns whether it could be installed. SQLite compiles a trigger only when a write needs it,
 // which is too late to refuse the summary, so the writes and the check then have to work.
 fn works(summary: Summary) -> Bool {
-  statements = generate(summary) catch problem {
-    expect problem is :cannot_compute(_, :too_large)
-    return false
-  }
-
+  statements = generate_unless_too_large(summary) else return false
   run("BEGIN")
-  run_all(statements.install()) catch Refused(refusal) {
-    expect refusal.message == "parser stack overflow"
+  if not install_unless_too_deep(statements) {
     run("ROLLBACK")
     return false
   }
@@ -104,7 +101,6 @@ fn works(summary: Summary) -> Bool {
 test "a value nests as deeply as README.md says, and past that either works or isn't installed" {
   (shape, use) = (each(Shape.all), each(Use.all))
   create_sales()
-  run("PRAGMA recursive_triggers = ON")
   var depth = shape.levels
   while works(summary_using(use, shape, depth)) { depth += 1 }
   expect depth > shape.levels

@@ -2,7 +2,9 @@
 
 import summarytriggers { Column, Computed, Condition, Source, Summary }
 
-import ./database { Sqlite, install, query, run, run_all, summary_of, totals }
+import ./database {
+  Sqlite, install, make_fill_add_differences, query, run, run_all, summary_of, totals, with_numbers,
+}
 
 with Sqlite = process("sqlite.py")
 
@@ -17,10 +19,7 @@ fn source_with(row_id: Str) -> Source {
 }
 
 fn add_orders(count: Int) {
-  run("""
-    WITH RECURSIVE numbers (n) AS (SELECT 1 UNION ALL SELECT n + 1 FROM numbers WHERE n < {count})
-    INSERT INTO orders (c) SELECT 'ann' FROM numbers
-    """)
+  run("{with_numbers(1, count)} INSERT INTO orders (c) SELECT 'ann' FROM numbers")
 }
 
 // Returns the steps to delete the first order and the last, and then to add one.
@@ -97,8 +96,9 @@ test "a write's cost is steady wherever the summary uses the rowid, declared or 
   run_all(["DELETE FROM orders WHERE oid = 1", "VACUUM"])
   expect query(statements.check) == []
 
-  // The fill takes fresh looks too, if the summary has a trigger.
-  run_all(["CREATE TRIGGER spy AFTER INSERT ON totals BEGIN SELECT 1; END"] + statements.fill)
+  // The fill then takes fresh looks too.
+  make_fill_add_differences()
+  run_all(statements.fill)
   expect query(statements.check) == []
 
   run_all(statements.uninstall)
