@@ -76,7 +76,7 @@ test "a source that has the guard table's name is refused, since uninstalling wo
   }) fails :duplicate_name("totals__guard")
 }
 
-test "so is one that has a tally's name, but only if the summary has that tally" {
+test "a source that has a tally's name is refused, but only if the summary has that tally" {
   source = Source { ..orders, name: "TOTALS__tally_Cents" }
   counting_cents = summary_of([("n", :count_distinct("cents"))])
   expect Plan.new(Summary { ..counting_cents, source }) fails :duplicate_name("totals__tally_cents")

@@ -132,7 +132,7 @@ test "the fill, the check and the uninstall cover the buyers" {
   expect query("SELECT * FROM sqlite_schema UNION ALL SELECT * FROM sqlite_temp_schema") == schema
 }
 
-test "an unknown name is refused" {
+test "a count of an unknown column's different values is refused" {
   misspelled = summary_of([], [:count_distinct("byer")]).totals
   expect generate(Summary { ..daily_buyers(), totals: misspelled }) fails :unknown_column("byer")
 }

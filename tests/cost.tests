@@ -1,8 +1,10 @@
-import summarytriggers { Aggregate, Column, Condition, Expression, Source, Summary, Total, Value }
+// What a write costs, in the steps of SQLite's virtual machine.
+
+import summarytriggers { Aggregate, Condition, Expression, Summary, Total, Value }
 
 import ./database {
-  Sqlite, create_orders, install, make_fill_add_differences, query, run, run_all, summary_of,
-  with_numbers,
+  Sqlite, add_orders, create_orders, install, make_fill_add_differences, query, run, run_all,
+  summary_of, with_numbers,
 }
 import ./sales { create_sales, daily_sales, daily_values, integer, status_is, summary_with }
 
@@ -14,16 +16,6 @@ const filters: List<Condition?> = [
   :all_of([:is_one_of("status", [:text("paid"), :text("sent")]), :negated(:is_null("cents"))]),
   :any_of([:compare("status", :equal, :text("paid")), :compare_columns("cents", :less, "items")]),
 ]
-
-// A third of these orders are paid, and those cost the least. None has a tag.
-fn add_orders(from: Int, to: Int) {
-  run("""
-    {with_numbers(from, to)}
-    INSERT INTO orders (id, email, status, cents)
-    SELECT n, iif(n % 2, 'ann', NULL), iif(n % 3, 'open', 'paid'), iif(n % 3, 1000000, 0) + n
-    FROM numbers
-    """)
-}
 
 // The steps that it takes to add the largest paid order, move it to another group and delete it.
 fn steps_for_an_extreme() -> Int {
@@ -149,18 +141,18 @@ test "a write's cost doesn't grow, whatever ANALYZE saw and whatever other index
   expect_steady_cost(Summary { ..summary, filter: filters[each(0, 1)] })
 }
 
-test "nor does it for a sum of real numbers in other groups" {
+test "a sum of reals costs no more as other groups grow, whatever ANALYZE saw" {
   expect_steady_cost(summary_of(["email"], [:sum("cents"), :sum("weight")]))
 }
 
 // Each order has an id of its own, so that tally grows with the rows.
-test "nor for counts of different values" {
+test "counts of different values cost no more as rows are added, whatever ANALYZE saw" {
   group_by = each<List<Str>>([], ["email"], ["status", "email"])
   counts = ["cents", "id", "email", "tag"].map(name => Aggregate.count_distinct(name))
   expect_steady_cost(Summary { ..summary_of(group_by, counts), filter: filters[each(0, 1)] })
 }
 
-test "nor when the summary's columns have taken the rowid's names" {
+test "a write's cost doesn't grow when the summary's columns have taken the rowid's names" {
   names = ["ROWID", "oid", "_rowid_"].first_items(each(1, 2, 3))
   totals = names.map(name => Total { name, aggregate: :max("cents") })
     + [Total { name: "t0", aggregate: :count("tag") }]
@@ -282,36 +274,6 @@ test "a sum of real numbers reads only its own group" {
   expect Sqlite.count_steps("UPDATE orders SET weight = 3.0 WHERE id = 0") <= when_small
 }
 
-test "a summary can have hundreds of totals, and a filter thousands of terms" {
-  aggregates =
-    List.filled_by(600, n => if n % 2 == 0 { Aggregate.sum("cents") } else { :max("cents") })
-  filter = Condition.any_of(List.filled_by(3000, n => :compare("items", :equal, :integer(n))))
-  summary = if each(true, false) {
-    summary_of(["email"], aggregates)
-  } else {
-    Summary { ..summary_of(["email"], aggregates[..2]), filter }
-  }
-
-  create_orders()
-  check = install(summary).check
-  add_orders(1, 6)
-  run("UPDATE orders SET cents = 1 WHERE id > 3")
-  expect query("SELECT t0, t1 FROM totals ORDER BY email") == ["1000004 1000002", "1000005 1000001"]
-  expect query(check) == []
-}
-
-test "a summary can have hundreds of grouping columns, and hundreds of counts beside them" {
-  names = List.filled_by(300, n => "c{n}")
-  source = Source { name: "orders", columns: names.map(name => Column { name, kind: :integer }) }
-  last = each(Aggregate.count_rows, Aggregate.count_distinct("c0"))
-  summary = summary_of(names.map(name => name[..]), List.filled(599, Aggregate.count_rows) + [last])
-  run("CREATE TABLE orders ({names.join(", ")})")
-  check = install(Summary { ..summary, source }).check
-  run("INSERT INTO orders (c0) VALUES (1), (2)")
-  run("DELETE FROM orders WHERE c0 = 1")
-  expect query("SELECT c0, t599 FROM totals") == ["2 1"] and query(check) == []
-}
-
 // Returns the steps to delete the busy day's largest order, and to move another to a new day.
 fn steps_with_busy_day(count: Int, summary: Summary) -> List<Int> {
   create_sales()
@@ -339,7 +301,7 @@ test "daily sales cost no more for a busy day, or for many days" {
   expect steps_with_busy_day(20_000, summary) == steps_with_busy_day(20, summary)
 }
 
-test "nor do counts of different values, whether each has one order or thousands" {
+test "a count of different values costs the same, whether each has one order or thousands" {
   counts = ["cents", "day", "note"].map(name => Aggregate.count_distinct(name))
   summary = summary_with(daily_values(), ["day"], counts)
   expect steps_with_busy_day(5000, summary) == steps_with_busy_day(20, summary)

@@ -27,7 +27,7 @@ test "orders are added up by day, with paid and refunded side by side" {
   expect after("DELETE FROM orders WHERE id = 1", check) == [second_day]
 }
 
-test "they watch what their used values read, and leave the table as it was" {
+test "daily sales watch what their used values read, and leave the table as it was" {
   create_sales()
   schema = query("SELECT * FROM sqlite_schema")
   statements = install(daily_sales(daily_values() + [("memo", Expression.column("note"))]))
@@ -46,7 +46,7 @@ test "they watch what their used values read, and leave the table as it was" {
   expect query("SELECT * FROM sqlite_schema UNION ALL SELECT * FROM sqlite_temp_schema") == schema
 }
 
-test "the install checks the columns that their values read" {
+test "the install checks the columns that computed values read" {
   run("CREATE TABLE orders (status TEXT, placed TEXT, price TEXT, quantity INTEGER)")
   expect install(daily_sales(daily_values())) fails Refused {
     message: "orders.price is declared as text, but is described as a number",

@@ -63,6 +63,16 @@ pub fn create_orders() {
     """)
 }
 
+// A third of these orders are paid, and those cost the least. None has a tag.
+pub fn add_orders(from: Int, to: Int) {
+  run("""
+    {with_numbers(from, to)}
+    INSERT INTO orders (id, email, status, cents)
+    SELECT n, iif(n % 2, 'ann', NULL), iif(n % 3, 'open', 'paid'), iif(n % 3, 1000000, 0) + n
+    FROM numbers
+    """)
+}
+
 // A summary of the orders, named "totals", whose columns are t0, t1 and so on.
 pub fn summary_of(group_by: [Str], aggregates: [Aggregate]) -> Summary {
   Summary {

@@ -24,7 +24,7 @@ fn largest_paid() -> Summary {
   }
 }
 
-test "a row that passes the filter is refused, whatever the write says to do on a conflict" {
+test "an inexact row that passes the filter is refused, whatever the write says to do on a conflict" {
   (policy, price) = (each("", "OR IGNORE", "OR FAIL", "OR REPLACE"), each("{huge}", "'abc'", "0.5"))
   create_sales()
   check = install(largest_paid()).check
@@ -37,7 +37,7 @@ test "a row that passes the filter is refused, whatever the write says to do on 
   expect after("DELETE FROM orders", check) == []
 }
 
-test "the install fails over such a row, and not over one that the filter leaves out" {
+test "the install fails over an inexact row, unless the filter leaves it out" {
   create_sales()
   run_all([order("paid", each("{huge}", "'abc'")), "BEGIN"])
   expect install(largest_paid()) fails Refused { message: refusal_for("cents") }
@@ -46,7 +46,7 @@ test "the install fails over such a row, and not over one that the filter leaves
   expect install(largest_paid()) succeeds
 }
 
-test "the check finds such a row, and the fill fails before it has changed anything" {
+test "the check finds an inexact row, and the fill fails before it has changed anything" {
   create_sales()
   statements = install(largest_paid())
   run_all([order("paid", "5"), "DROP TRIGGER totals__update", "UPDATE orders SET price = '5 each'"])
@@ -70,7 +70,7 @@ test "every row needs what the filter names, even if another term settles it" {
   expect Sqlite.execute(order("open", "{huge}")) == :refused(refusal_for("cents"))
 }
 
-test "a group or any total needs its value" {
+test "a row is refused if its group or any total's value overflows" {
   aggregate = each<Aggregate>(:count("cents"), :sum("cents"), :min("cents"))
   create_sales()
   _ = install(

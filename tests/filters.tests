@@ -192,7 +192,7 @@ test "a filter of any shape is either refused by the install, or leaves writes w
   expect_room(10, depth => nested_lists(depth, width, is_inner_first))
 }
 
-test "so is one with a list of values inside it, which leaves less room" {
+test "a filter with a list of values has less room, and past it is refused or leaves writes working" {
   inner = Condition.is_one_of("cents", List.filled_by(each(16, 17), n => Value.integer(5 - n)))
   (width, room) = each((2, 15), (8, 9))
   expect_room(room, depth => nested_lists(depth, width, false, inner))

@@ -372,30 +372,30 @@ test "the summary is right after every write" (seed: u64) {
   try_history(seed, has_constraints: false, meddlers: :nobody)
 }
 
-test "it's still right when other triggers change the rows first" (seed: u64) {
+test "the summary is right when other triggers change the rows first" (seed: u64) {
   try_history(seed, has_constraints: false, meddlers: :after)
 }
 
-test "it's right when BEFORE triggers change other rows too" (seed: u64) {
+test "the summary is right when BEFORE triggers change other rows too" (seed: u64) {
   try_history(seed, has_constraints: false, meddlers: :before_and_after)
 }
 
-test "it's right when the table's constraints refuse, skip or replace rows" (seed: u64) {
+test "the summary is right when the table's constraints refuse, skip or replace rows" (seed: u64) {
   try_history(seed, has_constraints: true, meddlers: :nobody)
 }
 
-test "it's right with both constraints and other triggers" (seed: u64) {
+test "the summary is right with both constraints and other triggers" (seed: u64) {
   try_history(seed, has_constraints: true, meddlers: :after)
 }
 
-test "it's right when triggers on the summaries write back to the source" (seed: u64) {
+test "summaries are right when triggers on them write back to the source" (seed: u64) {
   try_history(seed, has_constraints: false, meddlers: :on_summaries)
 }
 
-test "it's right with computed values, constraints and other triggers" (seed: u64) {
+test "the summary is right with computed values, constraints and other triggers" (seed: u64) {
   try_history(seed, has_constraints: true, meddlers: :after, computed: computed_values)
 }
 
-test "it's right with computed values, when triggers on the summaries write back" (seed: u64) {
+test "summaries of computed values are right when triggers on them write back" (seed: u64) {
   try_history(seed, has_constraints: false, meddlers: :on_summaries, computed: computed_values)
 }

@@ -88,7 +88,7 @@ fn summaries_testing(condition: Condition) -> List<Summary> {
   ].map(summary => Summary { ..summary, computed })
 }
 
-test "so does a list in a choice, or in a summary that takes fresh looks" {
+test "a long list in a choice or a fresh look costs at most five times as much as one comparison" {
   // An index tries a period against each value in turn. Those steps are far quicker than the
   // period's own, so counting them says little, and a period is only tested in the triggers.
   (at, name) = each((each(0..6), each("sku", "code")), (each(1, 3), "day"))
@@ -108,7 +108,7 @@ fn summary_by_band(condition: Condition, total: Aggregate) -> Summary {
   }
 }
 
-test "so do many short lists" {
+test "many short lists cost at most five times as much as one comparison in each of their places" {
   total = each<Aggregate>(:count_rows, :max("cents"))
   expect_within_five_times(
     summary_by_band(:is_one_of("cents", List.filled_by(5, n => Value.integer(10 + n))), total),

@@ -263,7 +263,7 @@ const zip_values: List<Computed> = [
   Computed { name: "dated", expression: :choice(:is_null("day"), :column("id"), none) },
 ]
 
-test "it's refused wherever a used condition has it, and whatever stands for the column or the text" {
+test "text that would be stored as a number is refused in any used condition, under any name" {
   (filter, is_refused) = each<(Condition, Bool)>(
     (:negated(:any_of([:is_null("note"), :all_of([is_7])])), true),
     (:is_one_of("zip", List.filled_by(3000, n => Value.text("a{n}")) + [Value.text("7")]), true),

@@ -90,7 +90,7 @@ test "what isn't a time gives NULL, and the write succeeds" {
   expect install_and_read(each("placed", "seconds"), value, each(0, 840)) == no_periods
 }
 
-test "a constant can't read the clock either" {
+test "the period of the constant 'now' doesn't read the clock" {
   create_sales()
   check = install(by_periods(text("now"), 0)).check
   expect periods_of("placed", "NULL", check) == no_periods

@@ -1,6 +1,6 @@
 import summarytriggers { Column, Source, Summary }
 
-import ./database { Sqlite, install, query, run, summary_of, totals }
+import ./database { Sqlite, install, query, run, run_all, summary_of, totals }
 
 with Sqlite = process("sqlite.py")
 
@@ -45,7 +45,7 @@ test "replaced rows leave the summary" {
   expect query("SELECT * FROM totals__guard") == []
 }
 
-test "a connection that wouldn't report them can't replace rows" {
+test "a connection without the pragma can't replace rows" {
   install_on_stock(guards_replace: true)
   run("PRAGMA recursive_triggers = OFF")
   expect Sqlite.execute(replacements[each(0..5)]) == :refused(needs_pragma)
@@ -54,7 +54,7 @@ test "a connection that wouldn't report them can't replace rows" {
   expect totals() == ["2 12"]
 }
 
-test "such a connection can still delete, and update the other columns" {
+test "a connection without the pragma can still delete, and update columns that aren't unique" {
   install_on_stock(guards_replace: true)
   run("PRAGMA recursive_triggers = OFF")
   run("DELETE FROM stock WHERE id = 1")
@@ -149,4 +149,36 @@ test "an update is guarded even if the row that it replaces takes the updated ro
   run("PRAGMA recursive_triggers = ON")
   run(replacement)
   expect query("SELECT * FROM orders") == [] and totals() == []
+}
+
+// SQLite refuses this on any table that has a delete trigger.
+test "an update can't replace a row by a unique index, if that deletion changes another row" {
+  run("PRAGMA foreign_keys = ON")
+  run("""
+    CREATE TABLE orders (
+      id INTEGER PRIMARY KEY, items INTEGER REFERENCES orders ON DELETE SET NULL,
+      cents INTEGER, status TEXT UNIQUE
+    )
+    """)
+
+  run("INSERT INTO orders VALUES (1, NULL, 7, 'a'), (2, 1, 5, 'b')")
+  _ = install(summary_of(["items"], [:sum("cents")]))
+  expect Sqlite.execute("UPDATE OR REPLACE orders SET status = 'a' WHERE id = 2")
+    == :refused("constraint failed")
+
+  expect totals() == ["1 5 1 1", "NULL 7 1 1"]
+}
+
+// SQLite refuses this on any table that has a delete trigger, too.
+test "an update can't replace a row by one unique index, while it sets another's column unchanged" {
+  run("CREATE TABLE orders (id INTEGER PRIMARY KEY, status TEXT UNIQUE, tag BLOB UNIQUE)")
+  run("INSERT INTO orders VALUES (1, 'a', x'01'), (2, 'b', x'02')")
+  uninstall = install(summary_of([], [:count_rows])).uninstall
+  replacement = "UPDATE OR REPLACE orders SET status = 'a', tag = x'02' WHERE id = 2"
+  expect Sqlite.execute(replacement) == :refused("UNIQUE constraint failed: orders.tag")
+  expect totals() == ["2"]
+
+  run_all(uninstall)
+  run(replacement)
+  expect query("SELECT * FROM orders") == ["2 'a' x'02'"]
 }

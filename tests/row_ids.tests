@@ -18,7 +18,7 @@ fn source_with(row_id: Str) -> Source {
   }
 }
 
-fn add_orders(count: Int) {
+fn add_orders_by_ann(count: Int) {
   run("{with_numbers(1, count)} INSERT INTO orders (c) SELECT 'ann' FROM numbers")
 }
 
@@ -27,7 +27,7 @@ fn steps_among(count: Int, name: Str) -> List<Int> {
   run("CREATE TABLE orders (c TEXT)")
   statements =
     install(Summary { ..summary_of(["c"], [:min(name), :max(name)]), source: source_with(name) })
-  add_orders(count)
+  add_orders_by_ann(count)
   expect totals() == ["'ann' 1 {count} {count}"]
 
   var steps = [1, count].map(id => Sqlite.count_steps("DELETE FROM orders WHERE rowid = {id}"))
@@ -83,10 +83,10 @@ test "a write's cost is steady wherever the summary uses the rowid, declared or 
     filter,
   })
 
-  add_orders(2)
+  add_orders_by_ann(2)
   if each(false, true) { run("ANALYZE") }
   [when_small, when_large] = [20, 200].map(count => {
-    add_orders(count)
+    add_orders_by_ann(count)
     steps_at_the_ends(statements.check)
   }) else panic("there are two")
 
@@ -115,7 +115,7 @@ test "an extreme that a tally finds is right when another trigger changes its ro
     BEGIN UPDATE orders SET c = 'bo' WHERE rowid = NEW.rowid; END
     """)
 
-  add_orders(7)
+  add_orders_by_ann(7)
   expect totals() == ["2 6 7"] and query(check) == []
 
   run("DELETE FROM orders WHERE rowid IN (2, 6)")

@@ -74,7 +74,7 @@ test "a value that isn't an integer can't be written to a column that's summed" 
   expect totals() == ["7 1 1"]
 }
 
-test "such a value can't open a group either" {
+test "a summed value that isn't an integer can't open a group" {
   create_orders()
   _ = install(summary_of(["customer"], [:sum("cents")]))
   expect Sqlite.execute("INSERT OR IGNORE INTO orders (cents) VALUES ({each("1.5", "'none'")})")
@@ -117,7 +117,7 @@ test "a write is refused exactly if it would store what can't be summed, whateve
   expect query(check) == []
 }
 
-test "the fill refuses a value that isn't an integer too" {
+test "the fill refuses to sum a value that isn't an integer" {
   create_orders()
   run("INSERT INTO orders (cents) VALUES {each("(0.5), (0.5)", "(1), ('none')")}")
   expect install(summary_of([], [:sum("cents")])) fails Refused {

@@ -145,7 +145,7 @@ pub fn action_on_parent() -> Text? {
 }
 
 // SQLite misreports a row that takes its parent's id, if deleting the parent has just changed that
-// row (see limits.tests). This notes each such row in the table `misreported`.
+// row (see spoiling.tests). This notes each such row in the table `misreported`.
 fn spy_on_misreports() {
   run("CREATE TABLE misreported (id INTEGER)")
   if action_on_parent() != "'SET NULL'" { return }

@@ -1,5 +1,5 @@
-// The writes that README.md lists under "What can spoil a summary", the harmless ones that look
-// like them, and those that SQLite refuses once a table has a summary.
+// The writes that README.md lists under "What can spoil a summary", and the harmless ones that look
+// like them.
 
 import summarytriggers { Column, Source, Statements, Summary }
 
@@ -170,27 +170,4 @@ test "an AFTER trigger can make the change that a BEFORE trigger can't" {
   _ = install_with("AFTER UPDATE OF items ON orders BEGIN {clear_cents}; END", each(false, true))
   run("UPDATE orders SET items = 2 WHERE id = 2")
   expect totals() == ["2 0 1 1", "NULL 7 1 1"]
-}
-
-// SQLite refuses this on any table that has a delete trigger.
-test "an update can't replace a row by a unique index, if that deletion changes another row" {
-  _ = install_with(none)
-  expect Sqlite.execute("UPDATE OR REPLACE orders SET status = 'a' WHERE id = 2")
-    == :refused("constraint failed")
-
-  expect totals() == ["1 5 1 1", "NULL 7 1 1"]
-}
-
-// It refuses this for the same reason.
-test "an update can't replace a row by one unique index, while it sets another's column unchanged" {
-  run("CREATE TABLE orders (id INTEGER PRIMARY KEY, status TEXT UNIQUE, tag BLOB UNIQUE)")
-  run("INSERT INTO orders VALUES (1, 'a', x'01'), (2, 'b', x'02')")
-  uninstall = install(summary_of([], [:count_rows])).uninstall
-  replacement = "UPDATE OR REPLACE orders SET status = 'a', tag = x'02' WHERE id = 2"
-  expect Sqlite.execute(replacement) == :refused("UNIQUE constraint failed: orders.tag")
-  expect totals() == ["2"]
-
-  run_all(uninstall)
-  run(replacement)
-  expect query("SELECT * FROM orders") == ["2 'a' x'02'"]
 }
