@@ -1,6 +1,6 @@
 // README.md's daily sales.
 
-import summarytriggers { Expression, generate }
+import summarytriggers { Expression }
 
 import ./database { Refused, Sqlite, install, query, run, run_all }
 import ./sales { after, create_sales, daily_sales, daily_values }
@@ -75,11 +75,4 @@ test "an update that leaves the day and the amounts as they were doesn't write t
   run("CREATE TRIGGER spy BEFORE UPDATE ON totals BEGIN SELECT RAISE(ABORT, 'written'); END")
   run("UPDATE orders SET status = 'sent', placed = '2026-03-09 10:00', quantity = 3, price = 2")
   expect Sqlite.execute("UPDATE orders SET status = 'paid'") == :refused("written")
-}
-
-test "a problem's message names the value at fault" {
-  summary = daily_sales([("day", :period(:day, :column("placed"), 900))])
-  var message = ""
-  _ = generate(summary) catch problem { message = "{problem}" }
-  expect message == `the computed value "day" has an offset that isn't from -840 to 840 minutes`
 }

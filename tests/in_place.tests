@@ -2,7 +2,10 @@
 
 import summarytriggers { Aggregate, Column, Computed, Condition, Source, Statements, Summary }
 
-import ./database { Sqlite, create_orders, install, query, run, run_all, summary_of, totals }
+import ./database {
+  Answer, Sqlite, create_orders, install, query, run, run_all, summary_of, totals,
+}
+import ./sales { integer }
 
 with Sqlite = process("sqlite.py")
 
@@ -99,4 +102,25 @@ test "a column that no fresh look depends on can still be overwritten" {
 
   _ = install_over_two_orders(summary)
   expect Sqlite.overwrite("note", 1, "c") == :rows([])
+}
+
+test "the largest of a computed value stops the overwriting of a column that isn't described" {
+  (name, answer, largest) =
+    each<(Text, Answer, Text)>(("twice", :refused(is_indexed), "10"), ("cents", :rows([]), "5"))
+  run("CREATE TABLE orders (id INTEGER PRIMARY KEY, cents INTEGER, note TEXT)")
+  run("INSERT INTO orders VALUES (1, 5, 'a')")
+  columns = [
+    Column { name: "id", kind: :integer, origin: :row_id },
+    Column { name: "cents", kind: :integer },
+  ]
+
+  twice = Computed { name: "twice", expression: :arithmetic(:column("cents"), :times, integer(2)) }
+  check = install(Summary {
+    ..summary_of([], [:max(name)]),
+    source: Source { name: "orders", columns },
+    computed: [twice],
+  }).check
+
+  expect Sqlite.overwrite("note", 1, "b") == answer
+  expect query("SELECT t0 FROM totals") == [largest] and query(check) == []
 }

@@ -169,6 +169,36 @@ test "a group is found by one seek, from a column of the type that its kind sugg
   expect steps_among(20, value) == steps_among(500, value)
 }
 
+// Adds orders until there are `count` groups, and has `wanted` hold only the last of them. Returns
+// the steps to join on it, with a + and without.
+fn steps_to_join_last(count: Int, value: Str, key: Str) -> (Int, Int) {
+  run("{with_numbers(1, count)} INSERT OR IGNORE INTO orders SELECT n, {value} FROM numbers")
+  run_all(["DELETE FROM wanted", "INSERT INTO wanted SELECT it FROM orders WHERE id = {count}"])
+  [with_plus, without] = ["+", ""].map(sign => {
+    join = "SELECT t0 FROM wanted LEFT JOIN totals ON totals.{key} = {sign}wanted.it"
+    expect query(join) == ["1"]
+    Sqlite.count_steps(join)
+  }) else panic("there are two")
+
+  (with_plus, without)
+}
+
+test "a join from a DATE to a day, or from a REAL to a group with no type, is one seek only by +" {
+  (declared, kind, key, joined, value) = each<(Text, Kind, Text, Text, Text)>(
+    ("TEXT", :text, "day", "DATE", "date('2026-01-01', n || ' days')"),
+    ("", :real, "it", "REAL", "n + 0.5"),
+  )
+
+  summary = summary_over(declared, kind, [key], [:count_rows])
+  day = Computed { name: "day", expression: :period(:day, :column("it"), 0) }
+  check = install(Summary { ..summary, computed: if key == "day" { [day] } else { [] } }).check
+  run("CREATE TABLE wanted (it {joined})")
+  (among_few, among_many) =
+    (steps_to_join_last(20, value, key), steps_to_join_last(2000, value, key))
+  expect among_many.0 == among_few.0 and among_many.1 > 2000
+  expect query(check) == []
+}
+
 test "a year is still text, which a number can look up" {
   computed = [Computed { name: "year", expression: :period(:year, :column("it"), 0) }]
   _ = install(Summary { ..summary_over("DATE", :text, ["year"], [:count_rows]), computed })

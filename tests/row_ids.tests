@@ -5,6 +5,7 @@ import summarytriggers { Column, Computed, Condition, Source, Summary }
 import ./database {
   Sqlite, install, make_fill_add_differences, query, run, run_all, summary_of, totals, with_numbers,
 }
+import ./sales { after, integer }
 
 with Sqlite = process("sqlite.py")
 
@@ -120,4 +121,31 @@ test "an extreme that a tally finds is right when another trigger changes its ro
 
   run("DELETE FROM orders WHERE rowid IN (2, 6)")
   expect totals() == ["4 4 5"] and query(check) == []
+}
+
+test "a sum of reals and an extreme can be grouped by a value of an undeclared rowid" {
+  run("CREATE TABLE orders (kg REAL)")
+  columns = [
+    Column { name: "kg", kind: :real },
+    Column { name: "rowid", kind: :integer, origin: :row_id },
+  ]
+
+  pair = Computed {
+    name: "pair",
+    expression: :arithmetic(:column("rowid"), :divided_by, integer(2)),
+  }
+
+  statements = install(Summary {
+    ..summary_of(["pair"], [:sum("kg"), :max("kg")]),
+    source: Source { name: "orders", columns },
+    computed: [pair],
+  })
+
+  expect after("INSERT INTO orders VALUES (0.5), (1.5), (2.25)", statements.check)
+    == ["0 0.5 0.5", "1 3.75 2.25"]
+  expect after("DELETE FROM orders WHERE rowid = 3", statements.check) == ["0 0.5 0.5", "1 1.5 1.5"]
+
+  before = totals()
+  run_all(statements.fill)
+  expect totals() == before and query(statements.check) == []
 }

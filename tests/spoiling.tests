@@ -3,7 +3,10 @@
 
 import summarytriggers { Column, Source, Statements, Summary }
 
-import ./database { Sqlite, create_orders, install, query, run, run_all, summary_of, totals }
+import ./database {
+  Refused, Sqlite, create_orders, install, query, run, run_all, summary_of, totals,
+}
+import ./spending { create_plain_orders, spending, spent }
 
 with Sqlite = process("sqlite.py")
 
@@ -78,6 +81,26 @@ test "the check finds a row whose triggers were cut short by a BEFORE trigger on
 
   run("DROP TRIGGER other")
   expect_found(statements, ["'expected' 2 9 1 1"])
+}
+
+test "a row that got in unheard and can't be summed is only corrected after an uninstall" {
+  create_plain_orders()
+  statements = install(spending)
+  run_all([
+    "INSERT INTO orders VALUES (1, 'ann', 900)",
+    "CREATE TRIGGER skip AFTER INSERT ON orders BEGIN SELECT RAISE(IGNORE); END",
+    "INSERT INTO orders VALUES (2, 'bo', 12.5)",
+    "DROP TRIGGER skip",
+  ])
+
+  correction = "UPDATE orders SET cents = 1250 WHERE id = 2"
+  message = "s can't sum a value of cents that isn't an integer"
+  expect Sqlite.execute(correction) == :refused(message)
+  expect Sqlite.execute("DELETE FROM orders WHERE id = 2") == :refused(message)
+  expect run_all(statements.fill) fails Refused { message: "CHECK constraint failed: {message}" }
+
+  run_all(statements.uninstall + [correction] + statements.install())
+  expect spent(statements.check) == ["'ann' 900", "'bo' 1250"]
 }
 
 // The order is taken from Ann twice, and stays with Bo. Both of them still have others.

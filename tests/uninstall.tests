@@ -3,12 +3,9 @@
 import summarytriggers { Summary, generate }
 
 import ./database { Refused, Sqlite, create_orders, install, query, run, run_all, summary_of }
+import ./spending { create_plain_orders, spending, spent }
 
 with Sqlite = process("sqlite.py")
-
-fn spending() -> Summary {
-  Summary { ..summary_of(["customer"], [:sum("cents")]), name: "s" }
-}
 
 fn not_its_own(name: Str) -> Text { "{name} isn't a table that s made, so nothing was dropped" }
 
@@ -22,10 +19,10 @@ fn contents(schema: Str) -> List<Text> {
 test "a table of mine that stopped the install isn't dropped" {
   create_orders()
   run_all(["CREATE TABLE s (note TEXT)", "INSERT INTO s VALUES ('mine')", "BEGIN"])
-  expect install(spending()) fails _
+  expect install(spending) fails _
   run("ROLLBACK")
 
-  uninstall = generate(spending()).uninstall
+  uninstall = generate(spending).uninstall
   expect run_all(uninstall) fails Refused { message: not_its_own("s") }
   expect query("SELECT * FROM s") == ["'mine'"]
 
@@ -35,16 +32,33 @@ test "a table of mine that stopped the install isn't dropped" {
   expect contents("main") == before and contents("temp") == []
 }
 
+test "a column that I added stops the uninstall, and a table with just its columns doesn't" {
+  create_plain_orders()
+  statements = install(spending)
+  run("ALTER TABLE s ADD COLUMN note")
+  expect run_all(statements.uninstall) fails Refused { message: not_its_own("s") }
+
+  run("INSERT INTO orders VALUES (1, 'ann', 900)")
+  expect spent(statements.check) == ["'ann' 900"]
+
+  run_all(["ALTER TABLE s DROP COLUMN note"] + statements.uninstall)
+  expect query("SELECT name FROM sqlite_schema") == ["'orders'"]
+
+  run("CREATE TABLE s (customer, spent, _rows, _count_cents)")
+  run_all(["INSERT INTO s VALUES ('mine', 1, 1, 1)"] + statements.uninstall)
+  expect query("SELECT name FROM sqlite_schema") == ["'orders'"]
+}
+
 test "what's left of a summary is removed after its source is rebuilt or dropped" {
   create_orders()
-  uninstall = install(spending()).uninstall
+  uninstall = install(spending).uninstall
   run_all(["CREATE TABLE rebuilt AS SELECT * FROM orders", "DROP TABLE orders"])
   is_rebuilt = each(true, false)
   if is_rebuilt { run("ALTER TABLE rebuilt RENAME TO orders") }
   run_all(uninstall)
   expect query("SELECT name FROM sqlite_schema")
     == [if is_rebuilt { "'orders'" } else { "'rebuilt'" }]
-  if is_rebuilt { expect install(spending()) succeeds }
+  if is_rebuilt { expect install(spending) succeeds }
 }
 
 // Attaches an archive that has the summary and an order. The main database has only empty orders.
@@ -57,9 +71,9 @@ fn attach_archive(summary: Summary) {
 }
 
 test "an attached archive keeps its summary" {
-  attach_archive(spending())
+  attach_archive(spending)
   (main, archive) = (contents("main"), contents("archive"))
-  summary = Summary { ..spending(), guards_replace: false }
+  summary = Summary { ..spending, guards_replace: false }
   if each(false, true) { _ = install(summary) }
   run_all(generate(summary).uninstall)
   expect contents("archive") == archive and contents("main") == main
@@ -114,7 +128,7 @@ test "nothing in an attached database is dropped, whatever the main one has or l
 test "an attached table with the summary's name doesn't stop the uninstall" {
   run("CREATE TABLE s (note TEXT)")
   Sqlite.archive()
-  expect run_all(generate(spending()).uninstall) succeeds
+  expect run_all(generate(spending).uninstall) succeeds
   expect query("SELECT name FROM archive.sqlite_schema") == ["'s'"]
 }
 
