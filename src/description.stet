@@ -1,6 +1,7 @@
 // What a caller says about a source table, and about the summary that it wants.
 
 import ./comparison { Comparison }
+import ./helper
 import ./period { Period }
 
 // What a column holds. A `text_no_case` column is compared as by SQLite's NOCASE, and a `text`
@@ -169,12 +170,13 @@ pub fn Summary.check_names(self) fails Problem {
   check_distinct([@source.name, @name])
 
   // Uninstalling drops the guard's table, even if none was made.
-  check_distinct([@source.name, "{@name}__guard"])
+  check_distinct([@source.name, helper.guard_table(@name)])
 
-  // It drops the tallies too.
+  // It drops the tallies too. Those that find an extreme aren't known until there's a plan, so a
+  // source with such a tally's name is left for the install to refuse.
   for total in @totals {
     :count_distinct(counted) = total.aggregate else continue
-    tally = "{@name}__tally_{counted}"
+    tally = helper.tally_table(@name, counted)
     if tally.lower_ascii() == @source.name.lower_ascii() { fail :duplicate_name(tally) }
   }
 

@@ -1,16 +1,17 @@
 // SQLite can only raise an error, or run several statements for each row of a query, in a trigger.
 // This sets one up for the length of one query.
 
+import ./helper
+import ./layout { trigger_body }
 import ./plan { Plan }
 import ./quote
-import ./terms { helper_name, trigger_body }
 
 // Returns statements that run the whole query, and then the steps for each of its rows. The steps
 // read the row as NEW, under the names in `columns`.
 pub fn run(plan: Plan, query: Str, columns: [Text], steps: [Text]) -> List<Text> {
   // With the source's name in it, this can't hide the source. It's a view because a table can't be
   // dropped while the connection has another query open.
-  view = helper_name(plan, "each_row_of_{plan.source.name}")
+  view = helper.name(plan.name, "each_row_of_{plan.source.name}")
   [
     // One is left over if a step failed, and the caller didn't roll back.
     "DROP VIEW IF EXISTS temp.{view}",

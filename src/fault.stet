@@ -2,12 +2,14 @@
 // floating point when it overflows, and take text for 0. It also refuses a row whose group is text
 // that the summary's INTEGER column would turn into a number.
 
+import ./affinity { reads_as_number }
 import ./each_row
 import ./formula
 import ./plan { Plan }
 import ./quote
+import ./schema { column_names }
 import ./scope { Formula, Scope }
-import ./terms { Row, column_names, from_source, passes_filter, reads_as_number }
+import ./terms { Row, from_source, passes_filter }
 
 // Each of these returns nothing if no row can have a fault.
 

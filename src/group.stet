@@ -2,9 +2,11 @@
 // keys, and the step does nothing unless all the `conditions` hold.
 
 import ./description { Column }
+import ./layout { listed, where_all }
 import ./plan { Cell, Plan }
 import ./quote
-import ./terms { Row, column_names, group_index_name, is_key_of, listed, where_all }
+import ./schema { column_names, group_index_name }
+import ./terms { Row, is_key_of }
 import ./watch
 
 // Sets the group's cells to `adjusted`, or if there's no such group, opens it with `first`. A

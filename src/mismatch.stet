@@ -1,26 +1,14 @@
 // Stops the install if the source's schema contradicts the description of a column that the summary
 // depends on, or would keep a condition on that column from meaning what it says.
 
+import ./affinity { declared_as, reads_as_number }
 import ./compared
 import ./description { Column, Problem }
 import ./each_row
+import ./layout { refusal }
 import ./plan { Plan }
 import ./quote
-import ./terms { reads_as_number, refusal }
 import ./watch
-
-// SQLite's rules for affinity, of which the first that matches wins. NUMERIC may hold anything, as
-// a DATE holds text. ANY is NUMERIC too, except in a STRICT table.
-const declared_as = """
-  CASE
-      WHEN instr(type, 'INT') THEN 'a number'
-      WHEN instr(type, 'CHAR') OR instr(type, 'CLOB') OR instr(type, 'TEXT') THEN 'text'
-      WHEN instr(type, 'BLOB') THEN NULL
-      WHEN instr(type, 'REAL') OR instr(type, 'FLOA') OR instr(type, 'DOUB') THEN 'a number'
-      WHEN type = 'ANY' THEN type
-      WHEN type <> '' THEN 'NUMERIC'
-    END
-  """
 
 pub fn refuse(plan: Plan) -> List<Text> fails Problem {
   depended_on = watch.with_inputs(plan.source, plan.inputs())

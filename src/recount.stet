@@ -4,13 +4,12 @@ import ./description { Column }
 import ./each_row
 import ./fault
 import ./group
+import ./layout { listed, where_all }
 import ./plan { Cell, Plan, Upkeep }
 import ./quote
+import ./schema { column_names, key_names }
 import ./tally
-import ./terms {
-  Row, column_names, counted_value, extreme_value, from_source, key_names, listed, ordered_sum,
-  passes_filter, where_all,
-}
+import ./terms { Row, counted_value, extreme_value, from_source, ordered_sum, passes_filter }
 
 // A summary with no triggers on it is filled by a plain INSERT, which is up to three times as fast
 // as adding differences. A LIMIT of 0 turns off whichever way isn't wanted, and -1 is no limit.

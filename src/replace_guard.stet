@@ -4,14 +4,15 @@
 // could be one.
 
 import ./description { Problem }
+import ./helper
 import ./plan { Plan }
 import ./quote
-import ./terms { Table, helper_name, unquoted_helper_name }
+import ./schema { Table }
 import ./watch
 
 pub fn create(plan: Plan) -> List<Text> fails Problem {
   var statements: List<Text> = [
-    "CREATE TABLE {helper_name(plan, "guard")} (depth INTEGER)",
+    "CREATE TABLE {table_name(plan)} (depth INTEGER)",
     probe(plan),
     trigger(plan, "guard_insert", "AFTER INSERT"),
   ]
@@ -27,21 +28,23 @@ pub fn create(plan: Plan) -> List<Text> fails Problem {
 }
 
 pub fn trigger_names(plan: Plan) -> List<Text> {
-  ["guard_insert", "guard_update"].map(role => helper_name(plan, role))
+  ["guard_insert", "guard_update"].map(role => helper.name(plan.name, role))
 }
 
 pub fn probed_table(plan: Plan) -> Table {
-  Table { name: unquoted_helper_name(plan, "guard"), columns: ["depth"] }
+  Table { name: helper.guard_table(plan.name), columns: ["depth"] }
 }
+
+fn table_name(plan: Plan) -> Text { quote.name(helper.guard_table(plan.name)) }
 
 // This finds out the setting by trying to fire itself. If it can, both inserts are ignored and the
 // table stays empty. Reading pragma_recursive_triggers would be plainer, but a trigger may not do
 // that when trusted_schema is off.
 fn probe(plan: Plan) -> Text {
-  guard = helper_name(plan, "guard")
+  guard = table_name(plan)
   message = "{plan.name} needs PRAGMA recursive_triggers = ON, to see the rows that REPLACE deletes"
   """
-    CREATE TRIGGER {helper_name(plan, "guard_probe")}
+    CREATE TRIGGER {helper.name(plan.name, "guard_probe")}
     BEFORE INSERT ON {guard}
     BEGIN
       INSERT INTO {guard} SELECT 1 WHERE NEW.depth = 0;
@@ -54,10 +57,10 @@ fn probe(plan: Plan) -> Text {
 
 fn trigger(plan: Plan, role: Str, event: Str) -> Text {
   """
-    CREATE TRIGGER {helper_name(plan, role)}
+    CREATE TRIGGER {helper.name(plan.name, role)}
     {event} ON {quote.name(plan.source.name)}
     BEGIN
-      INSERT INTO {helper_name(plan, "guard")} VALUES (0);
+      INSERT INTO {table_name(plan)} VALUES (0);
     END
     """
 }

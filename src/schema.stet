@@ -1,13 +1,15 @@
 // The summary table and its indexes.
 
 import ./description { Column, Kind, Problem }
+import ./helper
+import ./layout { listed, where_all }
 import ./plan { Cell, Plan }
 import ./quote
-import ./terms {
-  Row, Table, from_source, group_index_name, helper_name, indexed_value, key_names, listed,
-  passes_filter, unsummable_message, value_index_name, varying_keys, where_all,
-}
+import ./terms { Row, from_source, indexed_value, passes_filter, value_index_name, varying_keys }
 import ./watch
+
+// A table that the install makes. These names aren't quoted.
+pub data Table { name: Text, columns: List<Text> }
 
 pub fn summary_table(plan: Plan) -> Table {
   Table {
@@ -15,6 +17,15 @@ pub fn summary_table(plan: Plan) -> Table {
     columns: plan.keys.map(key => key.name) + plan.cells.map(cell => cell.name),
   }
 }
+
+// These are quoted.
+pub fn key_names(plan: Plan) -> List<Text> { plan.keys.map(key => quote.name(key.name)) }
+
+pub fn column_names(plan: Plan) -> List<Text> {
+  key_names(plan) + plan.cells.map(cell => quote.name(cell.name))
+}
+
+pub fn group_index_name(plan: Plan) -> Text { helper.name(plan.name, "groups") }
 
 // Returns the statement that creates the table, and any that add the rest of its columns.
 //
@@ -77,6 +88,10 @@ fn cell_definition(plan: Plan, cell: Cell) -> Text {
   definition(cell.name, " {kind.declared_type}", kind) + constraint(plan, cell)
 }
 
+pub fn unsummable_message(plan: Plan, column: Column) -> Text {
+  "{plan.name} can't sum a value of {column.name} that isn't an integer"
+}
+
 // This is what stops the fill when the source already holds something that can't be summed.
 fn constraint(plan: Plan, cell: Cell) -> Text {
   :integer_sum(column) = cell.upkeep else return ""
@@ -95,7 +110,7 @@ pub fn create_indexes(plan: Plan) -> List<Text> fails Problem {
 
 pub fn source_index_names(plan: Plan) -> List<Text> {
   looked_at_columns(plan).map(column => value_index_name(plan, column))
-    + [helper_name(plan, "inputs")]
+    + [helper.name(plan.name, "inputs")]
 }
 
 fn group_index(plan: Plan) -> Text {
@@ -147,6 +162,6 @@ fn inputs_index(plan: Plan) -> List<Text> fails Problem {
 
   columns = Set.of(unheld.map(column => quote.name(column.name))).keys().join(", ")
   [
-    "CREATE INDEX {helper_name(plan, "inputs")} ON {quote.name(plan.source.name)} ({columns}) WHERE 0",
+    "CREATE INDEX {helper.name(plan.name, "inputs")} ON {quote.name(plan.source.name)} ({columns}) WHERE 0",
   ]
 }

@@ -9,12 +9,12 @@
 import ./description { Column }
 import ./direction { Direction }
 import ./extreme { Extreme }
+import ./helper
+import ./layout { listed, where_all }
 import ./plan { Plan }
 import ./quote
-import ./terms {
-  Row, Table, counted_value, from_source, helper_name, is_key_of, listed, passes_filter,
-  unquoted_helper_name, where_all,
-}
+import ./schema { Table }
+import ./terms { Row, counted_value, from_source, is_key_of, passes_filter }
 
 // SQLite allows no more queries in one UNION ALL.
 const max_united = 500
@@ -30,20 +30,20 @@ pub fn tables(plan: Plan) -> List<Table> {
 
 fn table_of(plan: Plan, column: Column) -> Table {
   Table {
-    name: unquoted_helper_name(plan, "tally_{column.name}"),
-    columns: key_names(plan) + ["value", "row_count"],
+    name: helper.tally_table(plan.name, column.name),
+    columns: numbered_names(plan) + ["value", "row_count"],
   }
 }
 
 // The keys and the value have no type, or SQLite would convert some that differ into the same one.
 fn create_table(plan: Plan, column: Column) -> Text {
-  keys = named_keys(plan).map(((name, key)) => "{name}{key.kind.collation}")
+  keys = numbered_keys(plan).map(((name, key)) => "{name}{key.kind.collation}")
   columns = keys + ["value{column.kind.collation}", "row_count INTEGER"]
   "CREATE TABLE {table_name(plan, column)} (\n{listed(columns)}\n)"
 }
 
 fn create_index(plan: Plan, column: Column) -> Text {
-  columns = (key_names(plan) + ["value"]).join(", ")
+  columns = (numbered_names(plan) + ["value"]).join(", ")
   "CREATE UNIQUE INDEX {index_name(plan, column)} ON {table_name(plan, column)} ({columns})"
 }
 
@@ -63,8 +63,8 @@ pub fn report(plan: Plan) -> List<Text> {
 
 fn select_wrong_groups(plan: Plan, column: Column) -> Text {
   message = quote.text("{plan.name} has a wrong tally of {column.name}")
-  shown = key_names(plan) + List.filled(plan.cells.size - 1, "NULL") + [message]
-  compared = named_keys(plan).map(((name, key)) => "{name}{key.kind.collation}")
+  shown = numbered_names(plan) + List.filled(plan.cells.size - 1, "NULL") + [message]
+  compared = numbered_keys(plan).map(((name, key)) => "{name}{key.kind.collation}")
     + ["value{column.kind.collation}", "row_count"]
   """
     SELECT DISTINCT 'expected', {shown.join(", ")}
@@ -133,7 +133,7 @@ fn look_up(plan: Plan, column: Column, row: Row, field: Str) -> Text {
 }
 
 fn is_in_group(plan: Plan, row: Row) -> List<Text> {
-  named_keys(plan).map(((name, key)) => is_key_of(plan, name, key, row))
+  numbered_keys(plan).map(((name, key)) => is_key_of(plan, name, key, row))
 }
 
 // The index is named, since old statistics can make a scan look cheaper.
@@ -141,13 +141,15 @@ fn by_index(plan: Plan, column: Column) -> Text {
   "{table_name(plan, column)} INDEXED BY {index_name(plan, column)}"
 }
 
-fn table_name(plan: Plan, column: Column) -> Text { quote.name(table_of(plan, column).name) }
+fn table_name(plan: Plan, column: Column) -> Text {
+  quote.name(helper.tally_table(plan.name, column.name))
+}
 
-fn index_name(plan: Plan, column: Column) -> Text { helper_name(plan, "values_{column.name}") }
+fn index_name(plan: Plan, column: Column) -> Text { helper.name(plan.name, "values_{column.name}") }
 
 // The keys are numbered, so that no name of the caller's can clash with a tally's own.
-fn named_keys(plan: Plan) -> List<(Text, Column)> {
+fn numbered_keys(plan: Plan) -> List<(Text, Column)> {
   List.filled_by(plan.keys.size, at => ("key_{at}", plan.keys[at]))
 }
 
-fn key_names(plan: Plan) -> List<Text> { named_keys(plan).map(((name, _)) => name) }
+fn numbered_names(plan: Plan) -> List<Text> { numbered_keys(plan).map(((name, _)) => name) }

@@ -3,6 +3,8 @@
 import ./description { Column }
 import ./extreme { Extreme }
 import ./formula
+import ./helper
+import ./layout { where_all }
 import ./list { Place }
 import ./plan { Plan }
 import ./quote
@@ -84,17 +86,9 @@ pub fn is_key_of(plan: Plan, stored: Str, key: Column, row: Row) -> Text {
   "{stored} IS +{row.value(plan, key)}"
 }
 
-// A condition that a column of a numeric type would store the value as a number. The CAST has
-// SQLite convert it in the same way before comparing, and text comes after every number.
-pub fn reads_as_number(value: Str) -> Text { "+{value} <= CAST(9e999 AS NUMERIC)" }
-
 // Outside a STRICT table, SQLite lets an INTEGER column hold anything.
 pub fn Row.is_summable(self, plan: Plan, column: Column) -> Text {
   "typeof({@value(plan, column)}) {if column.is_nullable { "IN ('integer', 'null')" } else { "= 'integer'" }}"
-}
-
-pub fn unsummable_message(plan: Plan, column: Column) -> Text {
-  "{plan.name} can't sum a value of {column.name} that isn't an integer"
 }
 
 // The filter as a list of conditions, which is empty if there's no filter.
@@ -158,40 +152,6 @@ pub fn ordered_sum(plan: Plan, column: Column, row: Row) -> Text {
   "SELECT sum(value) FROM ({group_values(plan, column, row, "ASC")})"
 }
 
-// A table that the install makes. These names aren't quoted.
-pub data Table { name: Text, columns: List<Text> }
-
-// The name of an index, a trigger or another helper that belongs to the summary.
-pub fn helper_name(plan: Plan, role: Str) -> Text { quote.name(unquoted_helper_name(plan, role)) }
-
-pub fn unquoted_helper_name(plan: Plan, role: Str) -> Text { "{plan.name}__{role}" }
-
-pub fn group_index_name(plan: Plan) -> Text { helper_name(plan, "groups") }
-
 pub fn value_index_name(plan: Plan, column: Column) -> Text {
-  helper_name(plan, "by_{column.name}")
-}
-
-pub fn key_names(plan: Plan) -> List<Text> { plan.keys.map(key => quote.name(key.name)) }
-
-pub fn column_names(plan: Plan) -> List<Text> {
-  key_names(plan) + plan.cells.map(cell => quote.name(cell.name))
-}
-
-pub fn trigger_body(steps: [Text]) -> Text {
-  "BEGIN\n{steps.map(step => "  {step};\n").join("\n")}END"
-}
-
-// A branch of a CASE in a trigger, which undoes the statement that fired it.
-pub fn refusal(condition: Str, message: Str) -> Text {
-  "    WHEN {condition}\n      THEN RAISE(ABORT, {quote.text(message)})\n"
-}
-
-// Puts each item on a line of its own.
-pub fn listed(items: [Text], margin: Str = "  ") -> Text {
-  items.map(item => "{margin}{item}").join(",\n")
-}
-
-pub fn where_all(conditions: [Text], lead: Str = "\n  ") -> Text {
-  if conditions.is_empty() { "" } else { "{lead}WHERE {conditions.join(" AND ")}" }
+  helper.name(plan.name, "by_{column.name}")
 }

@@ -10,13 +10,13 @@ import ./direction { Direction }
 import ./extreme { Extreme }
 import ./fault
 import ./group
+import ./helper
+import ./layout { refusal, trigger_body }
 import ./plan { Cell, Plan }
 import ./quote
+import ./schema { unsummable_message }
 import ./tally
-import ./terms {
-  Row, extreme_value, helper_name, ordered_sum, passes_filter, refusal, trigger_body,
-  unsummable_message,
-}
+import ./terms { Row, extreme_value, ordered_sum, passes_filter }
 import ./watch
 
 pub fn create_triggers(plan: Plan) -> List<Text> fails Problem {
@@ -36,7 +36,7 @@ pub fn create_triggers(plan: Plan) -> List<Text> fails Problem {
 }
 
 pub fn names(plan: Plan) -> List<Text> {
-  ["insert", "delete", "update"].map(role => helper_name(plan, role))
+  ["insert", "delete", "update"].map(role => helper.name(plan.name, role))
 }
 
 // Groups are closed last, so that a group's only row can be updated without the group vanishing.
@@ -57,8 +57,7 @@ fn trigger(plan: Plan, role: Str, event: Str, directions: [Direction], when: Str
     steps.push(group.close(plan, direction.row, passes_filter(plan, direction.row)))
   }
 
-  var sql =
-    "CREATE TRIGGER {helper_name(plan, role)}\nAFTER {event} ON {quote.name(plan.source.name)}\n"
+  var sql = "CREATE TRIGGER {helper.name(plan.name, role)}\nAFTER {event} ON {quote.name(plan.source.name)}\n"
   if when is some(condition) { sql.add("WHEN {condition}\n") }
   sql + trigger_body(steps)
 }

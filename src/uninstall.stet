@@ -2,12 +2,12 @@
 // Each name is given its database, or SQLite would go on to look for it in the attached ones.
 
 import ./each_row
+import ./layout { refusal }
 import ./plan { Plan }
 import ./quote
 import ./replace_guard
-import ./schema
+import ./schema { Table }
 import ./tally
-import ./terms { Table, refusal }
 import ./triggers
 
 pub fn statements(plan: Plan) -> List<Text> {
