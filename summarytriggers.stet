@@ -5,6 +5,7 @@ pub module
 
 import ./src/comparison
 import ./src/description
+import ./src/fresh_look
 import ./src/mismatch
 import ./src/period
 import ./src/plan { Plan }
@@ -12,7 +13,7 @@ import ./src/recount
 import ./src/replace_guard
 import ./src/schema
 import ./src/soundness { describes_all_inputs, is_sound }
-import ./src/tally
+import ./src/tallies
 import ./src/triggers
 import ./src/uninstall
 
@@ -92,7 +93,10 @@ pub fn generate(summary: Summary) -> Statements fails Problem {
     }),
     refuse_mismatches: mismatch.refuse(planned),
     create_table,
-    create_indexes: add_columns + schema.create_indexes(planned) + tally.create(planned),
+    create_indexes: add_columns
+      + schema.create_group_index(planned)
+      + fresh_look.create_indexes(planned)
+      + tallies.create(planned),
     fill: recount.fill(planned),
     create_triggers: triggers.create_triggers(planned),
     create_replace_guard: if summary.guards_replace { replace_guard.create(planned) } else { [] },

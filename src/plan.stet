@@ -6,7 +6,6 @@ import ./extreme { Extreme }
 import ./filter { Piece }
 import ./scope { Scope, leads_to }
 import ./soundness { can_total, is_sound, known_from }
-import ./watch
 
 pub type Upkeep =
   // These are adjusted by a difference.
@@ -208,40 +207,6 @@ pub fn Upkeep.takes_fresh_looks(self) -> Bool {
 pub fn Plan.count_of(self, column: Column) -> Cell {
   @cells.first_where(cell => cell.upkeep is :value_count(counted) and counted == column)
     else panic("every sum of a nullable column has a count")
-}
-
-// Whether an index of the source can put each group in order of the column or computed value. It
-// can't name an undeclared rowid, but every index ends with one.
-pub fn Plan.can_index(self, column: Column) -> Bool {
-  not @keys.any(key => @scope.reads_undeclared(key))
-    and (watch.may_be_undeclared(column) or not @scope.reads_undeclared(column))
-}
-
-// The columns and computed values whose different values are counted, or whose extremes no index
-// can find. Each has one tally.
-pub fn Plan.tallied_columns(self) -> List<Column> {
-  claim every column: Column {
-    result.count(tallied => tallied == column)
-      == if @cells.any(
-        cell => cell.upkeep == :distinct_count(column)
-          or (cell.upkeep is :extreme(_, sought) and sought == column and not @can_index(column))
-      ) {
-        1
-      } else {
-        0
-      }
-  }
-
-  var columns = List<Column>()
-  for cell in @cells {
-    match cell.upkeep {
-      :distinct_count(column) => columns.push_unique(column)
-      :extreme(_, column) if not @can_index(column) => columns.push_unique(column)
-      else => {}
-    }
-  }
-
-  columns
 }
 
 // The columns and computed values that the summary groups by, totals or filters on.

@@ -3,13 +3,14 @@
 import ./description { Column }
 import ./each_row
 import ./fault
+import ./fresh_look { extreme_value, ordered_sum }
 import ./group
 import ./layout { listed, where_all }
 import ./plan { Cell, Plan, Upkeep }
 import ./quote
 import ./schema { column_names, key_names }
-import ./tally
-import ./terms { Row, counted_value, extreme_value, from_source, ordered_sum, passes_filter }
+import ./tallies
+import ./terms { Row, counted_value, from_source, passes_filter }
 
 // A summary with no triggers on it is filled by a plain INSERT, which is up to three times as fast
 // as adding differences. A LIMIT of 0 turns off whichever way isn't wanted, and -1 is no limit.
@@ -30,7 +31,7 @@ pub fn fill(plan: Plan) -> List<Text> {
 
   // The tallies have to be right before a trigger on the summary can write to the source.
   fault.refuse_fill(plan)
-    + tally.fill(plan)
+    + tallies.fill(plan)
     + ["DELETE FROM {summary}", insert]
     + add_differences(plan, limit: "iif({has_triggers}, -1, 0)")
 }
@@ -113,7 +114,7 @@ pub fn check(plan: Plan) -> Text {
     HAVING sum({balance}) <> 0
     """
 
-  ([differing] + tally.report(plan) + fault.report(plan)).join("\nUNION ALL\n")
+  ([differing] + tallies.report(plan) + fault.report(plan)).join("\nUNION ALL\n")
 }
 
 fn select_totals(plan: Plan, leading: [Text], cells: [Cell]) -> Text {

@@ -1,12 +1,11 @@
-// The summary table and its indexes.
+// The summary table and the index on its groups.
 
-import ./description { Column, Kind, Problem }
+import ./description { Column, Kind }
 import ./helper
-import ./layout { listed, where_all }
+import ./layout { listed }
 import ./plan { Cell, Plan }
 import ./quote
-import ./terms { Row, from_source, indexed_value, passes_filter, value_index_name, varying_keys }
-import ./watch
+import ./terms { Row, from_source }
 
 // A table that the install makes. These names aren't quoted.
 pub data Table { name: Text, columns: List<Text> }
@@ -103,65 +102,9 @@ fn definition(name: Str, declared: Str, kind: Kind) -> Text {
   "{quote.name(name)}{declared}{kind.collation}"
 }
 
-pub fn create_indexes(plan: Plan) -> List<Text> fails Problem {
-  by_value = looked_at_columns(plan).map(column => value_index(plan, column)) + inputs_index(plan)
-  if plan.keys.is_empty() { by_value } else { [group_index(plan)] + by_value }
-}
-
-pub fn source_index_names(plan: Plan) -> List<Text> {
-  looked_at_columns(plan).map(column => value_index_name(plan, column))
-    + [helper.name(plan.name, "inputs")]
-}
-
-fn group_index(plan: Plan) -> Text {
+// With no keys there's only one group, and no index.
+pub fn create_group_index(plan: Plan) -> List<Text> {
+  if plan.keys.is_empty() { return [] }
   columns = key_names(plan).join(", ")
-  "CREATE UNIQUE INDEX {group_index_name(plan)} ON {quote.name(plan.name)} ({columns})"
-}
-
-fn looked_at_columns(plan: Plan) -> List<Column> {
-  var columns = List<Column>()
-  for cell in plan.cells {
-    if cell.upkeep.takes_fresh_looks() and cell.upkeep.column() is some(column) {
-      columns.push_unique(column)
-    }
-  }
-
-  columns
-}
-
-// Without this, each fresh look would read the whole source table. It's made even if a tally takes
-// its place, since VACUUM renumbers the rows of a table that has no id and no index.
-fn value_index(plan: Plan, column: Column) -> Text {
-  (value, sorted) = indexed_value(plan, column, :indexed)
-  var sorted_by = varying_keys(plan).map(key => Row.indexed.collated(plan, key))
-
-  // Every index ends with the rowid, but needs something before it.
-  if not watch.may_be_undeclared(column) { sorted_by.push(sorted) }
-  if sorted_by.is_empty() { sorted_by.push("NULL") }
-  conditions = ["{value} IS NOT NULL"] + passes_filter(plan, :indexed)
-  """
-    CREATE INDEX {value_index_name(plan, column)}
-    ON {quote.name(plan.source.name)} ({sorted_by.join(", ")}){where_all(conditions, "\n")}
-    """
-}
-
-// Overwriting a value in place updates no index. SQLite refuses it for a column that an index
-// holds, but not for one that an index's filter or generated column only reads. This lists those
-// columns in an index that's always empty, so that the indexes above can't go wrong.
-fn inputs_index(plan: Plan) -> List<Text> fails Problem {
-  looked_at = looked_at_columns(plan)
-  if looked_at.is_empty() { return [] }
-
-  held = plan.keys + looked_at
-  named = held + plan.filter.filter_map(piece => piece.read_column())
-  direct = plan.inputs()
-    .filter(input => named.any(column => plan.scope.entry_of(column).term.inputs.has(input)))
-  inputs = watch.with_inputs(plan.source, direct)
-  unheld = inputs.filter(column => column.origin != :row_id and not held.has(column))
-  if unheld.is_empty() { return [] }
-
-  columns = Set.of(unheld.map(column => quote.name(column.name))).keys().join(", ")
-  [
-    "CREATE INDEX {helper.name(plan.name, "inputs")} ON {quote.name(plan.source.name)} ({columns}) WHERE 0",
-  ]
+  ["CREATE UNIQUE INDEX {group_index_name(plan)} ON {quote.name(plan.name)} ({columns})"]
 }

@@ -4,7 +4,6 @@ import ./description { Column, Kind, Operator, Problem, Source, Value }
 import ./filter { Piece }
 import ./period { Period }
 import ./soundness { Known }
-import ./watch
 
 // An expression that has been checked, with each earlier value that it uses put in its place.
 pub type Formula =
@@ -68,10 +67,6 @@ pub fn Scope.keeps_to_kind(self, column: Column) -> Bool {
     :column(stored) => stored.origin == :row_id and stored.kind == :integer
     else => true
   })
-}
-
-pub fn Scope.reads_undeclared(self, column: Column) -> Bool {
-  @entry_of(column).term.inputs.any(input => watch.may_be_undeclared(input))
 }
 
 // The claims about a scope are written in these terms.

@@ -16,19 +16,11 @@ import ./quote
 import ./schema { Table }
 import ./terms { Row, counted_value, from_source, is_key_of, passes_filter }
 
-// SQLite allows no more queries in one UNION ALL.
-const max_united = 500
-
-pub fn create(plan: Plan) -> List<Text> {
-  plan.tallied_columns()
-    .flat_map(column => [create_table(plan, column), create_index(plan, column)])
+pub fn create(plan: Plan, column: Column) -> List<Text> {
+  [create_table(plan, column), create_index(plan, column)]
 }
 
-pub fn tables(plan: Plan) -> List<Table> {
-  plan.tallied_columns().map(column => table_of(plan, column))
-}
-
-fn table_of(plan: Plan, column: Column) -> Table {
+pub fn table_of(plan: Plan, column: Column) -> Table {
   Table {
     name: helper.tally_table(plan.name, column.name),
     columns: numbered_names(plan) + ["value", "row_count"],
@@ -47,21 +39,16 @@ fn create_index(plan: Plan, column: Column) -> Text {
   "CREATE UNIQUE INDEX {index_name(plan, column)} ON {table_name(plan, column)} ({columns})"
 }
 
-pub fn fill(plan: Plan) -> List<Text> {
-  plan.tallied_columns().flat_map(column => [
+pub fn fill(plan: Plan, column: Column) -> List<Text> {
+  [
     "DELETE FROM {table_name(plan, column)}",
     "INSERT INTO {table_name(plan, column)}\n{select_entries(plan, column, [])}",
-  ])
+  ]
 }
 
-// More rows for the check, one for each group whose tally is wrong. Its totals may still be right,
-// but a later write would spoil them.
-pub fn report(plan: Plan) -> List<Text> {
-  queries = plan.tallied_columns().map(column => select_wrong_groups(plan, column))
-  queries.chunks(max_united).map(batch => "SELECT * FROM (\n{batch.join("\nUNION ALL\n")}\n)")
-}
-
-fn select_wrong_groups(plan: Plan, column: Column) -> Text {
+// A row for the check, for each group whose tally is wrong. Its totals may still be right, but a
+// later write would spoil them.
+pub fn select_wrong_groups(plan: Plan, column: Column) -> Text {
   message = quote.text("{plan.name} has a wrong tally of {column.name}")
   shown = numbered_names(plan) + List.filled(plan.cells.size - 1, "NULL") + [message]
   compared = numbered_keys(plan).map(((name, key)) => "{name}{key.kind.collation}")
@@ -91,13 +78,8 @@ fn select_entries(plan: Plan, column: Column, leading: [Text]) -> Text {
     """
 }
 
-// A trigger's steps that add the row to each tally, or remove it. The step that adjusts its group
-// has to come next, before a trigger on the summary can change a tally again.
-pub fn adjust(plan: Plan, direction: Direction) -> List<Text> {
-  plan.tallied_columns().flat_map(column => adjust_one(plan, column, direction))
-}
-
-fn adjust_one(plan: Plan, column: Column, direction: Direction) -> List<Text> {
+// A trigger's steps that add the row to the tally, or remove it.
+pub fn adjust(plan: Plan, column: Column, direction: Direction) -> List<Text> {
   (row, sign, tally) = (direction.row, direction.sign, table_name(plan, column))
   value = counted_value(plan, column, row)
   entry = look_up(plan, column, row, "rowid")

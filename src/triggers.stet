@@ -9,14 +9,16 @@ import ./description { Column, Problem }
 import ./direction { Direction }
 import ./extreme { Extreme }
 import ./fault
+import ./fresh_look { extreme_value, ordered_sum }
 import ./group
 import ./helper
 import ./layout { refusal, trigger_body }
 import ./plan { Cell, Plan }
 import ./quote
 import ./schema { unsummable_message }
+import ./tallies
 import ./tally
-import ./terms { Row, extreme_value, ordered_sum, passes_filter }
+import ./terms { Row, passes_filter }
 import ./watch
 
 pub fn create_triggers(plan: Plan) -> List<Text> fails Problem {
@@ -43,7 +45,7 @@ pub fn names(plan: Plan) -> List<Text> {
 fn trigger(plan: Plan, role: Str, event: Str, directions: [Direction], when: Str? = none) -> Text {
   var steps = if directions.has(:adding) { fault.refuse_write(plan) } else { [] }
   for direction in directions {
-    steps += tally.adjust(plan, direction)
+    steps += tallies.adjust(plan, direction)
     steps += group.adjust_or_open(
       plan,
       direction.row,

@@ -2,20 +2,21 @@
 // Each name is given its database, or SQLite would go on to look for it in the attached ones.
 
 import ./each_row
+import ./fresh_look
 import ./layout { refusal }
 import ./plan { Plan }
 import ./quote
 import ./replace_guard
 import ./schema { Table }
-import ./tally
+import ./tallies
 import ./triggers
 
 pub fn statements(plan: Plan) -> List<Text> {
-  tables = [replace_guard.probed_table(plan)] + tally.tables(plan) + [schema.summary_table(plan)]
+  tables = [replace_guard.probed_table(plan)] + tallies.tables(plan) + [schema.summary_table(plan)]
   trigger_names = triggers.names(plan) + replace_guard.trigger_names(plan)
   each_row.run(plan, "SELECT NULL", ["unused"], tables.map(made => refuse_if_other(plan, made)))
     + trigger_names.flat_map(name => drop_from_source("TRIGGER", name))
-    + schema.source_index_names(plan).flat_map(name => drop_from_source("INDEX", name))
+    + fresh_look.index_names(plan).flat_map(name => drop_from_source("INDEX", name))
     + tables.map(made => "DROP TABLE IF EXISTS main.{quote.name(made.name)}")
 }
 

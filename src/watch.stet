@@ -6,12 +6,6 @@ import ./soundness { describes_all_inputs }
 
 pub const row_id_aliases: List<Text> = ["rowid", "oid", "_rowid_"]
 
-// Whether it's the rowid under one of SQLite's own names. Unless the table declares it, an index
-// would take that name for a string.
-pub fn may_be_undeclared(column: Column) -> Bool {
-  column.origin == :row_id and row_id_aliases.has(column.name.lower_ascii())
-}
-
 // Returns every name by which an UPDATE can change one of the columns.
 pub fn names_that_set(source: Source, columns: [Column]) -> List<Text> fails Problem {
   claim if describes_all_inputs(source) and columns.all(column => source.columns.has(column)) {
