@@ -6,12 +6,21 @@ import ./period { Period }
 
 // What a column holds. A `text_no_case` column is compared as by SQLite's NOCASE, and a `text`
 // column byte by byte, whichever collation the source table gives it.
+//
+// `collation` says so where only text needs it: in a condition, and on a column of the package's
+// own tables, which is BINARY unless it's told otherwise.
 pub table Kind | declared_type: Str | collation: Str {
   integer      | "INTEGER"          | ""
   real         | "REAL"             | ""
   text         | "TEXT"             | " COLLATE BINARY"
   text_no_case | "TEXT"             | " COLLATE NOCASE"
   blob         | "BLOB"             | ""
+}
+
+// The same collation, but never left out. It's for grouping or sorting the source's values, since
+// a column of any kind may hold text there, and would otherwise use the table's own collation.
+pub fn Kind.value_collation(self) -> Str {
+  if @collation.is_empty() { "COLLATE BINARY" } else { @collation.trim_start() }
 }
 
 // Where a column's value comes from, which decides what an update trigger has to watch.
@@ -150,11 +159,6 @@ Flaw is Shown {
       :too_large => "takes more than 1000 operations, with the values that it uses written out"
     }
   }
-}
-
-// How its values are told apart and sorted. Any column may hold text, whatever its kind.
-pub fn Kind.value_collation(self) -> Str {
-  if self == :text_no_case { "COLLATE NOCASE" } else { "COLLATE BINARY" }
 }
 
 pub fn Source.column(self, name: Str) -> Column fails Problem {

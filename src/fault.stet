@@ -7,9 +7,10 @@ import ./each_row
 import ./formula
 import ./plan { Plan }
 import ./quote
+import ./row { Row }
 import ./schema { column_names }
 import ./scope { Formula, Scope }
-import ./terms { Row, from_source, passes_filter }
+import ./values { from_source, passes_filter, plain_value }
 
 // Each of these returns nothing if no row can have a fault.
 
@@ -62,7 +63,7 @@ fn first_fault(plan: Plan, row: Row, outcome: fn(Str) -> Text) -> Text? {
 
   for key in plan.keys {
     if key.kind != :integer or plan.scope.keeps_to_kind(key) { continue }
-    value = row.value(plan, key)
+    value = plain_value(plan, key, row)
     is_converted = ["typeof({value}) = 'text'", reads_as_number(value)] + passes_filter(plan, row)
     message = "{plan.name} can't group by {key.name}: it's described as an integer, but holds a number as text"
     always.push("WHEN {is_converted.join(" AND ")}\n      THEN {outcome(message)}")

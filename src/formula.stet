@@ -1,11 +1,11 @@
 // Writes a computed value out in full as SQL, wherever it's used. It raises no errors, and has no
 // subqueries outside a trigger, so an index can hold it.
 
-import ./description { Column }
+import ./description { Column, Value }
 import ./filter { Piece }
 import ./list
+import ./row { Row, size_in_index }
 import ./scope { Formula, Scope, Term }
-import ./terms { Row }
 
 // The value in a form that SQLite groups, sorts and indexes just as it does a column.
 //
@@ -24,13 +24,25 @@ pub fn condition(scope: Scope, pieces: [Piece], row: Row) -> Text {
   for piece in pieces {
     written.add(match piece {
       :sql(text) => text
-      :column(column, :list(values)) =>
-        list.has(scope, column, operand(scope, column, row), values, row)
+      :column(column, :list(values)) => is_listed(scope, column, values, row)
       :column(column, _) => operand(scope, column, row)
     })
   }
 
   written
+}
+
+fn is_listed(scope: Scope, column: Column, values: [Value], row: Row) -> Text {
+  tested = operand(scope, column, row)
+  match row.place() {
+    :query => list.in_query(tested, values)
+    :trigger => list.in_trigger(tested, values)
+    :index => {
+      term = scope.entry_of(column).term
+      varying = if term.inputs.first() is some(input) { row.field(input.name) } else { "NULL" }
+      list.in_index(tested, size_in_index(tested), values, varying)
+    }
+  }
 }
 
 // The + stops SQLite from converting what a table's column is compared with. It never does that for

@@ -3,7 +3,9 @@
 //
 // The query names its index, since old statistics can make another look cheaper. SQLite then
 // refuses it unless it has all of the index's conditions, and sorts the whole group unless it asks
-// for the index's order. So both are written from one `Index`.
+// for the index's order. So both are written from one `Index`, once for the row that's `indexed`
+// and once for a `member` of the group. Those differ only in that a member is named. A list's form
+// depends on the size of what it tests, which is taken without that name, so it's the same in both.
 //
 // The awkward case is an undeclared rowid, which no index can name:
 // - As the value that's looked at, it's left out, since every index ends with the rowid anyway.
@@ -16,8 +18,12 @@ import ./helper
 import ./layout { where_all }
 import ./plan { Plan }
 import ./quote
+import ./row { Row }
 import ./tally
-import ./terms { Row, from_source, passes_filter }
+import ./values {
+  collated_value, from_source, may_be_generated, missing_collation, passes_filter, plain_value,
+  stored_value,
+}
 import ./watch
 
 // Selects the smallest or largest value in the group that `row` belongs to.
@@ -62,12 +68,12 @@ fn index_of(plan: Plan, column: Column, row: Row) -> Index {
   // The + tells a computed value from a key that's worked out the same way, or SQLite would sort
   // the whole group to find its extreme.
   plus = if plan.scope.entry_of(column).is_computed { "+" } else { "" }
-  value = "{plus}{row.value(plan, column)}"
-  keys = varying_keys(plan).map(key => row.collated(plan, key))
+  value = "{plus}{plain_value(plan, column, row)}"
+  keys = varying_keys(plan).map(key => collated_value(plan, key, row))
 
   // An index has to list something, even if all that it needs is the rowid at its end.
   var order: List<Text> = if keys.is_empty() and may_be_undeclared(column) { ["NULL"] } else { [] }
-  order.push("{plus}{row.collated(plan, column)}")
+  order.push("{value}{missing_collation(plan, column)}")
   Index { keys, order, conditions: ["{value} IS NOT NULL"] + passes_filter(plan, row), value }
 }
 
@@ -90,19 +96,26 @@ fn create_value_index(plan: Plan, column: Column) -> Text {
 
 // Selects a column's values in the group that `row` belongs to, in ASC or DESC order.
 fn group_values(plan: Plan, column: Column, row: Row, direction: Str) -> Text {
-  index = index_of(plan, column, :member)
+  member = Row.member(:index)
+  index = index_of(plan, column, member)
   var conditions = index.in_group_of(plan, row)
 
   // The fill and the check also have to match the index of a summary that an earlier version
-  // installed. The two differ only if they have a list.
+  // installed, whose lists are written as a query's are. With no list, this adds nothing.
   if row is :source | :difference {
-    for condition in index_of(plan, column, :earlier_member).in_group_of(plan, row) {
+    for condition in index_of(plan, column, :member(:query)).in_group_of(plan, row) {
       conditions.push_unique(condition)
     }
   }
 
+  value = if may_be_generated(plan, column) {
+    stored_value(plan, column, member)
+  } else {
+    index.value
+  }
+
   """
-    SELECT {Row.member.true_value(plan, column) else index.value} AS value {from_source(plan, :member)}
+    SELECT {value} AS value {from_source(plan, member)}
           INDEXED BY {value_index_name(plan, column)}{where_all(conditions, "\n      ")}
           ORDER BY {index.order.map(term => "{term} {direction}").join(", ")}
     """
@@ -111,7 +124,7 @@ fn group_values(plan: Plan, column: Column, row: Row, direction: Str) -> Text {
 // The conditions that find the index's entries for the group that `row` belongs to.
 fn Index.in_group_of(self, plan: Plan, row: Row) -> List<Text> {
   keys = varying_keys(plan)
-  List.filled_by(keys.size, at => "{@keys[at]} IS {row.value(plan, keys[at])}") + @conditions
+  List.filled_by(keys.size, at => "{@keys[at]} IS {plain_value(plan, keys[at], row)}") + @conditions
 }
 
 pub fn create_indexes(plan: Plan) -> List<Text> fails Problem {

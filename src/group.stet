@@ -5,8 +5,9 @@ import ./description { Column }
 import ./layout { listed, where_all }
 import ./plan { Cell, Plan }
 import ./quote
+import ./row { Row }
 import ./schema { column_names, group_index_name }
-import ./terms { Row, is_key_of }
+import ./values { is_key_of, plain_value }
 import ./watch
 
 // Sets the group's cells to `adjusted`, or if there's no such group, opens it with `first`. A
@@ -20,7 +21,7 @@ pub fn adjust_or_open(
 ) -> List<Text> {
   summary = quote.name(plan.name)
   changes = plan.cells.map(cell => "{quote.name(cell.name)} = {adjusted(cell)}")
-  values = plan.keys.map(key => row.value(plan, key)) + plan.cells.map(cell => first(cell))
+  values = plan.keys.map(key => plain_value(plan, key, row)) + plan.cells.map(cell => first(cell))
   [
     "UPDATE {summary} SET\n{listed(changes, "    ")}{where_all(conditions + is_group_of(plan, row))}",
     // Looking for the group again wouldn't do, since a trigger on the summary may have closed it.

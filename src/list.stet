@@ -4,11 +4,10 @@
 // index does it for every row. So there, a short list is compared one value at a time, and a long
 // one is first narrowed down to a short one by its order.
 
-import ./description { Column, Value }
+import ./description { Value }
 import ./filter
-import ./scope { Scope }
-import ./terms { Row }
 
+// What a list's test is written for.
 pub type Place = query | trigger | index
 
 // SQLite makes no table for a list as short as this.
@@ -21,31 +20,27 @@ const max_short = 16
 // 1,000 values. A value with more bytes than this costs more to repeat than it saves.
 const max_repeated_size = 256
 
-// `tested` is the SQL for the column or the computed value.
-pub fn has(scope: Scope, column: Column, tested: Str, values: [Value], row: Row) -> Text {
-  term = scope.entry_of(column).term
-  match row.place {
-    :query => by_table(tested, values)
-    :trigger if values.size <= max_short => one_by_one(tested, values, "changes()")
-    // The subquery works the value out once.
-    :trigger => {
-      search = narrowed("tested", values, part => one_by_one("tested", part, "tested"))
-      "(SELECT {search} FROM (SELECT {tested} AS tested))"
-    }
-    // Each statement loads every constant that an index compares with, unless it's in a table.
-    :index if values.size > max_short and can_repeat(tested) =>
-      narrowed(tested, values, part => by_table(tested, part))
-    :index => one_by_one(
-      tested,
-      values,
-      term.inputs.first().map(input => row.field(input.name)) else "NULL",
-    )
-  }
+// Each of these is given the SQL for the column or the computed value that's tested.
+
+pub fn in_query(tested: Str, values: [Value]) -> Text { by_table(tested, values) }
+
+pub fn in_trigger(tested: Str, values: [Value]) -> Text {
+  if values.size <= max_short { return one_by_one(tested, values, "changes()") }
+
+  // The subquery works the value out once.
+  search = narrowed("tested", values, part => one_by_one("tested", part, "tested"))
+  "(SELECT {search} FROM (SELECT {tested} AS tested))"
 }
 
-// A fresh look has to get the same answer as its index, which doesn't name the row.
-fn can_repeat(tested: Str) -> Bool {
-  tested.replace("{Row.member.alias}.", "").size <= max_repeated_size
+// This is also for a fresh look, which has to match its index. `size` is the tested value's, and is
+// the same for both.
+pub fn in_index(tested: Str, size: Int, values: [Value], varying: Str) -> Text {
+  if values.size <= max_short or size > max_repeated_size {
+    return one_by_one(tested, values, varying)
+  }
+
+  // Each statement loads every constant that an index compares with, unless it's in a table.
+  narrowed(tested, values, part => by_table(tested, part))
 }
 
 fn by_table(tested: Str, values: [Value]) -> Text {

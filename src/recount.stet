@@ -8,9 +8,13 @@ import ./group
 import ./layout { listed, where_all }
 import ./plan { Cell, Plan, Upkeep }
 import ./quote
+import ./row { Row }
 import ./schema { column_names, key_names }
 import ./tallies
-import ./terms { Row, counted_value, from_source, passes_filter }
+import ./tally
+import ./values {
+  collated_value, from_source, is_summable, passes_filter, plain_value, stored_value,
+}
 
 // A summary with no triggers on it is filled by a plain INSERT, which is up to three times as fast
 // as adding differences. A LIMIT of 0 turns off whichever way isn't wanted, and -1 is no limit.
@@ -50,7 +54,7 @@ fn add_differences(plan: Plan, limit: Str) -> List<Text> {
     """
 
   names = plan.keys.map(key => key.name) + counted.map(cell => cell.name)
-  columns = names.map(name => "{Row.difference.prefix}{name}")
+  columns = names.map(name => Row.difference.name_of(name))
   steps = group.adjust_or_open(
     plan,
     :difference,
@@ -118,35 +122,31 @@ pub fn check(plan: Plan) -> Text {
 }
 
 fn select_totals(plan: Plan, leading: [Text], cells: [Cell]) -> Text {
-  keys = plan.keys.map(key => stored_value(plan, key))
+  keys = plan.keys.map(key => stored_value(plan, key, :source))
   totals = cells.map(cell => aggregate(plan, cell.upkeep))
 
   // With no GROUP BY at all, an empty source would still give a row.
   groups = if plan.keys.is_empty() {
     "NULL"
   } else {
-    plan.keys.map(key => Row.source.collated(plan, key)).join(", ")
+    plan.keys.map(key => collated_value(plan, key, :source)).join(", ")
   }
 
   rows = from_source(plan, :source) + where_all(passes_filter(plan, :source), "\n")
   "SELECT\n{listed(leading + keys + totals)}\n{rows}\nGROUP BY {groups}"
 }
 
-fn stored_value(plan: Plan, column: Column) -> Text {
-  Row.source.true_value(plan, column) else Row.source.value(plan, column)
-}
-
 fn aggregate(plan: Plan, upkeep: Upkeep) -> Text {
   match upkeep {
     :row_count => "count(*)"
-    :value_count(column) => "count({Row.source.value(plan, column)})"
-    :distinct_count(column) => "count(DISTINCT {counted_value(plan, column, :source)})"
+    :value_count(column) => "count({plain_value(plan, column, :source)})"
+    :distinct_count(column) => tally.count_from_scratch(plan, column)
     :integer_sum(column) => {
-      sum = "sum({Row.source.value(plan, column)})"
-      "CASE WHEN min({Row.source.is_summable(plan, column)}) THEN {sum} ELSE 'not all integers' END"
+      sum = "sum({plain_value(plan, column, :source)})"
+      "CASE WHEN min({is_summable(plan, column, :source)}) THEN {sum} ELSE 'not all integers' END"
     }
     :extreme(extreme, column) =>
-      "{extreme.function}({stored_value(plan, column)} {column.kind.value_collation()})"
+      "{extreme.function}({stored_value(plan, column, :source)} {column.kind.value_collation()})"
     :real_sum(column) => "({ordered_sum(plan, column, :source)})"
   }
 }

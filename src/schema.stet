@@ -5,7 +5,8 @@ import ./helper
 import ./layout { listed }
 import ./plan { Cell, Plan }
 import ./quote
-import ./terms { Row, from_source }
+import ./row { Row }
+import ./values { from_source }
 
 // A table that the install makes. These names aren't quoted.
 pub data Table { name: Text, columns: List<Text> }

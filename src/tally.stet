@@ -13,8 +13,9 @@ import ./helper
 import ./layout { listed, where_all }
 import ./plan { Plan }
 import ./quote
+import ./row { Row }
 import ./schema { Table }
-import ./terms { Row, counted_value, from_source, is_key_of, passes_filter }
+import ./values { collated_value, from_source, is_key_of, passes_filter, plain_value }
 
 pub fn create(plan: Plan, column: Column) -> List<Text> {
   [create_table(plan, column), create_index(plan, column)]
@@ -66,10 +67,10 @@ pub fn select_wrong_groups(plan: Plan, column: Column) -> Text {
 }
 
 fn select_entries(plan: Plan, column: Column, leading: [Text]) -> Text {
-  value = counted_value(plan, column, :source)
-  selected = plan.keys.map(key => Row.source.value(plan, key)) + [value, "count(*)"]
+  value = tallied_value(plan, column, :source)
+  selected = plan.keys.map(key => plain_value(plan, key, :source)) + [value, "count(*)"]
   conditions = passes_filter(plan, :source) + ["{value} IS NOT NULL"]
-  groups = plan.keys.map(key => Row.source.collated(plan, key)) + [value]
+  groups = plan.keys.map(key => collated_value(plan, key, :source)) + [value]
   """
     SELECT
     {listed(leading + selected)}
@@ -81,9 +82,9 @@ fn select_entries(plan: Plan, column: Column, leading: [Text]) -> Text {
 // A trigger's steps that add the row to the tally, or remove it.
 pub fn adjust(plan: Plan, column: Column, direction: Direction) -> List<Text> {
   (row, sign, tally) = (direction.row, direction.sign, table_name(plan, column))
-  value = counted_value(plan, column, row)
+  value = tallied_value(plan, column, row)
   entry = look_up(plan, column, row, "rowid")
-  first = plan.keys.map(key => row.value(plan, key)) + [value, "0 {sign} 1"]
+  first = plan.keys.map(key => plain_value(plan, key, row)) + [value, "0 {sign} 1"]
   is_missing = ["changes() = 0"] + passes_filter(plan, row) + ["{value} IS NOT NULL"]
   [
     "UPDATE {tally} SET row_count = row_count {sign} 1\n  WHERE rowid = {entry}",
@@ -94,7 +95,7 @@ pub fn adjust(plan: Plan, column: Column, direction: Direction) -> List<Text> {
 
 // After those steps, this is 1 if the row was its value's first or last, and otherwise 0.
 pub fn has_turned(plan: Plan, column: Column, direction: Direction) -> Text {
-  has_value = "{direction.row.value(plan, column)} IS NOT NULL"
+  has_value = "{plain_value(plan, column, direction.row)} IS NOT NULL"
   rows = look_up(plan, column, direction.row, "row_count")
   "(ifnull({rows}, 0) = {direction.turning_point} AND {has_value})"
 }
@@ -109,9 +110,21 @@ pub fn extreme_value(plan: Plan, extreme: Extreme, column: Column, row: Row) -> 
 // filter is deeper here than in the check, so one that's too deep for SQLite's parser fails the
 // install first.
 fn look_up(plan: Plan, column: Column, row: Row, field: Str) -> Text {
-  matches = is_in_group(plan, row) + ["value = {counted_value(plan, column, row)}"]
+  matches = is_in_group(plan, row) + ["value = {tallied_value(plan, column, row)}"]
   conditions = where_all(passes_filter(plan, row) + matches, "\n      ")
   "(SELECT {field} FROM {by_index(plan, column)}{conditions})"
+}
+
+// The aggregate that counts a group's different values, told apart just as the tally's are.
+pub fn count_from_scratch(plan: Plan, column: Column) -> Text {
+  "count(DISTINCT {tallied_value(plan, column, :source)})"
+}
+
+// The value as any tally tells it from others and sorts it, whether that's for a count or an
+// extreme. Only its described kind gives it a collation. The + keeps a rowid from converting what
+// it's compared with, which would rule out the tally's index.
+fn tallied_value(plan: Plan, column: Column, row: Row) -> Text {
+  "+{plain_value(plan, column, row)} {column.kind.value_collation()}"
 }
 
 fn is_in_group(plan: Plan, row: Row) -> List<Text> {

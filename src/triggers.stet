@@ -15,10 +15,11 @@ import ./helper
 import ./layout { refusal, trigger_body }
 import ./plan { Cell, Plan }
 import ./quote
+import ./row { Row }
 import ./schema { unsummable_message }
 import ./tallies
 import ./tally
-import ./terms { Row, passes_filter }
+import ./values { collated_value, is_summable, passes_filter, plain_value }
 import ./watch
 
 pub fn create_triggers(plan: Plan) -> List<Text> fails Problem {
@@ -75,11 +76,12 @@ fn has_changed(plan: Plan) -> Text {
 // All that the steps can tell about a row. A change of case counts even in a text_no_case column,
 // since the filter may compare that with a column that minds case.
 fn compared_terms(plan: Plan, row: Row) -> List<Text> {
-  var compared = plan.read_columns().map(column => "{row.value(plan, column)} COLLATE BINARY")
+  var compared =
+    plan.read_columns().map(column => "{plain_value(plan, column, row)} COLLATE BINARY")
   for cell in plan.cells {
     // SQLite finds 5.0 equal to 5, but only one of them can be summed, or is the stored extreme.
     if cell.upkeep is :integer_sum(column) | :extreme(_, column) {
-      compared.push_unique("typeof({row.value(plan, column)})")
+      compared.push_unique("typeof({plain_value(plan, column, row)})")
     }
   }
 
@@ -98,7 +100,7 @@ fn adjusted(plan: Plan, cell: Cell, direction: Direction) -> Text {
       "{quote.name(cell.name)} {direction.sign} {tally.has_turned(plan, column, direction)}"
     :extreme(extreme, column) => new_extreme(plan, cell, extreme, column, direction)
     :real_sum(column) => {
-      has_value = "{direction.row.value(plan, column)} IS NOT NULL"
+      has_value = "{plain_value(plan, column, direction.row)} IS NOT NULL"
       fresh_look(cell, has_value, ordered_sum(plan, column, direction.row))
     }
   }
@@ -108,8 +110,9 @@ fn first_value(plan: Plan, cell: Cell, direction: Direction) -> Text {
   (row, sign) = (direction.row, direction.sign)
   match cell.upkeep {
     :row_count => "0 {sign} 1"
-    :value_count(column) => "0 {sign} ({row.value(plan, column)} IS NOT NULL)"
-    :integer_sum(column) => exact_sum(plan, cell, column, row, "0 {sign} {row.value(plan, column)}")
+    :value_count(column) => "0 {sign} ({plain_value(plan, column, row)} IS NOT NULL)"
+    :integer_sum(column) =>
+      exact_sum(plan, cell, column, row, "0 {sign} {plain_value(plan, column, row)}")
     :distinct_count(column) => "0 {sign} {tally.has_turned(plan, column, direction)}"
     :extreme(extreme, column) => "({extreme_value(plan, extreme, column, row)})"
     :real_sum(column) => "({ordered_sum(plan, column, row)})"
@@ -120,7 +123,7 @@ fn first_value(plan: Plan, cell: Cell, direction: Direction) -> Text {
 // can't be left to catch that, since under INSERT OR IGNORE it would skip the adjustment and keep
 // the row.
 fn exact_sum(plan: Plan, cell: Cell, column: Column, row: Row, sum: Str) -> Text {
-  unsummable = refusal("NOT {row.is_summable(plan, column)}", unsummable_message(plan, column))
+  unsummable = refusal("NOT {is_summable(plan, column, row)}", unsummable_message(plan, column))
   overflow = refusal("typeof({sum}) = 'real'", "integer overflow in {plan.name}.{cell.name}")
   "CASE\n{unsummable}{overflow}    ELSE {sum} END"
 }
@@ -137,7 +140,8 @@ fn new_extreme(
     :removing => extreme.stale_on_removing()
   }
 
-  is_stale = "{direction.row.collated(plan, column)} {comparison.operator} {quote.name(cell.name)}"
+  is_stale =
+    "{collated_value(plan, column, direction.row)} {comparison.operator} {quote.name(cell.name)}"
   fresh_look(cell, is_stale, extreme_value(plan, extreme, column, direction.row))
 }
 
@@ -148,9 +152,9 @@ fn fresh_look(cell: Cell, is_stale: Str, query: Str) -> Text {
 }
 
 fn new_count(plan: Plan, cell: Cell, column: Column, direction: Direction) -> Text {
-  "{quote.name(cell.name)} {direction.sign} ({direction.row.value(plan, column)} IS NOT NULL)"
+  "{quote.name(cell.name)} {direction.sign} ({plain_value(plan, column, direction.row)} IS NOT NULL)"
 }
 
 fn new_sum(plan: Plan, cell: Cell, column: Column, direction: Direction) -> Text {
-  "ifnull({quote.name(cell.name)}, 0) {direction.sign} ifnull({direction.row.value(plan, column)}, 0)"
+  "ifnull({quote.name(cell.name)}, 0) {direction.sign} ifnull({plain_value(plan, column, direction.row)}, 0)"
 }

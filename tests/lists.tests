@@ -5,7 +5,7 @@ import random
 import summarytriggers { Aggregate, Column, Computed, Condition, Kind, Source, Summary, Value }
 
 import ./database { Sqlite, install, query, run, run_all, summary_of, with_numbers }
-import ./sales { integer, real }
+import ./sales { integer, real, text }
 import ./tables { pick }
 
 with Sqlite = process("sqlite.py")
@@ -123,12 +123,12 @@ const letters: List<Text> = ["a", "A", "b", "B", "_", "'", " ", "é", "É", "Ā"
 const centers: List<Int> = [0, 9007199254740992, -4611686018427387904, 9223372036854775767]
 
 fn any_value(edit rng: random.Rng, kind: Kind) -> (Value, Text) {
-  text = List.filled_by(rng.below(5), _ => pick(edit rng, letters)).join("")
+  word = List.filled_by(rng.below(5), _ => pick(edit rng, letters)).join("")
   whole = pick(edit rng, centers) + (rng.below(81) - 40)
   number = F64(whole) + pick(edit rng, [0.0, 0.5])
   match kind {
-    :text | :text_no_case => (:text(text), "'{text.replace("'", "''")}'")
-    :blob => (:blob(copy text.bytes), "x'{codec.hex(text.bytes)}'")
+    :text | :text_no_case => (:text(word), "'{word.replace("'", "''")}'")
+    :blob => (:blob(copy word.bytes), "x'{codec.hex(word.bytes)}'")
     :integer | :real if rng.below(2) == 0 => (:integer(whole), "{whole}")
     :integer | :real => (:real(number), number.to_fixed(1))
   }
@@ -170,4 +170,25 @@ test "a list of any length, kind and order holds just what IN says, in any encod
   expect query("SELECT n, t0 FROM totals ORDER BY n")
     == query("SELECT n, n FROM orders NOT INDEXED WHERE {passing}")
   expect query(check) == []
+}
+
+// The fill and the check have to match an installed index, so this point can never move.
+test "an index narrows a list down if the tested value has up to 256 bytes of SQL" {
+  (start, (padding, is_narrowed)) = (each("", "member."), each((169, true), (170, false)))
+  long = Computed {
+    name: "long",
+    expression: :choice(:is_null("sku"), text(start + "x".repeat(padding)), :column("sku")),
+  }
+
+  create_sku_orders()
+  statements = install(Summary {
+    ..summary_of([], [:max("cents")]),
+    source,
+    computed: [long],
+    filter: :is_one_of("long", skus(17)),
+  })
+
+  expect statements.create_indexes[0].contains("COLLATE NOCASE <") == is_narrowed
+  run("INSERT INTO orders (sku, cents) VALUES ('SKU-16', 5), ('SKU-17', 6)")
+  expect query("SELECT t0 FROM totals") == ["5"] and query(statements.check) == []
 }
