@@ -41,18 +41,21 @@ fn add_formula(edit found: Texts, scope: Scope, formula: Formula) {
 // A computed value on either side stands for all that it may give.
 fn add_condition(edit found: Texts, scope: Scope, pieces: [Piece]) {
   for piece in pieces {
-    :column(tested, against) = piece else continue
-    others: List<Formula> = match against {
-      :nothing => []
-      :constant(value) => [:constant(value)]
-      :list(values) => values.map(value => Formula.constant(value))
-      :column(other) => scope.entry_of(other).term.formula.outcomes()
-    }
-
+    tested = piece.read_column() else continue
+    others = compared_with(scope, piece)
     for outcome in scope.entry_of(tested).term.formula.outcomes() {
       :column(column) = outcome else continue
       found.get_or_insert(column.name, Set()).extend(others.filter_map(other => text_of(other)))
     }
+  }
+}
+
+fn compared_with(scope: Scope, piece: Piece) -> List<Formula> {
+  match piece {
+    :sql(_) | :column(_, :nothing) => []
+    :column(_, :constant(value)) => [:constant(value)]
+    :column(_, :column(other)) => scope.entry_of(other).term.formula.outcomes()
+    :list_test(_, values) => values.map(value => Formula.constant(value))
   }
 }
 

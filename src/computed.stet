@@ -148,11 +148,14 @@ fn inputs_of(scope: Scope, condition: [Piece]) -> List<Column> {
   for at, piece in condition {
     invariant every column: Column {
       inputs.has(column) == any done in 0..at {
-        condition[done] is :column(tested, _) and leads_to(scope.entries, tested.name, column)
+        condition[done] is :column(tested, _) | :list_test(tested, _)
+          and leads_to(scope.entries, tested.name, column)
       }
     }
 
-    if piece is :column(tested, _) { inputs = merged(inputs, scope.entry_of(tested).term.inputs) }
+    if piece is :column(tested, _) | :list_test(tested, _) {
+      inputs = merged(inputs, scope.entry_of(tested).term.inputs)
+    }
   }
 
   inputs
@@ -165,7 +168,9 @@ fn operations_of(scope: Scope, condition: [Piece]) -> Int {
   for at, piece in condition {
     invariant operations == filter.operations_read(scope.known(), condition[..at])
 
-    if piece is :column(tested, _) { operations += scope.entry_of(tested).term.operations }
+    if piece is :column(tested, _) | :list_test(tested, _) {
+      operations += scope.entry_of(tested).term.operations
+    }
   }
 
   operations
@@ -316,6 +321,8 @@ spec fn worked_out(formula: Formula, row: Sample) -> Int? {
       }
     }
     :choice(condition, first, second) => {
+      // == won't do. A condition with a NaN wouldn't equal itself, so no sample could make it true.
+      // And on a Piece it's ordinary code, which can't be proved safe for a list of any length.
       if any known in row.true_conditions { identical(known, condition) } {
         return worked_out(first, row)
       }

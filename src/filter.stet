@@ -16,14 +16,18 @@ const max_chained_terms = 7
 const max_levels = 1000
 
 // A filter is SQL with a gap wherever it reads a column or a computed value.
-pub type Piece = sql(Text) | column(Column, Against)
+pub type Piece =
+  | sql(Text)
+  // A gap for the value.
+  | column(Column, Against)
+  // A gap for the whole test against a list, since the best SQL depends on where it's used.
+  | list_test(Column, List<Value>)
 
-// What it's compared with there. The gap stands for the whole test of a list, since the best SQL
-// for that depends on where it's used.
-pub type Against = nothing | constant(Value) | list(List<Value>) | column(Column)
+// What the value is compared with, in the SQL around its gap.
+pub type Against = nothing | constant(Value) | column(Column)
 
 pub fn Piece.read_column(self) -> Column? {
-  if self is :column(column, _) { column } else { none }
+  if self is :column(column, _) | :list_test(column, _) { column } else { none }
 }
 
 pub fn compile(scope: Scope, condition: Condition) -> List<Piece> fails Problem {
@@ -83,7 +87,7 @@ fn add_condition(edit pieces: List<Piece>, scope: Scope, condition: Condition, l
     :is_one_of(name, values) => {
       column = scope.column(name)
       for value in values { check_comparable(column, value) }
-      pieces.push(:column(column, :list(values)))
+      pieces.push(:list_test(column, values))
     }
     // SQLite would simplify IS NULL on a NOT NULL column in a fresh look but not in its index, and
     // would then read the whole table.
@@ -95,7 +99,7 @@ fn add_condition(edit pieces: List<Piece>, scope: Scope, condition: Condition, l
       pieces.push(:sql(")"))
     }
     :all_of(parts) | :any_of(parts) => {
-      (open, separator) = list_syntax(condition is :all_of(_), parts.size)
+      (open, separator) = joining_syntax(condition is :all_of(_), parts.size)
       pieces.push(:sql(open))
       for at, part in parts {
         invariant every name: Text {
@@ -116,9 +120,9 @@ fn add_condition(edit pieces: List<Piece>, scope: Scope, condition: Condition, l
   }
 }
 
-// What opens a list of terms, and what goes between them. IN is one level however long its list is,
-// and since each term is 1, 0 or NULL, it gives just what OR or AND would.
-fn list_syntax(needs_all: Bool, size: Size) -> (Str, Str) {
+// What opens an :all_of or an :any_of, and what goes between its terms. IN is one level however
+// many there are, and since each term is 1, 0 or NULL, it gives just what OR or AND would.
+fn joining_syntax(needs_all: Bool, size: Size) -> (Str, Str) {
   if size > max_chained_terms {
     return (if needs_all { "0 NOT IN (" } else { "1 IN (" }, ", ")
   }
@@ -171,17 +175,19 @@ pub fn constant(value: Value) -> Text {
 // The claims above are written in these terms.
 
 pub spec fn reads(pieces: [Piece], name: Str) -> Bool {
-  any piece in pieces { piece is :column(column, _) and column.name == name }
+  any piece in pieces {
+    piece is :column(column, _) | :list_test(column, _) and column.name == name
+  }
 }
 
 pub spec fn reads_described_columns(pieces: [Piece], scope: Scope) -> Bool {
   every piece in pieces {
-    if piece is :column(column, _) { scope.has(column) }
+    if piece is :column(column, _) | :list_test(column, _) { scope.has(column) }
   }
 }
 
 pub spec fn operations_read(known: [Known], pieces: [Piece]) -> Int {
-  pieces.sum(piece => if piece is :column(column, _) {
+  pieces.sum(piece => if piece is :column(column, _) | :list_test(column, _) {
     operations_of(known, column.name)
   } else {
     0

@@ -24,7 +24,7 @@ pub fn condition(scope: Scope, pieces: [Piece], row: Row) -> Text {
   for piece in pieces {
     written.add(match piece {
       :sql(text) => text
-      :column(column, :list(values)) => is_listed(scope, column, values, row)
+      :list_test(column, values) => is_listed(scope, column, values, row)
       :column(column, _) => operand(scope, column, row)
     })
   }

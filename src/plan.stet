@@ -261,7 +261,9 @@ spec fn keeps(upkeep: Upkeep, aggregate: Aggregate) -> Bool {
 
 spec fn Plan.reads(self, column: Column) -> Bool {
   @keys.has(column)
-    or (any piece in @filter { piece is :column(tested, _) and tested == column })
+    or (any piece in @filter {
+      piece is :column(tested, _) | :list_test(tested, _) and tested == column
+    })
     or any cell in @cells {
       match cell.upkeep {
         :row_count => false
