@@ -21,3 +21,8 @@ pub fn run(plan: Plan, query: Str, columns: [Text], steps: [Text]) -> List<Text>
     "DROP VIEW temp.{view}",
   ]
 }
+
+// The same, for steps that read no row and are only here so that they can raise an error.
+pub fn run_once(plan: Plan, steps: [Text]) -> List<Text> {
+  run(plan, "SELECT NULL", ["unused"], steps)
+}

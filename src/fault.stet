@@ -1,15 +1,13 @@
-// Refuses a row that needs integer arithmetic which can't be done exactly. SQLite would turn to
-// floating point when it overflows, and take text for 0. It also refuses a row whose group is text
-// that the summary's INTEGER column would turn into a number.
+// Refuses a row that the summary can't keep exactly. There are two such faults: integer arithmetic
+// that's inexact, and a group that an INTEGER column would turn from text into a number.
 
 import ./affinity { reads_as_number }
 import ./each_row
-import ./formula
+import ./inexact
 import ./plan { Plan }
 import ./quote
 import ./row { Row }
 import ./schema { column_names }
-import ./scope { Formula, Scope }
 import ./values { from_source, passes_filter, plain_value }
 
 // Each of these returns nothing if no row can have a fault.
@@ -29,7 +27,7 @@ pub fn is_refused(plan: Plan) -> List<Text> {
 // Statements that fail if any row of the source has a fault.
 pub fn refuse_fill(plan: Plan) -> List<Text> {
   refusal = first_fault(plan, :source, raise) else return []
-  each_row.run(plan, "SELECT NULL", ["unused"], ["SELECT {refusal} {from_source(plan, :source)}"])
+  each_row.run_once(plan, ["SELECT {refusal} {from_source(plan, :source)}"])
 }
 
 // More rows for the check, which say in their last column what can't be worked out.
@@ -43,17 +41,22 @@ pub fn report(plan: Plan) -> List<Text> {
 
 fn raise(message: Str) -> Text { "RAISE(ABORT, {quote.text(message)})" }
 
-// A CASE that gives the outcome for the first value that the row needs and can't have, or else
-// NULL.
+// A CASE that gives the outcome for the row's first fault, or else NULL.
 fn first_fault(plan: Plan, row: Row, outcome: fn(Str) -> Text) -> Text? {
+  branches = when_inexact(plan, row, outcome) + when_group_is_converted(plan, row, outcome)
+  if branches.is_empty() { none } else { case_of(branches) }
+}
+
+// Every row needs what the filter names, and only one that passes it needs the rest.
+fn when_inexact(plan: Plan, row: Row, outcome: fn(Str) -> Text) -> List<Text> {
   filtered = plan.filter.filter_map(piece => piece.read_column())
   var always = List<Text>(), if_passing = List<Text>()
   for column in plan.read_columns() {
     edit branches = if filtered.has(column) or plan.filter.is_empty() { always } else { if_passing }
     message =
       "{plan.name} can't work out {column.name}: integer overflow, or a value that isn't an integer"
-    for fault in faults(plan.scope, plan.scope.entry_of(column).term.formula, row) {
-      branches.push("WHEN {fault}\n      THEN {outcome(message)}")
+    for fault in inexact.faults(plan.scope, plan.scope.entry_of(column).term.formula, row) {
+      branches.push(branch(fault, outcome(message)))
     }
   }
 
@@ -61,60 +64,19 @@ fn first_fault(plan: Plan, row: Row, outcome: fn(Str) -> Text) -> Text? {
     always.push("WHEN {passes_filter(plan, row)[0]} THEN {case_of(if_passing)}")
   }
 
-  for key in plan.keys {
-    if key.kind != :integer or plan.scope.keeps_to_kind(key) { continue }
+  always
+}
+
+// schema.stet gives an integer group its type, whatever the source may hold.
+fn when_group_is_converted(plan: Plan, row: Row, outcome: fn(Str) -> Text) -> List<Text> {
+  plan.keys.filter(key => key.kind == :integer and not plan.scope.keeps_to_kind(key)).map(key => {
     value = plain_value(plan, key, row)
     is_converted = ["typeof({value}) = 'text'", reads_as_number(value)] + passes_filter(plan, row)
     message = "{plan.name} can't group by {key.name}: it's described as an integer, but holds a number as text"
-    always.push("WHEN {is_converted.join(" AND ")}\n      THEN {outcome(message)}")
-  }
-
-  if always.is_empty() { none } else { case_of(always) }
+    branch(is_converted.join(" AND "), outcome(message))
+  })
 }
+
+fn branch(condition: Str, outcome: Str) -> Text { "WHEN {condition}\n      THEN {outcome}" }
 
 fn case_of(branches: [Text]) -> Text { "CASE\n    {branches.join("\n    ")}\n  END" }
-
-// Conditions, of which one is true exactly if the formula has a fault. Every step is tested, since
-// a later NULL or a comparison would hide an earlier overflow.
-// allow(may-not-terminate): a condition only names earlier values, within the limit on size.
-fn faults(scope: Scope, tested: Formula, row: Row) -> List<Text> {
-  match tested {
-    :column(_) | :constant(_) => []
-    :arithmetic(kind, left, _, right) => {
-      var found = faults(scope, left, row) + faults(scope, right, row)
-      if kind == :integer {
-        found += is_inexact(scope, left, row) + is_inexact(scope, right, row)
-        found += is_inexact(scope, tested, row)
-      }
-
-      Set.of(found).keys()
-    }
-    :period(_, time, _) => faults(scope, time, row)
-    :choice(_, _, _) => {
-      branches = fault_branches(scope, tested, row)
-      if branches.is_empty() { [] } else { ["CASE {branches.join(" ")} END"] }
-    }
-  }
-}
-
-// The same, as the branches of a CASE. A choice needs only its condition and the value that it
-// takes.
-fn fault_branches(scope: Scope, tested: Formula, row: Row) -> List<Text> {
-  :choice(pieces, first, second) =
-    tested else return faults(scope, tested, row).map(fault => "WHEN {fault} THEN 1")
-
-  named = pieces.filter_map(piece => piece.read_column())
-  of_condition = named.flat_map(column => faults(scope, scope.entry_of(column).term.formula, row))
-  branches = Set.of(of_condition).keys().map(fault => "WHEN {fault} THEN 1")
-  of_first = fault_branches(scope, first, row)
-  of_second = if second is some(other) { fault_branches(scope, other, row) } else { [] }
-  if of_first.is_empty() and of_second.is_empty() { return branches }
-
-  taken = if of_first.is_empty() { "0" } else { "CASE {of_first.join(" ")} END" }
-  branches + ["WHEN {formula.condition(scope, pieces, row)} THEN {taken}"] + of_second
-}
-
-fn is_inexact(scope: Scope, number: Formula, row: Row) -> List<Text> {
-  if number is :constant(_) { return [] }
-  ["typeof({formula.sql(scope, number, row)}) NOT IN ('integer', 'null')"]
-}

@@ -14,7 +14,7 @@ import ./triggers
 pub fn statements(plan: Plan) -> List<Text> {
   tables = [replace_guard.probed_table(plan)] + tallies.tables(plan) + [schema.summary_table(plan)]
   trigger_names = triggers.names(plan) + replace_guard.trigger_names(plan)
-  each_row.run(plan, "SELECT NULL", ["unused"], tables.map(made => refuse_if_other(plan, made)))
+  each_row.run_once(plan, tables.map(made => refuse_if_other(plan, made)))
     + trigger_names.flat_map(name => drop_from_source("TRIGGER", name))
     + fresh_look.index_names(plan).flat_map(name => drop_from_source("INDEX", name))
     + tables.map(made => "DROP TABLE IF EXISTS main.{quote.name(made.name)}")
