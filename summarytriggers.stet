@@ -39,7 +39,8 @@ pub data Decision {
   column: Text,
   // Whether it's a count that was added for the upkeep's sake.
   is_hidden: Bool,
-  // Whether it's ever worked out again from the source. If not, it's adjusted by differences.
+  // Whether it's ever worked out again from its group's values, which are read from the source or,
+  // for some extremes, from a tally. If not, it's adjusted by differences.
   takes_fresh_looks: Bool,
 }
 
@@ -49,8 +50,9 @@ pub data Statements {
   // Fails if the source's schema contradicts the description. It changes nothing in the database.
   refuse_mismatches: List<Text>,
   create_table: Text,
-  // These also create the tally behind each count of different values. If a group is a column
-  // that's described as a real, they first add the summary's columns that come after it.
+  // These also create the tallies, for counts of different values and for extremes that no index of
+  // the source can find. If a group is a column that's described as a real, they first add the
+  // summary's columns that come after it.
   create_indexes: List<Text>,
   // Replaces whatever the summary holds, so it also mends one that has gone wrong. Run it in one
   // transaction, or a write that comes between its statements can leave a group stored twice.
