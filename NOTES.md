@@ -1,6 +1,7 @@
 # Notes
 
-There are no open questions about the spec.
+## Open questions about the spec
+- May the SQL change, to mend a fault that breaks rules 1 to 3? An integer group's text isn't refused if the summary has a filter, and a group or a total needs integer arithmetic that the filter doesn't name. For example, filter on `cents > 0`, sum `cents` times 2, group by a `shop` of no type that's described as an integer, and insert the shop '2'. It's counted under 2. The check finds that, but the fill can't mend it. The fault is older than the tidying that found it, which had to leave the SQL as it was. Swapping the two lists of branches in `fault.first_fault` would mend it.
 
 ## Rules that must always hold
 1. After any insert, update or delete, my summary says what working out each row and adding up from scratch would say. So a row is counted in its own group and no other, an emptied group is gone, the next value takes the place of an extreme that goes, and a count of different values counts each once. Groups and extremes come back as they're stored, whatever their described kind, except that an integer group shows 2.0 as 2. With `recursive_triggers` on, all of that holds whatever an AFTER trigger on the summary inserts, updates or deletes in the source. The only exceptions are those under "What can spoil a summary" in README.md. The owner has accepted those, and no others may be added.

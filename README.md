@@ -65,7 +65,7 @@ Each gives what the same aggregate would in a `GROUP BY`. NULLs form a group of 
 **Groups, and smallest and largest values, are your values as they're stored,** whatever their described kind. In a DATETIME column 999999999 stays an integer, and with no type 2 and '2' are two groups. So those columns of the summary mostly have no type, and convert nothing: look up the group '90210' as text, and not as 90210.
 
 Looking up a group, or joining on it, takes one seek. A join from a number needs the group to have a numeric type for that, which has these effects:
-- **A group that's described as `:integer`** refuses a row that passes the filter and holds text such as '2', and so does an install or a fill over that row. It shows a whole real, such as 2.0, as the equal integer. Only a column with no type, a BLOB or a STRICT table's ANY can hold such text.
+- **A group that's described as `:integer`** refuses a row that passes the filter and holds text such as '2', and so does an install or a fill over that row. It shows a whole real, such as 2.0, as the equal integer. Only a column with no type, a BLOB or a STRICT table's ANY can hold such text. NOTES.md describes a known bug that lets it through.
 - **A group that's described as `:real`** takes your column's type. It has none if your column has none, if it's a choice among columns, or if it is or comes after a group that's `:text_no_case` or is named `true` or `false`. Then join by `summary.rate = +other.rate`, or SQLite reads every group.
 
 ## Columns and filters

@@ -42,6 +42,9 @@ pub fn report(plan: Plan) -> List<Text> {
 fn raise(message: Str) -> Text { "RAISE(ABORT, {quote.text(message)})" }
 
 // A CASE that gives the outcome for the row's first fault, or else NULL.
+//
+// This has a known bug, which is at the top of NOTES.md. `when_inexact` may end with a branch that
+// takes every row that passes the filter, and the group is then never tested.
 fn first_fault(plan: Plan, row: Row, outcome: fn(Str) -> Text) -> Text? {
   branches = when_inexact(plan, row, outcome) + when_group_is_converted(plan, row, outcome)
   if branches.is_empty() { none } else { case_of(branches) }
