@@ -1,132 +1,101 @@
 # summarytriggers
-Writes the SQLite triggers that keep a table of counts, sums and extremes current as the rows of its source table change. You describe the table and the totals that you want, and get back SQL to run with any driver or migration tool. It's tested on SQLite 3.40.
+This package keeps a table of totals up to date in SQLite, so that you can read what each customer has spent without adding up their orders. You describe your table and the counts, sums and extremes that you want. It gives you the SQL for a summary table, and for the triggers that keep it right as rows are inserted, updated and deleted. You run that SQL with any driver or migration tool. It's tested on SQLite 3.40.
 
-Add it with `stet add DIR you/summarytriggers`, where DIR is this folder.
+## An example
+Add the package with `stet add DIR you/summarytriggers`, where DIR is this folder. This program prints a script that creates a table of orders, installs a summary of the paid ones, writes some orders and reads the totals.
 
 ```stet
 import you/summarytriggers { Column, Source, Summary, Total, generate, script }
 
-fn main() {
-  statements = generate(Summary {
-    name: "customer_totals",
-    source: Source {
-      name: "orders",
-      columns: [
-        Column { name: "id", kind: :integer, origin: :row_id },
-        Column { name: "customer", kind: :text },
-        Column { name: "status", kind: :text },
-        Column { name: "cents", kind: :integer },
-      ],
-    },
-    filter: :compare("status", :equal, :text("paid")),
-    group_by: ["customer"],
-    totals: [
-      Total { name: "orders", aggregate: :count_rows },
-      Total { name: "spent", aggregate: :sum("cents") },
-      Total { name: "largest", aggregate: :max("cents") },
-    ],
-  })
-
-  Console.print(script(["BEGIN IMMEDIATE"] + statements.install() + ["COMMIT"]))
-}
-```
-
-**Then run `PRAGMA recursive_triggers = ON` on every connection that writes to the source.** Without it, SQLite hides the rows that `REPLACE` deletes from all triggers, so inserts and changes to unique columns are refused. The pragma also lets your own triggers fire themselves. If you can't have that, and nothing uses `REPLACE` on the source, set `guards_replace: false` in the Summary.
-
-`stet run demo/main.stet | sqlite3 -bail` sets up this summary, changes some orders and shows the totals. Leave off the pipe to read the SQL.
-
-## What you get
-| In `statements` | What it is |
-|-|-|
-| `install()` | The next six, in order. Run them in one transaction, and roll it back if one fails. |
-| `refuse_mismatches` | Fails if your table contradicts the description, as "What the install checks" says. |
-| `create_table` | The summary table: the grouping columns, your totals, and then any hidden counts. If a group is a column that's described as `:real`, those after it may be added by `create_indexes`. |
-| `create_indexes` | One on the summary's groups, and one on the source for each column or computed value that takes fresh looks. The other statements name them, and fail with "no such index" if you drop one. It also creates the tallies, and an empty index that guards the others against overwriting in place. |
-| `fill` | Adds up the rows that are there now. To mend a summary, run it again in one transaction. It fails first if a row can't be worked out. Then it deletes and inserts every group, which fires your triggers on the summary, and **deletes your own rows** that refer to a group with `ON DELETE CASCADE`. |
-| `create_triggers` | The insert, delete and update triggers. |
-| `create_replace_guard` | What refuses a connection without the pragma. |
-| `check` | A query that returns no rows if the summary is right, and otherwise the `stored` and `expected` rows that differ. A group whose tally is wrong gets an `expected` row that says so in its last column, even while its totals are right. |
-| `uninstall` | Drops all of it, as "Uninstalling" says. To change a summary, run the old description's `uninstall` first. |
-| `decisions` | For each total, whether it's hidden and whether it takes fresh looks. |
-
-`generate` fails with a `Problem` if the description has a mistake, such as an unknown column or a sum of text.
-
-## Totals
-Each gives what the same aggregate would in a `GROUP BY`. NULLs form a group of their own, a sum of no values is NULL, and a group with no rows disappears.
-
-| Aggregate | How it's kept |
-|-|-|
-| `:count_rows`, `:count(column)` | By a difference. If you don't count the rows, a hidden `_rows` does. |
-| `:count_distinct(column)` | By a difference, when a value's first row comes or its last row goes. A tally tells which, as "Counting different values" says. |
-| `:sum(column)` of integers | By a difference. A nullable column that you don't count gets a hidden `_count_column`. A write that would overflow the sum, or isn't an integer, is refused. |
-| `:min(column)`, `:max(column)` | By a fresh look when the extreme is removed or beaten, which is one seek in an index. |
-| `:sum(column)` of real numbers | By a fresh look at the whole group on every change, so that rounding errors can't pile up. That's slow in a large group: loading 20,000 rows into one takes about 17 seconds. So keep money in integers, and install after a bulk load. It adds from the smallest value up, so it may round differently from your own query: -3.55e-15, say, where that gives 0.0. |
-
-**Groups, and smallest and largest values, are your values as they're stored,** whatever their described kind. In a DATETIME column 999999999 stays an integer, and with no type 2 and '2' are two groups. So those columns of the summary mostly have no type, and convert nothing: look up the group '90210' as text, and not as 90210.
-
-Looking up a group, or joining on it, takes one seek. A join from a number needs the group to have a numeric type for that, which has these effects:
-- **A group that's described as `:integer`** refuses a row that passes the filter and holds text such as '2', and so does an install or a fill over that row. It shows a whole real, such as 2.0, as the equal integer. Only a column with no type, a BLOB or a STRICT table's ANY can hold such text. NOTES.md describes a known bug that lets it through.
-- **A group that's described as `:real`** takes your column's type. It has none if your column has none, if it's a choice among columns, or if it is or comes after a group that's `:text_no_case` or is named `true` or `false`. Then join by `summary.rate = +other.rate`, or SQLite reads every group.
-
-## Columns and filters
-Describe each column that the summary reads, and each that's unique.
-- `kind` is what it holds: `:integer`, `:real`, `:text`, `:text_no_case` or `:blob`.
-- Set `is_nullable: false` if it's NOT NULL, and `is_unique: true` if a key or a unique index reads it.
-- `origin` is `:row_id` for an INTEGER PRIMARY KEY, or `:generated(["price", "quantity"])` for a generated column, whose inputs are then watched. A computed value does that job with no new column, and no inputs to list.
-- If your table declares no id, you can describe `rowid`, `oid` or `_rowid_` with the origin `:row_id`. No index can hold a group or a computed value that reads one of those, so a tally then finds the smallest and largest values, and a sum of reals in such a group reads every row.
-
-A filter is built from `:compare(column, comparison, value)`, `:compare_columns(a, comparison, b)`, `:is_one_of(column, values)`, `:is_null(column)`, `:negated(filter)`, `:all_of(filters)` and `:any_of(filters)`, with SQL's rules for NULL. The comparisons are `:equal`, `:not_equal`, `:less`, `:at_most`, `:greater` and `:at_least`, and a value is `:integer(1)`, `:real(0.5)`, `:text("a")` or `:blob([0])`.
-
-**A long `:is_one_of` is cheap,** in a filter or a choice. With 1,000 values a write takes two to four times as long as with one comparison. The time only grows in step with the list if a fresh look depends on it, and it tests a period or another large computed value. An `:any_of` always tries its terms one by one.
-
-**A list leaves less room for nesting.** A filter can be about 20 levels deep, or 12 if each has more than seven terms. With a list of three or more values inside it, count on 15 and 9. The limits for choices are under "Computed values".
-
-A real is written in decimal, and means what that decimal would in your own SQL. SQLite 3.40 reads about 1 in 4,000 numbers of six decimal places, such as 981.358587, one bit away from the same number bound by a driver. A bound value at the filter's boundary is then on the wrong side of it, and `check` agrees with the filter.
-
-## Computed values
-A summary can name values that are worked out from each row. Each can be used wherever a column can, and in a later value. Your table gains no columns. Import `Computed` too, and these are daily sales:
-
-```stet
-daily_sales = Summary {
-  name: "daily_sales",
+const customer_totals = Summary {
+  name: "customer_totals",
   source: Source {
     name: "orders",
     columns: [
       Column { name: "id", kind: :integer, origin: :row_id },
+      Column { name: "customer", kind: :text },
       Column { name: "status", kind: :text },
-      Column { name: "placed", kind: :text },
-      Column { name: "price", kind: :integer, is_nullable: false },
-      Column { name: "quantity", kind: :integer, is_nullable: false },
+      Column { name: "cents", kind: :integer },
     ],
   },
-  computed: [
-    Computed { name: "day", expression: :period(:day, :column("placed"), 0) },
-    Computed {
-      name: "cents",
-      expression: :arithmetic(:column("price"), :times, :column("quantity")),
-    },
-    Computed {
-      name: "paid",
-      expression: :choice(:compare("status", :equal, :text("paid")), :column("cents"), none),
-    },
-    Computed {
-      name: "refunded",
-      expression: :choice(
-        :compare("status", :equal, :text("refunded")),
-        :column("cents"),
-        :constant(:integer(0)),
-      ),
-    },
-  ],
-  group_by: ["day"],
+  filter: :compare("status", :equal, :text("paid")),
+  group_by: ["customer"],
   totals: [
     Total { name: "orders", aggregate: :count_rows },
-    Total { name: "paid", aggregate: :sum("paid") },
-    Total { name: "refunded", aggregate: :sum("refunded") },
+    Total { name: "spent", aggregate: :sum("cents") },
     Total { name: "largest", aggregate: :max("cents") },
   ],
 }
+
+fn main() {
+  Console.print(script([
+    "PRAGMA recursive_triggers = ON",
+    "CREATE TABLE orders (id INTEGER PRIMARY KEY, customer TEXT, status TEXT, cents INTEGER)",
+  ]))
+
+  Console.print(script(["BEGIN IMMEDIATE"] + generate(customer_totals).install() + ["COMMIT"]))
+  Console.print(script([
+    "INSERT INTO orders VALUES (1, 'Ann', 'paid', 900), (2, 'Ann', 'paid', 250)",
+    "INSERT INTO orders VALUES (3, 'Bo', 'paid', 400), (4, 'Bo', 'paid', 700)",
+    "UPDATE orders SET status = 'refunded' WHERE id = 4",
+    "SELECT customer, orders, spent, largest FROM customer_totals ORDER BY customer",
+  ]))
+}
 ```
+
+Save it as src/main.stet, and run `stet run src/main.stet | sqlite3 -bail`. It prints:
+
+```
+Ann|2|1150|900
+Bo|1|400|400
+```
+
+Bo's refunded order has left his count and his sum, and his next largest order has taken its place. Leave off the pipe to read the SQL. demo/main.stet is a longer example, which runs in the same way.
+
+**Run `PRAGMA recursive_triggers = ON` on every connection that writes to your table.** Without it, SQLite hides the rows that `REPLACE` deletes from all triggers, so a guard refuses inserts and changes to unique columns. The pragma also lets your own triggers fire themselves. If you can't have that, and nothing uses `REPLACE` on the table, set `guards_replace: false` in the Summary.
+
+## Describing your table
+Your table is called the *source*. Describe each column that the summary reads, and each that's unique.
+- `kind` is what it holds: `:integer`, `:real`, `:text`, `:text_no_case` or `:blob`.
+- Set `is_nullable: false` if it's NOT NULL, and `is_unique: true` if a key or a unique index reads it.
+- `origin` is `:row_id` for an INTEGER PRIMARY KEY, or `:generated(["price", "quantity"])` for a generated column, whose inputs you have to describe too.
+- If your table declares no id, you can describe `rowid`, `oid` or `_rowid_` with the origin `:row_id`. No index can hold a group or a computed value that reads one of those, so a tally then finds the extremes, and a sum of reals in such a group reads every row.
+
+## Totals
+Each total gives what the same aggregate would in a `GROUP BY`. NULLs form a group of their own, a sum of no values is NULL, and a group with no rows disappears. A total is either adjusted by a difference, or takes a *fresh look* at its group's values.
+
+| Aggregate | How it's kept |
+|-|-|
+| `:count_rows`, `:count(column)` | It's adjusted. If you don't count the rows, a hidden `_rows` does. |
+| `:count_distinct(column)` | It's adjusted when a value's first row comes or its last row goes. |
+| `:sum(column)` of integers | It's adjusted. A nullable column that you don't count gets a hidden `_count_column`. |
+| `:min(column)`, `:max(column)` | It takes a fresh look when the extreme is removed or beaten, which is one seek in an index. |
+| `:sum(column)` of reals | It takes a fresh look at the whole group on every change, so rounding errors can't pile up. |
+
+**A sum of reals is slow in a large group.** Loading 20,000 rows into one takes about 17 seconds, so keep money in integers, and install after a bulk load. It adds from the smallest value up, so it may give -3.55e-15 where your own query gives 0.0.
+
+**Sums and arithmetic on reals take text such as 'abc' for 0.** Nothing is refused, and the check agrees, so keep text out of those columns with a CHECK or a STRICT table.
+
+**A count of different values** works on any kind. NULL isn't a value, so a group with only NULLs counts 0, but empty text is one. Two values are the same if grouping would put them together, as it does 2 and 2.0, and 'ann' and 'Ann' in a `:text_no_case` column.
+
+Each column that's counted this way gets a *tally*, a table such as `customer_totals__tally_status` that says how many rows have each value in each group. It takes a row and an index entry for each of those, and keeps a write to a few seeks. Don't write to it yourself.
+
+## Reading the summary
+**Groups and extremes are your values as they're stored,** whatever their described kind. In a DATETIME column 999999999 stays an integer, and with no type 2 and '2' are different. So those columns of the summary mostly have no type, and convert nothing: look up the group '90210' as text, and not as 90210. The exception is an `:integer` group, which shows a whole real such as 2.0 as 2.
+
+Looking up a group takes one seek. So does joining on it, if the group comes first in the comparison, so that its collation is used. But in these two cases SQLite reads through the groups, unless you write a `+`:
+- **You join from a numeric column to a group of text or blobs.** DATE counts as numeric, so join a DATE column to a group of days by `summary.day = +calendar.day`.
+- **You join from a number to a `:real` group that has no type,** which needs `summary.rate = +other.rate`. A real group takes your column's type. It has none if your column has none, if it's a choice among columns, or if it is or comes after a group that's `:text_no_case` or is named `true` or `false`.
+
+## Filters
+A filter is built from `:compare(column, comparison, value)`, `:compare_columns(a, comparison, b)`, `:is_one_of(column, values)`, `:is_null(column)`, `:negated(filter)`, `:all_of(filters)` and `:any_of(filters)`, with SQL's rules for NULL. It's never a piece of SQL. The comparisons are `:equal`, `:not_equal`, `:less`, `:at_most`, `:greater` and `:at_least`, and a value is `:integer(1)`, `:real(0.5)`, `:text("a")` or `:blob([0])`.
+
+**A long `:is_one_of` is cheap.** With 1,000 values a write takes two to four times as long as with one comparison. The time only grows in step with the list if a fresh look depends on it, and it tests a period or another large computed value. An `:any_of` always tries its terms one by one.
+
+**A real means what its decimal would in your own SQL.** SQLite 3.40 reads about 1 in 4,000 numbers of six decimal places, such as 981.358587, one bit away from the same number bound by a driver. A bound value at the filter's boundary is then on the wrong side of it, and the check agrees with the filter.
+
+## Computed values
+A Summary's `computed` lists values that are worked out from each row. Each can be used wherever a column can, and in a later value. Your table gains no columns. For example, `Computed { name: "day", expression: :period(:day, :column("placed"), 0) }` lets you group by "day".
 
 | Expression | What it gives |
 |-|-|
@@ -138,44 +107,33 @@ daily_sales = Summary {
 
 **A time** is an integer of Unix seconds, or text that begins with a real date as YYYY-MM-DD and that SQLite reads as a time. It's in UTC unless the text gives a zone. Anything else gives NULL, as does a time outside the years 0000 to 9999, before or after its offset. A date with no time of day isn't shifted, and there's no summer time.
 
-**A time is read by what's stored,** whichever kind its column is described as, so a DATETIME column may hold both seconds and text. Beware that a DATE column stores '20260311' as a number, which is then a day in 1970. Write '2026-03-11'.
+**A time is read by what's stored,** whichever kind it's described as, so a DATETIME column may hold both seconds and text. Beware that a DATE column stores '20260311' as a number, which is then a day in 1970. Write '2026-03-11'.
 
-**Arithmetic on reals takes text such as 'abc' for 0,** as a sum of reals does. Nothing is refused, and the check agrees, so keep text out of those columns with a CHECK or a STRICT table.
+A sum of a computed integer gets a hidden count only if some part of it can give NULL: a nullable column, a choice with no second value, or a divisor that could be zero.
 
-**Integer arithmetic is exact.** If a row needs some that would overflow, or that's given anything but an integer or NULL, the write is refused, and so is an install or a fill over that row. Every row needs what the filter names. Only a row that passes the filter needs its groups and totals, and a choice needs only its condition and the value that it takes.
+## Limits on size
+`generate` refuses a filter that's over 1000 deep, and a computed value of more than 1000 operations. Each `:arithmetic`, `:choice` and `:period` is one. An earlier value's operations count again each time that it's named, even in a condition, and those inside a period's time count ten times.
 
-A sum of a computed integer gets a hidden count only if some part of it can give NULL: a nullable column, a choice with no second value, or a divisor that could be zero. A mistake in a value fails with `:cannot_compute(name, flaw)`, or for its name with `:unusable_name` or `:duplicate_name`.
+SQLite 3.40 fails the install with "parser stack overflow" if either is nested too deeply.
+- **A filter** can be about 20 levels deep, or 12 if each has more than seven terms. With a list of three or more values inside it, count on 15 and 9. It shares that room with the values that it names.
+- **A value,** counting the earlier values in it, has room for one of these, or a mix in proportion: 60 operations each in the next one's first number, 20 in its second number, 10 choices each in the next one's first value, 5 in its condition, or 3 periods. A choice that's another's second value takes no room, so there can be hundreds of alternatives.
+- **Choices that test lists** have less room. There can be 9 in first values if their lists have 3 to 16 values, 7 with longer lists, and 3 if each is what the next one's longer list tests.
 
-**A value's size has two limits,** since it's written out in full wherever it's used.
-- `generate` refuses a value of more than 1000 operations. Each `:arithmetic`, `:choice` and `:period` is one. An earlier value's count again each time that it's named, even in a condition, and those inside a period's time count ten times.
-- SQLite 3.40 fails the install with "parser stack overflow" if a value is nested too deeply, counting the earlier values in it. There's room for one of these, or a mix in proportion: 60 operations each in the next one's first number, 20 in its second number, 10 choices each in the next one's first value, 5 in its condition, or 3 periods. A choice that's another's second value takes no room, so there can be hundreds of alternatives. A filter shares that room with the values that it names. Lists take some too: there's room for 9 choices in first values if they test lists of 3 to 16, or 7 with longer lists, and for 3 if each is what the next one's longer list tests.
+## The statements
+`generate` returns these, or fails with a `Problem` if the description has a mistake. A mistake in a computed value is `:cannot_compute(name, flaw)`, or for its name `:unusable_name` or `:duplicate_name`.
 
-## Counting different values
-`:count_distinct` counts the different values that a column or a computed value has in the group. These are buyers per day:
-
-```stet
-daily_buyers = Summary {
-  name: "daily_buyers",
-  source: Source {
-    name: "orders",
-    columns: [
-      Column { name: "id", kind: :integer, origin: :row_id },
-      Column { name: "placed", kind: :text },
-      Column { name: "buyer", kind: :text },
-    ],
-  },
-  computed: [Computed { name: "day", expression: :period(:day, :column("placed"), 0) }],
-  group_by: ["day"],
-  totals: [
-    Total { name: "orders", aggregate: :count_rows },
-    Total { name: "buyers", aggregate: :count_distinct("buyer") },
-  ],
-}
-```
-
-Any kind can be counted, in the rows that pass the filter. NULL isn't a value, so a group with only NULLs counts 0, but empty text is one. Two values are the same if grouping would put them together: 2 and 2.0 are, 2 and '2' in a column with no type aren't, and 'ann' and 'Ann' are if the column is described as `:text_no_case`.
-
-Each column that's counted this way gets a **tally**, a table such as `daily_buyers__tally_buyer` that says how many rows have each value in each group. So a write takes a few seeks however large its group is, and the tally takes a row and an index entry for each buyer on each day. The fill, the check and the uninstall all cover it, so don't write to it yourself.
+| Name | What it does |
+|-|-|
+| `install()` | Gives the next six, in order. Run them in one transaction, and roll it back if one fails. |
+| `refuse_mismatches` | Fails if your table contradicts the description. |
+| `create_table` | Creates the summary: the groups, your totals, and then any hidden counts. The columns after a `:real` group may be added by `create_indexes`. |
+| `create_indexes` | Indexes the summary's groups, and the source for each value that takes fresh looks. Keep those, or the other statements fail with "no such index". It also creates the tallies, and an empty index that guards the others against overwriting in place. |
+| `fill` | Adds up the rows that are there now. To mend a summary and its tallies, run it again in one transaction. It fails first if a row can't be worked out. Then it deletes and inserts every group, which fires your triggers on the summary, and **deletes your own rows** that refer to a group with `ON DELETE CASCADE`. |
+| `create_triggers` | Creates the insert, delete and update triggers. |
+| `create_replace_guard` | Creates the guard that refuses a connection without the pragma. |
+| `check` | Returns no rows if the summary is right, and otherwise the `stored` and `expected` rows that differ. A group whose tally is wrong gets an `expected` row that says so in its last column, even while its totals are right. |
+| `uninstall` | Drops all that the install made. |
+| `decisions` | Says of each total whether it's hidden, and whether it takes fresh looks. |
 
 ## What the install checks
 The summary depends on the columns that it groups by, totals or filters on, on those that its used computed values read in any condition or branch, and on all that those are described as generated from. The install fails, with a message that names the column and says what's wrong, if one of them is:
@@ -197,15 +155,15 @@ A declared type is read by SQLite's rules for affinity, so VARCHAR(10) is text a
 
 A mistake there can make the summary wrong with no error, so run `check` in your own tests.
 
-## Uninstalling
-The uninstall only drops from the main database, and never from an attached one. It works after the source has been rebuilt or dropped, and does nothing if there's no summary.
+## Writes that are refused
+Each write is checked for these faults, and an install or a fill fails over them too. A statement that's refused, for one of them or by the guard, is undone, and the rest of its transaction stands.
+- A sum of integers would overflow, or be given something other than an integer or NULL.
+- Integer arithmetic that the row needs would overflow, or be given such a value. Every row needs what the filter names. Only a row that passes the filter needs its groups and totals, and a choice needs only its condition and the value that it takes.
+- The row passes the filter, and its `:integer` group holds text such as '2', which the summary would turn into a number. Only a column with no type, a BLOB or a STRICT table's ANY can hold such text. A known bug lets it through if the summary has both a filter and integer arithmetic, as NOTES.md describes.
 
-**A table counts as the summary's if it has exactly the columns that the install gives it,** by name and in order, and none is a primary key, NOT NULL, generated or given a default. If a table with the name of the summary, its guard or a tally doesn't, the uninstall fails and names it, before it drops anything. So stop at the first error, as `sqlite3 -bail` does. The rule's limit is that a table of yours with just those plain columns can't be told apart, and is dropped. If you've added a column to the summary, drop that column first.
+SQLite also refuses some `UPDATE OR REPLACE` statements once a table has a summary, which NOTES.md lists.
 
-**Uninstall and install again:**
-- after rebuilding the source, as many migration tools do, or reinstalling a summary that is the source. Either drops the triggers, so writes succeed and the summary stands still.
-- to correct a row that got in behind the triggers' back and can't be summed. Until you uninstall, it can't be updated or deleted, and the fill fails.
-- after updating this package. Until then a summary keeps the tables, indexes and triggers of the version that installed it, with their faults.
+**With `PRAGMA journal_mode = OFF`, a refused write isn't undone.** A refusal by the guard can then block every later insert, even with `recursive_triggers` on, until you uninstall and install again.
 
 ## What can spoil a summary
 In these cases the triggers are told something untrue, or nothing, or are interrupted. The write succeeds and the summary is wrong, until you run `fill`. `check` finds it.
@@ -216,6 +174,17 @@ In these cases the triggers are told something untrue, or nothing, or are interr
 - **A value is overwritten in place,** by `sqlite3_blob_write`, which fires no triggers. If the summary takes fresh looks, SQLite refuses that for each column that they depend on: the groups, the filter's columns and the values looked at.
 
 **The largest of a computed value stops all overwriting in place,** in any column of the source. So does any other fresh look at a computed value or in a computed group, and some at an undeclared rowid.
+
+## Uninstalling
+The uninstall only drops from the main database, and never from an attached one. It works after the source has been rebuilt or dropped, and does nothing if there's no summary.
+
+**A table counts as the summary's if it has exactly the columns that the install gives it,** by name and in order, and none is a primary key, NOT NULL, generated or given a default. If a table with the name of the summary, its guard or a tally doesn't, the uninstall fails and names it, before it drops anything. So stop at the first error, as `sqlite3 -bail` does. The rule's limit is that a table of yours with just those plain columns can't be told apart, and is dropped. If you've added a column to the summary, drop that column first.
+
+**Uninstall and install again:**
+- to change a summary. Run the old description's `uninstall`.
+- after rebuilding the source, as many migration tools do, or reinstalling a summary that is the source. Either drops the triggers, so writes succeed and the summary stands still.
+- to correct a row that got in behind the triggers' back and can't be summed. Until you uninstall, it can't be updated or deleted, and the fill fails.
+- after updating this package. Until then a summary keeps the tables, indexes and triggers of the version that installed it, with their faults.
 
 ## What's proved
 The proofs are about the decisions that the SQL is written from. None is about the SQL itself, so none says that your totals stay right. They take your description of the table as true. That `generate` never panics is only tested.
@@ -237,23 +206,8 @@ The proofs are about the decisions that the SQL is written from. None is about t
 - **A quoted name or text reads back as itself,** and can't end its quotes early.
 
 ## What's only tested
-The SQL itself: that it follows those decisions and quotes all that it should, that the install refuses a mismatch, that values come back as they're stored, that a list holds what `IN` says, that the uninstall drops only its own tables, that a computed value comes out right and is refused when it should be, that the totals stay right, that the check finds wrong ones, and that a write's cost doesn't grow with the rows or the groups, whenever `ANALYZE` was last run, except for a sum of real numbers. The tests run it on a real SQLite by way of Python.
-
-They compare up to three random summaries of one table with a plain `GROUP BY`, after every write of a random history. The histories have:
-- upserts, `REPLACE`, and writes from a connection without the pragma
-- generated columns, unique indexes, foreign keys, collations that differ from the description's, and real numbers that round
-- computed values, as groups, in totals and in filters
-- counts of different values, beside the other totals
-- AFTER triggers that change the same rows before the summary hears of them, and BEFORE triggers that change other rows
-- AFTER triggers on the summaries that insert, update and delete in the source, also during a fill
-
-Random computed values are also compared, row by row, with a model that uses no SQL, and periods with Stet's own calendar.
-
-Groups and extremes are compared with `GROUP BY` for random types, kinds and values, and random lists with `IN` in each of SQLite's encodings. A list's cost is tested in SQLite's steps, and was only timed by hand.
-
-The cases under "What can spoil a summary" are tested too: the summary goes wrong, the check finds it, and the fill mends it.
-
-## What's checked on each write
-SQLite refuses a write that would overflow a sum of integers, or add something else to one, or that needs integer arithmetic which isn't exact, or whose group is text that an integer group can't keep, and the REPLACE guard refuses a connection without the pragma. The refused statement is undone, and the rest of its transaction stands. SQLite also refuses some `UPDATE OR REPLACE` statements once a table has a summary, which NOTES.md lists.
-
-**With `PRAGMA journal_mode = OFF`, a refused write isn't undone.** A refusal by the REPLACE guard can then block every later insert, even with `recursive_triggers` on, until you uninstall and install again.
+The SQL itself is only tested, on a real SQLite by way of Python. The tests show that it follows those decisions and quotes all that it should, that the totals stay right, that the check finds wrong ones, that mismatches and inexact writes are refused, and that the uninstall drops only its own tables.
+- Random summaries are compared with a plain `GROUP BY` after every write of a random history. The histories have upserts, `REPLACE`, connections without the pragma, generated columns, unique indexes, foreign keys, other collations, and triggers of your own on the source and on the summary.
+- Computed values are compared with a model that uses no SQL, and periods with Stet's own calendar. Groups and extremes are tried with random types, kinds and values, and lists are compared with `IN` in each of SQLite's encodings.
+- A write's cost is counted in SQLite's steps. It doesn't grow with the rows or the groups, whenever `ANALYZE` was last run, except for a sum of reals. The times on this page were only measured by hand.
+- In each case under "What can spoil a summary", the summary goes wrong, the check finds it, and the fill mends it.

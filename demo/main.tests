@@ -1,10 +1,10 @@
 import system { FakeLog, FakeStdout }
 
-import /tests/database { Sqlite, query }
+import /tests/database { Sqlite, query_script }
 
 with Sqlite = process("../tests/sqlite.py")
 
-test "the demo's script shows what the README says" {
+test "the demo's script shows the decisions, and the totals after each change" {
   var stdout = FakeStdout.new()
   code = with Console = edit stdout, Log = FakeLog.new() { main() }
   expect code == 0
@@ -17,9 +17,7 @@ test "the demo's script shows what the README says" {
     "-- _count_cents (hidden) is adjusted by differences",
   ]
 
-  // A blank line also follows each step of a trigger, but the next step is indented.
-  statements = output.replace(";\n\n  ", ";\n  ").split_text(";\n\n").list()
-  expect statements.flat_map(statement => query(statement)) == [
+  expect query_script(output) == [
     "'Bo pays:'",
     "'Ann' 2 1150 900",
     "'Bo' 1 400 400",

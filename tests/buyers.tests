@@ -1,4 +1,4 @@
-// Counts of different values, such as README.md's daily buyers.
+// Counts of different values, such as the buyers on each day.
 
 import summarytriggers { Aggregate, Column, Computed, Decision, Kind, Source, Summary, generate }
 

@@ -1,4 +1,4 @@
-// README.md's daily sales.
+// Daily sales, with paid and refunded amounts that are computed from each order.
 
 import summarytriggers { Expression }
 

@@ -35,6 +35,13 @@ pub fn run_all(statements: [Text]) {
   for statement in statements { run(statement) }
 }
 
+// Runs what the package's `script` wrote, and returns the rows of all its statements.
+pub fn query_script(script: Str) -> List<Text> {
+  // A blank line also follows each step of a trigger, but the next step is indented.
+  statements = script.replace(";\n\n  ", ";\n  ").split_text(";\n\n").list()
+  statements.flat_map(statement => query(statement))
+}
+
 // Goes before a statement, and gives it a table `numbers` whose `n` counts from one to the other.
 pub fn with_numbers(from: Int, to: Int) -> Text {
   "WITH RECURSIVE numbers (n) AS (SELECT {from} UNION ALL SELECT n + 1 FROM numbers WHERE n < {to})"
